@@ -1,0 +1,178 @@
+// The numbers that clauses carry, such as 4A(2)(b): their order, how the next one is chosen, and
+// how they're written and read.
+
+pub table Level | depth: Int | noun: Str {
+  section       | 0          | "section"
+  subsection    | 1          | "subsection"
+  paragraph     | 2          | "paragraph"
+}
+
+// A clause's place among its siblings. The suffix works like the digits after a decimal point, so
+// there's always room between two of these: 4, 4ZA, 4A, 4AA, 4B, 5. Its letters run from 1 for A to
+// 25 for Y. Z is 0, since in statutes 4ZA comes before 4A.
+pub data Ordinal { whole: Size = 0, suffix: List<u8> = [] }
+  where suffix.all(letter => letter <= 25) and suffix.last() != 0
+
+// The ordinal that comes before all others. It stands for a part that a number doesn't have.
+pub const absent = Ordinal {}
+
+pub fn Ordinal.is_before(self, other: Ordinal) -> Bool {
+  @whole < other.whole or (@whole == other.whole and @suffix < other.suffix)
+}
+
+pub fn Ordinal.next_whole(self) -> Ordinal { Ordinal { whole: @whole + 1 } }
+
+// Chooses the ordinal for a clause that's inserted between two others, adding a letter only when no
+// shorter ordinal is free.
+pub fn between(low: Ordinal, high: Ordinal) -> Ordinal {
+  require low.is_before(high)
+  claim low.is_before(result) and result.is_before(high)
+
+  for at, letter in low.suffix {
+    if letter == 25 { continue }
+    candidate = Ordinal { whole: low.whole, suffix: low.suffix[..at].list() + [letter + 1] }
+    if candidate.is_before(high) { return candidate }
+  }
+
+  var stem = copy low.suffix
+  loop {
+    candidate = Ordinal { whole: low.whole, suffix: stem + [1] }
+    if candidate.is_before(high) { return candidate }
+    stem.push(0)
+  }
+}
+
+// A full citation. A paragraph may stand directly under a section, as 4(a) does.
+pub data Number {
+  section: Ordinal = absent,
+  subsection: Ordinal = absent,
+  paragraph: Ordinal = absent,
+}
+
+pub fn Number.level(self) -> Level {
+  if @paragraph != absent { return :paragraph }
+  if @subsection != absent { :subsection } else { :section }
+}
+
+pub fn Number.part(self, level: Level) -> Ordinal {
+  match level {
+    :section => @section
+    :subsection => @subsection
+    :paragraph => @paragraph
+  }
+}
+
+// Keeps the parts above `level`, sets that one and drops those below it.
+pub fn Number.with_part(self, level: Level, part: Ordinal) -> Number {
+  match level {
+    :section => Number { section: part }
+    :subsection => Number { section: @section, subsection: part }
+    :paragraph => Number { section: @section, subsection: @subsection, paragraph: part }
+  }
+}
+
+// A section's parent is `Number {}`, which has no parts.
+pub fn Number.parent(self) -> Number { @with_part(@level(), absent) }
+
+pub fn Number.is_sibling_of(self, other: Number) -> Bool {
+  @level() == other.level() and @parent() == other.parent()
+}
+
+pub fn Number.is_before(self, other: Number) -> Bool {
+  if @section != other.section { return @section.is_before(other.section) }
+  if @subsection != other.subsection { return @subsection.is_before(other.subsection) }
+  @paragraph.is_before(other.paragraph)
+}
+
+// Writes one part as it's cited: 4A, (2) or (b).
+pub fn Number.part_text(self, level: Level) -> Text {
+  part = @part(level)
+  if part == absent { return "" }
+  match level {
+    :section => figures(part)
+    :subsection => "({figures(part)})"
+    :paragraph => "({letters(part)})"
+  }
+}
+
+// Writes the parts from `level` down, as in (2)(b).
+pub fn Number.text_from(self, level: Level) -> Text {
+  Level.all.filter(each => each.depth >= level.depth).map(each => @part_text(each)).join("")
+}
+
+pub Number is Shown {
+  fn text(self) -> Text { @text_from(:section) }
+}
+
+pub Number is FromText {
+  misfit = "must be a clause's number, such as 4A(2)(b)"
+
+  fn read(text: Str) -> Number? {
+    number = try read_parts(text)
+    if number.section == absent { none } else { number }
+  }
+}
+
+// Reads a number that may leave out its first parts, such as (2)(b).
+pub fn read_parts(text: Str) -> Number? {
+  var number = Number {}
+  for at, piece in text.split('(').list() {
+    part = piece.trim_suffix(")")
+    if at == 0 {
+      if not part.is_empty() { number.section = try read_figures(part) }
+    } else if read_figures(part) is some(ordinal) {
+      number.subsection = ordinal
+    } else {
+      number.paragraph = try read_letters(part)
+    }
+  }
+
+  // Each number has one spelling, which rules out 04, 4(b)(2) and a missing bracket.
+  if text.is_empty() or "{number}" != text { none } else { number }
+}
+
+const suffix_letters = "zabcdefghijklmnopqrstuvwxy"
+const digits = ascii_set("0123456789")
+
+fn suffix_text(suffix: [u8]) -> Text {
+  suffix.map(letter => "{Char(suffix_letters[letter])}").join("")
+}
+
+fn read_ordinal(whole: Int, suffix: Str) -> Ordinal? {
+  if suffix.ends_with("z") { return none }
+  var read_so_far = List<u8>()
+  for letter in suffix.bytes { read_so_far.push(u8(try suffix_letters.find(letter))) }
+  Ordinal { whole: try Size.of(whole), suffix: read_so_far }
+}
+
+// What's inserted before 1 is A1, as in statutes.
+fn figures(ordinal: Ordinal) -> Text {
+  suffix = suffix_text(ordinal.suffix).upper_ascii()
+  if ordinal.whole == 0 { "{suffix}1" } else { "{ordinal.whole}{suffix}" }
+}
+
+fn read_figures(text: Str) -> Ordinal? {
+  if text != text.upper_ascii() { return none }
+  end = text.skip(0, digits)
+  if end == 0 {
+    return read_ordinal(0, (try text.strip_suffix("1")).lower_ascii())
+  }
+
+  read_ordinal(try text[..end].to_int(), text[end..].lower_ascii())
+}
+
+// What's inserted before (a) is (za), and (z) is followed by (z1), as in statutes. That leaves
+// (z0a) for an insertion just after (z).
+fn letters(ordinal: Ordinal) -> Text {
+  suffix = suffix_text(ordinal.suffix)
+  if ordinal.whole < 26 { return "{Char(suffix_letters[ordinal.whole])}{suffix}" }
+  if ordinal.whole == 26 and suffix.is_empty() { "z" } else { "z{ordinal.whole - 26}{suffix}" }
+}
+
+fn read_letters(text: Str) -> Ordinal? {
+  if text == "z" { return Ordinal { whole: 26 } }
+  first = try suffix_letters.find(try text.get(0))
+  end = text.skip(1, digits)
+  if end == 1 { return read_ordinal(first, text[1..]) }
+  read_ordinal(try (try text[1..end].to_int()).checked_add(26), text[end..])
+}
