@@ -1,0 +1,190 @@
+// Which clauses there are, in what order and under which numbers. It holds none of their words.
+import ./number { Level, Number }
+
+// A clause keeps its id for life, whatever happens to its number.
+pub type Id = Size
+
+pub data Clause { id: Id, number: Number }
+
+// Where a clause is to go: at `level`, in the first spot at or after position `from` that doesn't
+// part another clause from those under it.
+pub data Place { from: Size, level: Level }
+
+pub table Refusal | message: Str {
+  no_section      | "The text has to begin with a section."
+  too_deep        | "The clauses under it would have to go below a paragraph."
+}
+
+// The clauses are in reading order, so those under a clause come straight after it.
+pub type Outline {
+  pub readonly clauses: List<Clause> = [],
+  // Deleted clauses, each with the last number that it had.
+  pub readonly deleted: List<Clause> = [],
+  pub readonly next_id: Id = 0,
+}
+  claim is_in_order(@clauses)
+  claim @clauses.all_distinct(clause => clause.id)
+  claim every clause in @clauses { clause.id < @next_id }
+
+fn is_in_order(clauses: [Clause]) -> Bool {
+  every at in 0..clauses.size { follows(number_before(clauses, at), clauses[at].number) }
+}
+
+// Whether `next` may come straight after `previous`: its own part is higher, and it has the same
+// parts above that, so its parent is there.
+fn follows(previous: Number, next: Number) -> Bool {
+  level = next.level()
+  next.section != number.absent
+    and next == previous.with_part(level, next.part(level))
+    and previous.part(level).is_before(next.part(level))
+}
+
+fn number_before(clauses: [Clause], at: Size) -> Number {
+  if at == 0 { Number {} } else { clauses[at - 1].number }
+}
+
+// No two clauses have the same number, and the numbers run in order.
+pub proof fn numbers_rise(outline: Outline, first: Size, second: Size) {
+  require first < second < outline.clauses.size
+  claim outline.clauses[first].number.is_before(outline.clauses[second].number)
+  claim outline.clauses[first].number != outline.clauses[second].number
+
+  if first + 1 < second { numbers_rise(outline, first, second - 1) }
+}
+
+pub fn Outline.new() -> Outline { Outline {} }
+
+pub fn Outline.position(self, id: Id) -> Size? { @clauses.find_where(clause => clause.id == id) }
+
+// Returns the position of the clause that has this number now.
+pub fn Outline.find(self, wanted: Number) -> Size? {
+  at = @clauses.partition_point(clause => clause.number.is_before(wanted))
+  if @clauses.get(at)?.number == wanted { at } else { none }
+}
+
+// Returns the position after the clause at `at` and all that's under it.
+pub fn Outline.end_of(self, at: Size) -> Size {
+  require at < @clauses.size
+
+  skip_deeper(@clauses, at + 1, @clauses[at].number.level())
+}
+
+fn skip_deeper(clauses: [Clause], from: Size, level: Level) -> Size {
+  require from <= clauses.size
+  claim from <= result <= clauses.size
+  claim result == clauses.size or clauses[result].number.level().depth <= level.depth
+
+  var at = from
+  while at < clauses.size and clauses[at].number.level().depth > level.depth { at += 1 }
+  at
+}
+
+// Adds a clause, whose id is `next_id` as it was, and returns its position.
+pub fn Outline.insert(edit self, place: Place) -> Size {
+  require place.from <= @clauses.size
+
+  at = skip_deeper(@clauses, place.from, place.level)
+  @add_at(at, place.level)
+  at
+}
+
+// Adds a sibling straight after the clause at `at`, for the second half of its words. The clauses
+// that were under it stay below those words, and so go to the new sibling.
+pub fn Outline.split(edit self, at: Size) {
+  require at < @clauses.size
+
+  @add_at(at + 1, @clauses[at].number.level())
+}
+
+fn Outline.add_at(edit self, at: Size, level: Level) {
+  require at <= @clauses.size
+
+  var rows = rows_of(@clauses)
+  rows.insert(at, Row { id: @next_id, level })
+  @clauses = numbered(rows)
+  @next_id += 1
+}
+
+// Removes the clause at `at` and all that's under it.
+pub fn Outline.remove(edit self, at: Size) {
+  require at < @clauses.size
+
+  end = @end_of(at)
+  var rows = rows_of(@clauses)
+  rows.remove_range(at, end)
+  remaining = numbered(rows)
+  @deleted.extend(@clauses[at..end])
+  @clauses = remaining
+}
+
+// Moves the clause at `at` with all that's under it, and returns its new position.
+pub fn Outline.move(edit self, at: Size, place: Place) -> Size {
+  require at < @clauses.size and place.from <= @clauses.size
+  claim if succeeds { @clauses[result].id == (old @clauses)[at].id }
+
+  end = @end_of(at)
+  moved = at_level(@clauses[at..end], place.level)
+  var others = copy @clauses
+  others.remove_range(at, end)
+
+  from = if place.from <= end { min(place.from, at) } else { place.from - moved.size }
+  to = skip_deeper(others, from, place.level)
+  rows = rows_of(others)
+  @clauses = numbered(rows[..to].list() + moved + rows[to..].list())
+  to
+}
+
+// What numbering needs to know about a clause.
+data Row { id: Id, level: Level }
+
+fn rows_of(clauses: [Clause]) -> List<Row> {
+  clauses.map(clause => Row { id: clause.id, level: clause.number.level() })
+}
+
+// Gives a clause a new level. If that's a lower one, the clauses under it become paragraphs.
+fn at_level(family: [Clause], level: Level) -> List<Row> {
+  require not family.is_empty()
+  claim if succeeds { result.size == family.size }
+  claim if succeeds {
+    every at in 0..family.size { result[at].id == family[at].id }
+  }
+
+  head = family[0].number
+  is_lowered = level.depth > head.level().depth
+  var rows = [Row { id: family[0].id, level }].list()
+  for clause in family[1..] {
+    if is_lowered and (level == :paragraph or clause.number.parent() != head) {
+      fail Refusal.too_deep
+    }
+
+    rows.push(Row {
+      id: clause.id,
+      level: if is_lowered { :paragraph } else { clause.number.level() },
+    })
+  }
+
+  rows
+}
+
+// Numbers a draft from 1, with no gaps.
+fn numbered(rows: [Row]) -> List<Clause> {
+  claim fails == (rows.size > 0 and rows[0].level != :section)
+  claim if succeeds { result.size == rows.size and is_in_order(result) }
+  claim if succeeds {
+    every at in 0..rows.size { result[at].id == rows[at].id }
+  }
+
+  if rows.first() is some(first) and first.level != :section { fail Refusal.no_section }
+
+  var clauses = List<Clause>()
+  for at, row in rows {
+    invariant clauses.size == at and is_in_order(clauses)
+    invariant every done in 0..at { clauses[done].id == rows[done].id }
+
+    previous = number_before(clauses, at)
+    next = previous.with_part(row.level, previous.part(row.level).next_whole())
+    clauses.push(Clause { id: row.id, number: next })
+  }
+
+  clauses
+}

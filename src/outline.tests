@@ -1,0 +1,79 @@
+// Builds a draft from a letter for each clause: s, u or p, for its level. The ids count from 0.
+fn draft(levels: Str) -> Outline {
+  var outline = Outline.new()
+  for from, letter in levels.bytes {
+    level: Level = match letter {
+      's' => :section
+      'u' => :subsection
+      else => :paragraph
+    }
+
+    _ = outline.insert(Place { from, level })
+  }
+
+  outline
+}
+
+// Lists each clause as its id, which is shown as a letter from a, and its number.
+fn Outline.listing(self) -> Text {
+  @clauses.map(clause => "{Char(u8(97 + clause.id))}={clause.number}").join(" ")
+}
+
+test "a draft is numbered by its levels" {
+  expect draft("suppuspu").listing() == "a=1 b=1(1) c=1(1)(a) d=1(1)(b) e=1(2) f=2 g=2(a) h=2(1)"
+}
+
+test "the text begins with a section" {
+  expect draft("u") fails :no_section
+  var outline = draft("ss")
+  expect outline.move(0, Place { from: 1, level: :subsection }) fails :no_section
+  expect outline.listing() == "a=1 b=2"
+}
+
+test "an insertion doesn't part a clause from those under it" {
+  var outline = draft("sups")
+  expect outline.insert(Place { from: 1, level: :section }) == 3
+  expect outline.listing() == "a=1 b=1(1) c=1(1)(a) e=2 d=3"
+}
+
+test "a split keeps the reading order" {
+  var outline = draft("sups")
+  outline.split(1)
+  expect outline.listing() == "a=1 b=1(1) e=1(2) c=1(2)(a) d=2"
+}
+
+test "a removal takes the clauses under it, and its id isn't used again" {
+  var outline = draft("ssup")
+  outline.remove(1)
+  _ = outline.insert(Place { from: 1, level: :section })
+  expect outline.listing() == "a=1 e=2"
+  expect outline.deleted.map(clause => "{clause.number}") == ["2", "2(1)", "2(1)(a)"]
+}
+
+test "a clause moves with those under it" {
+  var outline = draft("sussp")
+  expect outline.move(0, Place { from: 4, level: :section }) == 3
+  expect outline.listing() == "c=1 d=2 e=2(a) a=3 b=3(1)"
+  expect outline.move(3, Place { from: 0, level: :section }) == 0
+  expect outline.listing() == "a=1 b=1(1) c=2 d=3 e=3(a)"
+}
+
+test "a clause changes level where it stands" {
+  var outline = draft("ssuu")
+  _ = outline.move(1, Place { from: 2, level: :subsection })
+  expect outline.listing() == "a=1 b=1(1) c=1(1)(a) d=1(1)(b)"
+  _ = outline.move(1, Place { from: 2, level: :section })
+  expect outline.listing() == "a=1 b=2 c=2(a) d=2(b)"
+}
+
+test "nothing goes below a paragraph" {
+  var outline = draft("ssup")
+  expect outline.move(1, Place { from: 1, level: :subsection }) fails :too_deep
+  expect outline.move(2, Place { from: 1, level: :paragraph }) fails :too_deep
+}
+
+test "a clause is found by its number" {
+  outline = draft("spuppuss")
+  for at, clause in outline.clauses { expect outline.find(clause.number) == at }
+  expect outline.find(Number.read(each("4", "1(3)", "1A")) else panic("not a number")) is none
+}
