@@ -4,27 +4,60 @@ import ./number { Level, Number }
 // A clause keeps its id for life, whatever happens to its number.
 pub type Id = Size
 
-pub data Clause { id: Id, number: Number }
+pub data Clause { id: Id, number: Number, is_repealed: Bool = false }
 
 // Where a clause is to go: at `level`, in the first spot at or after position `from` that doesn't
 // part another clause from those under it.
 pub data Place { from: Size, level: Level }
 
-pub table Refusal | message: Str {
-  no_section      | "The text has to begin with a section."
-  too_deep        | "The clauses under it would have to go below a paragraph."
+pub table Refusal  | message: Str {
+  no_section       | "The text has to begin with a section."
+  too_deep         | "The clauses under it would have to go below a paragraph."
+  cannot_move      | "Adopted numbers can't change. Repeal the clause, and add its words at the new place."
+  cannot_split     | "Splitting it would change the adopted numbers of the clauses under it."
+  repealed         | "That clause has been repealed."
+  nothing_to_adopt | "There's nothing to adopt yet."
 }
 
 // The clauses are in reading order, so those under a clause come straight after it.
 pub type Outline {
   pub readonly clauses: List<Clause> = [],
-  // Deleted clauses, each with the last number that it had.
+  pub readonly is_adopted: Bool = false,
+  // The clauses that were deleted from the draft, each with the last number that it had.
   pub readonly deleted: List<Clause> = [],
   pub readonly next_id: Id = 0,
 }
   claim is_in_order(@clauses)
   claim @clauses.all_distinct(clause => clause.id)
   claim every clause in @clauses { clause.id < @next_id }
+  claim every method { keeps_adopted_numbers(old self, self) }
+
+// Adoption is final, and from then on every clause stays, under the number that it has.
+pub spec fn keeps_adopted_numbers(before: Outline, after: Outline) -> Bool {
+  if before.is_adopted {
+    after.is_adopted and every was in before.clauses {
+      any now in after.clauses { now.id == was.id and now.number == was.number }
+    }
+  }
+}
+
+// An adopted number is never given to another clause.
+pub proof fn is_never_reused(before: Outline, after: Outline, was: Size, now: Size) {
+  require before.is_adopted and keeps_adopted_numbers(before, after)
+  require was < before.clauses.size and now < after.clauses.size
+  claim (before.clauses[was].number == after.clauses[now].number)
+    == (before.clauses[was].id == after.clauses[now].id)
+
+  prove every other in 0..now { after.clauses[other].number != after.clauses[now].number } by {
+    numbers_rise(after, other, now)
+  }
+
+  prove every other in now + 1..after.clauses.size {
+    after.clauses[other].number != after.clauses[now].number
+  } by {
+    numbers_rise(after, now, other)
+  }
+}
 
 fn is_in_order(clauses: [Clause]) -> Bool {
   every at in 0..clauses.size { follows(number_before(clauses, at), clauses[at].number) }
@@ -93,23 +126,68 @@ pub fn Outline.insert(edit self, place: Place) -> Size {
 pub fn Outline.split(edit self, at: Size) {
   require at < @clauses.size
 
+  if @clauses[at].is_repealed { fail Refusal.repealed }
   @add_at(at + 1, @clauses[at].number.level())
 }
 
 fn Outline.add_at(edit self, at: Size, level: Level) {
   require at <= @clauses.size
 
-  var rows = rows_of(@clauses)
-  rows.insert(at, Row { id: @next_id, level })
-  @clauses = numbered(rows)
+  if @is_adopted {
+    @clauses.insert(at, Clause { id: @next_id, number: @free_number(at, level) })
+  } else {
+    var rows = rows_of(@clauses)
+    rows.insert(at, Row { id: @next_id, level })
+    @clauses = numbered(rows)
+  }
+
   @next_id += 1
 }
 
-// Removes the clause at `at` and all that's under it.
+// Finds a number that fits at position `at` without disturbing its neighbors.
+fn Outline.free_number(self, at: Size, level: Level) -> Number {
+  require at <= @clauses.size
+  claim if succeeds { follows(number_before(@clauses, at), result) }
+  claim if succeeds and at < @clauses.size { follows(result, @clauses[at].number) }
+
+  if at == 0 and level != :section { fail Refusal.no_section }
+  previous = number_before(@clauses, at)
+  if @is_repealed(previous.with_part(level, number.absent)) { fail Refusal.repealed }
+
+  low = previous.part(level)
+  if @clauses.get(at) is some(next) {
+    if next.number.level().depth > level.depth { fail Refusal.cannot_split }
+    if next.number.level() == level {
+      return previous.with_part(level, number.between(low, next.number.part(level)))
+    }
+  }
+
+  previous.with_part(level, low.next_whole())
+}
+
+fn Outline.is_repealed(self, wanted: Number) -> Bool {
+  @find(wanted) is some(at) and @clauses[at].is_repealed
+}
+
+// Freezes the numbers.
+pub fn Outline.adopt(edit self) {
+  claim fails == @clauses.is_empty()
+  claim @clauses == old @clauses and (fails or @is_adopted)
+
+  if @clauses.is_empty() { fail Refusal.nothing_to_adopt }
+  @is_adopted = true
+}
+
+// Removes the clause at `at` and all that's under it. After adoption, they stay as repealed.
 pub fn Outline.remove(edit self, at: Size) {
   require at < @clauses.size
 
   end = @end_of(at)
+  if @is_adopted {
+    for each_at in at..end { @clauses[each_at].is_repealed = true }
+    return
+  }
+
   var rows = rows_of(@clauses)
   rows.remove_range(at, end)
   remaining = numbered(rows)
@@ -122,6 +200,7 @@ pub fn Outline.move(edit self, at: Size, place: Place) -> Size {
   require at < @clauses.size and place.from <= @clauses.size
   claim if succeeds { @clauses[result].id == (old @clauses)[at].id }
 
+  if @is_adopted { fail Refusal.cannot_move }
   end = @end_of(at)
   moved = at_level(@clauses[at..end], place.level)
   var others = copy @clauses

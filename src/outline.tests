@@ -77,3 +77,55 @@ test "a clause is found by its number" {
   for at, clause in outline.clauses { expect outline.find(clause.number) == at }
   expect outline.find(Number.read(each("4", "1(3)", "1A")) else panic("not a number")) is none
 }
+
+fn adopted(levels: Str) -> Outline {
+  var outline = draft(levels)
+  outline.adopt()
+  outline
+}
+
+test "after adoption, an insertion takes a letter" {
+  var outline = adopted("supps")
+  _ = outline.insert(Place { from: 1, level: :section })
+  _ = outline.insert(Place { from: 3, level: :paragraph })
+  _ = outline.insert(Place { from: 1, level: :subsection })
+  _ = outline.insert(Place { from: 0, level: :section })
+  expect outline.listing() == "i=A1 a=1 h=1(A1) b=1(1) c=1(1)(a) g=1(1)(aa) d=1(1)(b) f=1A e=2"
+}
+
+test "after the last adopted clause comes the next whole number" {
+  var outline = adopted("su")
+  _ = outline.insert(Place { from: 2, level: :subsection })
+  _ = outline.insert(Place { from: 3, level: :section })
+  expect outline.listing() == "a=1 b=1(1) c=1(2) d=2"
+}
+
+test "a repealed clause keeps its number from being used again" {
+  var outline = adopted("ssu")
+  outline.remove(1)
+  _ = outline.insert(Place { from: 1, level: :section })
+  _ = outline.insert(Place { from: 4, level: :section })
+  expect outline.listing() == "a=1 d=1A b=2 c=2(1) e=3"
+  expect outline.clauses.map(clause => clause.is_repealed) == [false, false, true, true, false]
+}
+
+test "nothing is added to a repealed clause" {
+  var outline = adopted("su")
+  outline.remove(0)
+  expect outline.insert(Place {
+    from: each(1, 2),
+    level: each(Level.subsection, :paragraph),
+  }) fails :repealed
+
+  expect outline.split(1) fails :repealed
+}
+
+test "a change that would renumber adopted clauses is refused" {
+  var outline = adopted("sus")
+  expect outline.move(2, Place { from: 0, level: :section }) fails :cannot_move
+  expect outline.split(0) fails :cannot_split
+  outline.split(1)
+  expect outline.listing() == "a=1 b=1(1) d=1(2) c=2"
+}
+
+test "an empty text can't be adopted" { expect adopted("") fails :nothing_to_adopt }
