@@ -1,0 +1,308 @@
+// Finds phrases such as "subsections 4(1) to (3)" in a clause's words, and works out which numbers
+// they mean. It doesn't know which clauses exist.
+import ./number { Level, Number }
+
+// `level` is what the word says of the clause, and `:section` fits any.
+pub table Noun          | word: Str     | level: Level {
+  section               | "section"     | :section
+  clause                | "clause"      | :section
+  subsection            | "subsection"  | :subsection
+  hyphenated_subsection | "sub-section" | :subsection
+  paragraph             | "paragraph"   | :paragraph
+}
+
+// How a phrase was worded, so that it can be written the same way with other numbers.
+pub data Manner {
+  noun: Noun,
+  is_plural: Bool,
+  is_capitalized: Bool,
+  // It leaves out the section, as "subsection (2)" does.
+  is_relative: Bool,
+}
+
+pub type Mention =
+  | one(Number)
+  // The text is what stands between the two, such as " to ".
+  | range(Number, Text, Number)
+  // Something that's meant as a number and can't be one, such as 4.2.
+  | unreadable(Text)
+  // A flag that this editor wrote, such as [4 deleted].
+  | flag(Text)
+
+// `joiner` is what stands before the mention, such as ", " or " and ".
+pub data Item { joiner: Text, mention: Mention }
+
+pub data Phrase { start: Size, end: Size, manner: Manner, items: List<Item> }
+
+// Finds the phrases that cite these bylaws, in the words of the clause that's numbered `here`.
+pub fn find_all(text: Str, here: Number) -> List<Phrase> {
+  var phrases = List<Phrase>(), at = 0
+  while at < text.size {
+    list = if can_start_phrase(text, at) { read_list(text, at) } else { none }
+    found = list else {
+      at += 1
+      continue
+    }
+
+    (owner, end) = read_owner(text, found, here)
+    if owner is some(base) {
+      phrases.push(Phrase { start: at, end, manner: found.manner, items: items_of(found, base) })
+    }
+
+    at = end
+  }
+
+  phrases
+}
+
+// Drops each backslash that keeps a noun or a number from being read as a reference.
+pub fn without_escapes(text: Str) -> Text {
+  var shown = ""
+  for at, piece in text.split('\\').list() {
+    is_escape = read_noun(piece, 0) is not none or read_label(piece, 0) is not none
+    if at > 0 and not is_escape { shown.add("\\") }
+    shown.add(piece)
+  }
+
+  shown
+}
+
+const digits = ascii_set("0123456789")
+const capitals = ascii_set_where(c => c is 'A'..='Z')
+const alphanumeric = ascii_set_where(c => c is 'a'..='z' | 'A'..='Z' | '0'..='9')
+const joiners = [", and ", ", or ", " and/or ", " and ", " or ", ", "]
+const range_words = [" to ", " through ", "-", "–", " - ", " – "]
+
+// A number before one of these is a quantity, as in "section 4 and 30 days' notice".
+const units = [
+  "hour", "day", "week", "month", "year", "clear", "business", "working", "calendar", "member",
+  "councillor", "councilor", "director", "person", "vote", "dollar", "percent", "per", "other",
+  "more",
+]
+
+fn can_start_phrase(text: Str, at: Size) -> Bool {
+  text[at].is_letter() and (at == 0 or not (alphanumeric.has(text[at - 1]) or text[at - 1] == '\\'))
+}
+
+// Returns the position after `word`, if that's what stands at `at`, in any case.
+fn after(text: Str, at: Size, word: Str) -> Size? {
+  found = try text.bytes.slice(at, at + word.size)
+  if found.equals_no_case_ascii(word) { at + word.size } else { none }
+}
+
+// Returns the first of `words` that stands at `at`.
+fn one_of(text: Str, at: Size, words: [Str]) -> Text? {
+  "{try words.first_where(word => after(text, at, word) is not none)}"
+}
+
+fn word_at(text: Str, at: Size) -> Str { text[at..text.skip(at, alphanumeric)] }
+
+// Reads a noun and the space after it. Returns whether it's plural too.
+fn read_noun(text: Str, at: Size) -> (Noun, Bool, Size)? {
+  for noun in Noun.all {
+    stem_end = after(text, at, noun.word) else continue
+    if after(text, stem_end, " ") is some(end) { return (noun, false, end) }
+    if after(text, stem_end, "s ") is some(end) { return (noun, true, end) }
+  }
+
+  none
+}
+
+// A number as it was typed. `parts` is none if it can't be read.
+data Label { text: Text, parts: Number?, end: Size }
+
+fn Label.is_relative(self) -> Bool { @text.starts_with("(") }
+
+fn read_label(text: Str, start: Size) -> Label? {
+  word = word_at(text, start)
+  is_number = word.skip(0, digits) > 0 or (word.size > 1 and word[word.skip(0, capitals)..] == "1")
+  if not (is_number or word.is_empty()) { return none }
+
+  var end = start + word.size
+  while end > start and text.get(end) == '.' and text.skip(end + 1, digits) > end + 1 {
+    end = text.skip(end + 1, alphanumeric)
+  }
+
+  loop {
+    end = bracket_end(text, end)
+      else (if end > start { spaced_bracket_end(text, end) } else { none })
+      else break
+  }
+
+  if end == start { return none }
+  typed = text[start..end].replace(" ", "")
+  parts = number.read_parts(typed) else number.read_parts(typed.upper_ascii())
+  Label { text: typed, parts, end }
+}
+
+fn bracket_end(text: Str, at: Size) -> Size? {
+  inside = try after(text, at, "(")
+  word = word_at(text, inside)
+  if word.is_empty() { none } else { after(text, inside + word.size, ")") }
+}
+
+// The bracket in "section 4 (2)" is part of the number, but not that in "section 4 (quorum)".
+fn spaced_bracket_end(text: Str, at: Size) -> Size? {
+  word = word_at(text, try after(text, at, " ("))
+  if word.size == 1 or (word.size == 2 and word[0].is_digit()) {
+    bracket_end(text, at + 1)
+  } else {
+    none
+  }
+}
+
+// One item of a list, as it was typed.
+type Typed = one(Label) | range(Label, Text, Label) | flag(Text)
+data Entry { joiner: Text, typed: Typed, end: Size }
+data TypedList { manner: Manner, entries: List<Entry>, end: Size }
+
+fn read_list(text: Str, start: Size) -> TypedList? {
+  (noun, is_plural, first_at) = try read_noun(text, start)
+  var entries = [try read_entry(text, first_at, "", is_plural)].list()
+  loop {
+    previous = entries[entries.size - 1]
+    joiner = one_of(text, previous.end, joiners) else break
+    entry = read_entry(text, previous.end + joiner.size, joiner, is_plural) else break
+    if not continues(previous.typed, entry.typed) { break }
+    if entry.typed is :one(label)
+        and (not is_plural or joiner == ", ")
+        and is_quantity(text, label) {
+      break
+    }
+
+    entries.push(entry)
+  }
+
+  // In "section 4, 10 copies" and "sections 4 and 5, 10 copies", the comma ends the list.
+  is_comma_list = is_plural and entries[1..].all(entry => entry.joiner == ", ")
+  while not is_comma_list and entries[entries.size - 1].joiner == ", " { entries.pop() }
+
+  is_relative = entries[0].typed is :one(label) | :range(label, _, _) and label.is_relative()
+  manner = Manner { noun, is_plural, is_capitalized: capitals.has(text[start]), is_relative }
+  TypedList { manner, end: entries[entries.size - 1].end, entries }
+}
+
+fn read_entry(text: Str, at: Size, joiner: Str, is_plural: Bool) -> Entry? {
+  if read_flag(text, at) is some(flag) {
+    return Entry { joiner, typed: :flag(flag), end: at + flag.size }
+  }
+
+  first = try read_label(text, at)
+  if one_of(text, first.end, range_words) is some(word)
+      and read_label(text, first.end + word.size) is some(last)
+      and can_follow(first, last)
+      and (is_plural or not is_quantity(text, last)) {
+    return Entry { joiner, end: last.end, typed: :range(first, word, last) }
+  }
+
+  Entry { joiner, end: first.end, typed: :one(first) }
+}
+
+fn read_flag(text: Str, at: Size) -> Str? {
+  _ = try after(text, at, "[")
+  flag = text[at..at + (try text[at..].find(']')) + 1]
+  if flag.ends_with(" deleted]") or flag.ends_with(" not found]") { flag } else { none }
+}
+
+fn continues(previous: Typed, next: Typed) -> Bool {
+  :one(before) | :range(_, _, before) = previous else return true
+  :one(label) | :range(label, _, _) = next else return true
+  can_follow(before, label)
+}
+
+// A short number replaces a part of the one before it, so the (b) in "section 4(2) and (b) the
+// mayor" isn't one.
+fn can_follow(before: Label, label: Label) -> Bool {
+  if not label.is_relative() { return true }
+  parts = label.parts else return false
+  earlier = before.parts else return true
+  level: Level = if parts.subsection == number.absent { :paragraph } else { :subsection }
+  earlier.part(level) != number.absent
+}
+
+fn is_quantity(text: Str, label: Label) -> Bool {
+  if label.text.skip(0, digits) < label.text.size { return false }
+  if text.get(label.end) == '%' { return true }
+  word = word_at(text, after(text, label.end, " ") else return false).lower_ascii()
+  units.has(word.trim_suffix("s"))
+}
+
+// Reads what follows a list, such as "of section 4" or "of the Fire Act". Returns the number that
+// the list's short numbers are relative to, or none if they aren't ours to follow, and the end of
+// what was read.
+fn read_owner(text: Str, list: TypedList, here: Number) -> (Number?, Size) {
+  at = after(text, list.end, " of ") else return (here, list.end)
+  if names_another_text(text, at) { return (none, list.end) }
+  if not list.manner.is_relative { return (here, list.end) }
+
+  if after(text, at, "this section") is some(end) { return (Number { section: here.section }, end) }
+  if after(text, at, "this subsection") is some(end) { return (here, end) }
+
+  outer = read_list(text, at) else return (here, list.end)
+
+  // "subsection (1) of sections 4 and 5" has no one owner, so only the sections are followed.
+  [Entry { typed: :one(Label { parts: some(parts), .. }), .. }] =
+    outer.entries else return (none, list.end)
+
+  // Each owner has to be above the last, which also keeps the recursion short.
+  if outer.manner.noun.level.depth >= list.manner.noun.level.depth and outer.manner.is_relative {
+    return (none, list.end)
+  }
+
+  (base, end) = read_owner(text, outer, here)
+  (base.map(found => completed(parts, found)), end)
+}
+
+// Whether the words after "of" are like "the Fire Act", "Schedule 1" or "that section".
+fn names_another_text(text: Str, at: Size) -> Bool {
+  if after(text, at, "that ") is not none { return true }
+  if read_noun(text, at) is not none { return false }
+  if one_of(text, at, ["this ", "these ", "the bylaw", "the by-law"]) is not none { return false }
+  first = text.get(after(text, at, "the ") else at) else return false
+  capitals.has(first) or first.is_digit()
+}
+
+// Fills in the parts that a short number leaves out.
+fn completed(parts: Number, base: Number) -> Number {
+  if parts.section != number.absent { return parts }
+  if parts.subsection != number.absent { return Number { ..parts, section: base.section } }
+  base.with_part(:paragraph, parts.paragraph)
+}
+
+// The first short number is relative to `owner`, and each later one to the number before it.
+fn items_of(list: TypedList, owner: Number) -> List<Item> {
+  var base = copy owner, items = List<Item>()
+  for entry in list.entries {
+    mention: Mention = match entry.typed {
+      :flag(flag) => :flag(flag)
+      :one(label) => if meaning(label, list.manner.noun, edit base) is some(meant) {
+        :one(meant)
+      } else {
+        :unreadable(label.text)
+      }
+      :range(from, word, to) => {
+        first = meaning(from, list.manner.noun, edit base)
+        last = meaning(to, list.manner.noun, edit base)
+        if (first, last) is (some(low), some(high)) {
+          :range(low, word, high)
+        } else {
+          :unreadable(from.text + word + to.text)
+        }
+      }
+    }
+
+    items.push(Item { joiner: entry.joiner, mention })
+  }
+
+  items
+}
+
+// Returns the number that a label means, which becomes the base for the next label.
+fn meaning(label: Label, noun: Noun, edit base: Number) -> Number? {
+  parts = try label.parts
+
+  // "subsection 2" could be section 2 or this section's (2), and a guess could be wrong.
+  if noun.level != :section and parts.level() == :section { return none }
+  base = completed(parts, base)
+  base
+}
