@@ -30,6 +30,10 @@ pub type Outline {
   claim is_in_order(@clauses)
   claim @clauses.all_distinct(clause => clause.id)
   claim every clause in @clauses { clause.id < @next_id }
+  // A deleted clause's id never comes back, so nothing that cited it can slide onto another.
+  claim every gone in @deleted {
+    gone.id < @next_id and @clauses.all(clause => clause.id != gone.id)
+  }
   claim every method { keeps_adopted_numbers(old self, self) }
 
 // Adoption is final, and from then on every clause stays, under the number that it has.
@@ -89,6 +93,30 @@ pub fn Outline.new() -> Outline { Outline {} }
 
 pub fn Outline.position(self, id: Id) -> Size? { @clauses.find_where(clause => clause.id == id) }
 
+// What has become of a clause that was cited.
+pub type Standing = in_force(Number) | repealed(Number) | deleted(Number)
+
+pub fn Outline.standing(self, id: Id) -> Standing {
+  claim every clause in @clauses {
+    if clause.id == id {
+      if clause.is_repealed {
+        result is :repealed(now) and now == clause.number
+      } else {
+        result is :in_force(now) and now == clause.number
+      }
+    }
+  }
+
+  claim (result is :deleted(_)) == @clauses.all(clause => clause.id != id)
+
+  if @clauses.first_where(clause => clause.id == id) is some(found) {
+    return if found.is_repealed { :repealed(found.number) } else { :in_force(found.number) }
+  }
+
+  gone = @deleted.first_where(clause => clause.id == id) else panic("ids come from the outline")
+  :deleted(gone.number)
+}
+
 // Returns the position of the clause that has this number now.
 pub fn Outline.find(self, wanted: Number) -> Size? {
   at = @clauses.partition_point(clause => clause.number.is_before(wanted))
@@ -100,6 +128,13 @@ pub fn Outline.end_of(self, at: Size) -> Size {
   require at < @clauses.size
 
   skip_deeper(@clauses, at + 1, @clauses[at].number.level())
+}
+
+pub fn Outline.next_sibling(self, at: Size) -> Size? {
+  require at < @clauses.size
+
+  end = @end_of(at)
+  if (try @clauses.get(end)).number.is_sibling_of(@clauses[at].number) { end } else { none }
 }
 
 fn skip_deeper(clauses: [Clause], from: Size, level: Level) -> Size {

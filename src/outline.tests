@@ -1,18 +1,4 @@
-// Builds a draft from a letter for each clause: s, u or p, for its level. The ids count from 0.
-fn draft(levels: Str) -> Outline {
-  var outline = Outline.new()
-  for from, letter in levels.bytes {
-    level: Level = match letter {
-      's' => :section
-      'u' => :subsection
-      else => :paragraph
-    }
-
-    _ = outline.insert(Place { from, level })
-  }
-
-  outline
-}
+import ./helpers { draft }
 
 // Lists each clause as its id, which is shown as a letter from a, and its number.
 fn Outline.listing(self) -> Text {

@@ -231,14 +231,17 @@ fn is_quantity(text: Str, label: Label) -> Bool {
 // the list's short numbers are relative to, or none if they aren't ours to follow, and the end of
 // what was read.
 fn read_owner(text: Str, list: TypedList, here: Number) -> (Number?, Size) {
-  at = after(text, list.end, " of ") else return (here, list.end)
+  at = after(text, list.end, " of ") else return (copy here, list.end)
   if names_another_text(text, at) { return (none, list.end) }
-  if not list.manner.is_relative { return (here, list.end) }
+  if not list.manner.is_relative { return (copy here, list.end) }
 
-  if after(text, at, "this section") is some(end) { return (Number { section: here.section }, end) }
-  if after(text, at, "this subsection") is some(end) { return (here, end) }
+  if after(text, at, "this section") is some(end) {
+    return (Number { section: copy here.section }, end)
+  }
 
-  outer = read_list(text, at) else return (here, list.end)
+  if after(text, at, "this subsection") is some(end) { return (copy here, end) }
+
+  outer = read_list(text, at) else return (copy here, list.end)
 
   // "subsection (1) of sections 4 and 5" has no one owner, so only the sections are followed.
   [Entry { typed: :one(Label { parts: some(parts), .. }), .. }] =
@@ -303,6 +306,7 @@ fn meaning(label: Label, noun: Noun, edit base: Number) -> Number? {
 
   // "subsection 2" could be section 2 or this section's (2), and a guess could be wrong.
   if noun.level != :section and parts.level() == :section { return none }
-  base = completed(parts, base)
-  base
+  meant = completed(parts, base)
+  base = copy meant
+  meant
 }

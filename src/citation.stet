@@ -1,0 +1,183 @@
+// A reference that's attached to its clauses. It holds their ids, so no renumbering can change what
+// it names, and its text is worked out from the numbers that they have now.
+import ./number { Number }
+import ./outline { Id, Outline, Standing }
+import ./phrase { Manner, Mention, Phrase }
+
+// A range is the set of clauses that it was attached to, and not whatever comes to lie between its
+// ends. `members` is sorted, and `through` is a word such as " to ".
+pub data Range { members: List<Id>, through: Text }
+
+// `unattached` holds a flag, such as [9 not found].
+pub type Target = clause(Id) | range(Range) | unattached(Text)
+
+pub data Part { joiner: Text, target: Target }
+
+// `typed` is the clerk's own wording, which is shown for as long as it means the same clauses.
+pub data Citation { manner: Manner, parts: List<Part>, typed: Text? = none }
+
+// Attaches a phrase in `text` to the clauses that have its numbers now.
+pub fn attach(text: Str, found: Phrase, outline: Outline) -> Citation {
+  parts =
+    found.items.map(item => Part { joiner: item.joiner, target: target_of(item.mention, outline) })
+  is_attached = parts.all(part => part.target is not :unattached(_))
+  Citation {
+    manner: found.manner,
+    parts,
+    typed: if is_attached { "{text[found.start..found.end]}" } else { none },
+  }
+}
+
+fn target_of(mention: Mention, outline: Outline) -> Target {
+  match mention {
+    :one(cited) => :clause(outline.clauses[outline.find(cited) else return not_found("{cited}")].id)
+    :range(first, through, last) => {
+      members = siblings(first, last, outline) else return not_found("{first}{through}{last}")
+      :range(Range { members: members.sorted(), through })
+    }
+    :unreadable(typed) => not_found(typed)
+    :flag(flag) => :unattached(flag)
+  }
+}
+
+fn not_found(label: Str) -> Target { :unattached("[{label} not found]") }
+
+// Returns the clauses from `first` to `last`, if that's a later sibling.
+fn siblings(first: Number, last: Number, outline: Outline) -> List<Id>? {
+  if not (first.is_sibling_of(last) and first.is_before(last)) { return none }
+  family = outline.clauses[try outline.find(first)..(try outline.find(last)) + 1]
+  family.filter_map(clause => if clause.number.is_sibling_of(first) { clause.id } else { none })
+}
+
+pub fn Target.ids(self) -> List<Id> {
+  match self {
+    :clause(id) => [id]
+    :range(range) => range.members
+    :unattached(_) => []
+  }
+}
+
+// Writes the reference as it has to read in the clause that's numbered `here`.
+pub fn Citation.text(self, here: Number, outline: Outline) -> Text {
+  if @typed is some(typed)
+      and phrase.find_all(typed, here) is [found]
+      and attach(typed, found, outline).parts == @parts {
+    return typed
+  }
+
+  var listed = List<(Text, Span)>()
+  for at, part in @parts {
+    spans = spans_of(part.target, outline)
+    for index, span in spans {
+      is_last = at == @parts.size - 1 and index == spans.size - 1
+      listed.push((if index == 0 { part.joiner } else if is_last { " and " } else { ", " }, span))
+    }
+  }
+
+  written(listed, @manner, here)
+}
+
+// One item of a written list. A range that has gaps in it takes several.
+type Span = one(Number) | range(Number, Text, Number) | flag(Text)
+
+fn spans_of(target: Target, outline: Outline) -> List<Span> {
+  match target {
+    :clause(id) => [span_of(outline.standing(id))]
+    :range(range) => range_spans(range, outline)
+    :unattached(flag) => [:flag(flag)]
+  }
+}
+
+fn span_of(standing: Standing) -> Span {
+  match standing {
+    :in_force(now) | :repealed(now) => :one(now)
+    :deleted(last) => :flag(deleted_flag(last))
+  }
+}
+
+pub fn deleted_flag(last: Number) -> Text { "[{last} deleted]" }
+
+// Groups a range's members into unbroken runs of siblings, followed by a flag for each deleted one.
+fn range_spans(range: Range, outline: Outline) -> List<Span> {
+  var positions = List<Size>(), flags = List<Span>()
+  for id in range.members {
+    if outline.position(id) is some(at) {
+      positions.push(at)
+    } else {
+      flags.push(span_of(outline.standing(id)))
+    }
+  }
+
+  var runs = List<(Size, Size)>()
+  for at in positions.sorted() {
+    if edit runs.last() is some(run) and outline.next_sibling(run.1) == at {
+      run.1 = at
+    } else {
+      runs.push((at, at))
+    }
+  }
+
+  spans: List<Span> = runs.map(((first, last)) => {
+    low = outline.clauses[first].number
+    if first == last { :one(low) } else { :range(low, range.through, outline.clauses[last].number) }
+  })
+
+  spans + flags
+}
+
+fn written(listed: [(Text, Span)], manner: Manner, here: Number) -> Text {
+  var labels = "", previous: Number? = none, cited = List<Number>()
+  for (joiner, span) in listed {
+    labels.add(joiner)
+    match span {
+      :flag(flag) => {
+        labels.add(flag)
+        previous = none
+      }
+      :one(first) | :range(first, _, _) => {
+        is_short = labels.is_empty() and manner.is_relative
+        labels.add(
+          if is_short { relative_label(first, here) } else { label_after(previous, first) }
+        )
+        cited.push(first)
+        previous = first
+      }
+    }
+
+    if span is :range(first, through, last) { labels.add(through + label_after(first, last)) }
+  }
+
+  "{noun_for(cited, manner)} {labels}"
+}
+
+// Leaves out the parts that `cited` shares with the clause that cites it.
+fn relative_label(cited: Number, here: Number) -> Text {
+  if cited.section != here.section or cited.level() == :section { return "{cited}" }
+  if cited.level() == :paragraph and cited.subsection == here.subsection {
+    return cited.text_from(:paragraph)
+  }
+
+  // Under a subsection, a bare (a) would mean that subsection's, and not the section's own.
+  if cited.subsection == number.absent { "{cited}" } else { cited.text_from(:subsection) }
+}
+
+// Writes the (3) of "4(1) and (3)".
+fn label_after(previous: Number?, cited: Number) -> Text {
+  if previous is some(before) and before.is_sibling_of(cited) {
+    cited.part_text(cited.level())
+  } else {
+    "{cited}"
+  }
+}
+
+// Keeps the clerk's noun unless a clause has moved to a level that it doesn't fit.
+fn noun_for(cited: [Number], manner: Manner) -> Text {
+  var word = "{manner.noun.word}"
+  if not cited.all(each => each.part(manner.noun.level) != number.absent) {
+    level = cited[0].level()
+    word = if cited.all(each => each.level() == level) { level.noun } else { "section" }
+  }
+
+  initial = if manner.is_capitalized { word[..1].upper_ascii() } else { "{word[..1]}" }
+  "{initial}{word[1..]}{if manner.is_plural { "s" } else { "" }}"
+}
