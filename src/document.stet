@@ -1,4 +1,5 @@
 // The bylaws: an outline, and the words of each clause in it.
+import ./citation { Range }
 import ./outline { Id, Outline, Place, keeps_adopted_numbers }
 import ./wording { Wording }
 
@@ -85,4 +86,60 @@ pub fn Document.adopt(edit self) {
   claim identical(@wordings, old @wordings)
 
   @outline.adopt()
+}
+
+// Asks whether a cited range should take in `newcomer`. The range is in the clause at position
+// `citing`, and `piece` and `part` say where in its words.
+pub data Question { citing: Size, piece: Size, part: Size, newcomer: Id }
+
+// Asks about each range that the clause at `at` has been put inside.
+pub fn Document.questions_after_placing(self, at: Size) -> List<Question> {
+  before = @outline.previous_sibling(at) else return []
+  after = @outline.next_sibling(at) else return []
+  @questions(at, [@outline.clauses[before].id, @outline.clauses[after].id])
+}
+
+// Asks about each range that has the clause at `at`, which has just been split. That includes one
+// which ends there, since the words of the second half were in it.
+pub fn Document.questions_after_splitting(self, at: Size) -> List<Question> {
+  @questions(at + 1, [@outline.clauses[at].id])
+}
+
+// Finds the ranges that have all of `neighbors`, but not the clause at `at`.
+fn Document.questions(self, at: Size, neighbors: [Id]) -> List<Question> {
+  newcomer = @outline.clauses[at].id
+  var questions = List<Question>()
+  for citing, clause in @outline.clauses {
+    if clause.is_repealed { continue }
+    for piece, each_piece in @wording(citing).pieces {
+      :citation(cited) = each_piece else continue
+      for part, each_part in cited.parts {
+        :range(Range { members, .. }) = each_part.target else continue
+        if neighbors.all(id => members.has(id)) and not members.has(newcomer) {
+          questions.push(Question { citing, piece, part, newcomer })
+        }
+      }
+    }
+  }
+
+  questions
+}
+
+// Answers a question with yes. A no needs nothing done, since a range keeps to its members.
+pub fn Document.include(edit self, question: Question) {
+  claim identical(@outline, old @outline)
+
+  var words = copy @wording(question.citing).value
+  :citation(cited) = edit words.pieces[question.piece] else panic("a question is about a citation")
+  :range(range) = edit cited.parts[question.part].target else panic("a question is about a range")
+  range.members.push_unique(question.newcomer)
+  range.members.sort()
+  @wordings[@outline.clauses[question.citing].id] = Frozen.of(words)
+}
+
+// Writes the reference that a question is about, as it reads now.
+pub fn Document.citation_text(self, question: Question) -> Text {
+  words = @wording(question.citing)
+  :citation(cited) = words.pieces[question.piece] else panic("a question is about a citation")
+  cited.text(@outline.clauses[question.citing].number, @outline)
 }

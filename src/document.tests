@@ -49,3 +49,57 @@ test "a repealed clause can't be reworded" {
   text.remove(0)
   expect text.reword(0, "New") fails :repealed
 }
+
+fn with_range() -> Document {
+  bylaws(["s See sections 3 to 5.", "s Two", "s Three", "s Four", "s Five", "s Six"])
+}
+
+test "a range takes in an insertion only after a yes" {
+  var text = with_range()
+  [question] = text.questions_after_placing(text.insert(Place { from: 4, level: :section }))
+    else panic("it should ask once")
+  expect text.citation_text(question) == "sections 3 to 4 and 6"
+  text.include(question)
+  expect text.editable(0) == "See sections 3 to 6."
+}
+
+test "after adoption, a no leaves the new number out, and a yes leaves the words alone" {
+  var text = with_range()
+  text.adopt()
+  questions = text.questions_after_placing(text.insert(Place { from: 3, level: :section }))
+  expect text.editable(0) == "See sections 3 and 4 to 5."
+  text.include(questions[0])
+  expect text.editable(0) == "See sections 3 to 5."
+}
+
+test "nothing is asked about a clause beside a range, or under one of its members" {
+  var text = with_range()
+  place = each(
+    Place { from: 2, level: :section },
+    Place { from: 5, level: :section },
+    Place { from: 4, level: :subsection },
+  )
+  expect text.questions_after_placing(text.insert(place)).is_empty()
+}
+
+test "a clause that's moved into a range is asked about, unless it's a member" {
+  var text = with_range()
+  expect text.questions_after_placing(text.move(2, Place { from: 4, level: :section })).is_empty()
+  expect text.questions_after_placing(text.move(5, Place { from: 4, level: :section })).size == 1
+}
+
+test "splitting any member of a range asks about the second half" {
+  var text = with_range()
+  at = each(1..6)
+  text.split(at, "One.", "Other.")
+  expect text.questions_after_splitting(at).size == if 2 <= at <= 4 { 1 } else { 0 }
+}
+
+test "each range is asked about, but not a list or a repealed clause's range" {
+  var text =
+    bylaws(["s sections 1 to 2", "s sections 1 and 2", "s sections 1 to 3", "s clauses 1-4"])
+  text.adopt()
+  text.remove(2)
+  questions = text.questions_after_placing(text.insert(Place { from: 1, level: :section }))
+  expect questions.map(question => question.citing) == [0, 4]
+}

@@ -130,6 +130,12 @@ pub fn Outline.end_of(self, at: Size) -> Size {
   skip_deeper(@clauses, at + 1, @clauses[at].number.level())
 }
 
+pub fn Outline.previous_sibling(self, at: Size) -> Size? {
+  require at < @clauses.size
+
+  @clauses[..at].find_last_where(clause => clause.number.is_sibling_of(@clauses[at].number))
+}
+
 pub fn Outline.next_sibling(self, at: Size) -> Size? {
   require at < @clauses.size
 
