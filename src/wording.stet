@@ -1,7 +1,7 @@
 // A clause's words, with the references in them attached.
 import ./citation { Citation }
 import ./number { Number }
-import ./outline { Outline }
+import ./outline { Id, Outline }
 import ./phrase
 
 pub type Piece = words(Text) | citation(Citation)
@@ -51,4 +51,11 @@ pub fn Wording.editable(self, here: Number, outline: Outline) -> Text {
       :citation(cited) => cited.text(here, outline)
     })
     .join("")
+}
+
+pub fn Wording.cited_ids(self) -> List<Id> {
+  @pieces.flat_map(piece => match piece {
+    :words(_) => []
+    :citation(cited) => cited.parts.flat_map(part => part.target.ids())
+  })
 }

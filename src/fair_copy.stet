@@ -1,0 +1,145 @@
+// The bylaws as a reader sees them: each clause with its references written out and flagged, and
+// which clauses refer to which. The screen and the exports are both made from this.
+import ./citation { Citation }
+import ./document { Document }
+import ./number { Number }
+import ./outline { Id, Outline, Standing }
+import ./phrase
+
+pub type Kind = words | reference | flagged | repeal_marker
+
+pub data Segment { text: Text, kind: Kind }
+
+// `cites` has a label for each clause that this one refers to, such as 4(2) or [5 deleted].
+pub data Line {
+  number: Number,
+  segments: List<Segment> = [],
+  cites: List<Segment> = [],
+  cited_by: List<Number> = [],
+}
+
+pub fn Line.is_flagged(self) -> Bool { @cites.any(label => label.kind == :flagged) }
+
+// The clause's own part of its number, as it stands in the margin.
+pub fn Line.label(self) -> Text {
+  level = @number.level()
+  if level == :section { "{@number}." } else { @number.part_text(level) }
+}
+
+// A paragraph that's directly under a section is indented as a subsection would be.
+pub fn Line.depth(self) -> Size {
+  [@number.subsection, @number.paragraph].count(part => part != number.absent)
+}
+
+pub fn Line.cites_text(self) -> Text { @cites.map(label => label.text).join(", ") }
+
+pub fn Line.cited_by_text(self) -> Text { @cited_by.map(citing => "{citing}").join(", ") }
+
+// Returns a line for each clause in the outline.
+pub fn lines_of(document: Document) -> List<Line> {
+  var lines = List.filled_by(document.outline.clauses.size, at => line_of(document, at))
+  for at, clause in document.outline.clauses {
+    if clause.is_repealed { continue }
+    for id in document.wording(at).cited_ids() {
+      edit cited_by = lines[document.outline.position(id) else continue].cited_by
+      if cited_by.last() != clause.number { cited_by.push(clause.number) }
+    }
+  }
+
+  lines
+}
+
+fn line_of(document: Document, at: Size) -> Line {
+  outline = document.outline
+  here = outline.clauses[at].number
+  if outline.clauses[at].is_repealed {
+    return Line { number: here, segments: [Segment { text: "[Repealed]", kind: :repeal_marker }] }
+  }
+
+  var segments = List<Segment>(), cites = Set<Segment>()
+  for piece in document.wording(at).pieces {
+    match piece {
+      :words(words) => segments.push(Segment { text: phrase.without_escapes(words), kind: :words })
+      :citation(cited) => {
+        labels = labels_of(cited, outline)
+        kind: Kind = if labels.any(label => label.kind == :flagged) { :flagged } else { :reference }
+        segments.push(Segment {
+          text: cited.text(here, outline) + repeal_note(cited, outline),
+          kind,
+        })
+
+        cites.extend(labels)
+      }
+    }
+  }
+
+  Line { number: here, segments, cites: cites.keys() }
+}
+
+fn labels_of(cited: Citation, outline: Outline) -> List<Segment> {
+  cited.parts.flat_map(part => {
+    if part.target is :unattached(flag) { return [Segment { text: flag, kind: :flagged }] }
+    in_reading_order(part.target.ids(), outline).map(standing => match standing {
+      :in_force(now) => Segment { text: "{now}", kind: :reference }
+      :repealed(now) => Segment { text: "{now} [repealed]", kind: :flagged }
+      :deleted(last) => Segment { text: citation.deleted_flag(last), kind: :flagged }
+    })
+  })
+}
+
+// A repealed clause still has its number, so the flag goes after the reference.
+fn repeal_note(cited: Citation, outline: Outline) -> Text {
+  standings = cited.parts.flat_map(part => in_reading_order(part.target.ids(), outline))
+  repealed =
+    standings.filter_map(standing => if standing is :repealed(now) { "{now}" } else { none })
+  if repealed.is_empty() { return "" }
+  if standings.size == 1 and cited.parts.size == 1 {
+    " [repealed]"
+  } else {
+    " [{repealed.join(", ")} repealed]"
+  }
+}
+
+// Deleted clauses come last.
+fn in_reading_order(ids: [Id], outline: Outline) -> List<Standing> {
+  ids
+    .sorted_by(id => outline.position(id) else outline.clauses.size)
+    .map(id => outline.standing(id))
+}
+
+// Each clause is on one line, so that a word processor can wrap it.
+pub fn numbered_text(lines: [Line]) -> Text {
+  var text = ""
+  for at, line in lines {
+    if at > 0 and line.depth() == 0 { text.add("\n") }
+    words = line.segments.map(segment => segment.text).join("")
+    text.add("{"    ".repeat(line.depth())}{line.label()} {words}\n")
+  }
+
+  text
+}
+
+pub fn reference_list(lines: [Line]) -> Text {
+  made = lines.filter_map(line => if line.cites.is_empty() {
+    none
+  } else {
+    "{line.number} refers to {line.cites_text()}"
+  })
+
+  received = lines.filter_map(line => if line.cited_by.is_empty() {
+    none
+  } else {
+    "{line.number} is cited by {line.cited_by_text()}"
+  })
+
+  flagged = lines.filter_map(line => if line.is_flagged() { "{line.number}" } else { none })
+  [
+    headed("References made", made),
+    headed("References received", received),
+    headed("Clauses with a flagged reference", flagged),
+  ].join("\n")
+}
+
+fn headed(heading: Str, rows: [Text]) -> Text {
+  "{heading}\n  {if rows.is_empty() { "None" } else { rows.join("\n  ") }}\n"
+}
