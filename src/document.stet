@@ -105,7 +105,7 @@ pub fn Document.questions_after_splitting(self, at: Size) -> List<Question> {
   @questions(at + 1, [@outline.clauses[at].id])
 }
 
-// Finds the ranges that have all of `neighbors`, but not the clause at `at`.
+// Finds the ranges that have all of `neighbors`, in references that don't name the clause at `at`.
 fn Document.questions(self, at: Size, neighbors: [Id]) -> List<Question> {
   newcomer = @outline.clauses[at].id
   var questions = List<Question>()
@@ -113,9 +113,10 @@ fn Document.questions(self, at: Size, neighbors: [Id]) -> List<Question> {
     if clause.is_repealed { continue }
     for piece, each_piece in @wording(citing).pieces {
       :citation(cited) = each_piece else continue
+      if cited.parts.any(part => part.target.ids().has(newcomer)) { continue }
       for part, each_part in cited.parts {
         :range(Range { members, .. }) = each_part.target else continue
-        if neighbors.all(id => members.has(id)) and not members.has(newcomer) {
+        if neighbors.all(id => members.has(id)) {
           questions.push(Question { citing, piece, part, newcomer })
         }
       }

@@ -103,3 +103,9 @@ test "each range is asked about, but not a list or a repealed clause's range" {
   questions = text.questions_after_placing(text.insert(Place { from: 1, level: :section }))
   expect questions.map(question => question.citing) == [0, 4]
 }
+
+test "nothing is asked about a clause that the same reference already names" {
+  var text = bylaws(["s See sections 2 and 3 to 4.", "s Two", "s Three", "s Four"])
+  expect text.questions_after_placing(text.move(1, Place { from: 3, level: :section })).is_empty()
+  expect text.editable(0) == "See sections 3 and 2 and 4."
+}
