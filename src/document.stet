@@ -1,12 +1,8 @@
 // The bylaws: an outline, and the words of each clause in it.
 import ./citation { Range }
 import ./outline { Id, Outline, Place, keeps_adopted_numbers }
+import ./refusal { Refusal }
 import ./wording { Wording }
-
-pub table Refusal  | message: Str {
-  blank            | "A clause needs some words."
-  inside_reference | "The cursor is inside a reference."
-}
 
 // The wordings are shared between copies, of which undo keeps many.
 pub type Document {
@@ -63,7 +59,7 @@ pub fn Document.split(edit self, at: Size, before: Str, after: Str) {
 }
 
 fn Document.read(self, at: Size, typed: Str) -> Frozen<Wording> {
-  if @outline.clauses[at].is_repealed { fail outline.Refusal.repealed }
+  if @outline.clauses[at].is_repealed { fail Refusal.repealed }
   words = wording.read(typed, @outline.clauses[at].number, @outline)
   if words.pieces.is_empty() { fail Refusal.blank }
   Frozen.of(words)

@@ -1,5 +1,6 @@
 // Which clauses there are, in what order and under which numbers. It holds none of their words.
 import ./number { Level, Number }
+import ./refusal { Refusal }
 
 // A clause keeps its id for life, whatever happens to its number.
 pub type Id = Size
@@ -9,15 +10,6 @@ pub data Clause { id: Id, number: Number, is_repealed: Bool = false }
 // Where a clause is to go: at `level`, in the first spot at or after position `from` that doesn't
 // part another clause from those under it.
 pub data Place { from: Size, level: Level }
-
-pub table Refusal  | message: Str {
-  no_section       | "The text has to begin with a section."
-  too_deep         | "The clauses under it would have to go below a paragraph."
-  cannot_move      | "Adopted numbers can't change. Repeal the clause, and add its words at the new place."
-  cannot_split     | "Splitting it would change the adopted numbers of the clauses under it."
-  repealed         | "That clause has been repealed."
-  nothing_to_adopt | "There's nothing to adopt yet."
-}
 
 // The clauses are in reading order, so those under a clause come straight after it.
 pub type Outline {

@@ -1,0 +1,12 @@
+// Why a change wasn't made, in the words that the clerk sees.
+
+pub table Refusal  | message: Str {
+  no_section       | "The text has to begin with a section."
+  too_deep         | "The clauses under it would have to go below a paragraph."
+  cannot_move      | "Adopted numbers can't change. Repeal the clause, and add its words at the new place."
+  cannot_split     | "Splitting it would change the adopted numbers of the clauses under it."
+  repealed         | "That clause has been repealed."
+  nothing_to_adopt | "There's nothing to adopt yet."
+  blank            | "A clause needs some words."
+  inside_reference | "The cursor is inside a reference."
+}
