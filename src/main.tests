@@ -10,13 +10,13 @@ with Env = FakeEnv.new(),
   Stdout, Console = FakeStdout.new(),
   Terminal = FakeTerminal.new()
 
-test "Esc quits, and the terminal is put back" {
+test "q quits, and the terminal is put back" {
   // If the key were lost, the program would rightly keep running.
   run_as_written()
-  Stdin.after(1s, "Name\r")
-  Stdin.after(2s, "\x1b")
+  Stdin.after(1s, "sName\r")
+  Stdin.after(2s, "q")
   expect main() == 0 and Terminal.mode is :normal
-  expect Stdout.out.contains("1. Name")
+  expect Stdout.out.contains("Name")
 }
 
 test "Ctrl-C isn't a success" {

@@ -1,13 +1,161 @@
 // What the screen shows, and what each key does.
 import extra/term_ui as ui
-import ./app { App }
+import extra/tui { Run, Style }
+import ./app { App, Typing }
+import ./citation
+import ./fair_copy { Kind, Line, Segment }
+import ./number { Level }
+import ./outline { Outline }
+import ./phrase
+import ./refusal { Refusal }
+
+table style_of(kind: Kind) -> Style {
+  :words         => Style {}
+  :reference     => Style { color: :cyan, underline: true }
+  :flagged       => Style { color: :red, bold: true }
+  :repeal_marker => Style { dim: true, italic: true }
+}
+
+table key_for(level: Level) -> Char {
+  :section    => 's'
+  :subsection => 'u'
+  :paragraph  => 'p'
+}
+
+const muted = Style { dim: true }
 
 pub fn show(edit app: App) {
-  ui.panel("Bylaws", height: :fill, () => {
-    for at, section in app.sections { ui.text("{at + 1}. {section}") }
+  // A notice stays until the next key.
+  ui.intercept_keys(_ => {
+    app.clear_notice()
+    false
   })
 
-  if ui.text_input("section", edit app.typed) { app.add_section() }
-  if ui.is_pressed(:escape, help: "quit") { ui.quit() }
+  header(app)
+  clauses(edit app)
+  match copy app.mode {
+    :browsing => browsing(edit app)
+    :typing(typing) => typing_panel(edit app, typing)
+  }
+
+  notice_line(app)
   ui.key_help()
+}
+
+// Makes a change, or says why it was refused.
+fn attempt(edit app: App, change: fn(edit App) fails Refusal) {
+  change(edit app) catch refused { app.warn(refused.message) }
+}
+
+fn header(app: App) {
+  flagged = app.lines.count(line => line.is_flagged())
+  ui.row(gap: 2, padding: (1, 0), style: Style { reverse: true }, () => {
+    ui.label("Bylaws", style: Style { bold: true })
+    ui.spacer()
+    if flagged > 0 {
+      ui.label("{flagged.with_noun("clause", "clauses")} flagged", style: style_of(:flagged))
+    }
+  })
+}
+
+// The list never takes the focus, so that the clerk can scroll it to look up a number while typing.
+fn clauses(edit app: App) {
+  if app.lines.is_empty() {
+    return ui.column(
+      height: :fill,
+      padding: (2, 1),
+      () => ui.text("Press s to write the first section."),
+    )
+  }
+
+  selected = ui.list("clauses", app.lines.size, app.selected, takes_focus: false, at => {
+    clause_row(app.lines[at], if at == app.selected { "›" } else { "" })
+  })
+
+  app.select(selected)
+}
+
+fn clause_row(line: Line, mark: Str) {
+  label = line.label()
+  ui.row(() => {
+    ui.label(mark, width: :fixed(2 + 5 * line.depth()))
+    ui.label(label, style: Style { bold: true }, width: :fixed(max(label.size + 1, 5)))
+    ui.styled_text(line.segments.map(run_of), width: :fill)
+  })
+}
+
+fn run_of(segment: Segment) -> Run { Run { text: segment.text, style: style_of(segment.kind) } }
+
+fn browsing(edit app: App) {
+  for level in Level.all {
+    if ui.is_pressed(:char(key_for(level)), help: level.noun) {
+      attempt(edit app, (edit it) => it.start_adding(it.below(level)))
+    }
+  }
+
+  if not app.lines.is_empty() {
+    links_panel(app.lines[app.selected])
+    selected_clause_keys(edit app)
+  }
+
+  if ui.is_pressed(:char('q'), help: "quit") { ui.quit() }
+}
+
+fn selected_clause_keys(edit app: App) {
+  if ui.is_pressed(:char('i'), help: "insert above") {
+    attempt(edit app, (edit it) => it.start_adding(it.above()))
+  }
+
+  if ui.is_pressed(:enter, help: "edit") { attempt(edit app, (edit it) => it.start_editing()) }
+}
+
+fn links_panel(line: Line) {
+  ui.panel(name_of(line), padding: (1, 0), () => {
+    ui.styled_text(
+      [Run { text: "Refers to  ", style: muted }, Run { text: line.cites_text() }],
+      wraps: false,
+    )
+    ui.styled_text(
+      [Run { text: "Cited by   ", style: muted }, Run { text: line.cited_by_text() }],
+      wraps: false,
+    )
+  })
+}
+
+fn name_of(line: Line) -> Text { "{line.number.level().noun} {line.number}" }
+
+fn typing_panel(edit app: App, typing: Typing) {
+  var is_done = false
+  title = "{if typing.place is none { "Editing" } else { "New" }} {name_of(app.lines[typing.at])}"
+  shown = app.shown
+  ui.panel(title, padding: (1, 0), () => app.use_editor((edit editor) => {
+    is_done = ui.command_input(
+      "words",
+      edit editor,
+      placeholder: "Type its words, and press Enter.",
+      max_rows: 8,
+      highlight: (before, after) => highlights("{before}{after}", shown.outline, typing.at),
+    )
+  }))
+
+  if is_done { attempt(edit app, (edit it) => it.finish_typing(typing)) }
+  if ui.is_pressed(:escape, help: "cancel") { app.cancel() }
+}
+
+// Shows what's being taken as a reference while it's typed.
+fn highlights(text: Str, outline: Outline, at: Size) -> List<tui.StyledRange> {
+  phrase.find_all(text, outline.clauses[at].number).map(found => {
+    kind: Kind = if citation.attach(text, found, outline).typed is none {
+      :flagged
+    } else {
+      :reference
+    }
+
+    tui.StyledRange { start: found.start, end: found.end, style: style_of(kind) }
+  })
+}
+
+fn notice_line(app: App) {
+  notice = app.notice else return ui.label("")
+  ui.text(notice.text, style: Style { color: if notice.is_warning { :yellow } else { :green } })
 }
