@@ -1,15 +1,24 @@
 // The editor's state, and what the clerk can do to it. This module draws nothing.
 import extra/tui
-import ./document { Document }
+import ./document { Document, Question }
 import ./fair_copy { Line }
-import ./number { Level }
+import ./number { Level, Number }
 import ./outline { Place, keeps_adopted_numbers }
 import ./refusal { Refusal }
 
 // The clause whose words are in the editor. `place` is where it was inserted, if it's new.
 pub data Typing { at: Size, place: Place? = none }
 
-pub type Mode = browsing | typing(Typing)
+// The questions that a change is waiting on. `typing` is what to go back to if it's called off.
+pub data Asking { questions: List<Question>, typing: Typing? } where not questions.is_empty()
+
+pub type Mode =
+  | browsing
+  | typing(Typing)
+  // The clause at this position has been picked up, and the selection says where it's to go.
+  | moving(Size)
+  | asking(Asking)
+  | confirming_removal
 
 pub data Notice { text: Text, is_warning: Bool = false }
 
@@ -74,16 +83,94 @@ pub fn App.finish_typing(edit self, typing: Typing) {
 
   var next = copy @shown.value
   next.reword(typing.at, typed)
+  questions = if typing.place is none { [] } else { next.questions_after_placing(typing.at) }
   @show(Frozen.of(next), typing.at)
+  @ask(questions, typing)
+}
+
+// Splits the clause that's being edited, at the cursor.
+pub fn App.split(edit self, typing: Typing) {
+  var next = copy @shown.value
+  next.split(typing.at, @editor.before_cursor, @editor.after_cursor)
+  @show(Frozen.of(next), typing.at + 1)
+
+  first = @lines[typing.at]
+  if not first.cited_by.is_empty() {
+    @tell("References to {first.number} stay with the first half.")
+  }
+
+  @ask(@shown.questions_after_splitting(typing.at), typing)
+}
+
+pub fn App.start_moving(edit self) {
+  if @shown.outline.is_adopted { fail Refusal.cannot_move }
+  @mode = :moving(@selected)
+}
+
+pub fn App.finish_moving(edit self, at: Size, place: Place) {
+  var next = copy @document.value
+  to = next.move(at, place)
+  @show(Frozen.of(next), to)
+  @ask(@shown.questions_after_placing(to), none)
+}
+
+// A change is finished only when every question about it has been answered.
+fn App.ask(edit self, questions: [Question], typing: Typing?) {
+  if questions.is_empty() { @commit() } else { @mode = :asking(Asking { questions, typing }) }
+}
+
+pub fn App.answer(edit self, asking: Asking, is_included: Bool) {
+  if is_included {
+    var next = copy @shown.value
+    next.include(asking.questions[0])
+    @show(Frozen.of(next), @selected)
+  }
+
+  @ask(asking.questions[1..], asking.typing)
+}
+
+// Calls off the change, but keeps what was typed for it.
+pub fn App.stop_asking(edit self, asking: Asking) {
+  typing = asking.typing else return @cancel()
+  var next = copy @document.value
+  if typing.place is some(place) { _ = next.insert(place) }
+  @show(Frozen.of(next), typing.at)
+  @mode = :typing(typing)
+}
+
+pub fn App.start_removing(edit self) {
+  if @shown.outline.clauses[@selected].is_repealed { fail Refusal.repealed }
+  @mode = :confirming_removal
+}
+
+// The other clauses that refer to the selected one, or to one under it.
+pub fn App.dependents(self) -> List<Number> {
+  family = @lines[@selected..@shown.outline.end_of(@selected)]
+  citing = Set.of(family.flat_map(line => line.cited_by))
+    .difference(Set.of(family.map(line => line.number)))
+  @lines.filter_map(line => if citing.has(line.number) { line.number } else { none })
+}
+
+pub fn App.finish_removing(edit self) {
+  var next = copy @document.value
+  next.remove(@selected)
+  @show(Frozen.of(next), @selected)
   @commit()
+}
+
+pub fn App.select_next_flagged(edit self) {
+  below = @lines[@selected + 1..]
+    .find_where(line => line.is_flagged())
+    .map(offset => @selected + 1 + offset)
+  @selected = below else @lines.find_where(line => line.is_flagged()) else return
 }
 
 // Drops the change that's under way.
 pub fn App.cancel(edit self) {
   selected = match @mode {
-    :typing(Typing { at, place: none }) => at
+    :typing(Typing { at, place: none }) | :moving(at) => at
     :typing(Typing { place: some(place), .. }) => max(place.from - 1, 0)
-    :browsing => @selected
+    :browsing | :asking(_) | :confirming_removal => @selected
   }
 
   @show(@document, selected)

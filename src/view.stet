@@ -1,11 +1,11 @@
 // What the screen shows, and what each key does.
 import extra/term_ui as ui
 import extra/tui { Run, Style }
-import ./app { App, Typing }
+import ./app { App, Asking, Typing }
 import ./citation
 import ./fair_copy { Kind, Line, Segment }
 import ./number { Level }
-import ./outline { Outline }
+import ./outline { Outline, Place }
 import ./phrase
 import ./refusal { Refusal }
 
@@ -36,10 +36,13 @@ pub fn show(edit app: App) {
   match copy app.mode {
     :browsing => browsing(edit app)
     :typing(typing) => typing_panel(edit app, typing)
+    :moving(at) => moving_panel(edit app, at)
+    :asking(asking) => range_dialog(edit app, asking)
+    :confirming_removal => removal_dialog(edit app)
   }
 
   notice_line(app)
-  ui.key_help()
+  if app.mode is :browsing | :typing(_) | :moving(_) { ui.key_help() }
 }
 
 // Makes a change, or says why it was refused.
@@ -68,8 +71,15 @@ fn clauses(edit app: App) {
     )
   }
 
+  (first_moving, end_moving) = if app.mode is :moving(at) {
+    (at, app.shown.outline.end_of(at))
+  } else {
+    (0, 0)
+  }
+
   selected = ui.list("clauses", app.lines.size, app.selected, takes_focus: false, at => {
-    clause_row(app.lines[at], if at == app.selected { "›" } else { "" })
+    mark = if first_moving <= at < end_moving { "↕" } else if at == app.selected { "›" } else { "" }
+    clause_row(app.lines[at], mark)
   })
 
   app.select(selected)
@@ -107,6 +117,14 @@ fn selected_clause_keys(edit app: App) {
   }
 
   if ui.is_pressed(:enter, help: "edit") { attempt(edit app, (edit it) => it.start_editing()) }
+  if ui.is_pressed(:char('m'), help: "move") { attempt(edit app, (edit it) => it.start_moving()) }
+  if ui.is_pressed(:char('d'), help: "delete") {
+    attempt(edit app, (edit it) => it.start_removing())
+  }
+
+  if app.lines.any(line => line.is_flagged()) and ui.is_pressed(:char('n'), help: "next flag") {
+    app.select_next_flagged()
+  }
 }
 
 fn links_panel(line: Line) {
@@ -139,6 +157,10 @@ fn typing_panel(edit app: App, typing: Typing) {
   }))
 
   if is_done { attempt(edit app, (edit it) => it.finish_typing(typing)) }
+  if typing.place is none and ui.is_pressed(:char('x'), mods: :ctrl, help: "split at the cursor") {
+    attempt(edit app, (edit it) => it.split(typing))
+  }
+
   if ui.is_pressed(:escape, help: "cancel") { app.cancel() }
 }
 
@@ -153,6 +175,92 @@ fn highlights(text: Str, outline: Outline, at: Size) -> List<tui.StyledRange> {
 
     tui.StyledRange { start: found.start, end: found.end, style: style_of(kind) }
   })
+}
+
+fn moving_panel(edit app: App, at: Size) {
+  ui.panel("Moving {name_of(app.lines[at])}", padding: (1, 0), () => {
+    ui.text(
+      "Select the clause that it should follow. To change its level, press s, u or p instead of Enter."
+    )
+  })
+
+  var place: Place? = none
+  if ui.is_pressed(:enter, help: "put it below") { place = app.below(app.lines[at].number.level()) }
+  if ui.is_pressed(:char('i'), help: "above") { place = app.above() }
+  for level in Level.all {
+    if ui.is_pressed(:char(key_for(level)), help: "as a {level.noun}") { place = app.below(level) }
+  }
+
+  if ui.is_pressed(:escape, help: "cancel") { app.cancel() }
+  if place is some(chosen) { attempt(edit app, (edit it) => it.finish_moving(at, chosen)) }
+}
+
+// Shows how the reference would read after each answer.
+fn range_dialog(edit app: App, asking: Asking) {
+  question = asking.questions[0]
+  var included = copy app.shown.value
+  included.include(question)
+
+  newcomer =
+    app.lines[app.shown.outline.position(question.newcomer) else panic("it was just placed")]
+  title = "Include {name_of(newcomer)} in this range?"
+  citing = name_of(app.lines[question.citing])
+  ui.dialog("range", title, width: :fixed(64), gap: 1, () => {
+    ui.text("A range that's cited in {citing} will read:")
+    ui.column(() => {
+      answer_row("if yes", included.citation_text(question))
+      answer_row("if no", app.shown.citation_text(question))
+    })
+
+    if asking.questions.size > 1 {
+      ui.text(
+        "{(asking.questions.size - 1).with_noun("more range", "more ranges")} after this.",
+        style: muted,
+      )
+    }
+
+    if ui.is_pressed(:char('y'), help: "include it") { app.answer(asking, true) }
+    if ui.is_pressed(:char('n'), help: "leave it out") { app.answer(asking, false) }
+    if ui.is_pressed(:escape, help: "go back") {
+      attempt(edit app, (edit it) => it.stop_asking(asking))
+    }
+
+    ui.key_help()
+  })
+}
+
+fn answer_row(answer: Str, reading: Str) {
+  ui.row(padding: (2, 0), () => {
+    ui.label(answer, width: :fixed(8))
+    ui.text(reading, style: style_of(:reference), width: :fill)
+  })
+}
+
+fn removal_dialog(edit app: App) {
+  under = app.shown.outline.end_of(app.selected) - app.selected - 1
+  dependents = app.dependents().map(citing => "{citing}")
+  ui.dialog("remove", "Delete {name_of(app.lines[app.selected])}?", gap: 1, () => {
+    if under > 0 {
+      ui.text("This includes the {under.with_noun("clause", "clauses")} under it.")
+    }
+
+    ui.text(
+      if dependents.is_empty() {
+        "No other clause refers to it."
+      } else {
+        "References will be flagged in {dependents.join(", ")}."
+      }
+    )
+    if is_confirmed(edit app) { attempt(edit app, (edit it) => it.finish_removing()) }
+  })
+}
+
+// The keys of a dialog that asks whether to go ahead.
+fn is_confirmed(edit app: App) -> Bool {
+  is_yes = ui.is_pressed(:char('y'), help: "yes")
+  if ui.is_pressed(:char('n'), help: "no") or ui.is_pressed(:escape) { app.cancel() }
+  ui.key_help()
+  is_yes
 }
 
 fn notice_line(app: App) {

@@ -17,6 +17,8 @@ fn Clerk.text(self) -> Text {
 
 const up = "\x1b[A"
 const down = "\x1b[B"
+const left = "\x1b[D"
+const ctrl_x = "\x18"
 const escape = "\x1b"
 
 test "clauses are typed at each level" {
@@ -55,4 +57,69 @@ test "the list can be scrolled while typing" {
 test "a reference to nothing is flagged" {
   screen = clerk_with([]).press("sSee section 9.\r")
   expect screen.contains("See section [9 not found].") and screen.contains("1 clause flagged")
+}
+
+test "a clause is picked up and put down elsewhere" {
+  var clerk = clerk_with(["s One", "u Under", "s See section 1(1)."])
+  expect clerk.press("m{down}{down}").contains("Moving section 1")
+  clerk.press("\r")
+  expect clerk.text() == "1. See section 2(1). 2. One (1) Under"
+  clerk.press("m{up}i")
+  expect clerk.text() == "1. One (1) Under 2. See section 1(1)."
+}
+
+test "a move can change a clause's level" {
+  var clerk = clerk_with(["s See section 2.", "s Two"])
+  expect clerk.press("mu").contains("has to begin with a section")
+  clerk.press("{escape}{down}mu")
+  expect clerk.text() == "1. See section 1(1). (1) Two"
+}
+
+test "a clause is split at the cursor" {
+  var clerk = clerk_with(["s One. Two.", "s See sections 1 and 2."])
+  expect clerk.press("\r{left.repeat(4)}{ctrl_x}").contains("stay with the first half")
+  expect clerk.text() == "1. One. 2. Two. 3. See sections 1 and 3."
+}
+
+test "a deletion asks first, and n goes to what it has flagged" {
+  var clerk = clerk_with(["s See section 2(1).", "s Two", "u See section 2.", "s Three"])
+  expect clerk.press("{down}d").contains("References will be flagged in 1.")
+  clerk.press("n")
+  expect clerk.app.lines.size == 4
+  clerk.press("dyn")
+  expect clerk.text() == "1. See section [2(1) deleted]. 2. Three" and clerk.app.selected == 0
+  expect clerk.press("dydy").contains("write the first section")
+}
+
+fn clerk_with_ranges() -> Clerk {
+  clerk_with(["s One", "s Two", "s See sections 1 to 2.", "s And clauses 1 to 3."])
+}
+
+test "each range is asked about, and the insertion waits for the answers" {
+  var clerk = clerk_with_ranges()
+  screen = clerk.press("sNew\r")
+  expect screen.contains("Include section 2 in this range?")
+    and screen.contains("cited in section 4")
+  expect screen.contains("if yes  sections 1 to 3") and screen.contains("if no   sections 1 and 3")
+  expect clerk.press("\ry").contains("cited in section 5")
+  expect clerk.text() == clerk_with_ranges().text()
+  clerk.press("n")
+  expect clerk.text() == "1. One 2. New 3. Two 4. See sections 1 to 3. 5. And clauses 1 and 3 to 4."
+}
+
+test "Esc at a question goes back to the words, and forgets the answers" {
+  var clerk = clerk_with_ranges()
+  clerk.press("sNew\ry{escape}er\rnn")
+  expect clerk.text()
+    == "1. One 2. Newer 3. Two 4. See sections 1 and 3. 5. And clauses 1 and 3 to 4."
+}
+
+test "a split and a move ask too" {
+  var clerk = clerk_with_ranges()
+  expect clerk.press("\r{left}{ctrl_x}").contains("Include section 2 in this range?")
+  clerk.press(escape.repeat(2))
+  expect clerk.press("{down.repeat(3)}m{up.repeat(3)}\r")
+    .contains("Include section 2 in this range?")
+  clerk.press(escape)
+  expect clerk.text() == clerk_with_ranges().text() and clerk.app.mode is :browsing
 }
