@@ -19,6 +19,7 @@ pub type Mode =
   | moving(Size)
   | asking(Asking)
   | confirming_removal
+  | confirming_adoption
 
 pub data Notice { text: Text, is_warning: Bool = false }
 
@@ -158,6 +159,18 @@ pub fn App.finish_removing(edit self) {
   @commit()
 }
 
+pub fn App.start_adopting(edit self) { @mode = :confirming_adoption }
+
+pub fn App.finish_adopting(edit self) {
+  var next = copy @document.value
+  next.adopt()
+  @show(Frozen.of(next), @selected)
+  @commit()
+  @tell("Adopted. The numbers are frozen from now on.")
+}
+
+pub fn App.flagged_count(self) -> Size { @lines.count(line => line.is_flagged()) }
+
 pub fn App.select_next_flagged(edit self) {
   below = @lines[@selected + 1..]
     .find_where(line => line.is_flagged())
@@ -170,7 +183,7 @@ pub fn App.cancel(edit self) {
   selected = match @mode {
     :typing(Typing { at, place: none }) | :moving(at) => at
     :typing(Typing { place: some(place), .. }) => max(place.from - 1, 0)
-    :browsing | :asking(_) | :confirming_removal => @selected
+    :browsing | :asking(_) | :confirming_removal | :confirming_adoption => @selected
   }
 
   @show(@document, selected)

@@ -39,6 +39,7 @@ pub fn show(edit app: App) {
     :moving(at) => moving_panel(edit app, at)
     :asking(asking) => range_dialog(edit app, asking)
     :confirming_removal => removal_dialog(edit app)
+    :confirming_adoption => adoption_dialog(edit app)
   }
 
   notice_line(app)
@@ -51,9 +52,10 @@ fn attempt(edit app: App, change: fn(edit App) fails Refusal) {
 }
 
 fn header(app: App) {
-  flagged = app.lines.count(line => line.is_flagged())
+  flagged = app.flagged_count()
   ui.row(gap: 2, padding: (1, 0), style: Style { reverse: true }, () => {
     ui.label("Bylaws", style: Style { bold: true })
+    ui.label(if app.shown.outline.is_adopted { "Adopted: the numbers are frozen" } else { "Draft" })
     ui.spacer()
     if flagged > 0 {
       ui.label("{flagged.with_noun("clause", "clauses")} flagged", style: style_of(:flagged))
@@ -117,12 +119,19 @@ fn selected_clause_keys(edit app: App) {
   }
 
   if ui.is_pressed(:enter, help: "edit") { attempt(edit app, (edit it) => it.start_editing()) }
-  if ui.is_pressed(:char('m'), help: "move") { attempt(edit app, (edit it) => it.start_moving()) }
-  if ui.is_pressed(:char('d'), help: "delete") {
+
+  // After adoption, m isn't offered, but it still says why nothing can move.
+  is_adopted = app.shown.outline.is_adopted
+  if ui.is_pressed(:char('m'), help: if is_adopted { "" } else { "move" }) {
+    attempt(edit app, (edit it) => it.start_moving())
+  }
+
+  if ui.is_pressed(:char('d'), help: if is_adopted { "repeal" } else { "delete" }) {
     attempt(edit app, (edit it) => it.start_removing())
   }
 
-  if app.lines.any(line => line.is_flagged()) and ui.is_pressed(:char('n'), help: "next flag") {
+  if not is_adopted and ui.is_pressed(:char('A'), help: "adopt") { app.start_adopting() }
+  if app.flagged_count() > 0 and ui.is_pressed(:char('n'), help: "next flag") {
     app.select_next_flagged()
   }
 }
@@ -239,7 +248,8 @@ fn answer_row(answer: Str, reading: Str) {
 fn removal_dialog(edit app: App) {
   under = app.shown.outline.end_of(app.selected) - app.selected - 1
   dependents = app.dependents().map(citing => "{citing}")
-  ui.dialog("remove", "Delete {name_of(app.lines[app.selected])}?", gap: 1, () => {
+  verb = if app.shown.outline.is_adopted { "Repeal" } else { "Delete" }
+  ui.dialog("remove", "{verb} {name_of(app.lines[app.selected])}?", gap: 1, () => {
     if under > 0 {
       ui.text("This includes the {under.with_noun("clause", "clauses")} under it.")
     }
@@ -252,6 +262,22 @@ fn removal_dialog(edit app: App) {
       }
     )
     if is_confirmed(edit app) { attempt(edit app, (edit it) => it.finish_removing()) }
+  })
+}
+
+fn adoption_dialog(edit app: App) {
+  ui.dialog("adopt", "Adopt these bylaws?", gap: 1, () => {
+    ui.text(
+      "This freezes every number, and can't be undone. An insertion will be numbered like 4A, and a removed clause will leave a repealed marker."
+    )
+    if app.flagged_count() > 0 {
+      ui.text(
+        "{app.flagged_count().with_noun("clause has", "clauses have")} a flagged reference.",
+        style: style_of(:flagged),
+      )
+    }
+
+    if is_confirmed(edit app) { attempt(edit app, (edit it) => it.finish_adopting()) }
   })
 }
 

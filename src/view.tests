@@ -123,3 +123,26 @@ test "a split and a move ask too" {
   clerk.press(escape)
   expect clerk.text() == clerk_with_ranges().text() and clerk.app.mode is :browsing
 }
+
+test "adoption asks first, and warns of flags" {
+  var clerk = clerk_with(["s See section 9."])
+  expect clerk.press("A").contains("1 clause has a flagged reference.")
+  expect clerk.press("n").contains("Draft")
+  expect clerk.press("Ay").contains("Adopted: the numbers are frozen")
+}
+
+test "after adoption, an insertion is 1A and a removal leaves a marker" {
+  var clerk = clerk_with(["s One", "s Two", "s See sections 1 to 2."])
+  expect clerk.press("AysNew\r").contains("Include section 1A in this range?")
+  expect clerk.press("y{down}d").contains("Repeal section 2?")
+  clerk.press("y")
+  expect clerk.text() == "1. One 1A. New 2. [Repealed] 3. See sections 1 to 2 [2 repealed]."
+  expect clerk.press(each("\r", "d", "u")).contains("has been repealed")
+  expect clerk.press("m").contains("Adopted numbers can't change.")
+}
+
+test "an insertion that's called off uses up no number" {
+  var clerk = clerk_with(["s One", "s Two"])
+  clerk.press("AysNo{escape}sYes\r")
+  expect clerk.text() == "1. One 1A. Yes 2. Two"
+}
