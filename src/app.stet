@@ -23,6 +23,9 @@ pub type Mode =
 
 pub data Notice { text: Text, is_warning: Bool = false }
 
+// A text to go back or forward to, and the position of the change.
+data Version { document: Frozen<Document>, selected: Size }
+
 // The whole state is copied for each key, so its large parts are Frozen.
 pub type App {
   // The text with every finished change.
@@ -34,6 +37,8 @@ pub type App {
   pub readonly selected: Size = 0,
   editor: tui.Editor = tui.Editor.new([]),
   pub readonly notice: Notice? = none,
+  past: List<Version> = [],
+  future: List<Version> = [],
 }
   claim keeps_adopted_numbers(@document.outline, @shown.outline)
   claim every method {
@@ -178,6 +183,31 @@ pub fn App.select_next_flagged(edit self) {
   @selected = below else @lines.find_where(line => line.is_flagged()) else return
 }
 
+pub fn App.can_undo(self) -> Bool { not @past.is_empty() }
+
+pub fn App.can_redo(self) -> Bool { not @future.is_empty() }
+
+pub fn App.undo(edit self) {
+  replaced = @restore(copy (@past.last() else return))
+  @past.pop()
+  @future.push(replaced)
+}
+
+pub fn App.redo(edit self) {
+  replaced = @restore(copy (@future.last() else return))
+  @future.pop()
+  @past.push(replaced)
+}
+
+// Returns the version that was replaced.
+fn App.restore(edit self, version: Version) -> Version {
+  if not @document.outline.can_become(version.document.outline) { fail Refusal.cannot_undo }
+  replaced = Version { document: @document, selected: version.selected }
+  @show(version.document, version.selected)
+  @document = @shown
+  replaced
+}
+
 // Drops the change that's under way.
 pub fn App.cancel(edit self) {
   selected = match @mode {
@@ -199,6 +229,8 @@ fn App.show(edit self, take next: Frozen<Document>, selected: Size) {
 }
 
 fn App.commit(edit self) {
+  @past.push(Version { document: @document, selected: @selected })
+  @future.clear()
   @document = @shown
   @mode = :browsing
 }

@@ -202,6 +202,17 @@ fn Outline.is_repealed(self, wanted: Number) -> Bool {
   @find(wanted) is some(at) and @clauses[at].is_repealed
 }
 
+// Whether undo or redo may put `other` in this outline's place.
+pub fn Outline.can_become(self, other: Outline) -> Bool {
+  claim if result { keeps_adopted_numbers(self, other) }
+  claim if not @is_adopted { result }
+
+  if not @is_adopted { return true }
+  other.is_adopted and @clauses.size <= other.clauses.size and every at in 0..@clauses.size {
+    other.clauses[at].id == @clauses[at].id and other.clauses[at].number == @clauses[at].number
+  }
+}
+
 // Freezes the numbers.
 pub fn Outline.adopt(edit self) {
   claim fails == @clauses.is_empty()

@@ -7,6 +7,7 @@ pub table Refusal  | message: Str {
   cannot_split     | "Splitting it would change the adopted numbers of the clauses under it."
   repealed         | "That clause has been repealed."
   nothing_to_adopt | "There's nothing to adopt yet."
+  cannot_undo      | "Adoption can't be undone, and nor can a number that was given since."
   blank            | "A clause needs some words."
   inside_reference | "The cursor is inside a reference."
 }

@@ -110,6 +110,14 @@ fn browsing(edit app: App) {
     selected_clause_keys(edit app)
   }
 
+  if app.can_undo() and ui.is_pressed(:char('z'), help: "undo") {
+    attempt(edit app, (edit it) => it.undo())
+  }
+
+  if app.can_redo() and ui.is_pressed(:char('Z'), help: "redo") {
+    attempt(edit app, (edit it) => it.redo())
+  }
+
   if ui.is_pressed(:char('q'), help: "quit") { ui.quit() }
 }
 

@@ -146,3 +146,19 @@ test "an insertion that's called off uses up no number" {
   clerk.press("AysNo{escape}sYes\r")
   expect clerk.text() == "1. One 1A. Yes 2. Two"
 }
+
+test "undo brings back a deleted clause with its references, and redo takes it again" {
+  var clerk = clerk_with(["s One", "s See section 1."])
+  clerk.press("dyziNew\r")
+  expect clerk.text() == "1. New 2. One 3. See section 2."
+  clerk.press("Z{down}dyzzZZ")
+  expect clerk.text() == "1. New 2. See section [2 deleted]."
+}
+
+test "undo stops at adoption, and at each number that was given since" {
+  var clerk = clerk_with(["s One", "s Two"])
+  expect clerk.press("Ayz").contains("can't be undone")
+  clerk.press("sNew\rdyz")
+  expect clerk.press("z").contains("can't be undone")
+  expect clerk.text() == "1. One 1A. New 2. Two" and clerk.app.document.outline.is_adopted
+}
