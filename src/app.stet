@@ -23,6 +23,9 @@ pub type Mode =
 
 pub data Notice { text: Text, is_warning: Bool = false }
 
+// Whether the file has every finished change.
+pub type Saving = saved | due | failed(Text)
+
 // A text to go back or forward to, and the position of the change.
 data Version { document: Frozen<Document>, selected: Size }
 
@@ -37,10 +40,13 @@ pub type App {
   pub readonly selected: Size = 0,
   editor: tui.Editor = tui.Editor.new([]),
   pub readonly notice: Notice? = none,
+  pub readonly saving: Saving = :saved,
   past: List<Version> = [],
   future: List<Version> = [],
 }
   claim keeps_adopted_numbers(@document.outline, @shown.outline)
+  // No change goes by without a save falling due.
+  claim every method { identical(@document, old @document) or @saving is :due }
   claim every method {
     keeps_adopted_numbers((old self).document.outline, @document.outline)
   }
@@ -59,6 +65,8 @@ pub fn App.tell(edit self, text: Str) { @notice = Notice { text } }
 pub fn App.warn(edit self, text: Str) { @notice = Notice { text, is_warning: true } }
 
 pub fn App.clear_notice(edit self) { @notice = none }
+
+pub fn App.mark_saving(edit self, take saving: Saving) { @saving = saving }
 
 // The place just below the selected clause.
 pub fn App.below(self, level: Level) -> Place {
@@ -205,6 +213,7 @@ fn App.restore(edit self, version: Version) -> Version {
   replaced = Version { document: @document, selected: version.selected }
   @show(version.document, version.selected)
   @document = @shown
+  @saving = :due
   replaced
 }
 
@@ -232,5 +241,6 @@ fn App.commit(edit self) {
   @past.push(Version { document: @document, selected: @selected })
   @future.clear()
   @document = @shown
+  @saving = :due
   @mode = :browsing
 }

@@ -1,4 +1,5 @@
 // The bylaws: an outline, and the words of each clause in it.
+import json { Json }
 import ./citation { Range }
 import ./outline { Id, Outline, Place, keeps_adopted_numbers }
 import ./refusal { Refusal }
@@ -11,7 +12,14 @@ pub type Document {
 }
   claim every method { keeps_adopted_numbers((old self).outline, @outline) }
 
+pub Document is Json { is_saved = true }
+
 pub fn Document.new() -> Document { Document {} }
+
+// This is false only for a file that something else has changed.
+pub fn Document.cites_only_its_own(self) -> Bool {
+  @wordings.all((_, words) => words.cited_ids().all(id => @outline.ever_had(id)))
+}
 
 // A clause that has just been inserted has no words yet.
 pub fn Document.wording(self, at: Size) -> Frozen<Wording> {

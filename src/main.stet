@@ -1,26 +1,30 @@
-// bylaws
+// bylaws FOLDER
 //
-// Edits numbered clauses on the terminal until the clerk quits.
+// Edits the bylaws that are kept in FOLDER, on the terminal, until the clerk quits.
 import cli
 import io
 import screen_io { ScreenIo }
 import terminal
 import extra/term_ui as ui
 import ./app { App }
-import ./document { Document }
+import ./storage
 import ./view
 
-// Edits bylaws whose cross-references follow their targets.
-data Options is cli.Cli {}
+// Edits bylaws whose cross-references follow their targets. They're kept in FOLDER, which is made
+// if it's missing.
+data Options { folder: cli.File }
+
+Options is cli.Cli { folder as "FOLDER" }
 
 // How long the program has to finish after a signal such as SIGTERM.
 const time_to_stop = 5s
 
 // Takes over the terminal, runs the view until it ends, and then puts the terminal back.
-fn run_on_screen(edit app: App) -> ui.Ending {
+fn run_on_screen(folder: Path, edit app: App) -> ui.Ending {
   (ending, received) = terminal.full_screen(time_to_stop, screen => with ScreenIo = screen.io() {
     ui.run(edit app, (edit draft, edit provider) => with ui.View = edit provider {
       view.show(edit draft)
+      storage.keep_up(folder, edit draft)
     })
   })
 
@@ -29,14 +33,34 @@ fn run_on_screen(edit app: App) -> ui.Ending {
   ending
 }
 
+// Two editors on one folder could each give out 4A, or save a draft over an adopted text.
+fn claim_folder(folder: Path) -> io.Lock {
+  io.make_folders(folder)
+  io.lock("{folder}/", 0s)
+}
+
 fn main() -> u8 {
-  _ = cli.read<Options>("bylaws") catch e { return cli.report(e) }
-  var app = App.new(Document.new())
-  ending = run_on_screen(edit app) catch e {
+  options = cli.read<Options>("bylaws") catch e { return cli.report(e) }
+  folder = options.folder.path()
+  _lock = claim_folder(folder) catch e {
+    if e.reason is :busy {
+      return io.report(1, "bylaws: these bylaws are open in another editor")
+    }
+
+    return io.report(1, "bylaws: {e}")
+  }
+
+  var app = App.new(storage.load(folder) catch e { return io.report(1, "bylaws: {e.reason}") })
+  ending = run_on_screen(folder, edit app) catch e {
     return io.report(1, "bylaws: can't use the terminal: {e}")
   }
 
-  // Save the user's work however it ended, but act on what they chose only after a quit.
+  if app.saving is not :saved { storage.save(folder, edit app) }
+  if app.saving is :failed(_) {
+    Console.print(storage.saved_form(app.document.value))
+    return io.report(1, "bylaws: can't save bylaws.json, so what it should hold is printed above")
+  }
+
   match ending {
     :quit => 0
     :interrupted => 130  // as a shell reports Ctrl-C

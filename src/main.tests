@@ -1,14 +1,26 @@
 // These tests run the real main on a fake terminal. Time is simulated, so waiting takes no time.
 import sockets { FakeSignals }
-import system { FakeEnv, FakeLog, FakeStdin, FakeStdout }
+import system { FakeDisk, FakeEnv, FakeLog, FakeStdin, FakeStdout }
 import unix { FakeTerminal }
+import ./fair_copy
 
-with Env = FakeEnv.new(),
+with Env = FakeEnv { vars: Map(), arguments: ["town"] },
+  Fs, Disk, FileInfo, FileControl = FakeDisk.new(),
   Log = FakeLog.new(),
   Signals = FakeSignals.new(),
   Stdin = FakeStdin { input: [], stays_open: true },
   Stdout, Console = FakeStdout.new(),
   Terminal = FakeTerminal.new()
+
+// The text that the folder holds, on one line.
+fn saved_text() -> Text {
+  fair_copy.numbered_text(fair_copy.lines_of(storage.load("town"))).words().list().join(" ")
+}
+
+fn session(keys: Str) -> u8 {
+  Stdin.after(1s, keys)
+  main()
+}
 
 test "q quits, and the terminal is put back" {
   // If the key were lost, the program would rightly keep running.
@@ -35,4 +47,44 @@ test "the terminal is put back after SIGTERM" {
 test "it says so if there's no terminal" {
   Terminal.attached = false
   expect main() == 1 and Log.lines.any(line => line.contains("can't use the terminal"))
+}
+
+test "references and adoption carry over to the next session" {
+  run_as_written()
+  expect session("sOne\rsSee section 1.\rq") == 0
+  expect session("iZero\rAyq") == 0
+  expect session("sNew\rq") == 0
+  expect saved_text() == "1. Zero 1A. New 2. One 3. See section 2."
+}
+
+test "Ctrl-C keeps what was finished, and nothing that's half done" {
+  run_as_written()
+  expect session("sOne\riHalf\x03") == 130 and saved_text() == "1. One"
+}
+
+test "bylaws that can't be saved are printed at the end" {
+  run_as_written()
+  io.make_folders("town")
+  Fs.free_bytes = 0
+  Stdin.after(1s, "sPrecious\r")
+  Stdin.after(9s, "q")
+  expect main() == 1
+  expect Stdout.out.contains("Not saved yet") and Stdout.out.contains(`"words": "Precious"`)
+}
+
+test "a damaged file is left alone" {
+  run_as_written()
+  expect session("sOne\rsSee section 1.\rq") == 0
+  (from, to) = each(
+    ("\{", "shopping list"),
+    (`"number": "2"`, `"number": "1"`),
+    (`"number": "2"`, `"number": "2(1)"`),
+    (`"id": 1`, `"id": 0`),
+    (`"next_id": 2`, `"next_id": 1`),
+    (`"clause": 0`, `"clause": 2`),
+  )
+  damaged = io.read_text("town/bylaws.json").replace(from, to)
+  io.save("town/bylaws.json", damaged)
+  expect session("sMore\rq") == 1 and io.read_text("town/bylaws.json") == damaged
+  expect Log.lines.any(line => line.contains("is damaged"))
 }

@@ -1,4 +1,5 @@
 // Which clauses there are, in what order and under which numbers. It holds none of their words.
+import json { Json }
 import ./number { Level, Number }
 import ./refusal { Refusal }
 
@@ -20,13 +21,20 @@ pub type Outline {
   pub readonly next_id: Id = 0,
 }
   claim is_in_order(@clauses)
-  claim @clauses.all_distinct(clause => clause.id)
+  // This is written out because loading a file doesn't test a claim of `all_distinct`.
+  // allow(slow-guard): it compares only ids, and bylaws have thousands of clauses at most.
+  claim every at in 0..@clauses.size {
+    every earlier in 0..at { @clauses[earlier].id != @clauses[at].id }
+  }
   claim every clause in @clauses { clause.id < @next_id }
   // A deleted clause's id never comes back, so nothing that cited it can slide onto another.
+  // allow(slow-guard): as above.
   claim every gone in @deleted {
     gone.id < @next_id and @clauses.all(clause => clause.id != gone.id)
   }
   claim every method { keeps_adopted_numbers(old self, self) }
+
+pub Outline is Json
 
 // Adoption is final, and from then on every clause stays, under the number that it has.
 pub spec fn keeps_adopted_numbers(before: Outline, after: Outline) -> Bool {
@@ -84,6 +92,10 @@ pub proof fn numbers_rise(outline: Outline, first: Size, second: Size) {
 pub fn Outline.new() -> Outline { Outline {} }
 
 pub fn Outline.position(self, id: Id) -> Size? { @clauses.find_where(clause => clause.id == id) }
+
+pub fn Outline.ever_had(self, id: Id) -> Bool {
+  @position(id) is not none or @deleted.any(gone => gone.id == id)
+}
 
 // What has become of a clause that was cited.
 pub type Standing = in_force(Number) | repealed(Number) | deleted(Number)

@@ -298,6 +298,10 @@ fn is_confirmed(edit app: App) -> Bool {
 }
 
 fn notice_line(app: App) {
+  if app.saving is :failed(reason) {
+    ui.text("Not saved yet: {reason}", style: style_of(:flagged))
+  }
+
   notice = app.notice else return ui.label("")
   ui.text(notice.text, style: Style { color: if notice.is_warning { :yellow } else { :green } })
 }
