@@ -20,6 +20,7 @@ pub type Mode =
   | asking(Asking)
   | confirming_removal
   | confirming_adoption
+  | listing_references
 
 pub data Notice { text: Text, is_warning: Bool = false }
 
@@ -41,6 +42,7 @@ pub type App {
   editor: tui.Editor = tui.Editor.new([]),
   pub readonly notice: Notice? = none,
   pub readonly saving: Saving = :saved,
+  pub readonly is_export_due: Bool = false,
   past: List<Version> = [],
   future: List<Version> = [],
 }
@@ -67,6 +69,8 @@ pub fn App.warn(edit self, text: Str) { @notice = Notice { text, is_warning: tru
 pub fn App.clear_notice(edit self) { @notice = none }
 
 pub fn App.mark_saving(edit self, take saving: Saving) { @saving = saving }
+
+pub fn App.mark_export_due(edit self, is_due: Bool) { @is_export_due = is_due }
 
 // The place just below the selected clause.
 pub fn App.below(self, level: Level) -> Place {
@@ -182,6 +186,8 @@ pub fn App.finish_adopting(edit self) {
   @tell("Adopted. The numbers are frozen from now on.")
 }
 
+pub fn App.list_references(edit self) { @mode = :listing_references }
+
 pub fn App.flagged_count(self) -> Size { @lines.count(line => line.is_flagged()) }
 
 pub fn App.select_next_flagged(edit self) {
@@ -222,7 +228,8 @@ pub fn App.cancel(edit self) {
   selected = match @mode {
     :typing(Typing { at, place: none }) | :moving(at) => at
     :typing(Typing { place: some(place), .. }) => max(place.from - 1, 0)
-    :browsing | :asking(_) | :confirming_removal | :confirming_adoption => @selected
+    :browsing | :asking(_) | :confirming_removal | :confirming_adoption | :listing_references =>
+      @selected
   }
 
   @show(@document, selected)

@@ -88,3 +88,18 @@ test "a damaged file is left alone" {
   expect session("sMore\rq") == 1 and io.read_text("town/bylaws.json") == damaged
   expect Log.lines.any(line => line.contains("is damaged"))
 }
+
+test "e exports the numbered text and the references" {
+  run_as_written()
+  expect session("sOne\rsSee section 1.\req") == 0
+  expect io.read_text("town/bylaws.txt") == "1. One\n\n2. See section 1.\n"
+  expect io.read_text("town/references.txt").contains("2 refers to 1\n")
+}
+
+test "an export that fails says so" {
+  run_as_written()
+  io.make_folders("town/references.txt")
+  Stdin.after(1s, "sOne\re")
+  Stdin.after(2s, "q")
+  expect main() == 0 and Stdout.out.contains("The export failed")
+}

@@ -4,6 +4,7 @@ import json
 import extra/term_ui as ui
 import ./app { App }
 import ./document { Document }
+import ./fair_copy
 
 const retry_interval = 2s
 
@@ -37,10 +38,31 @@ pub fn save(folder: Path, edit app: App) {
   app.mark_saving(:saved)
 }
 
+// An export never gets ahead of the saved file, since a number that was published and then lost
+// could be given out again.
+fn export(folder: Path, edit app: App) {
+  app.mark_export_due(false)
+  if app.saving is not :saved {
+    return app.warn("Not exported, since the bylaws aren't saved yet.")
+  }
+
+  lines = fair_copy.lines_of(app.document.value)
+  {
+    io.save("{folder}/bylaws.txt", fair_copy.numbered_text(lines))
+    io.save("{folder}/references.txt", fair_copy.reference_list(lines))
+  } catch e {
+    return app.warn("The export failed: {e}")
+  }
+
+  app.tell("Exported bylaws.txt and references.txt to {folder.display()}.")
+}
+
 // Call this in each pass of the view. It saves each change before the next key is read, and keeps
 // trying after a failure.
 pub fn keep_up(folder: Path, edit app: App) {
   if app.saving is :due or (app.saving is :failed(_) and ui.every("retry", retry_interval)) {
     save(folder, edit app)
   }
+
+  if app.is_export_due { export(folder, edit app) }
 }

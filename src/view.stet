@@ -32,7 +32,7 @@ pub fn show(edit app: App) {
   })
 
   header(app)
-  clauses(edit app)
+  if app.mode is not :listing_references { clauses(edit app) }
   match copy app.mode {
     :browsing => browsing(edit app)
     :typing(typing) => typing_panel(edit app, typing)
@@ -40,10 +40,11 @@ pub fn show(edit app: App) {
     :asking(asking) => range_dialog(edit app, asking)
     :confirming_removal => removal_dialog(edit app)
     :confirming_adoption => adoption_dialog(edit app)
+    :listing_references => reference_list(edit app)
   }
 
   notice_line(app)
-  if app.mode is :browsing | :typing(_) | :moving(_) { ui.key_help() }
+  if app.mode is :browsing | :typing(_) | :moving(_) | :listing_references { ui.key_help() }
 }
 
 // Makes a change, or says why it was refused.
@@ -110,6 +111,8 @@ fn browsing(edit app: App) {
     selected_clause_keys(edit app)
   }
 
+  if ui.is_pressed(:char('r'), help: "references") { app.list_references() }
+  if ui.is_pressed(:char('e'), help: "export") { app.mark_export_due(true) }
   if app.can_undo() and ui.is_pressed(:char('z'), help: "undo") {
     attempt(edit app, (edit it) => it.undo())
   }
@@ -295,6 +298,16 @@ fn is_confirmed(edit app: App) -> Bool {
   if ui.is_pressed(:char('n'), help: "no") or ui.is_pressed(:escape) { app.cancel() }
   ui.key_help()
   is_yes
+}
+
+fn reference_list(edit app: App) {
+  listing = fair_copy.reference_list(app.lines.value)
+  rows = listing.lines()
+  ui.column(padding: (1, 0), () => ui.scroll_list("references", rows.size, at => {
+    ui.text(rows[at], style: Style { bold: not rows[at].starts_with(" ") })
+  }))
+
+  if ui.is_pressed(:escape, help: "back") or ui.is_pressed(:char('r')) { app.cancel() }
 }
 
 fn notice_line(app: App) {

@@ -162,3 +162,47 @@ test "undo stops at adoption, and at each number that was given since" {
   expect clerk.press("z").contains("can't be undone")
   expect clerk.text() == "1. One 1A. New 2. Two" and clerk.app.document.outline.is_adopted
 }
+
+test "r shows which clauses refer to which" {
+  var clerk = clerk_with(["s One", "s See section 1."])
+  screen = clerk.press("r")
+  expect screen.contains("2 refers to 1") and screen.contains("1 is cited by 2")
+  expect clerk.press(escape).contains("See section 1.")
+}
+
+const presses = [
+  "s",
+  "u",
+  "p",
+  "i",
+  "\r",
+  "m",
+  "d",
+  "y",
+  "n",
+  "z",
+  "Z",
+  "A",
+  "r",
+  up,
+  down,
+  left,
+  ctrl_x,
+  escape,
+  "sNew\r",
+  "pSee sections 1 to 2 \r",
+]
+
+// The session has no safety net for a panic, as the real event loop has.
+test "no keys break the screen, or leave a clause without words" (
+  choices: List<u8>,
+  is_tiny: Bool,
+) {
+  var clerk = clerk_with(["s One one", "u See sections 1 to 3.", "s Two", "s Three"])
+  if is_tiny { clerk.session.resize((9, 4)) }
+  for choice in choices.first_items(60) {
+    clerk.press(presses[choice % presses.size])
+    expect fair_copy.lines_of(clerk.app.document.value).all(line => not line.segments.is_empty())
+    if clerk.app.mode is :browsing { expect clerk.app.shown.value == clerk.app.document.value }
+  }
+}
