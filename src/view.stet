@@ -3,6 +3,7 @@ import extra/term_ui as ui
 import extra/tui { Run, Style }
 import ./app { App, Asking, Typing }
 import ./citation
+import ./commands { Command }
 import ./fair_copy { Kind, Line, Segment }
 import ./number { Level }
 import ./outline { Outline, Place }
@@ -33,6 +34,7 @@ pub fn show(edit app: App) {
 
   header(app)
   if app.mode is not :listing_references { clauses(edit app) }
+  notice_line(app)
   match copy app.mode {
     :browsing => browsing(edit app)
     :typing(typing) => typing_panel(edit app, typing)
@@ -42,9 +44,6 @@ pub fn show(edit app: App) {
     :confirming_adoption => adoption_dialog(edit app)
     :listing_references => reference_list(edit app)
   }
-
-  notice_line(app)
-  if app.mode is :browsing | :typing(_) | :moving(_) | :listing_references { ui.key_help() }
 }
 
 // Makes a change, or says why it was refused.
@@ -100,51 +99,23 @@ fn clause_row(line: Line, mark: Str) {
 fn run_of(segment: Segment) -> Run { Run { text: segment.text, style: style_of(segment.kind) } }
 
 fn browsing(edit app: App) {
-  for level in Level.all {
-    if ui.is_pressed(:char(key_for(level)), help: level.noun) {
-      attempt(edit app, (edit it) => it.start_adding(it.below(level)))
-    }
+  if not app.lines.is_empty() { links_panel(app.lines[app.selected]) }
+  offered = Command.all.filter(command => command.is_offered(app))
+  key_list(offered.map(command => (command.key_name, command.help)) + [("q", "quit")])
+
+  for command in offered {
+    if ui.is_pressed(command.key) { attempt(edit app, (edit it) => command.run(edit it)) }
   }
 
-  if not app.lines.is_empty() {
-    links_panel(app.lines[app.selected])
-    selected_clause_keys(edit app)
-  }
-
-  if ui.is_pressed(:char('r'), help: "references") { app.list_references() }
-  if ui.is_pressed(:char('e'), help: "export") { app.mark_export_due(true) }
-  if app.can_undo() and ui.is_pressed(:char('z'), help: "undo") {
-    attempt(edit app, (edit it) => it.undo())
-  }
-
-  if app.can_redo() and ui.is_pressed(:char('Z'), help: "redo") {
-    attempt(edit app, (edit it) => it.redo())
-  }
-
-  if ui.is_pressed(:char('q'), help: "quit") { ui.quit() }
+  if ui.is_pressed(:char('q')) { ui.quit() }
 }
 
-fn selected_clause_keys(edit app: App) {
-  if ui.is_pressed(:char('i'), help: "insert above") {
-    attempt(edit app, (edit it) => it.start_adding(it.above()))
-  }
-
-  if ui.is_pressed(:enter, help: "edit") { attempt(edit app, (edit it) => it.start_editing()) }
-
-  // After adoption, m isn't offered, but it still says why nothing can move.
-  is_adopted = app.shown.outline.is_adopted
-  if ui.is_pressed(:char('m'), help: if is_adopted { "" } else { "move" }) {
-    attempt(edit app, (edit it) => it.start_moving())
-  }
-
-  if ui.is_pressed(:char('d'), help: if is_adopted { "repeal" } else { "delete" }) {
-    attempt(edit app, (edit it) => it.start_removing())
-  }
-
-  if not is_adopted and ui.is_pressed(:char('A'), help: "adopt") { app.start_adopting() }
-  if app.flagged_count() > 0 and ui.is_pressed(:char('n'), help: "next flag") {
-    app.select_next_flagged()
-  }
+// Unlike `ui.key_help`, this never wraps between a key and its help.
+fn key_list(keys: [(Str, Str)]) {
+  ui.styled_text(keys.flat_map(((name, help)) => [
+    Run { text: name, style: Style { bold: true } },
+    Run { text: " {help}".replace(" ", "\u{a0}") + "  ", style: muted },
+  ]))
 }
 
 fn links_panel(line: Line) {
@@ -176,12 +147,20 @@ fn typing_panel(edit app: App, typing: Typing) {
     )
   }))
 
+  split_help: List<(Str, Str)> = if typing.place is none {
+    [("ctrl+x", "split at the cursor")]
+  } else {
+    []
+  }
+
+  key_list([("enter", "done"), ("escape", "cancel"), ("↑↓", "scroll")].list() + split_help)
+
   if is_done { attempt(edit app, (edit it) => it.finish_typing(typing)) }
-  if typing.place is none and ui.is_pressed(:char('x'), mods: :ctrl, help: "split at the cursor") {
+  if typing.place is none and ui.is_pressed(:char('x'), mods: :ctrl) {
     attempt(edit app, (edit it) => it.split(typing))
   }
 
-  if ui.is_pressed(:escape, help: "cancel") { app.cancel() }
+  if ui.is_pressed(:escape) { app.cancel() }
 }
 
 // Shows what's being taken as a reference while it's typed.
@@ -212,6 +191,7 @@ fn moving_panel(edit app: App, at: Size) {
   }
 
   if ui.is_pressed(:escape, help: "cancel") { app.cancel() }
+  ui.key_help()
   if place is some(chosen) { attempt(edit app, (edit it) => it.finish_moving(at, chosen)) }
 }
 
@@ -308,6 +288,7 @@ fn reference_list(edit app: App) {
   }))
 
   if ui.is_pressed(:escape, help: "back") or ui.is_pressed(:char('r')) { app.cancel() }
+  ui.key_help()
 }
 
 fn notice_line(app: App) {
@@ -315,6 +296,18 @@ fn notice_line(app: App) {
     ui.text("Not saved yet: {reason}", style: style_of(:flagged))
   }
 
-  notice = app.notice else return ui.label("")
+  notice = app.notice else {
+    is_at_flag =
+      app.mode is :browsing and app.lines.get(app.selected) is some(line) and line.is_flagged()
+    return ui.label(
+      if is_at_flag {
+        "To mend a flag, press Enter and type the number that's meant in its place."
+      } else {
+        ""
+      },
+      style: muted,
+    )
+  }
+
   ui.text(notice.text, style: Style { color: if notice.is_warning { :yellow } else { :green } })
 }

@@ -57,6 +57,7 @@ test "the list can be scrolled while typing" {
 test "a reference to nothing is flagged" {
   screen = clerk_with([]).press("sSee section 9.\r")
   expect screen.contains("See section [9 not found].") and screen.contains("1 clause flagged")
+  expect screen.contains("To mend a flag")
 }
 
 test "a clause is picked up and put down elsewhere" {
