@@ -1,0 +1,75 @@
+#!/usr/bin/env python3
+"""Edits bylaws of 5,000 clauses, which all cite something, in the built program."""
+import fcntl
+import json
+import os
+import pty
+import select
+import struct
+import subprocess
+import termios
+import time
+
+SECTIONS = 1000
+FAMILY = ["", "(1)", "(1)(a)", "(1)(b)", "(2)"]
+COUNT = SECTIONS * len(FAMILY)
+FILLER = "the council must give notice to every ratepayer before it acts. " * 3
+
+
+def wording(at):
+    """The last clause cites every section. Each of the others cites its mirror image."""
+    is_last = at == COUNT - 1
+    everything = {"members": list(range(0, COUNT, len(FAMILY))), "through": " to "}
+    target = {"range": everything} if is_last else {"clause": COUNT - 1 - at}
+    manner = {"noun": "section", "is_plural": is_last, "is_capitalized": False, "is_relative": False}
+    citation = {"manner": manner, "parts": [{"joiner": "", "target": target}]}
+    return {"pieces": [{"words": "Under "}, {"citation": citation}, {"words": ", " + FILLER}]}
+
+
+def write_bylaws():
+    numbers = [f"{section + 1}{rest}" for section in range(SECTIONS) for rest in FAMILY]
+    clauses = [{"id": at, "number": number} for at, number in enumerate(numbers)]
+    os.mkdir("town")
+    with open("town/bylaws.json", "w") as file:
+        wordings = [[at, wording(at)] for at in range(COUNT)]
+        json.dump({"outline": {"clauses": clauses, "next_id": COUNT}, "wordings": wordings}, file)
+
+
+def press(terminal, keys, expected):
+    start, output = time.monotonic(), b""
+    os.write(terminal, keys.encode())
+    while expected.encode() not in output:
+        assert select.select([terminal], [], [], 30)[0], f"{expected!r} wasn't shown: {output!r}"
+        output += os.read(terminal, 65536)
+    print(f"{keys!r}: {time.monotonic() - start:.2f} s")
+
+
+def main():
+    write_bylaws()
+    terminal, its_end = pty.openpty()
+    fcntl.ioctl(terminal, termios.TIOCSWINSZ, struct.pack("HHHH", 24, 80, 0, 0))
+    editor = subprocess.Popen([os.environ["PROGRAM"], "town"], stdin=its_end, stdout=its_end)
+    try:
+        press(terminal, "", "Draft")
+        press(terminal, "sNew\r", "Include section 2 in this range?")
+        press(terminal, "y", "Refers to")
+        press(terminal, "Ay", "frozen from now on")
+        press(terminal, "sNewer\r", "Include section 2A in this range?")
+        press(terminal, "ne", "Exported")
+        os.write(terminal, b"q")
+        while editor.poll() is None:
+            if select.select([terminal], [], [], 0.1)[0]:
+                os.read(terminal, 65536)
+        assert editor.returncode == 0
+    finally:
+        editor.kill()
+
+    with open("town/bylaws.txt") as file:
+        lines = [line for line in file if line.strip()]
+    assert len(lines) == COUNT + 2
+    assert lines[0].startswith("1. Under section 1001(2), ")
+    assert lines[5:7] == ["2. New\n", "2A. Newer\n"]
+    assert lines[-1].startswith("    (2) Under sections 1 to 2 and 3 to 1001, ")
+
+
+main()
