@@ -33,6 +33,12 @@ pub type Outline {
     gone.id < @next_id and @clauses.all(clause => clause.id != gone.id)
   }
   claim every method { keeps_adopted_numbers(old self, self) }
+  // A new clause always gets an id that no clause has had.
+  claim every method {
+    @next_id >= old @next_id and every now in @clauses {
+      now.id >= old @next_id or any was in old @clauses { was.id == now.id }
+    }
+  }
 
 pub Outline is Json
 
@@ -42,6 +48,12 @@ pub spec fn keeps_adopted_numbers(before: Outline, after: Outline) -> Bool {
     after.is_adopted and every was in before.clauses {
       any now in after.clauses { now.id == was.id and now.number == was.number }
     }
+  }
+}
+
+spec fn has_every_id(before: [Clause], after: [Clause]) -> Bool {
+  every was in before {
+    any now in after { now.id == was.id }
   }
 }
 
@@ -160,6 +172,11 @@ fn skip_deeper(clauses: [Clause], from: Size, level: Level) -> Size {
 // Adds a clause, whose id is `next_id` as it was, and returns its position.
 pub fn Outline.insert(edit self, place: Place) -> Size {
   require place.from <= @clauses.size
+  claim if succeeds {
+    @clauses[result].id == old @next_id and has_every_id(old @clauses, @clauses)
+  }
+
+  claim if fails { identical(self, old self) }
 
   at = skip_deeper(@clauses, place.from, place.level)
   @add_at(at, place.level)
@@ -170,6 +187,7 @@ pub fn Outline.insert(edit self, place: Place) -> Size {
 // that were under it stay below those words, and so go to the new sibling.
 pub fn Outline.split(edit self, at: Size) {
   require at < @clauses.size
+  claim has_every_id(old @clauses, @clauses)
 
   if @clauses[at].is_repealed { fail Refusal.repealed }
   @add_at(at + 1, @clauses[at].number.level())
@@ -255,6 +273,7 @@ pub fn Outline.remove(edit self, at: Size) {
 pub fn Outline.move(edit self, at: Size, place: Place) -> Size {
   require at < @clauses.size and place.from <= @clauses.size
   claim if succeeds { @clauses[result].id == (old @clauses)[at].id }
+  claim has_every_id(old @clauses, @clauses)
 
   if @is_adopted { fail Refusal.cannot_move }
   end = @end_of(at)
