@@ -12,3 +12,34 @@
 4. No two clauses have the same number, and the numbers run in order.
 5. A cited range takes in a new clause only if I was asked and said yes.
 6. What I've finished typing is saved, or I'm told that it isn't.
+
+## Other rules
+**Numbers**
+- Insertions are numbered as in UK statutes: 4B after 4A, 4AA between 4A and 4B, 4ZA between 4 and 4A, A1 before 1, (aa) between (a) and (b), and (za) before (a). After 4Y comes 4YA, and after (z) comes (z1).
+- There are three levels. A paragraph may stand directly under a section, ahead of any subsections.
+- When a clause is moved down a level, those under it become paragraphs. The move is refused if any would have to go lower.
+
+**Splitting and removing**
+- References to a clause that's split stay with its first half. The clauses under it go to the second half, which keeps the reading order. So after adoption, a clause that has others under it can't be split.
+- Deleting or repealing a clause takes all that's under it. A repealed clause can't be edited or added to, and its own references no longer count.
+- An adopted clause may be reworded.
+
+**References**
+- Numbers are read as they stand on the screen, where a new clause has already taken its place.
+- A flag is never attached by itself, even if a clause gets that number later. That includes a reference to a clause that isn't written yet.
+- The nouns are section, subsection, sub-section, paragraph and clause. An abbreviation such as "s. 4" isn't followed, and "above" and "below" are plain words.
+- A reference is to another text if it's followed by "of that", or by "of" or "of the" and a capital or a digit, other than "the Bylaws".
+- A later number in a list is taken as a quantity if a word such as "days" or "members" follows it, as in "section 4 and 30 days' notice".
+- "Subsection 2" is flagged, since it could mean section 2 or subsection (2).
+- The clerk's wording is kept while it's right. Otherwise it's rewritten plainly, so "subsection (2) of section 4" may become "subsection 5(2)".
+
+**Ranges**
+- A range's ends have to be siblings, in order. Any other is flagged as not found.
+- A member that moves away is still cited, and one that's deleted or repealed is flagged.
+- The question is also asked when a clause is moved into a range, and when any member is split. It isn't asked for a clause that's added under a member, since that's part of the member.
+- Rewording a clause attaches its references afresh as they read, so a range with a gap becomes separate ranges.
+
+**Saving**
+- Only one editor can have a folder open.
+- Words that are still being typed, or that wait on a question, aren't saved. Undo lasts for one session.
+- If a save fails, the screen says so, it's tried again every two seconds, and exports are refused. If it still fails at the end, the file's contents are printed and the exit code is 1.
