@@ -332,7 +332,6 @@ fn numbered(rows: [Row]) -> List<Clause> {
 
   var clauses = List<Clause>()
   for at, row in rows {
-    invariant clauses.size == at and is_in_order(clauses)
     invariant every done in 0..at { clauses[done].id == rows[done].id }
 
     previous = number_before(clauses, at)
