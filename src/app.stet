@@ -3,7 +3,7 @@ import extra/tui
 import ./document { Document, Question }
 import ./fair_copy { Line }
 import ./number { Level, Number }
-import ./outline { Place, keeps_adopted_numbers }
+import ./outline { Place, is_removal, keeps_adopted_numbers, keeps_removals }
 import ./refusal { Refusal }
 
 // The clause whose words are in the editor. `place` is where it was inserted, if it's new.
@@ -47,10 +47,14 @@ pub type App {
   future: List<Version> = [],
 }
   claim keeps_adopted_numbers(@document.outline, @shown.outline)
+  claim keeps_removals(@document.outline, @shown.outline)
   // No change goes by without a save falling due.
   claim every method { identical(@document, old @document) or @saving is :due }
   claim every method {
     keeps_adopted_numbers((old self).document.outline, @document.outline)
+  }
+  claim every method except [undo, redo, restore] {
+    keeps_removals((old self).document.outline, @document.outline)
   }
 
 pub fn App.new(take opened: Document) -> App {
@@ -170,6 +174,8 @@ pub fn App.dependents(self) -> List<Number> {
 }
 
 pub fn App.finish_removing(edit self) {
+  claim succeeds and is_removal((old self).document.outline, @document.outline, old @selected)
+
   var next = copy @document.value
   next.remove(@selected)
   @show(Frozen.of(next), @selected)
@@ -217,9 +223,8 @@ pub fn App.redo(edit self) {
 fn App.restore(edit self, version: Version) -> Version {
   if not @document.outline.can_become(version.document.outline) { fail Refusal.cannot_undo }
   replaced = Version { document: @document, selected: version.selected }
+  (@document, @shown, @saving) = (version.document, version.document, :due)
   @show(version.document, version.selected)
-  @document = @shown
-  @saving = :due
   replaced
 }
 
@@ -238,6 +243,7 @@ pub fn App.cancel(edit self) {
 
 fn App.show(edit self, take next: Frozen<Document>, selected: Size) {
   proved require keeps_adopted_numbers(@document.outline, next.outline)
+  proved require keeps_removals(@document.outline, next.outline)
 
   @lines = Frozen.of(fair_copy.lines_of(next.value))
   @shown = next

@@ -1,7 +1,7 @@
 // The bylaws: an outline, and the words of each clause in it.
 import json { Json }
 import ./citation { Range }
-import ./outline { Id, Outline, Place, keeps_adopted_numbers }
+import ./outline { Id, Outline, Place, is_removal, keeps_adopted_numbers, keeps_removals }
 import ./refusal { Refusal }
 import ./wording { Wording }
 
@@ -11,6 +11,7 @@ pub type Document {
   wordings: Map<Id, Frozen<Wording>> = Map(),
 }
   claim every method { keeps_adopted_numbers((old self).outline, @outline) }
+  claim every method { keeps_removals((old self).outline, @outline) }
 
 pub Document is Json { is_saved = true }
 
@@ -82,6 +83,7 @@ pub fn Document.move(edit self, at: Size, place: Place) -> Size {
 // The words of a deleted or repealed clause are kept, but no longer shown.
 pub fn Document.remove(edit self, at: Size) {
   claim identical(@wordings, old @wordings)
+  claim succeeds and is_removal((old self).outline, @outline, at)
 
   @outline.remove(at)
 }

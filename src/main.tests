@@ -80,6 +80,7 @@ test "a damaged file is left alone" {
     (`"number": "2"`, `"number": "1"`),
     (`"number": "2"`, `"number": "2(1)"`),
     (`"id": 1`, `"id": 0`),
+    (`"is_repealed": false`, `"is_repealed": true`),
     (`"next_id": 2`, `"next_id": 1`),
     (`"clause": 0`, `"clause": 2`),
   )

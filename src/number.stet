@@ -78,6 +78,12 @@ pub fn Number.is_sibling_of(self, other: Number) -> Bool {
   @level() == other.level() and @parent() == other.parent()
 }
 
+// Whether this is `head` or a number under it, as 4(2)(a) begins with 4 and with 4(2).
+pub spec fn Number.begins_with(self, head: Number) -> Bool {
+  if head.paragraph != absent { return self == head }
+  @section == head.section and (head.subsection == absent or @subsection == head.subsection)
+}
+
 pub fn Number.is_before(self, other: Number) -> Bool {
   if @section != other.section { return @section.is_before(other.section) }
   if @subsection != other.subsection { return @subsection.is_before(other.subsection) }

@@ -32,7 +32,11 @@ pub type Outline {
   claim every gone in @deleted {
     gone.id < @next_id and @clauses.all(clause => clause.id != gone.id)
   }
+  // Only an adopted clause is repealed. Renumbering a draft would bring one back into force.
+  claim @is_adopted or @clauses.all(clause => not clause.is_repealed)
   claim every method { keeps_adopted_numbers(old self, self) }
+  claim every method { keeps_removals(old self, self) }
+  claim every method except [remove] { removes_nothing(old self, self) }
   // A new clause always gets an id that no clause has had.
   claim every method {
     @next_id >= old @next_id and every now in @clauses {
@@ -47,6 +51,37 @@ pub spec fn keeps_adopted_numbers(before: Outline, after: Outline) -> Bool {
   if before.is_adopted {
     after.is_adopted and every was in before.clauses {
       any now in after.clauses { now.id == was.id and now.number == was.number }
+    }
+  }
+}
+
+// A repealed clause stays repealed, and a deleted one stays deleted.
+pub spec fn keeps_removals(before: Outline, after: Outline) -> Bool {
+  before.deleted.is_prefix_of(after.deleted) and every was in before.clauses {
+    if was.is_repealed { after.clauses.has(was) }
+  }
+}
+
+// No clause is deleted or repealed, and no new one starts out repealed.
+spec fn removes_nothing(before: Outline, after: Outline) -> Bool {
+  has_every_id(before.clauses, after.clauses)
+    and after.deleted == before.deleted
+    and every now in after.clauses {
+      if now.is_repealed { before.clauses.has(now) }
+    }
+}
+
+// The clause at `at` is gone from `after`, with each whose number begins with its own, and no
+// other.
+pub spec fn is_removal(before: Outline, after: Outline, at: Size) -> Bool {
+  at < before.clauses.size and every was in before.clauses {
+    is_taken = was.number.begins_with(before.clauses[at].number)
+    if before.is_adopted {
+      after.clauses.has(Clause { ..was, is_repealed: was.is_repealed or is_taken })
+    } else if is_taken {
+      after.deleted.has(was)
+    } else {
+      any now in after.clauses { now.id == was.id and not now.is_repealed }
     }
   }
 }
@@ -101,6 +136,26 @@ pub proof fn numbers_rise(outline: Outline, first: Size, second: Size) {
   if first + 1 < second { numbers_rise(outline, first, second - 1) }
 }
 
+// The clauses whose numbers begin with that of the one at `at` are the deeper ones straight after
+// it.
+proof fn family_is_together(outline: Outline, at: Size, end: Size, other: Size) {
+  require at < end <= outline.clauses.size and other < outline.clauses.size
+  require every inside in at + 1..end { depth_at(outline, inside) > depth_at(outline, at) }
+  require end == outline.clauses.size or depth_at(outline, end) <= depth_at(outline, at)
+  claim outline.clauses[other].number.begins_with(outline.clauses[at].number) == (at <= other < end)
+  decreases other
+
+  if other < at { numbers_rise(outline, other, at) }
+  if at < other < end { family_is_together(outline, at, end, other - 1) }
+  if other >= end { family_is_together(outline, at, end, end - 1) }
+  if other > end { numbers_rise(outline, end, other) }
+}
+
+spec fn depth_at(outline: Outline, at: Size) -> Int {
+  clause = outline.clauses.get(at) else return 0
+  clause.number.level().depth
+}
+
 pub fn Outline.new() -> Outline { Outline {} }
 
 pub fn Outline.position(self, id: Id) -> Size? { @clauses.find_where(clause => clause.id == id) }
@@ -142,8 +197,19 @@ pub fn Outline.find(self, wanted: Number) -> Size? {
 // Returns the position after the clause at `at` and all that's under it.
 pub fn Outline.end_of(self, at: Size) -> Size {
   require at < @clauses.size
+  claim at < result <= @clauses.size
+  claim every other, clause in @clauses {
+    clause.number.begins_with(@clauses[at].number) == (at <= other < result)
+  }
 
-  skip_deeper(@clauses, at + 1, @clauses[at].number.level())
+  end = skip_deeper(@clauses, at + 1, @clauses[at].number.level())
+  prove every other, clause in @clauses {
+    clause.number.begins_with(@clauses[at].number) == (at <= other < end)
+  } by {
+    family_is_together(self, at, end, other)
+  }
+
+  end
 }
 
 pub fn Outline.previous_sibling(self, at: Size) -> Size? {
@@ -163,6 +229,7 @@ fn skip_deeper(clauses: [Clause], from: Size, level: Level) -> Size {
   require from <= clauses.size
   claim from <= result <= clauses.size
   claim result == clauses.size or clauses[result].number.level().depth <= level.depth
+  claim every at in from..result { clauses[at].number.level().depth > level.depth }
 
   var at = from
   while at < clauses.size and clauses[at].number.level().depth > level.depth { at += 1 }
@@ -255,6 +322,8 @@ pub fn Outline.adopt(edit self) {
 // Removes the clause at `at` and all that's under it. After adoption, they stay as repealed.
 pub fn Outline.remove(edit self, at: Size) {
   require at < @clauses.size
+  claim succeeds and is_removal(old self, self, at)
+  claim @is_adopted == old @is_adopted and @next_id == old @next_id
 
   end = @end_of(at)
   if @is_adopted {
@@ -325,14 +394,16 @@ fn numbered(rows: [Row]) -> List<Clause> {
   claim fails == (rows.size > 0 and rows[0].level != :section)
   claim if succeeds { result.size == rows.size and is_in_order(result) }
   claim if succeeds {
-    every at in 0..rows.size { result[at].id == rows[at].id }
+    every at in 0..rows.size { result[at].id == rows[at].id and not result[at].is_repealed }
   }
 
   if rows.first() is some(first) and first.level != :section { fail Refusal.no_section }
 
   var clauses = List<Clause>()
   for at, row in rows {
-    invariant every done in 0..at { clauses[done].id == rows[done].id }
+    invariant every done in 0..at {
+      clauses[done].id == rows[done].id and not clauses[done].is_repealed
+    }
 
     previous = number_before(clauses, at)
     next = previous.with_part(row.level, previous.part(row.level).next_whole())
