@@ -1,6 +1,6 @@
 // The editor's state, and what the clerk can do to it. This module draws nothing.
 import extra/tui
-import ./document { Document, Question }
+import ./document { Document, Question, is_inclusion }
 import ./fair_copy { Line }
 import ./number { Level, Number }
 import ./outline { Place, is_removal, keeps_adopted_numbers, keeps_removals }
@@ -100,6 +100,10 @@ pub fn App.start_editing(edit self) {
 }
 
 pub fn App.finish_typing(edit self, typing: Typing) {
+  claim if succeeds and typing.place is not none {
+    @waits_on(@shown.questions_after_placing(typing.at), old @document)
+  }
+
   typed = @editor.text()
   if typing.place is none and typed == @shown.editable(typing.at) { return @cancel() }
 
@@ -112,6 +116,10 @@ pub fn App.finish_typing(edit self, typing: Typing) {
 
 // Splits the clause that's being edited, at the cursor.
 pub fn App.split(edit self, typing: Typing) {
+  claim if succeeds {
+    @waits_on(@shown.questions_after_splitting(typing.at), old @document)
+  }
+
   var next = copy @shown.value
   next.split(typing.at, @editor.before_cursor, @editor.after_cursor)
   @show(Frozen.of(next), typing.at + 1)
@@ -130,18 +138,43 @@ pub fn App.start_moving(edit self) {
 }
 
 pub fn App.finish_moving(edit self, at: Size, place: Place) {
+  claim if succeeds {
+    @shown.outline.clauses[@selected].id == (old self).document.outline.clauses[at].id
+  }
+
+  claim if succeeds {
+    @waits_on(@shown.questions_after_placing(@selected), old @document)
+  }
+
   var next = copy @document.value
   to = next.move(at, place)
   @show(Frozen.of(next), to)
   @ask(@shown.questions_after_placing(to), none)
 }
 
-// A change is finished only when every question about it has been answered.
+// A change is finished only when every question about it has been answered. Until then, the text
+// is still `unchanged`.
+pub spec fn App.waits_on(self, questions: [Question], unchanged: Frozen<Document>) -> Bool {
+  if questions.is_empty() {
+    @mode is :browsing and identical(@document, @shown)
+  } else {
+    @mode is :asking(asking) and asking.questions == questions and identical(@document, unchanged)
+  }
+}
+
 fn App.ask(edit self, questions: [Question], typing: Typing?) {
   if questions.is_empty() { @commit() } else { @mode = :asking(Asking { questions, typing }) }
 }
 
 pub fn App.answer(edit self, asking: Asking, is_included: Bool) {
+  claim if is_included {
+    is_inclusion((old self).shown.value, @shown.value, asking.questions[0])
+  } else {
+    identical(@shown, old @shown)
+  }
+
+  claim @waits_on(asking.questions[1..], old @document)
+
   if is_included {
     var next = copy @shown.value
     next.include(asking.questions[0])

@@ -57,6 +57,17 @@ pub fn Target.ids(self) -> List<Id> {
   }
 }
 
+// This is the reference `before`, except that the range at `part` has gained `newcomer`.
+pub spec fn Citation.takes_in(self, before: Citation, part: Size, newcomer: Id) -> Bool {
+  before.parts.get(part) is some(Part { joiner, target: :range(was) })
+    and @parts.get(part) is some(Part { target: :range(now), .. })
+    and @parts == before.parts.with_item_at(part, Part { joiner, target: :range(now) })
+    and (@manner, @typed, now.through) == (before.manner, before.typed, was.through)
+    and every id: Id {
+      now.members.has(id) == (was.members.has(id) or id == newcomer)
+    }
+}
+
 // Writes the reference as it has to read in the clause that's numbered `here`.
 pub fn Citation.text(self, here: Number, outline: Outline) -> Text {
   if @typed is some(typed)

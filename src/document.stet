@@ -12,6 +12,8 @@ pub type Document {
 }
   claim every method { keeps_adopted_numbers((old self).outline, @outline) }
   claim every method { keeps_removals((old self).outline, @outline) }
+  // A stored reference changes only when its clause is typed, or by a yes to a question.
+  claim every method except [reword, split, include] { identical(@wordings, old @wordings) }
 
 pub Document is Json { is_saved = true }
 
@@ -32,11 +34,7 @@ pub fn Document.editable(self, at: Size) -> Text {
 }
 
 // Adds a clause with no words, and returns its position.
-pub fn Document.insert(edit self, place: Place) -> Size {
-  claim identical(@wordings, old @wordings)
-
-  @outline.insert(place)
-}
+pub fn Document.insert(edit self, place: Place) -> Size { @outline.insert(place) }
 
 // Attaches the references in `typed` to the clauses that have those numbers now.
 pub fn Document.reword(edit self, at: Size, typed: Str) {
@@ -74,25 +72,16 @@ fn Document.read(self, at: Size, typed: Str) -> Frozen<Wording> {
   Frozen.of(words)
 }
 
-pub fn Document.move(edit self, at: Size, place: Place) -> Size {
-  claim identical(@wordings, old @wordings)
-
-  @outline.move(at, place)
-}
+pub fn Document.move(edit self, at: Size, place: Place) -> Size { @outline.move(at, place) }
 
 // The words of a deleted or repealed clause are kept, but no longer shown.
 pub fn Document.remove(edit self, at: Size) {
-  claim identical(@wordings, old @wordings)
   claim succeeds and is_removal((old self).outline, @outline, at)
 
   @outline.remove(at)
 }
 
-pub fn Document.adopt(edit self) {
-  claim identical(@wordings, old @wordings)
-
-  @outline.adopt()
-}
+pub fn Document.adopt(edit self) { @outline.adopt() }
 
 // Asks whether a cited range should take in `newcomer`. The range is in the clause at position
 // `citing`, and `piece` and `part` say where in its words.
@@ -134,7 +123,7 @@ fn Document.questions(self, at: Size, neighbors: [Id]) -> List<Question> {
 
 // Answers a question with yes. A no needs nothing done, since a range keeps to its members.
 pub fn Document.include(edit self, question: Question) {
-  claim identical(@outline, old @outline)
+  claim is_inclusion(old self, self, question)
 
   var words = copy @wording(question.citing).value
   :citation(cited) = edit words.pieces[question.piece] else panic("a question is about a citation")
@@ -144,9 +133,29 @@ pub fn Document.include(edit self, question: Question) {
   @wordings[@outline.clauses[question.citing].id] = Frozen.of(words)
 }
 
+// The question's range has gained the newcomer, and nothing else in the bylaws has changed.
+pub spec fn is_inclusion(before: Document, after: Document, question: Question) -> Bool {
+  citing = before.outline.clauses.get(question.citing) else return false
+  was = before.wordings.get(citing.id) else return false
+  now = after.wordings.get(citing.id) else return false
+  identical(after.outline, before.outline)
+    and now.takes_in(was.value, question.piece, question.part, question.newcomer)
+    and every other: Id {
+      if other != citing.id {
+        identical(after.wordings.get(other), before.wordings.get(other))
+      }
+    }
+}
+
 // Writes the reference that a question is about, as it reads now.
 pub fn Document.citation_text(self, question: Question) -> Text {
   words = @wording(question.citing)
   :citation(cited) = words.pieces[question.piece] else panic("a question is about a citation")
   cited.text(@outline.clauses[question.citing].number, @outline)
+}
+
+pub fn Document.citation_text_after_yes(self, question: Question) -> Text {
+  var included = copy self
+  included.include(question)
+  included.citation_text(question)
 }

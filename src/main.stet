@@ -7,8 +7,13 @@ import screen_io { ScreenIo }
 import terminal
 import extra/term_ui as ui
 import ./app { App }
+import ./document { Document }
 import ./storage
 import ./view
+
+// A range takes in a clause only by an answer that's given on the screen.
+claim never uses Document.include except [App.answer, Document.citation_text_after_yes]
+claim never uses App.answer except [view.show]
 
 // Edits bylaws whose cross-references follow their targets. They're kept in FOLDER, which is made
 // if it's missing.

@@ -26,6 +26,13 @@ table key_for(level: Level) -> Char {
 const muted = Style { dim: true }
 
 pub fn show(edit app: App) {
+  // A yes to a question about a range is only ever the key y.
+  claim before App.answer(_, _, is_included) {
+    if is_included {
+      last ui.is_pressed(key: key) returned true and key == :char('y')
+    }
+  }
+
   // A notice stays until the next key.
   ui.intercept_keys(_ => {
     app.clear_notice()
@@ -198,9 +205,6 @@ fn moving_panel(edit app: App, at: Size) {
 // Shows how the reference would read after each answer.
 fn range_dialog(edit app: App, asking: Asking) {
   question = asking.questions[0]
-  var included = copy app.shown.value
-  included.include(question)
-
   newcomer =
     app.lines[app.shown.outline.position(question.newcomer) else panic("it was just placed")]
   title = "Include {name_of(newcomer)} in this range?"
@@ -208,7 +212,7 @@ fn range_dialog(edit app: App, asking: Asking) {
   ui.dialog("range", title, width: :fixed(64), gap: 1, () => {
     ui.text("A range that's cited in {citing} will read:")
     ui.column(() => {
-      answer_row("if yes", included.citation_text(question))
+      answer_row("if yes", app.shown.citation_text_after_yes(question))
       answer_row("if no", app.shown.citation_text(question))
     })
 

@@ -59,3 +59,11 @@ pub fn Wording.cited_ids(self) -> List<Id> {
     :citation(cited) => cited.parts.flat_map(part => part.target.ids())
   })
 }
+
+// These are the words `before`, except that one range in one reference has gained `newcomer`.
+pub spec fn Wording.takes_in(self, before: Wording, piece: Size, part: Size, newcomer: Id) -> Bool {
+  before.pieces.get(piece) is some(:citation(was))
+    and @pieces.get(piece) is some(:citation(now))
+    and @pieces == before.pieces.with_item_at(piece, @pieces[piece])
+    and now.takes_in(was, part, newcomer)
+}
