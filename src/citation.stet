@@ -57,6 +57,14 @@ pub fn Target.ids(self) -> List<Id> {
   }
 }
 
+pub fn Target.names(self, id: Id) -> Bool {
+  match self {
+    :clause(named) => named == id
+    :range(range) => range.members.has(id)
+    :unattached(_) => false
+  }
+}
+
 // This is the reference `before`, except that the range at `part` has gained `newcomer`.
 pub spec fn Citation.takes_in(self, before: Citation, part: Size, newcomer: Id) -> Bool {
   before.parts.get(part) is some(Part { joiner, target: :range(was) })

@@ -1,6 +1,6 @@
 // The bylaws: an outline, and the words of each clause in it.
 import json { Json }
-import ./citation { Range }
+import ./citation { Part, Range }
 import ./outline { Id, Outline, Place, is_removal, keeps_adopted_numbers, keeps_removals }
 import ./refusal { Refusal }
 import ./wording { Wording }
@@ -87,8 +87,25 @@ pub fn Document.adopt(edit self) { @outline.adopt() }
 // `citing`, and `piece` and `part` say where in its words.
 pub data Question { citing: Size, piece: Size, part: Size, newcomer: Id }
 
+spec fn Question.is_before(self, citing: Int, piece: Int, part: Int) -> Bool {
+  @citing < citing or (@citing == citing and (@piece < piece or (@piece == piece and @part < part)))
+}
+
 // Asks about each range that the clause at `at` has been put inside.
 pub fn Document.questions_after_placing(self, at: Size) -> List<Question> {
+  claim every question: Question {
+    result.has(question) == any before in 0..at {
+      any after in 0..@outline.clauses.size {
+        @outline.are_neighbors(before, at)
+          and @outline.are_neighbors(at, after)
+          and @is_open(question, @outline.clauses[at].id, [
+            @outline.clauses[before].id,
+            @outline.clauses[after].id,
+          ])
+      }
+    }
+  }
+
   before = @outline.previous_sibling(at) else return []
   after = @outline.next_sibling(at) else return []
   @questions(at, [@outline.clauses[before].id, @outline.clauses[after].id])
@@ -97,19 +114,55 @@ pub fn Document.questions_after_placing(self, at: Size) -> List<Question> {
 // Asks about each range that has the clause at `at`, which has just been split. That includes one
 // which ends there, since the words of the second half were in it.
 pub fn Document.questions_after_splitting(self, at: Size) -> List<Question> {
+  claim every question: Question {
+    result.has(question)
+      == @is_open(question, @outline.clauses[at + 1].id, [@outline.clauses[at].id])
+  }
+
   @questions(at + 1, [@outline.clauses[at].id])
 }
 
-// Finds the ranges that have all of `neighbors`, in references that don't name the clause at `at`.
+// The question is about `newcomer`, and about a range that has all of `neighbors`. The range is in
+// a clause that's in force, and in a reference that doesn't name the newcomer yet.
+pub spec fn Document.is_open(self, question: Question, newcomer: Id, neighbors: [Id]) -> Bool {
+  citing = @outline.clauses.get(question.citing) else return false
+  words = @wordings.get(citing.id) else return false
+  question.newcomer == newcomer
+    and not citing.is_repealed
+    and words.pieces.get(question.piece) is some(:citation(cited))
+    and cited.parts.get(question.part) is some(Part { target: :range(range), .. })
+    and neighbors.all(id => range.members.has(id))
+    and not cited.parts.any(part => part.target.names(newcomer))
+}
+
 fn Document.questions(self, at: Size, neighbors: [Id]) -> List<Question> {
+  claim every question: Question {
+    result.has(question) == @is_open(question, @outline.clauses[at].id, neighbors)
+  }
+
   newcomer = @outline.clauses[at].id
   var questions = List<Question>()
   for citing, clause in @outline.clauses {
+    invariant every asked: Question {
+      questions.has(asked)
+        == (@is_open(asked, newcomer, neighbors) and asked.is_before(citing, 0, 0))
+    }
+
     if clause.is_repealed { continue }
     for piece, each_piece in @wording(citing).pieces {
+      invariant every asked: Question {
+        questions.has(asked)
+          == (@is_open(asked, newcomer, neighbors) and asked.is_before(citing, piece, 0))
+      }
+
       :citation(cited) = each_piece else continue
-      if cited.parts.any(part => part.target.ids().has(newcomer)) { continue }
+      if cited.parts.any(part => part.target.names(newcomer)) { continue }
       for part, each_part in cited.parts {
+        invariant every asked: Question {
+          questions.has(asked)
+            == (@is_open(asked, newcomer, neighbors) and asked.is_before(citing, piece, part))
+        }
+
         :range(Range { members, .. }) = each_part.target else continue
         if neighbors.all(id => members.has(id)) {
           questions.push(Question { citing, piece, part, newcomer })

@@ -212,16 +212,43 @@ pub fn Outline.end_of(self, at: Size) -> Size {
   end
 }
 
+// The clauses at these positions are siblings, with no other sibling between them.
+pub spec fn Outline.are_neighbors(self, first: Int, second: Int) -> Bool {
+  0 <= first < second < @clauses.size
+    and @clauses[first].number.is_sibling_of(@clauses[second].number)
+    and every inside in first + 1..second {
+      not @clauses[inside].number.is_sibling_of(@clauses[first].number)
+    }
+}
+
 pub fn Outline.previous_sibling(self, at: Size) -> Size? {
   require at < @clauses.size
+  claim if result is some(previous) { @are_neighbors(previous, at) }
+  claim every previous in 0..at {
+    if @are_neighbors(previous, at) { result == previous }
+  }
 
   @clauses[..at].find_last_where(clause => clause.number.is_sibling_of(@clauses[at].number))
 }
 
 pub fn Outline.next_sibling(self, at: Size) -> Size? {
   require at < @clauses.size
+  claim if result is some(next) { @are_neighbors(at, next) }
+  claim every next in 0..@clauses.size {
+    if @are_neighbors(at, next) { result == next }
+  }
 
   end = @end_of(at)
+  prove every next in end + 1..@clauses.size {
+    @clauses[end].number.is_before(@clauses[next].number)
+  } by {
+    numbers_rise(self, end, next)
+  }
+
+  prove if end < @clauses.size { @clauses[at].number.is_before(@clauses[end].number) } by {
+    numbers_rise(self, at, end)
+  }
+
   if (try @clauses.get(end)).number.is_sibling_of(@clauses[at].number) { end } else { none }
 }
 
