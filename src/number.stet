@@ -1,5 +1,6 @@
 // The numbers that clauses carry, such as 4A(2)(b): their order, how the next one is chosen, and
 // how they're written and read.
+part number_proofs
 
 pub table Level | depth: Int | noun: Str {
   section       | 0          | "section"
@@ -103,6 +104,8 @@ pub fn Number.part_text(self, level: Level) -> Text {
 
 // Writes the parts from `level` down, as in (2)(b).
 pub fn Number.text_from(self, level: Level) -> Text {
+  claim if level == :section { result.bytes == spelling(self) }
+
   Level.all.filter(each => each.depth >= level.depth).map(each => @part_text(each)).join("")
 }
 
@@ -121,8 +124,20 @@ pub Number is FromText {
 
 // Reads a number that may leave out its first parts, such as (2)(b).
 pub fn read_parts(text: Str) -> Number? {
+  claim every meant: Number {
+    if meant != Number {} and text.bytes == spelling(meant) { result == meant }
+  }
+
+  prove every meant: Number { spelling(meant).parts('(') == pieces_of(meant) } by {
+    splits_into_pieces(meant)
+  }
+
   var number = Number {}
   for at, piece in text.split('(').list() {
+    invariant every meant: Number {
+      if text.bytes == spelling(meant) { number == known_after(meant, at) }
+    }
+
     part = piece.trim_suffix(")")
     if at == 0 {
       if not part.is_empty() { number.section = try read_figures(part) }
@@ -141,10 +156,16 @@ const suffix_letters = "zabcdefghijklmnopqrstuvwxy"
 const digits = ascii_set("0123456789")
 
 fn suffix_text(suffix: [u8]) -> Text {
+  claim result.bytes == lower_suffix(suffix)
+
   suffix.map(letter => "{Char(suffix_letters[letter])}").join("")
 }
 
 fn read_ordinal(whole: Int, suffix: Str) -> Ordinal? {
+  claim every meant: Ordinal {
+    if whole == meant.whole and suffix.bytes == lower_suffix(meant.suffix) { result == meant }
+  }
+
   if suffix.ends_with("z") { return none }
   var read_so_far = List<u8>()
   for letter in suffix.bytes { read_so_far.push(u8(try suffix_letters.find(letter))) }
@@ -153,11 +174,19 @@ fn read_ordinal(whole: Int, suffix: Str) -> Ordinal? {
 
 // What's inserted before 1 is A1, as in statutes.
 fn figures(ordinal: Ordinal) -> Text {
+  claim result.bytes == in_figures(ordinal)
+
   suffix = suffix_text(ordinal.suffix).upper_ascii()
   if ordinal.whole == 0 { "{suffix}1" } else { "{ordinal.whole}{suffix}" }
 }
 
 fn read_figures(text: Str) -> Ordinal? {
+  claim every meant: Ordinal {
+    if meant != absent and text.bytes == in_figures(meant) { result == meant }
+  }
+
+  claim if text.size > 0 and 'a' <= text[0] <= 'z' { result is none }
+
   if text != text.upper_ascii() { return none }
   end = text.skip(0, digits)
   if end == 0 {
@@ -170,12 +199,18 @@ fn read_figures(text: Str) -> Ordinal? {
 // What's inserted before (a) is (za), and (z) is followed by (z1), as in statutes. That leaves
 // (z0a) for an insertion just after (z).
 fn letters(ordinal: Ordinal) -> Text {
+  claim result.bytes == in_letters(ordinal)
+
   suffix = suffix_text(ordinal.suffix)
   if ordinal.whole < 26 { return "{Char(suffix_letters[ordinal.whole])}{suffix}" }
   if ordinal.whole == 26 and suffix.is_empty() { "z" } else { "z{ordinal.whole - 26}{suffix}" }
 }
 
 fn read_letters(text: Str) -> Ordinal? {
+  claim every meant: Ordinal {
+    if meant != absent and text.bytes == in_letters(meant) { result == meant }
+  }
+
   if text == "z" { return Ordinal { whole: 26 } }
   first = try suffix_letters.find(try text.get(0))
   end = text.skip(1, digits)
