@@ -90,6 +90,12 @@ fn after(text: Str, at: Size, word: Str) -> Size? {
   if found.equals_no_case_ascii(word) { at + word.size } else { none }
 }
 
+// The same, unless `word` is only the start of a longer one.
+fn after_word(text: Str, at: Size, word: Str) -> Size? {
+  end = try after(text, at, word)
+  if word_at(text, end).is_empty() { end } else { none }
+}
+
 // Returns the first of `words` that stands at `at`.
 fn one_of(text: Str, at: Size, words: [Str]) -> Text? {
   "{try words.first_where(word => after(text, at, word) is not none)}"
@@ -119,13 +125,13 @@ fn read_label(text: Str, start: Size) -> Label? {
   if not (is_number or word.is_empty()) { return none }
 
   var end = start + word.size
-  while end > start and text.get(end) == '.' and text.skip(end + 1, digits) > end + 1 {
-    end = text.skip(end + 1, alphanumeric)
-  }
-
   loop {
     end = bracket_end(text, end)
-      else (if end > start { spaced_bracket_end(text, end) } else { none })
+      else (if end > start {
+        spaced_bracket_end(text, end) else run_on_end(text, end)
+      } else {
+        none
+      })
       else break
   }
 
@@ -151,10 +157,24 @@ fn spaced_bracket_end(text: Str, at: Size) -> Size? {
   }
 }
 
+// What runs on from a number is part of it, as in 4.2 or 4(2)a. Left as words, the "a" would make
+// another number when 4(2) became 5.
+fn run_on_end(text: Str, at: Size) -> Size? {
+  is_dotted = text.get(at) == '.' and text.skip(at + 1, digits) > at + 1
+  end = text.skip(if is_dotted { at + 1 } else { at }, alphanumeric)
+  if end > at { end } else { none }
+}
+
 // One item of a list, as it was typed.
 type Typed = one(Label) | range(Label, Text, Label) | flag(Text)
 data Entry { joiner: Text, typed: Typed, end: Size }
 data TypedList { manner: Manner, entries: List<Entry>, end: Size }
+
+fn TypedList.begins_with_subsection(self) -> Bool {
+  @entries[0].typed is :one(label) | :range(label, _, _)
+    and label.parts is some(parts)
+    and first_level(parts) == :subsection
+}
 
 fn read_list(text: Str, start: Size) -> TypedList? {
   (noun, is_plural, first_at) = try read_noun(text, start)
@@ -216,8 +236,12 @@ fn can_follow(before: Label, label: Label) -> Bool {
   if not label.is_relative() { return true }
   parts = label.parts else return false
   earlier = before.parts else return true
-  level: Level = if parts.subsection == number.absent { :paragraph } else { :subsection }
-  earlier.part(level) != number.absent
+  earlier.part(first_level(parts)) != number.absent
+}
+
+// The level that a short number begins at.
+fn first_level(parts: Number) -> Level {
+  if parts.subsection == number.absent { :paragraph } else { :subsection }
 }
 
 fn is_quantity(text: Str, label: Label) -> Bool {
@@ -235,11 +259,11 @@ fn read_owner(text: Str, list: TypedList, here: Number) -> (Number?, Size) {
   if names_another_text(text, at) { return (none, list.end) }
   if not list.manner.is_relative { return (copy here, list.end) }
 
-  if after(text, at, "this section") is some(end) {
+  if after_word(text, at, "this section") is some(end) {
     return (Number { section: copy here.section }, end)
   }
 
-  if after(text, at, "this subsection") is some(end) { return (copy here, end) }
+  if after_word(text, at, "this subsection") is some(end) { return (copy here, end) }
 
   outer = read_list(text, at) else return (copy here, list.end)
 
@@ -247,8 +271,10 @@ fn read_owner(text: Str, list: TypedList, here: Number) -> (Number?, Size) {
   [Entry { typed: :one(Label { parts: some(parts), .. }), .. }] =
     outer.entries else return (none, list.end)
 
-  // Each owner has to be above the last, which also keeps the recursion short.
-  if outer.manner.noun.level.depth >= list.manner.noun.level.depth and outer.manner.is_relative {
+  // Each owner has to be above the last, which also keeps the recursion short. The numbers decide
+  // that, and not the nouns, since "clause" fits any level.
+  if outer.manner.is_relative
+      and (first_level(parts) == :paragraph or list.begins_with_subsection()) {
     return (none, list.end)
   }
 

@@ -20,6 +20,7 @@ test "a full number" {
   expect found("Clause 4A(2B)(aa).") == "<Clause 4A(2B)(aa)> 4A(2B)(aa)"
   expect found("“SECTION 4a” or (section A1)") == "<SECTION 4a> 4A; <section A1> A1"
   expect found("section 4 (2) (b)") == "<section 4 (2) (b)> 4(2)(b)"
+  expect found("section 4 (2A) (or)") == "<section 4 (2A)> 4(2A)"
   expect found("section 4 (quorum)") == "<section 4> 4"
 }
 
@@ -35,6 +36,18 @@ test "a short number is relative to the owner that's named" {
   expect found("subsections (1) and (2) of this section")
     == "<subsections (1) and (2) of this section> 7(1) 7(2)"
   expect found("subsection (1) of sections 4 and 5") == "<sections 4 and 5> 4 5"
+}
+
+test "an owner is known by its number, whatever the nouns are" {
+  expect found("clause (a) of subsection (2)") == "<clause (a) of subsection (2)> 7(2)(a)"
+  expect found("paragraph (a) of paragraph (2)") == "<paragraph (a) of paragraph (2)> 7(2)(a)"
+  expect found("paragraph (2) of subsection (1)") == "<subsection (1)> 7(1)"
+  expect found("paragraph (i) of paragraph (a)") == "<paragraph (a)> 7(3)(a)"
+}
+
+test "only the whole words name this section or subsection" {
+  expect found("paragraph (a) of this subsection") == "<paragraph (a) of this subsection> 7(3)(a)"
+  expect found("subsection (1) of this sectional plan") == "<subsection (1)> 7(1)"
 }
 
 test "lists and ranges" {
@@ -77,6 +90,8 @@ test "other words are left alone" {
 
 test "what can't be a number isn't guessed at" {
   expect found("section 4.2") == "<section 4.2> ?4.2"
+  expect found("section 4(2)a") == "<section 4(2)a> ?4(2)a"
+  expect found("section 4(2).1") == "<section 4(2).1> ?4(2).1"
   expect found("subsection 2") == "<subsection 2> ?2"
   expect found("section 4(2)(a)(i)") == "<section 4(2)(a)(i)> ?4(2)(a)(i)"
 }
