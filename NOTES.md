@@ -32,6 +32,7 @@
 - A later number in a list is taken as a quantity if a word such as "days" or "members" follows it, as in "section 4 and 30 days' notice".
 - "Subsection 2" is flagged, since it could mean section 2 or subsection (2).
 - A number with letters or figures run on to it, such as 4.2 or 4(2)a, is flagged.
+- If a new number would make the words around it read differently, the editor offers them with a backslash, as in `section 3 and 5\ members`. If they still wouldn't read back as the same clauses, it refuses to edit them.
 - The clerk's wording is kept while it's right. Otherwise it's rewritten plainly, so "subsection (2) of section 4" may become "subsection 5(2)".
 
 **Ranges**

@@ -35,7 +35,7 @@ These are all followed, and are highlighted as you type them:
     section 4(2)(a)      subsection (2)      paragraph (a) of subsection (2) of section 4
     sections 2 to 5      clause 4A           subsections 4(1), (3) or (5)
 
-"Section 12 of the Fire Act" is left alone. To keep any other number from being followed, put a backslash before it or its noun, as in `Fire Act, \section 12`. The backslash isn't shown or exported.
+"Section 12 of the Fire Act" is left alone. To keep any other number from being followed, put a backslash before it or its noun, as in `Fire Act, \section 12`. A backslash straight after a reference ends it there. The backslash isn't shown or exported.
 
 A reference that names nothing is flagged, on screen and in the exports, as `section [4 deleted]`, `section 4 [repealed]` or `section [9 not found]`. Mend it by editing the clause.
 

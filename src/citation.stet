@@ -65,6 +65,22 @@ pub fn Target.names(self, id: Id) -> Bool {
   }
 }
 
+pub fn Citation.names(self, id: Id) -> Bool { @parts.any(part => part.target.names(id)) }
+
+// Whether the two name the same clauses of the outline, as often, and have as many flags.
+pub fn Citation.names_the_same(self, other: Citation, outline: Outline) -> Bool {
+  outline.clauses.all(clause => @mentions(clause.id) == other.mentions(clause.id))
+    and @flag_count(outline) == other.flag_count(outline)
+}
+
+fn Citation.mentions(self, id: Id) -> Size { @parts.count(part => part.target.names(id)) }
+
+fn Citation.flag_count(self, outline: Outline) -> Size {
+  ids = @parts.flat_map(part => part.target.ids())
+  deleted = ids.count(id => outline.position(id) is none)
+  deleted + @parts.count(part => part.target is :unattached(_))
+}
+
 // This is the reference `before`, except that the range at `part` has gained `newcomer`.
 pub spec fn Citation.takes_in(self, before: Citation, part: Size, newcomer: Id) -> Bool {
   before.parts.get(part) is some(Part { joiner, target: :range(was) })

@@ -132,7 +132,7 @@ pub spec fn Document.is_open(self, question: Question, newcomer: Id, neighbors: 
     and words.pieces.get(question.piece) is some(:citation(cited))
     and cited.parts.get(question.part) is some(Part { target: :range(range), .. })
     and neighbors.all(id => range.members.has(id))
-    and not cited.parts.any(part => part.target.names(newcomer))
+    and not cited.names(newcomer)
 }
 
 fn Document.questions(self, at: Size, neighbors: [Id]) -> List<Question> {
@@ -156,7 +156,7 @@ fn Document.questions(self, at: Size, neighbors: [Id]) -> List<Question> {
       }
 
       :citation(cited) = each_piece else continue
-      if cited.parts.any(part => part.target.names(newcomer)) { continue }
+      if cited.names(newcomer) { continue }
       for part, each_part in cited.parts {
         invariant every asked: Question {
           questions.has(asked)
@@ -211,4 +211,13 @@ pub fn Document.citation_text_after_yes(self, question: Question) -> Text {
   var included = copy self
   included.include(question)
   included.citation_text(question)
+}
+
+// Entering a clause's words as the editor offers them leaves it with the references that it had.
+pub fn retyping_keeps_references(before: Document, at: Size) -> Bool {
+  claim if succeeds { result }
+
+  var after = copy before
+  after.reword(at, before.editable(at))
+  before.wording(at).cites_the_same(after.wording(at).value, after.outline)
 }

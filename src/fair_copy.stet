@@ -57,9 +57,13 @@ fn line_of(document: Document, at: Size) -> Line {
   }
 
   var segments = List<Segment>(), cites = Set<Segment>()
-  for piece in document.wording(at).pieces {
+  for index, piece in document.wording(at).pieces {
     match piece {
-      :words(words) => segments.push(Segment { text: phrase.without_escapes(words), kind: :words })
+      :words(words) => {
+        // Any but the first words follow a reference, which a backslash may have ended.
+        shown = phrase.without_escapes(if index == 0 { words } else { words.trim_prefix("\\") })
+        segments.push(Segment { text: shown, kind: :words })
+      }
       :citation(cited) => {
         labels = labels_of(cited, outline)
         kind: Kind = if labels.any(label => label.kind == :flagged) { :flagged } else { :reference }

@@ -36,7 +36,14 @@ pub data Phrase { start: Size, end: Size, manner: Manner, items: List<Item> }
 
 // Finds the phrases that cite these bylaws, in the words of the clause that's numbered `here`.
 pub fn find_all(text: Str, here: Number) -> List<Phrase> {
-  var phrases = List<Phrase>(), at = 0
+  var phrases = List<Phrase>()
+  while find_next(text, phrases.last()?.end else 0, here) is some(found) { phrases.push(found) }
+  phrases
+}
+
+// Finds the first of them that starts at or after `from`.
+pub fn find_next(text: Str, from: Size, here: Number) -> Phrase? {
+  var at = from
   while at < text.size {
     list = if can_start_phrase(text, at) { read_list(text, at) } else { none }
     found = list else {
@@ -46,13 +53,13 @@ pub fn find_all(text: Str, here: Number) -> List<Phrase> {
 
     (owner, end) = read_owner(text, found, here)
     if owner is some(base) {
-      phrases.push(Phrase { start: at, end, manner: found.manner, items: items_of(found, base) })
+      return Phrase { start: at, end, manner: found.manner, items: items_of(found, base) }
     }
 
     at = end
   }
 
-  phrases
+  none
 }
 
 // Drops each backslash that keeps a noun or a number from being read as a reference.

@@ -3,6 +3,7 @@ import ./citation { Citation }
 import ./number { Number }
 import ./outline { Id, Outline }
 import ./phrase
+import ./refusal { Refusal }
 
 pub type Piece = words(Text) | citation(Citation)
 
@@ -43,14 +44,53 @@ fn phrases_in(typed: Str, here: Number) -> List<Text> {
   phrase.find_all(text, here).map(found => "{text[found.start..found.end]}")
 }
 
-// The words as the clerk edits them. Reading them back names the same clauses.
+// The words as the clerk edits them. Rewording attaches their references afresh, so they're only
+// given out once they've been read back as the same clauses.
 pub fn Wording.editable(self, here: Number, outline: Outline) -> Text {
-  @pieces
-    .map(piece => match piece {
-      :words(words) => "{words}"
-      :citation(cited) => cited.text(here, outline)
-    })
-    .join("")
+  claim if succeeds { @cites_the_same(read(result, here, outline), outline) }
+
+  text = @written(here, outline)
+  if not @cites_the_same(read(text, here, outline), outline) { fail Refusal.cannot_reword }
+  text
+}
+
+// A new number can change how the words around it read. When 4(2) becomes 5, "section 3 and 4(2)
+// members" would lose its second reference, so it's written as "section 3 and 5\ members". This
+// works back from the end, since a phrase is decided by what follows it.
+fn Wording.written(self, here: Number, outline: Outline) -> Text {
+  var rest = ""
+  for piece in reverse @pieces {
+    rest = match piece {
+      :words(words) => joined_as_words(words, rest, here)
+      :citation(cited) => joined_as_reference(cited.text(here, outline), rest, here)
+    }
+  }
+
+  rest
+}
+
+fn joined_as_words(words: Str, rest: Str, here: Number) -> Text {
+  var text = "{words}{rest}"
+  while phrase.find_next(text, 0, here) is some(found) and found.start < text.size - rest.size {
+    text.insert(found.start, "\\")
+  }
+
+  text
+}
+
+fn joined_as_reference(reference: Str, rest: Str, here: Number) -> Text {
+  text = "{reference}{rest}"
+  if phrase.find_next(text, 0, here)?.end == reference.size { text } else { "{reference}\\{rest}" }
+}
+
+// Whether the two have the same references, in the same order.
+pub fn Wording.cites_the_same(self, other: Wording, outline: Outline) -> Bool {
+  (ours, theirs) = (@citations(), other.citations())
+  ours.size == theirs.size and every at, cited in ours { cited.names_the_same(theirs[at], outline) }
+}
+
+fn Wording.citations(self) -> List<Citation> {
+  @pieces.filter_map(piece => if piece is :citation(cited) { cited } else { none })
 }
 
 pub fn Wording.cited_ids(self) -> List<Id> {

@@ -1,0 +1,151 @@
+import ./document { Document }
+import ./fair_copy
+import ./helpers { bylaws }
+import ./number { Level }
+import ./outline { Place }
+
+// The clause 1(2)(a), whose id is 3, has the words. Its references are read by these numbers:
+// 1, 1(1), 1(2), 1(2)(a), 1(2)(b), 2, 2(1), 2(2), 2(3), 3, 3(1), 3(1)(a), 3(1)(b) and 4.
+fn citing(typed: Str) -> Document {
+  bylaws([
+    "s A",
+    "u B",
+    "u C",
+    "p {typed}",
+    "p D",
+    "s E",
+    "u F",
+    "u G",
+    "u H",
+    "s I",
+    "u J",
+    "p K",
+    "p L",
+    "s M",
+  ])
+}
+
+fn Document.citing_at(self) -> Size { @outline.position(3) else panic("it was deleted") }
+
+// What the reader sees of the citing clause.
+fn Document.seen(self) -> (Text, Set<Text>) {
+  line = fair_copy.lines_of(self)[@citing_at()]
+  (line.segments.map(segment => segment.text).join(""), Set.of(line.cites.map(label => label.text)))
+}
+
+// Adds a word to the citing clause, and returns what the editor offered. Nothing else may change.
+fn Document.add_a_word(edit self) -> ignorable Text {
+  (words, cites) = @seen()
+  offered = @editable(@citing_at())
+  @reword(@citing_at(), "Also {offered}")
+  expect @seen() == ("Also {words}", cites)
+  offered
+}
+
+fn offered_after_move(typed: Str, at: Size, from: Size, level: Level) -> Text {
+  var text = citing(typed)
+  _ = text.move(at, Place { from, level })
+  offered = text.add_a_word()
+  expect text.add_a_word() == "Also {offered}"
+  offered
+}
+
+test "rewording doesn't take a renumbered clause for a quantity" {
+  expect offered_after_move("Under section 1 and 2(3) members vote", 8, 9, :section)
+    == `Under section 1 and 3\ members vote`
+}
+
+test "rewording doesn't take the words after a reference into it" {
+  expect offered_after_move("section 2(3) and (b) the mayor", 8, 13, :paragraph)
+    == `section 3(1)(c)\ and (b) the mayor`
+
+  var text = citing("section 2(3) and (b) the mayor")
+  text.remove(8)
+  expect text.add_a_word() == `section [2(3) deleted]\ and (b) the mayor`
+}
+
+test "rewording doesn't name a clause again that the reference has already" {
+  var text = citing("subsection (a) to (b) and 1 and (b) x")
+  expect text.add_a_word() == `subsection (a) to (b) and [1 not found]\ and (b) x`
+}
+
+test "rewording doesn't take the words before a reference into it" {
+  expect offered_after_move("paragraph (i) of paragraph (b)", 4, 13, :paragraph)
+    == `\paragraph (i) of paragraph 3(1)(c)`
+}
+
+test "rewording doesn't swallow words that read as an owner" {
+  var text = citing("section (1) and 9 of section 1 of this section")
+  expect text.add_a_word() == `section (1) and [9 not found]\ of this section`
+}
+
+test "rewording doesn't take a reference for another text's" {
+  expect offered_after_move("subsection (1) of this section of Bylaw 9", 1, 9, :subsection)
+    == `subsection 2(4)\ of Bylaw 9`
+}
+
+test "words that can't be read back aren't offered" {
+  text = citing("section 2")
+  twice = Wording { pieces: text.wording(3).pieces + text.wording(3).pieces }
+  expect twice.editable(text.outline.clauses[3].number, text.outline) fails :cannot_reword
+}
+
+const nouns = ["section ", "Sections ", "subsection ", "subsections ", "paragraph ", "clause "]
+
+const labels = [
+  "1", "2", "3", "4", "9", "2(1)", "2(3)", "3(1)(a)", "(1)", "(2)", "(3)", "(a)", "(b)",
+]
+
+const links = [" to ", "-", ", ", " and ", " or ", ", and ", " of section ", " of subsection "]
+
+const endings = [
+  ". ",
+  " members ",
+  "% ",
+  " of ",
+  " of this section ",
+  " of this section of Bylaw 9 ",
+  " of the Act ",
+  " and (b) x ",
+  " or (2) x ",
+  ", 10 copies ",
+  " (a) ",
+  "a ",
+  ".5 ",
+  "\\ ",
+  " \\",
+  "",
+]
+
+fn pick(words: [Str], choice: u8) -> Str { words[choice % words.size] }
+
+data Typed { noun: u8, first: u8, more: List<(u8, u8)>, ending: u8 }
+
+fn Typed.text(self) -> Text {
+  more = @more.first_items(3).map(((link, label)) => "{pick(links, link)}{pick(labels, label)}")
+  "{pick(nouns, @noun)}{pick(labels, @first)}{more.join("")}{pick(endings, @ending)}"
+}
+
+type Change = insert(from: u8, level: Level) | move(at: u8, from: u8, level: Level) | remove(at: u8)
+
+fn Document.make(edit self, change: Change) {
+  count = @outline.clauses.size
+  match change {
+    :insert(from, level) => _ = @insert(Place { from: from % (count + 1), level })
+    :move(at, from, level) => _ = @move(at % count, Place { from: from % (count + 1), level })
+    :remove(at) => @remove(at % count)
+  }
+}
+
+test "whatever is typed and however it's renumbered, rewording keeps its references" (
+  phrases: List<Typed>,
+  changes: List<Change>,
+) {
+  var text = citing("So " + phrases.first_items(4).map(typed => typed.text()).join(""))
+  for change in changes.first_items(20) {
+    text.make(change) catch _ { continue }
+    if text.outline.position(3) is none { return }
+    var reworded = copy text
+    reworded.add_a_word()
+  }
+}
