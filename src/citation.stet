@@ -1,7 +1,7 @@
 // A reference that's attached to its clauses. It holds their ids, so no renumbering can change what
 // it names, and its text is worked out from the numbers that they have now.
 import ./number { Number }
-import ./outline { Id, Outline, Standing }
+import ./outline { Id, Outline, Standing, all_numbers_rise }
 import ./phrase { Manner, Mention, Phrase }
 
 // A range is the set of clauses that it was attached to, and not whatever comes to lie between its
@@ -18,6 +18,10 @@ pub data Citation { manner: Manner, parts: List<Part>, typed: Text? = none }
 
 // Attaches a phrase in `text` to the clauses that have its numbers now.
 pub fn attach(text: Str, found: Phrase, outline: Outline) -> Citation {
+  claim result.parts.size == found.items.size and every at, item in found.items {
+    is_attached_to(result.parts[at].target, item.mention, outline)
+  }
+
   parts =
     found.items.map(item => Part { joiner: item.joiner, target: target_of(item.mention, outline) })
   is_attached = parts.all(part => part.target is not :unattached(_))
@@ -28,7 +32,42 @@ pub fn attach(text: Str, found: Phrase, outline: Outline) -> Citation {
   }
 }
 
+// The target names just the clauses that the mention's numbers cover. It's a flag only if those
+// numbers aren't a clause, or two siblings in order.
+pub spec fn is_attached_to(target: Target, mention: Mention, outline: Outline) -> Bool {
+  match mention {
+    :one(cited) => if has_number(outline, cited) {
+      target is :clause(id)
+        and outline.clauses.any(clause => clause.id == id and clause.number == cited)
+    } else {
+      target is :unattached(_)
+    }
+    :range(first, _, last) => if has_number(outline, first)
+        and has_number(outline, last)
+        and first.is_sibling_of(last)
+        and first.is_before(last) {
+      target is :range(range) and are_members(range.members, first, last, outline)
+    } else {
+      target is :unattached(_)
+    }
+    :unreadable(_) | :flag(_) => target is :unattached(_)
+  }
+}
+
+spec fn has_number(outline: Outline, wanted: Number) -> Bool {
+  outline.clauses.any(clause => clause.number == wanted)
+}
+
+spec fn are_members(ids: [Id], first: Number, last: Number, outline: Outline) -> Bool {
+  every id: Id {
+    ids.has(id)
+      == outline.clauses.any(clause => clause.id == id and clause.number.is_in_range(first, last))
+  }
+}
+
 fn target_of(mention: Mention, outline: Outline) -> Target {
+  claim is_attached_to(result, mention, outline)
+
   match mention {
     :one(cited) => :clause(outline.clauses[outline.find(cited) else return not_found("{cited}")].id)
     :range(first, through, last) => {
@@ -44,6 +83,14 @@ fn not_found(label: Str) -> Target { :unattached("[{label} not found]") }
 
 // Returns the clauses from `first` to `last`, if that's a later sibling.
 fn siblings(first: Number, last: Number, outline: Outline) -> List<Id>? {
+  claim (result is not none)
+    == (has_number(outline, first)
+      and has_number(outline, last)
+      and first.is_sibling_of(last)
+      and first.is_before(last))
+  claim if result is some(ids) { are_members(ids, first, last, outline) }
+
+  proof all_numbers_rise(outline)
   if not (first.is_sibling_of(last) and first.is_before(last)) { return none }
   family = outline.clauses[try outline.find(first)..(try outline.find(last)) + 1]
   family.filter_map(clause => if clause.number.is_sibling_of(first) { clause.id } else { none })
@@ -115,7 +162,33 @@ pub fn Citation.text(self, here: Number, outline: Outline) -> Text {
 // One item of a written list. A range that has gaps in it takes several.
 type Span = one(Number) | range(Number, Text, Number) | flag(Text)
 
+spec fn Span.covers(self, number: Number) -> Bool {
+  match self {
+    :one(cited) => number == cited
+    :range(first, _, last) => number.is_in_range(first, last)
+    :flag(_) => false
+  }
+}
+
+// The numbers cover the target's clauses and no others, and there's a flag if one of them is gone.
+spec fn stand_for(spans: [Span], target: Target, outline: Outline) -> Bool {
+  (every clause in outline.clauses {
+    spans.any(span => span.covers(clause.number)) == target.names(clause.id)
+  }) and spans.any(span => span is :flag(_)) == target.has_flag(outline)
+}
+
+pub spec fn Target.has_flag(self, outline: Outline) -> Bool {
+  match self {
+    :clause(id) => outline.lacks(id)
+    :range(range) => range.members.any(id => outline.lacks(id))
+    :unattached(_) => true
+  }
+}
+
 fn spans_of(target: Target, outline: Outline) -> List<Span> {
+  claim stand_for(result, target, outline)
+
+  proof all_numbers_rise(outline)
   match target {
     :clause(id) => [span_of(outline.standing(id))]
     :range(range) => range_spans(range, outline)
@@ -134,8 +207,18 @@ pub fn deleted_flag(last: Number) -> Text { "[{last} deleted]" }
 
 // Groups a range's members into unbroken runs of siblings, followed by a flag for each deleted one.
 fn range_spans(range: Range, outline: Outline) -> List<Span> {
+  claim stand_for(result, :range(range), outline)
+
   var positions = List<Size>(), flags = List<Span>()
-  for id in range.members {
+  for done, id in range.members {
+    invariant every at in positions { at < outline.clauses.size }
+    invariant every at, clause in outline.clauses {
+      positions.has(at) == range.members[..done].has(clause.id)
+    }
+
+    invariant flags.all(span => span is :flag(_))
+    invariant flags.is_empty() == not range.members[..done].any(member => outline.lacks(member))
+
     if outline.position(id) is some(at) {
       positions.push(at)
     } else {
@@ -143,8 +226,29 @@ fn range_spans(range: Range, outline: Outline) -> List<Span> {
     }
   }
 
+  unbroken_spans(positions.sorted(), range.through, outline) + flags
+}
+
+fn unbroken_spans(positions: [Size], through: Str, outline: Outline) -> List<Span> {
+  proved require every at in positions { at < outline.clauses.size }
+  claim every at, clause in outline.clauses {
+    result.any(span => span.covers(clause.number)) == positions.has(at)
+  }
+
+  claim result.all(span => span is not :flag(_))
+
+  proof all_numbers_rise(outline)
   var runs = List<(Size, Size)>()
-  for at in positions.sorted() {
+  for done, at in positions {
+    invariant every (first, last) in runs {
+      first <= last < outline.clauses.size
+        and outline.clauses[first].number.is_sibling_of(outline.clauses[last].number)
+    }
+
+    invariant every other in 0..outline.clauses.size {
+      runs.any(run => is_in_run(other, run, outline)) == positions[..done].has(other)
+    }
+
     if edit runs.last() is some(run) and outline.next_sibling(run.1) == at {
       run.1 = at
     } else {
@@ -152,12 +256,15 @@ fn range_spans(range: Range, outline: Outline) -> List<Span> {
     }
   }
 
-  spans: List<Span> = runs.map(((first, last)) => {
+  runs.map(((first, last)) => {
     low = outline.clauses[first].number
-    if first == last { :one(low) } else { :range(low, range.through, outline.clauses[last].number) }
+    if first == last { :one(low) } else { :range(low, through, outline.clauses[last].number) }
   })
+}
 
-  spans + flags
+spec fn is_in_run(at: Int, run: (Size, Size), outline: Outline) -> Bool {
+  run.0 <= at <= run.1 < outline.clauses.size
+    and outline.clauses[at].number.is_sibling_of(outline.clauses[run.0].number)
 }
 
 fn written(listed: [(Text, Span)], manner: Manner, here: Number) -> Text {

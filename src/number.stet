@@ -91,6 +91,11 @@ pub fn Number.is_before(self, other: Number) -> Bool {
   @paragraph.is_before(other.paragraph)
 }
 
+// Whether a reader would take "`first` to `last`" to cover this number.
+pub spec fn Number.is_in_range(self, first: Number, last: Number) -> Bool {
+  @is_sibling_of(first) and not @is_before(first) and not last.is_before(self)
+}
+
 // Writes one part as it's cited: 4A, (2) or (b).
 pub fn Number.part_text(self, level: Level) -> Text {
   part = @part(level)

@@ -136,6 +136,14 @@ pub proof fn numbers_rise(outline: Outline, first: Size, second: Size) {
   if first + 1 < second { numbers_rise(outline, first, second - 1) }
 }
 
+pub proof fn all_numbers_rise(outline: Outline) {
+  claim every second, later in outline.clauses {
+    every first in 0..second { outline.clauses[first].number.is_before(later.number) }
+  } by {
+    numbers_rise(outline, first, second)
+  }
+}
+
 // The clauses whose numbers begin with that of the one at `at` are the deeper ones straight after
 // it.
 proof fn family_is_together(outline: Outline, at: Size, end: Size, other: Size) {
@@ -159,6 +167,8 @@ spec fn depth_at(outline: Outline, at: Size) -> Int {
 pub fn Outline.new() -> Outline { Outline {} }
 
 pub fn Outline.position(self, id: Id) -> Size? { @clauses.find_where(clause => clause.id == id) }
+
+pub spec fn Outline.lacks(self, id: Id) -> Bool { @clauses.all(clause => clause.id != id) }
 
 pub fn Outline.ever_had(self, id: Id) -> Bool {
   @position(id) is not none or @deleted.any(gone => gone.id == id)
@@ -190,6 +200,10 @@ pub fn Outline.standing(self, id: Id) -> Standing {
 
 // Returns the position of the clause that has this number now.
 pub fn Outline.find(self, wanted: Number) -> Size? {
+  claim every at, clause in @clauses { (result == at) == (clause.number == wanted) }
+  claim if result is some(at) { at < @clauses.size }
+
+  proof all_numbers_rise(self)
   at = @clauses.partition_point(clause => clause.number.is_before(wanted))
   if @clauses.get(at)?.number == wanted { at } else { none }
 }
