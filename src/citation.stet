@@ -292,8 +292,17 @@ fn written(listed: [(Text, Span)], manner: Manner, here: Number) -> Text {
   "{noun_for(cited, manner)} {labels}"
 }
 
+// A label that's read near the number `base` means `cited`, though it may leave out some parts.
+spec fn reads_as(parts: Number?, base: Number, cited: Number) -> Bool {
+  if cited.section != number.absent {
+    parts is some(given) and phrase.completed(given, base) == cited
+  }
+}
+
 // Leaves out the parts that `cited` shares with the clause that cites it.
 fn relative_label(cited: Number, here: Number) -> Text {
+  claim reads_as(number.read_parts(result), here, cited)
+
   if cited.section != here.section or cited.level() == :section { return "{cited}" }
   if cited.level() == :paragraph and cited.subsection == here.subsection {
     return cited.text_from(:paragraph)
@@ -305,6 +314,8 @@ fn relative_label(cited: Number, here: Number) -> Text {
 
 // Writes the (3) of "4(1) and (3)".
 fn label_after(previous: Number?, cited: Number) -> Text {
+  claim reads_as(number.read_parts(result), previous else Number {}, cited)
+
   if previous is some(before) and before.is_sibling_of(cited) {
     cited.part_text(cited.level())
   } else {

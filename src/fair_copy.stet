@@ -1,6 +1,6 @@
 // The bylaws as a reader sees them: each clause with its references written out and flagged, and
 // which clauses refer to which. The screen and the exports are both made from this.
-import ./citation { Citation }
+import ./citation { Citation, Target }
 import ./document { Document }
 import ./number { Number }
 import ./outline { Id, Outline, Standing }
@@ -80,22 +80,41 @@ fn line_of(document: Document, at: Size) -> Line {
   Line { number: here, segments, cites: cites.keys() }
 }
 
+spec fn names_a_repealed_clause(cited: Citation, outline: Outline) -> Bool {
+  outline.clauses.any(clause => clause.is_repealed and cited.names(clause.id))
+}
+
 fn labels_of(cited: Citation, outline: Outline) -> List<Segment> {
-  cited.parts.flat_map(part => {
-    if part.target is :unattached(flag) { return [Segment { text: flag, kind: :flagged }] }
-    in_reading_order(part.target.ids(), outline).map(standing => match standing {
-      :in_force(now) => Segment { text: "{now}", kind: :reference }
-      :repealed(now) => Segment { text: "{now} [repealed]", kind: :flagged }
-      :deleted(last) => Segment { text: citation.deleted_flag(last), kind: :flagged }
-    })
+  claim result.any(label => label.kind == :flagged)
+    == (cited.parts.any(part => part.target.has_flag(outline))
+      or names_a_repealed_clause(cited, outline))
+
+  cited.parts.flat_map(part => target_labels(part.target, outline))
+}
+
+fn target_labels(target: Target, outline: Outline) -> List<Segment> {
+  claim result.any(label => label.kind == :flagged)
+    == (target.has_flag(outline)
+      or outline.clauses.any(clause => clause.is_repealed and target.names(clause.id)))
+
+  if target is :unattached(flag) { return [Segment { text: flag, kind: :flagged }] }
+  in_reading_order(target.ids(), outline).map(standing => match standing {
+    :in_force(now) => Segment { text: "{now}", kind: :reference }
+    :repealed(now) => Segment { text: "{now} [repealed]", kind: :flagged }
+    :deleted(last) => Segment { text: citation.deleted_flag(last), kind: :flagged }
   })
 }
 
 // A repealed clause still has its number, so the flag goes after the reference.
 fn repeal_note(cited: Citation, outline: Outline) -> Text {
+  claim result.ends_with("repealed]") == names_a_repealed_clause(cited, outline)
+
   standings = cited.parts.flat_map(part => in_reading_order(part.target.ids(), outline))
   repealed =
     standings.filter_map(standing => if standing is :repealed(now) { "{now}" } else { none })
+  prove standings.any(standing => standing is :repealed(_))
+    == names_a_repealed_clause(cited, outline)
+  prove repealed.is_empty() == not standings.any(standing => standing is :repealed(_))
   if repealed.is_empty() { return "" }
   if standings.size == 1 and cited.parts.size == 1 {
     " [repealed]"
@@ -106,6 +125,10 @@ fn repeal_note(cited: Citation, outline: Outline) -> Text {
 
 // Deleted clauses come last.
 fn in_reading_order(ids: [Id], outline: Outline) -> List<Standing> {
+  claim result.any(standing => standing is :deleted(_)) == ids.any(id => outline.lacks(id))
+  claim result.any(standing => standing is :repealed(_))
+    == outline.clauses.any(clause => clause.is_repealed and ids.has(clause.id))
+
   ids
     .sorted_by(id => outline.position(id) else outline.clauses.size)
     .map(id => outline.standing(id))

@@ -98,6 +98,8 @@ pub spec fn Number.is_in_range(self, first: Number, last: Number) -> Bool {
 
 // Writes one part as it's cited: 4A, (2) or (b).
 pub fn Number.part_text(self, level: Level) -> Text {
+  claim result.bytes == spelling(Number {}.with_part(level, @part(level)))
+
   part = @part(level)
   if part == absent { return "" }
   match level {
@@ -109,7 +111,7 @@ pub fn Number.part_text(self, level: Level) -> Text {
 
 // Writes the parts from `level` down, as in (2)(b).
 pub fn Number.text_from(self, level: Level) -> Text {
-  claim if level == :section { result.bytes == spelling(self) }
+  claim result.bytes == spelling(parts_from(self, level))
 
   Level.all.filter(each => each.depth >= level.depth).map(each => @part_text(each)).join("")
 }

@@ -53,6 +53,14 @@ spec fn spelling(number: Number) -> [u8] {
   text
 }
 
+spec fn parts_from(number: Number, level: Level) -> Number {
+  match level {
+    :section => number
+    :subsection => Number { ..number, section: absent }
+    :paragraph => Number { paragraph: number.paragraph }
+  }
+}
+
 // The pieces of 4A(2)(b) are what lies between its opening brackets: "4A", "2)" and "b)".
 spec fn section_piece(number: Number) -> [u8] {
   if number.section == absent { [] } else { in_figures(number.section) }

@@ -299,7 +299,7 @@ fn names_another_text(text: Str, at: Size) -> Bool {
 }
 
 // Fills in the parts that a short number leaves out.
-fn completed(parts: Number, base: Number) -> Number {
+pub fn completed(parts: Number, base: Number) -> Number {
   if parts.section != number.absent { return parts }
   if parts.subsection != number.absent { return Number { ..parts, section: base.section } }
   base.with_part(:paragraph, parts.paragraph)
