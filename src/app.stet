@@ -50,6 +50,7 @@ pub type App {
   claim keeps_removals(@document.outline, @shown.outline)
   // No change goes by without a save falling due.
   claim every method { identical(@document, old @document) or @saving is :due }
+  claim every method except [mark_saving] { identical(@saving, old @saving) or @saving is :due }
   claim every method {
     keeps_adopted_numbers((old self).document.outline, @document.outline)
   }

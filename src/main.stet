@@ -15,6 +15,10 @@ import ./view
 claim never uses Document.include except [App.answer, Document.citation_text_after_yes]
 claim never uses App.answer except [view.show]
 
+// Only a write to the disk marks the text as saved, and nothing else writes there.
+claim never uses App.mark_saving except [storage.save]
+claim never uses files except [files.read, claim_folder, storage.save, storage.export]
+
 // Edits bylaws whose cross-references follow their targets. They're kept in FOLDER, which is made
 // if it's missing.
 data Options { folder: cli.File }
@@ -59,6 +63,13 @@ fn main() -> u8 {
   ending = run_on_screen(folder, edit app) catch e {
     return io.report(1, "bylaws: can't use the terminal: {e}")
   }
+
+  finish(folder, edit app, ending)
+}
+
+// Tries once more to save, if that's needed, and returns the exit code.
+fn finish(folder: Path, edit app: App, ending: ui.Ending) -> u8 {
+  claim (result == 1) == (app.saving is not :saved)
 
   if app.saving is not :saved { storage.save(folder, edit app) }
   if app.saving is :failed(_) {

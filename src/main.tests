@@ -104,3 +104,10 @@ test "an export that fails says so" {
   Stdin.after(2s, "q")
   expect main() == 0 and Stdout.out.contains("The export failed")
 }
+
+test "a file that can't be read isn't taken for new bylaws" {
+  run_as_written()
+  io.make_folders("town/bylaws.json")
+  expect session("sNew\rq") == 1 and Stdout.out.is_empty()
+  expect Log.lines.any(line => line.contains("bylaws.json"))
+}

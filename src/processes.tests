@@ -1,6 +1,8 @@
 // These tests run whole processes on a simulated machine.
 import extra/tui
-import server/scenarios { HostProcess, becomes_true, start_command }
+import server/scenarios {
+  HostProcess, becomes_true, power_loss, read_file, set_disk_fault, start_command, wait,
+}
 import ./main
 
 fn screen(editor: HostProcess) -> Text {
@@ -24,5 +26,67 @@ test "a second editor is kept out, and a kill loses nothing that was shown as do
     first.signal(:kill)
     _ = first.wait_for_exit(1s)
     press(start_command("town", has_terminal: true), "sNew\r", "1A.  New")
+  })
+}
+
+fn editor_with_two_sections() -> HostProcess {
+  editor = start_command("town", has_terminal: true)
+  press(editor, "sOne\rsTwo\rAy", "Adopted")
+  editor
+}
+
+fn is_in_file(words: Str) -> Bool {
+  read_file("town/bylaws.json") is some(saved) and saved.contains(words)
+}
+
+test "a failed save is shown, holds up the export, and is tried again" with scenarios {
+  scenarios.run(main.main, autostart: false, () => {
+    editor = editor_with_two_sections()
+    set_disk_fault(each(scenarios.DiskFault.full, :error))
+    press(editor, "iPrecious\r", "Not saved yet")
+
+    // The disk is mended before the export, so only the unsaved change can stop it.
+    set_disk_fault(:ok)
+    press(editor, "e", "Not exported")
+    expect read_file("town/bylaws.txt") is none and not is_in_file("Precious")
+
+    wait(2s)
+    expect is_in_file("Precious") and not screen(editor).contains("Not saved yet")
+    press(editor, "e", "Exported")
+    expect read_file("town/bylaws.txt") == "1. One\n\n1A. Precious\n\n2. Two\n"
+  })
+}
+
+test "a change that's still unsaved is saved on the way out" with scenarios {
+  scenarios.run(main.main, autostart: false, () => {
+    editor = editor_with_two_sections()
+    set_disk_fault(:full)
+    press(editor, "iPrecious\r", "Not saved yet")
+    set_disk_fault(:ok)
+    match each(0..4) {
+      0 => editor.type_text("q")
+      1 => editor.type_text("\x03")
+      2 => editor.signal(:term)
+      else => editor.signal(:hup)
+    }
+
+    expect editor.wait_for_exit(1s) is not none and is_in_file("Precious")
+  })
+}
+
+test "a power cut loses nothing that the screen showed as saved, however the disk fails"
+    with scenarios {
+  scenarios.run(main.main, autostart: false, () => {
+    editor = editor_with_two_sections()
+    set_disk_fault(:error_after(each(0..8)), optional: true)
+    press(editor, "iPrecious\r", "1A.  Precious")
+    was_told = screen(editor).contains("Not saved yet")
+
+    power_loss()
+    set_disk_fault(:ok)
+    reopened = start_command("town", has_terminal: true)
+    press(reopened, "", "2.   Two")
+    expect screen(reopened).contains("Adopted")
+    expect was_told or screen(reopened).contains("1A.  Precious")
   })
 }

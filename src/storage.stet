@@ -31,6 +31,12 @@ pub fn load(folder: Path) -> Document {
 pub fn saved_form(document: Document) -> Text { json.pretty(json.encode(document)) + "\n" }
 
 pub fn save(folder: Path, edit app: App) {
+  claim identical(app.document, old app.document) and app.saving is not :due
+  claim (app.saving is :saved) == (io.save returned _)
+  claim before io.save(_, contents, is_durable) {
+    is_durable and contents == saved_form((old app).document.value).bytes
+  }
+
   io.save("{folder}/bylaws.json", saved_form(app.document.value)) catch e {
     return app.mark_saving(:failed("{e}"))
   }
@@ -41,6 +47,8 @@ pub fn save(folder: Path, edit app: App) {
 // An export never gets ahead of the saved file, since a number that was published and then lost
 // could be given out again.
 fn export(folder: Path, edit app: App) {
+  claim if old app.saving is not :saved { io.save never called }
+
   app.mark_export_due(false)
   if app.saving is not :saved {
     return app.warn("Not exported, since the bylaws aren't saved yet.")
@@ -60,6 +68,8 @@ fn export(folder: Path, edit app: App) {
 // Call this in each pass of the view. It saves each change before the next key is read, and keeps
 // trying after a failure.
 pub fn keep_up(folder: Path, edit app: App) {
+  claim app.saving is not :due
+
   if app.saving is :due or (app.saving is :failed(_) and ui.every("retry", retry_interval)) {
     save(folder, edit app)
   }
