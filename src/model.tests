@@ -1,75 +1,20 @@
 // Makes random changes, and checks the exported text as a person would: by reading each reference
 // and looking up its number. Each clause begins with a tag of its own, such as T3, and the model is
-// just the tags that each one is meant to cite. The reader here shares no code with the program.
+// just the tags that each one is meant to cite.
 import ./document { Document, Question }
 import ./fair_copy
 import ./helpers { bylaws }
 import ./number { Level }
 import ./outline { Place }
-
-// A clause in the exported text. `parts` is like ["4", "(2)"].
-data Printed { parts: List<Text>, tag: Text, reference: Text }
+import ./reader { Printed, are_siblings, is_lettered }
 
 fn printed(text: Document) -> List<Printed> {
-  var clauses = List<Printed>(), parts = List<Text>()
-  for line in fair_copy.numbered_text(fair_copy.lines_of(text)).lines() {
-    if line.is_empty() { continue }
-    (label, some(words)) = line.trim().cut(' ') else panic("{line} has no words")
-    parts.truncate((line.size - line.trim_start().size) / 4)
-    parts.push(label.trim_suffix("."))
-    (tag, reference) = words.cut(' ')
-    clauses.push(Printed { parts, tag, reference: reference else "" })
-  }
-
-  clauses
+  reader.clauses_in(fair_copy.numbered_text(fair_copy.lines_of(text)))
 }
 
-fn is_lettered(part: Str) -> Bool { part[0] == '(' and part[1] is 'a'..='z' }
-
-// Looks up a label such as 4(2), or (2) or (b) when `near` supplies the rest.
-fn look_up(label: Str, near: [Text], clauses: [Printed]) -> Size {
-  var parts = label.replace("(", " (").words().map(part => "{part}")
-  if is_lettered(parts[0]) {
-    parts = near.filter(part => not is_lettered(part)) + parts
-  } else if label.starts_with("(") {
-    parts.insert(0, near[0])
-  }
-
-  clauses.find_where(clause => clause.parts == parts) else panic("there's no {parts}")
-}
-
-fn are_siblings(a: Printed, b: Printed) -> Bool {
-  a.parts[..a.parts.size - 1] == b.parts[..b.parts.size - 1]
-    and is_lettered(a.parts[a.parts.size - 1]) == is_lettered(b.parts[b.parts.size - 1])
-}
-
-// Returns the positions that each item of a clause's reference covers.
+// A clause has at most one reference here.
 fn reading(clause: Printed, clauses: [Printed]) -> List<List<Size>> {
-  var items = List<List<Size>>(), near = copy clause.parts, is_range = false, is_flag = false
-  for word in clause.reference.replace(",", "")
-      .words()
-      .list()
-      .last_items(max(clause.reference.words().count() - 1, 0)) {
-    is_flag = is_flag or word.starts_with("[")
-    if is_flag {
-      is_flag = not word.ends_with("]")
-    } else if word == "to" {
-      is_range = true
-    } else if word != "and" {
-      at = look_up(word, near, clauses)
-      near = clauses[at].parts
-      if not is_range { items.push([at]) }
-      edit item = items[items.size - 1]
-      expect item[0] <= at and are_siblings(clauses[item[0]], clauses[at])
-      for inside in item[0] + 1..at + 1 {
-        if are_siblings(clauses[inside], clauses[at]) { item.push(inside) }
-      }
-
-      is_range = false
-    }
-  }
-
-  items
+  reader.reading(clause.words, clause, clauses)
 }
 
 data Model {
@@ -82,7 +27,7 @@ data Model {
 
 // A repealed clause shows no tag, so it's known by its number.
 fn Model.tag_of(self, clause: Printed) -> Text {
-  if clause.tag == "[Repealed]" { @owners[clause.parts.join("")] } else { clause.tag }
+  if clause.tag == "[Repealed]" { @owners[clause.number()] } else { clause.tag }
 }
 
 fn Model.new_tag(edit self) -> Text {
@@ -93,7 +38,7 @@ fn Model.new_tag(edit self) -> Text {
 fn Model.check(edit self) {
   clauses = printed(@text)
   tags = clauses.map(clause => @tag_of(clause))
-  numbers = clauses.map(clause => clause.parts.join(""))
+  numbers = clauses.map(clause => clause.number())
   expect Set.of(numbers).size == numbers.size and Set.of(tags).size == tags.size
 
   for number, tag in @owners { expect numbers.find(number) is some(at) and tags[at] == tag }
@@ -105,9 +50,8 @@ fn Model.check(edit self) {
     meant = @cites.get(clause.tag) else continue
     named = reading(clause, clauses).flatten()
     expect Set.of(named.map(at => tags[at])) == meant.intersection(Set.of(tags))
-    expect clause.reference.count(" deleted]") == meant.count(tag => not tags.has(tag))
-    expect clause.reference.contains("repealed]")
-      == named.any(at => clauses[at].tag == "[Repealed]")
+    expect clause.words.count(" deleted]") == meant.count(tag => not tags.has(tag))
+    expect clause.words.contains("repealed]") == named.any(at => clauses[at].tag == "[Repealed]")
   }
 }
 
