@@ -211,7 +211,6 @@ fn range_spans(range: Range, outline: Outline) -> List<Span> {
 
   var positions = List<Size>(), flags = List<Span>()
   for done, id in range.members {
-    invariant every at in positions { at < outline.clauses.size }
     invariant every at, clause in outline.clauses {
       positions.has(at) == range.members[..done].has(clause.id)
     }

@@ -143,6 +143,8 @@ fn Document.questions(self, at: Size, neighbors: [Id]) -> List<Question> {
   newcomer = @outline.clauses[at].id
   var questions = List<Question>()
   for citing, clause in @outline.clauses {
+    // In each of the three loops, the questions so far are the open ones that come before this
+    // spot.
     invariant every asked: Question {
       questions.has(asked)
         == (@is_open(asked, newcomer, neighbors) and asked.is_before(citing, 0, 0))

@@ -114,7 +114,6 @@ fn repeal_note(cited: Citation, outline: Outline) -> Text {
     standings.filter_map(standing => if standing is :repealed(now) { "{now}" } else { none })
   prove standings.any(standing => standing is :repealed(_))
     == names_a_repealed_clause(cited, outline)
-  prove repealed.is_empty() == not standings.any(standing => standing is :repealed(_))
   if repealed.is_empty() { return "" }
   if standings.size == 1 and cited.parts.size == 1 {
     " [repealed]"

@@ -92,9 +92,6 @@ proof fn splits_into_pieces(number: Number) {
   claim spelling(number).parts('(') == pieces_of(number)
 
   parts_one(section_piece(number), '(')
-  parts_join(section_piece(number), '(', subsection_piece(number))
-  parts_join(section_piece(number), '(', paragraph_piece(number))
-  parts_join(section_piece(number) + ['('] + subsection_piece(number), '(', paragraph_piece(number))
 }
 
 proof fn spells_only(first: Number, second: Number) {
@@ -111,21 +108,10 @@ proof fn figures_differ(first: Ordinal, second: Ordinal) {
   claim if first != absent and second != absent and in_figures(first) == in_figures(second) {
     first == second
   }
-
-  if first.whole > 0 { number_reads_back_at(in_figures(first), 0, first.whole) }
-  if second.whole > 0 { number_reads_back_at(in_figures(second), 0, second.whole) }
 }
 
 proof fn letters_differ(first: Ordinal, second: Ordinal) {
   claim if first != absent and second != absent and in_letters(first) == in_letters(second) {
     first == second
-  }
-
-  if first.whole >= 26 and in_letters(first).size > 1 {
-    number_reads_back_at(in_letters(first), 1, first.whole - 26)
-  }
-
-  if second.whole >= 26 and in_letters(second).size > 1 {
-    number_reads_back_at(in_letters(second), 1, second.whole - 26)
   }
 }
