@@ -55,7 +55,10 @@ def main():
         press(terminal, "y", "Refers to")
         press(terminal, "Ay", "frozen from now on")
         press(terminal, "sNewer\r", "Include section 2A in this range?")
-        press(terminal, "ne", "Exported")
+        press(terminal, "n", "Refers to")
+        press(terminal, "\x1b[F\r", "Editing")
+        press(terminal, "Reworded\r", "Refers to")
+        press(terminal, "e", "Exported")
         os.write(terminal, b"q")
         while editor.poll() is None:
             if select.select([terminal], [], [], 0.1)[0]:
@@ -70,6 +73,7 @@ def main():
     assert lines[0].startswith("1. Under section 1001(2), ")
     assert lines[5:7] == ["2. New\n", "2A. Newer\n"]
     assert lines[-1].startswith("    (2) Under sections 1 to 2 and 3 to 1001, ")
+    assert lines[-1].endswith("Reworded\n")
 
 
 main()
