@@ -42,12 +42,37 @@ A reference that names nothing is flagged, on screen and in the exports, as `sec
 When a clause lands inside a cited range, you're asked whether the range includes it. If a new 4A isn't to be included, "sections 2 to 6" becomes "sections 2 to 4 and 5 to 6".
 
 ## What's proved
-- No two clauses have the same number, and the numbers run in order. Spelling a number out as 4A(2) is only tested.
+Each line says where its proof stops.
+
+**Numbers**
+- No two clauses have the same number, and the numbers run in order. No two numbers are spelled alike, and each reads back from its spelling. Laying them out in the margin is only tested.
 - Once the text is adopted, nothing that you do in the editor changes a number, drops it or gives it to another clause. For undo and redo, that's checked on every call.
-- A reference is stored as the identity of its clause. Inserting, moving, deleting and adopting change no stored reference, and rewording or splitting a clause changes none in any other. What a yes then adds to a range is only tested.
-- Inserting, splitting and moving lose no clause, and a new clause never gets an old one's identity. Looking an identity up gives that clause's present number, or says that it's repealed or deleted.
+
+**Removing**
+- Deleting or repealing takes the selected clause and those whose numbers begin with its own, and no other.
+- Inserting, splitting and moving lose no clause and repeal none. That the other clauses keep their order and levels in a draft is only tested.
+- Short of undo and redo, a repealed clause stays repealed, a deleted one stays deleted, and a new clause never gets an old one's identity. That those two restore the right text is only tested.
+
+**References**
+- A number is attached to the clause that has it, and a range to just the siblings from its first number to its last. If there are none such, it's flagged. Finding the numbers in your words is only tested.
+- A reference is stored as the identities of its clauses. Inserting, moving, deleting, repealing and adopting change no stored reference, and rewording or splitting a clause changes none in any other.
+- The numbers and ranges that are worked out for a reference cover its clauses and no others, and have a flag if one was deleted. A short label such as (3) reads back as the number that it stands for. Putting those together into a phrase, and choosing when your own wording can stay, are only tested.
+- A reference is marked as flagged just when it has a number that wasn't found, or a clause that was deleted or repealed, and it gets the note "repealed" just when it names such a clause. Carrying those to the screen and the exports is only tested.
+
+**Ranges**
+- When a clause is added, moved or split, the questions are about just the ranges that it has landed inside, leaving out references that already name it or stand in a repealed clause. The change isn't finished until each is answered. Going back with Esc is only tested.
+- A yes adds that one clause to that one range, and changes nothing else. A no changes nothing. Only the key `y` says yes, and no other stored range grows unless its clause is typed again.
+
+**Saving**
+- Every finished change makes a save fall due, and it only counts as saved once the whole text has been written durably. Nothing is exported while a change is unsaved. If the last try fails as you quit, the exit code is 1. That a save is tried after each key, that a failure is shown, and that the file reads back are only tested.
+
+## What's checked as it runs
+- Before a clause's words are offered for editing, they're read back, and each reference has to name the same clauses and have as many flags. If not, the edit is refused. So entering them as they're offered keeps their references. That no edit is refused in this way, and that typing elsewhere in the clause leaves its references alone, are only tested.
+- A file is checked as it's opened, and a damaged one is refused and left alone.
 
 ## What's only tested
-Recognizing references, writing them out with their flags, the questions about ranges, the exports, the screen and saving. One test makes random edits, and checks every reference in the exported text with a separate reader. Another edits 5,000 clauses in the built program.
-
-A file is checked as it's opened, and a damaged one is refused and left alone.
+Besides what's named above, the screen, the exports and the lock on the folder are only tested. These tests do the most:
+- src/session.tests plays random sessions at the keys, with lists, chains, several references in a clause, undo, redo, Esc at a question and reopening the folder. A separate reader checks every reference after each step, and a model says which questions have to be asked. src/model.tests makes random edits without the screen.
+- src/wording.tests types random phrases among awkward words, renumbers their clauses and rewords them.
+- src/processes.tests has a second editor, a kill, signals, a failing disk and a power cut.
+- test/large.py edits 5,000 clauses in the built program.
