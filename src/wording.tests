@@ -84,6 +84,21 @@ test "rewording doesn't take a reference for another text's" {
     == `subsection 2(4)\ of Bylaw 9`
 }
 
+test "the check on what's offered tells references apart" {
+  text = citing("sections 1 to 3 and 9")
+  here = text.outline.clauses[3].number
+  (typed, is_same) = each(
+    ("clauses 1, 2 to 3 or [9 not found]", true),
+    ("sections 1 and 3 and 9", false),
+    ("sections 1 to 4 and 9", false),
+    ("sections 2 to 4 and 9", false),
+    ("sections 1 to 3, 3 and 9", false),
+    ("sections 1 to 3", false),
+    ("sections 1 to 3 and section 9", false),
+  )
+  expect text.wording(3).cites_the_same(read(typed, here, text.outline), text.outline) == is_same
+}
+
 test "words that can't be read back aren't offered" {
   text = citing("section 2")
   twice = Wording { pieces: text.wording(3).pieces + text.wording(3).pieces }
