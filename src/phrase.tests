@@ -67,6 +67,19 @@ test "a list stops before a number that isn't a clause's" {
   expect found("subject to sections 4 and 5 members may") == "<sections 4 and 5> 4 5"
 }
 
+test "a quantity after a finished list isn't a clause" {
+  expect found("sections 2 to 4 and 7 days' notice") == "<sections 2 to 4> 2..4"
+  expect found("sections 2 and 3 or 5 members") == "<sections 2 and 3> 2 3"
+  expect found("subject to sections 2, 3 and 4 members may") == "<sections 2, 3 and 4> 2 3 4"
+}
+
+test "a fraction, a sum or a date isn't a clause" {
+  expect found("section 3 or 2/3 of the members") == "<section 3> 3"
+  expect found("section 3 or 1,000 dollars") == "<section 3> 3"
+  expect found("section 3 and 1 January") == "<section 3> 3"
+  expect found("section 3 or 5 may be waived") == "<section 3 or 5> 3 5"
+}
+
 test "another text's sections are left alone" {
   expect found("section 12 of the Local Government Act") == ""
   expect found("subsection (2) of section 4 of Bylaw 9") == ""
