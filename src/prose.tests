@@ -1,0 +1,67 @@
+// Builds sentences whose meaning is known, as a clerk would word them, and checks that a new first
+// section changes the numbers of our own clauses and nothing else. The parser has no say in what's
+// expected: each section number that has to follow is marked, as in "section #4".
+import ./document { Document }
+import ./fair_copy
+import ./helpers { bylaws }
+import ./number { Level }
+import ./outline { Place }
+
+// Nine sections, of which 2, 3 and 9 have two subsections. The last of those has the words.
+fn ending_with(words: Str) -> Document {
+  var text = bylaws(["s A", "s B", "u C", "u D", "s E", "u F", "u G"])
+  for level in [Level.section; 6].list() + [Level.subsection; 2].list() {
+    text.reword(text.insert(Place { from: text.outline.clauses.size, level }), "Words")
+  }
+
+  text.reword(text.outline.clauses.size - 1, words.replace("#", ""))
+  text
+}
+
+fn Document.last_words(self) -> Text {
+  lines = fair_copy.lines_of(self)
+  lines[lines.size - 1].segments.map(segment => segment.text).join("")
+}
+
+// The words after a new first section. They also have to stay so when they're entered again.
+fn renumbered(words: Str) -> Text {
+  var text = ending_with(words)
+  _ = text.insert(Place { from: 0, level: :section })
+  (shown, last) = (text.last_words(), text.outline.clauses.size - 1)
+  text.reword(last, text.editable(last))
+  expect text.last_words() == shown
+  shown
+}
+
+fn expect_only_marks_to_follow(words: Str) {
+  var expected = copy words
+  for cited in 1..=9 { expected = expected.replace("#{cited}", "{cited + 1}") }
+
+  expect renumbered(words) == expected
+}
+
+const finished_lists = [
+  "section #2",
+  "section #2 or #3",
+  "Sections #2 and #3",
+  "sections #1, #2, and #3",
+  "sections #2 to #4",
+  "clauses #1 and #2-#4",
+  "subsections #2(1) and (2)",
+]
+
+// What makes the number before it a quantity.
+const quantities = [
+  " days' notice", " Members", " per cent", " copies", " June", "%", " %", "/3 of them", ",000",
+  ",500,000 dollars", ":30", "-day notice",
+]
+
+test "a quantity after a reference keeps its value" {
+  (list, joiner) = (each(finished_lists), each(" and ", " or ", ", ", ", and "))
+  expect_only_marks_to_follow("Under {list}{joiner}{each(1, 7, 30)}{each(quantities)}.")
+}
+
+test "a figure doesn't make a range of the number before it" {
+  list = each("section #2", "sections #2 and #3")
+  expect_only_marks_to_follow("Raise {list} to {each("5%", "5,000", "7/8", "7:30", "5 June")}.")
+}
