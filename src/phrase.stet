@@ -84,7 +84,12 @@ const range_words = [" to ", " through ", "-", "–", " - ", " – "]
 const units = [
   "hour", "day", "week", "month", "year", "clear", "business", "working", "calendar", "member",
   "councillor", "councilor", "director", "person", "vote", "dollar", "percent", "per", "other",
-  "more",
+  "more", "copy", "copies",
+]
+
+const months = [
+  "January", "February", "March", "April", "May", "June", "July", "August", "September", "October",
+  "November", "December",
 ]
 
 fn can_start_phrase(text: Str, at: Size) -> Bool {
@@ -191,11 +196,12 @@ fn read_list(text: Str, start: Size) -> TypedList? {
     joiner = one_of(text, previous.end, joiners) else break
     entry = read_entry(text, previous.end + joiner.size, joiner, is_plural) else break
     if not continues(previous.typed, entry.typed) { break }
-    if entry.typed is :one(label)
-        and (not is_plural or joiner == ", ")
-        and is_quantity(text, label) {
-      break
-    }
+
+    // "Sections 4" and "sections 3, 4" are unfinished, so their "and 5 members" has a clause in it.
+    is_unfinished =
+      previous.joiner == ", " or (entries.size == 1 and previous.typed is not :range(..))
+    is_awaited = is_plural and is_unfinished and joiner != ", "
+    if entry.typed is :one(label) and is_quantity(text, label, is_awaited) { break }
 
     entries.push(entry)
   }
@@ -218,7 +224,7 @@ fn read_entry(text: Str, at: Size, joiner: Str, is_plural: Bool) -> Entry? {
   if one_of(text, first.end, range_words) is some(word)
       and read_label(text, first.end + word.size) is some(last)
       and can_follow(first, last)
-      and (is_plural or not is_quantity(text, last)) {
+      and not is_quantity(text, last, is_awaited: is_plural) {
     return Entry { joiner, end: last.end, typed: :range(first, word, last) }
   }
 
@@ -251,11 +257,30 @@ fn first_level(parts: Number) -> Level {
   if parts.subsection == number.absent { :paragraph } else { :subsection }
 }
 
-fn is_quantity(text: Str, label: Label) -> Bool {
+// A unit after the number doesn't decide it where the grammar awaits a clause.
+fn is_quantity(text: Str, label: Label, is_awaited: Bool) -> Bool {
   if label.text.skip(0, digits) < label.text.size { return false }
-  if text.get(label.end) == '%' { return true }
-  word = word_at(text, after(text, label.end, " ") else return false).lower_ascii()
-  units.has(word.trim_suffix("s"))
+  if continues_as_figure(text, label.end) { return true }
+  not is_awaited and is_unit(word_at(text, after(text, label.end, " ") else return false))
+}
+
+// Whether the digits that end at `at` are part of 5%, 2/3, 7:30, 1,000, 7-day or 1 June.
+fn continues_as_figure(text: Str, at: Size) -> Bool {
+  mark = text.get(at) else return false
+  digit_count = text.skip(at + 1, digits) - (at + 1)
+  match mark {
+    '%' => true
+    '/' | ':' => digit_count > 0
+    ',' => digit_count == 3
+    '-' => is_unit(word_at(text, at + 1))
+    ' ' => text.get(at + 1) == '%' or months.has(word_at(text, at + 1))
+    else => false
+  }
+}
+
+fn is_unit(word: Str) -> Bool {
+  lower = word.lower_ascii()
+  units.has(lower) or units.has(lower.trim_suffix("s"))
 }
 
 // Reads what follows a list, such as "of section 4" or "of the Fire Act". Returns the number that
