@@ -88,6 +88,17 @@ test "another text's sections are left alone" {
   expect found("notice under section 4 of the meeting") == "<section 4> 4"
 }
 
+test "another text is known by its name, whatever stands before that" {
+  expect found(
+    each(
+      "section 2 of the Bylaw Enforcement Act",
+      "section 12 (entry) of the Fire Act",
+      "section 2 of the “Fire Act”",
+      `Fire Act, \sub-section 2(1)`,
+    )
+  ) == ""
+}
+
 test "other words are left alone" {
   expect found(
     each(
