@@ -6,6 +6,7 @@ import ./fair_copy
 import ./helpers { bylaws }
 import ./number { Level }
 import ./outline { Place }
+import ./phrase
 
 // Nine sections, of which 2, 3 and 9 have two subsections. The last of those has the words.
 fn ending_with(words: Str) -> Document {
@@ -64,4 +65,46 @@ test "a quantity after a reference keeps its value" {
 test "a figure doesn't make a range of the number before it" {
   list = each("section #2", "sections #2 and #3")
   expect_only_marks_to_follow("Raise {list} to {each("5%", "5,000", "7/8", "7:30", "5 June")}.")
+}
+
+const asides = ["", " (entry)", " (Powers of the clerk)", " inclusive", ", inclusive,"]
+
+const other_texts = [
+  "the Fire Act",
+  "Schedule 1",
+  "the 1998 Act",
+  "that Act",
+  "those Regulations",
+  "the said Act",
+  "the “Fire Act”",
+  `"Fire Safety"`,
+  "the Élections Act",
+  "the Bylaw Enforcement Act",
+  "the By-law No. 12",
+  "the Bylaw 12",
+  "the Bylaws Act 1910",
+]
+
+test "another text's numbers never change" {
+  list = each(finished_lists).replace("#", "")
+  expect_only_marks_to_follow("See {list}{each(asides)} of {each(other_texts)}, and section #5.")
+}
+
+test "our own numbers follow, whatever they're said to be of" {
+  owner = each(
+    "the Bylaws",
+    "the By-laws Council may",
+    "the Bylaw, Council may",
+    "this Bylaw",
+    "THESE BYLAWS",
+    "the meeting",
+    "the “quorum”",
+    "the élus",
+  )
+  expect_only_marks_to_follow("Under {each(finished_lists)}{each(asides)} of {owner}.")
+}
+
+test "a backslash before any noun keeps its number, and isn't shown" {
+  words = "{each(phrase.Noun.all).word}{each("", "s")} 2(1)"
+  expect renumbered("Fire Act, \\{words}") == "Fire Act, {words}"
 }
