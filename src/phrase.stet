@@ -1,5 +1,6 @@
 // Finds phrases such as "subsections 4(1) to (3)" in a clause's words, and works out which numbers
 // they mean. It doesn't know which clauses exist.
+import unicode
 import ./number { Level, Number }
 
 // `level` is what the word says of the clause, and `:section` fits any.
@@ -45,6 +46,12 @@ pub fn find_all(text: Str, here: Number) -> List<Phrase> {
 pub fn find_next(text: Str, from: Size, here: Number) -> Phrase? {
   var at = from
   while at < text.size {
+    // The whole of an escaped noun is passed over, or "sub-section" would be read from its hyphen.
+    if text[at] == '\\' and read_noun(text, at + 1) is some((_, _, noun_end)) {
+      at = noun_end
+      continue
+    }
+
     list = if can_start_phrase(text, at) { read_list(text, at) } else { none }
     found = list else {
       at += 1
@@ -78,6 +85,7 @@ const digits = ascii_set("0123456789")
 const capitals = ascii_set_where(c => c is 'A'..='Z')
 const alphanumeric = ascii_set_where(c => c is 'a'..='z' | 'A'..='Z' | '0'..='9')
 const joiners = [", and ", ", or ", " and/or ", " and ", " or ", ", "]
+const quotes = ["\"", "'", "“", "‘"]
 const range_words = [" to ", " through ", "-", "–", " - ", " – "]
 
 // A number before one of these is a quantity, as in "section 4 and 30 days' notice".
@@ -93,7 +101,7 @@ const months = [
 ]
 
 fn can_start_phrase(text: Str, at: Size) -> Bool {
-  text[at].is_letter() and (at == 0 or not (alphanumeric.has(text[at - 1]) or text[at - 1] == '\\'))
+  text[at].is_letter() and (at == 0 or not alphanumeric.has(text[at - 1]))
 }
 
 // Returns the position after `word`, if that's what stands at `at`, in any case.
@@ -112,6 +120,9 @@ fn after_word(text: Str, at: Size, word: Str) -> Size? {
 fn one_of(text: Str, at: Size, words: [Str]) -> Text? {
   "{try words.first_where(word => after(text, at, word) is not none)}"
 }
+
+// Returns the position after the first of `words` that stands at `at`.
+fn after_any(text: Str, at: Size, words: [Str]) -> Size? { at + (try one_of(text, at, words)).size }
 
 fn word_at(text: Str, at: Size) -> Str { text[at..text.skip(at, alphanumeric)] }
 
@@ -175,6 +186,18 @@ fn run_on_end(text: Str, at: Size) -> Size? {
   is_dotted = text.get(at) == '.' and text.skip(at + 1, digits) > at + 1
   end = text.skip(if is_dotted { at + 1 } else { at }, alphanumeric)
   if end > at { end } else { none }
+}
+
+const aside_stops = ascii_set("()[\\0123456789")
+
+// Returns the position after a heading in brackets or an "inclusive", or `at` if there's neither.
+// A heading has no number in it, so it can't hide a reference.
+fn skip_aside(text: Str, at: Size) -> Size {
+  if after_any(text, at, [" inclusive", ", inclusive"]) is some(end) { return end }
+
+  inside = after(text, at, " (") else return at
+  stop = inside + (text[inside..].find_in(aside_stops) else return at)
+  after(text, stop, ")") else at
 }
 
 // One item of a list, as it was typed.
@@ -287,9 +310,11 @@ fn is_unit(word: Str) -> Bool {
 // the list's short numbers are relative to, or none if they aren't ours to follow, and the end of
 // what was read.
 fn read_owner(text: Str, list: TypedList, here: Number) -> (Number?, Size) {
-  at = after(text, list.end, " of ") else return (copy here, list.end)
+  at = after_of(text, list.end) else return (copy here, list.end)
   if names_another_text(text, at) { return (none, list.end) }
-  if not list.manner.is_relative { return (copy here, list.end) }
+  if not list.manner.is_relative or skip_aside(text, list.end) > list.end {
+    return (copy here, list.end)
+  }
 
   if after_word(text, at, "this section") is some(end) {
     return (Number { section: copy here.section }, end)
@@ -314,13 +339,34 @@ fn read_owner(text: Str, list: TypedList, here: Number) -> (Number?, Size) {
   (base.map(found => completed(parts, found)), end)
 }
 
+// Returns the position after the "of" that follows a list, which an aside may stand before.
+fn after_of(text: Str, list_end: Size) -> Size? {
+  at = skip_aside(text, list_end)
+  after(text, at, " of ") else (if at > list_end { after(text, at, ", of ") } else { none })
+}
+
 // Whether the words after "of" are like "the Fire Act", "Schedule 1" or "that section".
 fn names_another_text(text: Str, at: Size) -> Bool {
-  if after(text, at, "that ") is not none { return true }
+  if one_of(text, at, ["that ", "those "]) is not none { return true }
   if read_noun(text, at) is not none { return false }
-  if one_of(text, at, ["this ", "these ", "the bylaw", "the by-law"]) is not none { return false }
-  first = text.get(after(text, at, "the ") else at) else return false
-  capitals.has(first) or first.is_digit()
+  if one_of(text, at, ["this ", "these "]) is not none { return false }
+  if after_any(text, at, ["the bylaws", "the by-laws"]) is some(end) {
+    return after_word(text, end, " Act") is not none and starts_name(text, end + 1)
+  }
+
+  // "The Bylaw" is ours, unless it's only the start of a name such as "the Bylaw Enforcement Act".
+  if after_any(text, at, ["the bylaw", "the by-law"]) is some(end) {
+    return starts_name(text, at + "the ".size)
+      and text.get(end) == ' '
+      and starts_name(text, end + 1)
+  }
+
+  starts_name(text, after_any(text, at, ["the said ", "said ", "the "]) else at)
+}
+
+fn starts_name(text: Str, at: Size) -> Bool {
+  (first, _) = text.bytes.decode_char(after_any(text, at, quotes) else at) else return false
+  unicode.is_upper(first) or first.is_digit()
 }
 
 // Fills in the parts that a short number leaves out.

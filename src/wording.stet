@@ -71,6 +71,12 @@ fn Wording.written(self, here: Number, outline: Outline) -> Text {
 
 fn joined_as_words(words: Str, rest: Str, here: Number) -> Text {
   var text = "{words}{rest}"
+
+  // When "sub-paragraph (a)" becomes "sub-section 3", a backslash before it would hide the 3.
+  if words.lower_ascii().ends_with("sub-") and rest.first_bytes(7).lower_ascii() == "section" {
+    text.insert(words.size - 1, "\\")
+  }
+
   while phrase.find_next(text, 0, here) is some(found) and found.start < text.size - rest.size {
     text.insert(found.start, "\\")
   }

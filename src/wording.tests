@@ -84,6 +84,12 @@ test "rewording doesn't take a reference for another text's" {
     == `subsection 2(4)\ of Bylaw 9`
 }
 
+test "a reference that comes to stand after sub- can still be reworded" {
+  var text = citing("Under sub-paragraph (b)")
+  _ = text.move(4, Place { from: 14, level: :section })
+  expect text.editable(3) == `Under sub\-section 5`
+}
+
 test "the check on what's offered tells references apart" {
   text = citing("sections 1 to 3 and 9")
   here = text.outline.clauses[3].number
