@@ -63,6 +63,12 @@ test "a range takes in an insertion only after a yes" {
   expect text.editable(0) == "See sections 3 to 6."
 }
 
+test "a range is asked about when its noun is repeated, or it has a long dash" {
+  var text = with_range()
+  text.reword(0, each("See section 3 to section 5.", "See sections 3—5."))
+  expect text.questions_after_placing(text.insert(Place { from: 4, level: :section })).size == 1
+}
+
 test "after adoption, a no leaves the new number out, and a yes leaves the words alone" {
   var text = with_range()
   text.adopt()
