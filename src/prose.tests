@@ -108,3 +108,41 @@ test "a backslash before any noun keeps its number, and isn't shown" {
   words = "{each(phrase.Noun.all).word}{each("", "s")} 2(1)"
   expect renumbered("Fire Act, \\{words}") == "Fire Act, {words}"
 }
+
+// Inserts a section inside the range 2 to 5, and returns its words after a yes and what it cites
+// after a no.
+fn with_insertion(words: Str) -> (Text, Text) {
+  var text = ending_with(words)
+  questions = text.questions_after_placing(text.insert(Place { from: 4, level: :section }))
+  expect questions.size == 1
+
+  var refused = copy text
+  last = text.outline.clauses.size - 1
+  refused.reword(last, refused.editable(last))
+  text.include(questions[0])
+  (text.last_words(), fair_copy.lines_of(refused)[last].cites_text())
+}
+
+test "a range follows both its ends and is asked about, whatever stands between them" {
+  dash = "{each("", " ")}{each("-", "‐", "‑", "‒", "–", "—", "−")}{each("", " ")}"
+  link = each(dash, " to ", " through ", " through to ", " thru ", " up to and including ")
+  noun = each("section", "sections")
+  expect with_insertion("{noun} 2{link}5 apply") == ("{noun} 2{link}6 apply", "2, 4, 5, 6")
+}
+
+test "a range with its noun repeated is one range" {
+  noun = each("section", "clause")
+  link = each(" to ", " through ", " – ")
+  expect with_insertion("{noun} 2{link}{noun} 5 apply") == ("{noun}s 2{link}6 apply", "2, 4, 5, 6")
+  expect renumbered("subsection (1){link}subsection (2) of section 3")
+    == "subsections 4(1){link}(2)"
+}
+
+test "a to between two kinds of clause isn't a range" {
+  expect_only_marks_to_follow("Apply section #2 to subsection #3(1).")
+}
+
+test "a range with a heading inside it is flagged, and not half followed" {
+  expect renumbered("sections 2 (Quorum) to 5 (Voting)")
+    == "sections [2 (Quorum) to 5 not found] (Voting)"
+}
