@@ -36,7 +36,8 @@
 - The clerk's wording is kept while it's right. Otherwise it's rewritten plainly, so "subsection (2) of section 4" may become "subsection 5(2)".
 
 **Ranges**
-- A range's ends have to be siblings, in order. Any other is flagged as not found.
+- A range's ends have to be siblings, in order. Any other is flagged as not found, and so is one with a heading between its ends.
+- The ends may be linked by "to", "through", "through to", "thru", "up to and including" or any dash. "Section 2 to section 5" is a range too, and is rewritten as "sections 3 to 6".
 - A member that moves away is still cited, and one that's deleted or repealed is flagged.
 - The question is also asked when a clause is moved into a range, and when any member is split. It isn't asked for a clause that's added under a member, since that's part of the member.
 - Rewording a clause attaches its references afresh as they read, so a range with a gap becomes separate ranges.

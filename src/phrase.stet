@@ -86,7 +86,8 @@ const capitals = ascii_set_where(c => c is 'A'..='Z')
 const alphanumeric = ascii_set_where(c => c is 'a'..='z' | 'A'..='Z' | '0'..='9')
 const joiners = [", and ", ", or ", " and/or ", " and ", " or ", ", "]
 const quotes = ["\"", "'", "“", "‘"]
-const range_words = [" to ", " through ", "-", "–", " - ", " – "]
+const range_words = [" to ", " through to ", " through ", " thru ", " up to and including "]
+const dashes = ["-", "‐", "‑", "‒", "–", "—", "−"]
 
 // A number before one of these is a quantity, as in "section 4 and 30 days' notice".
 const units = [
@@ -202,7 +203,7 @@ fn skip_aside(text: Str, at: Size) -> Size {
 
 // One item of a list, as it was typed.
 type Typed = one(Label) | range(Label, Text, Label) | flag(Text)
-data Entry { joiner: Text, typed: Typed, end: Size }
+data Entry { joiner: Text, typed: Typed, end: Size, repeats_noun: Bool = false }
 data TypedList { manner: Manner, entries: List<Entry>, end: Size }
 
 fn TypedList.begins_with_subsection(self) -> Bool {
@@ -213,11 +214,11 @@ fn TypedList.begins_with_subsection(self) -> Bool {
 
 fn read_list(text: Str, start: Size) -> TypedList? {
   (noun, is_plural, first_at) = try read_noun(text, start)
-  var entries = [try read_entry(text, first_at, "", is_plural)].list()
+  var entries = [try read_entry(text, first_at, "", noun, is_plural)].list()
   loop {
     previous = entries[entries.size - 1]
     joiner = one_of(text, previous.end, joiners) else break
-    entry = read_entry(text, previous.end + joiner.size, joiner, is_plural) else break
+    entry = read_entry(text, previous.end + joiner.size, joiner, noun, is_plural) else break
     if not continues(previous.typed, entry.typed) { break }
 
     // "Sections 4" and "sections 3, 4" are unfinished, so their "and 5 members" has a clause in it.
@@ -234,24 +235,48 @@ fn read_list(text: Str, start: Size) -> TypedList? {
   while not is_comma_list and entries[entries.size - 1].joiner == ", " { entries.pop() }
 
   is_relative = entries[0].typed is :one(label) | :range(label, _, _) and label.is_relative()
-  manner = Manner { noun, is_plural, is_capitalized: capitals.has(text[start]), is_relative }
+  manner = Manner {
+    noun,
+    // "Section 2 to section 5" is rewritten as "sections 3 to 6".
+    is_plural: is_plural or entries.any(entry => entry.repeats_noun),
+    is_capitalized: capitals.has(text[start]),
+    is_relative,
+  }
+
   TypedList { manner, end: entries[entries.size - 1].end, entries }
 }
 
-fn read_entry(text: Str, at: Size, joiner: Str, is_plural: Bool) -> Entry? {
+fn read_entry(text: Str, at: Size, joiner: Str, noun: Noun, is_plural: Bool) -> Entry? {
   if read_flag(text, at) is some(flag) {
     return Entry { joiner, typed: :flag(flag), end: at + flag.size }
   }
 
   first = try read_label(text, at)
-  if one_of(text, first.end, range_words) is some(word)
-      and read_label(text, first.end + word.size) is some(last)
-      and can_follow(first, last)
-      and not is_quantity(text, last, is_awaited: is_plural) {
-    return Entry { joiner, end: last.end, typed: :range(first, word, last) }
+  single = Entry { joiner, end: first.end, typed: :one(first) }
+  link_at = skip_aside(text, first.end)
+  link_end = after_range_link(text, link_at) else return single
+  after_noun = after(text, link_end, "{noun.word} ")
+  repeats_noun = after_noun is not none
+  last = read_label(text, after_noun else link_end) else return single
+  if not can_follow(first, last) or is_quantity(text, last, is_awaited: is_plural or repeats_noun) {
+    return single
   }
 
-  Entry { joiner, end: first.end, typed: :one(first) }
+  // A range with a gap would have no place for a heading between its ends, so that's flagged.
+  typed: Typed = if link_at > first.end {
+    :one(Label { text: text[at..last.end], parts: none, end: last.end })
+  } else {
+    :range(first, text[link_at..link_end], last)
+  }
+
+  Entry { joiner, typed, end: last.end, repeats_noun }
+}
+
+// Returns the position after a word such as " to ", or after a dash and the spaces around it.
+fn after_range_link(text: Str, at: Size) -> Size? {
+  if after_any(text, at, range_words) is some(end) { return end }
+  dash_end = try after_any(text, after(text, at, " ") else at, dashes)
+  after(text, dash_end, " ") else dash_end
 }
 
 fn read_flag(text: Str, at: Size) -> Str? {

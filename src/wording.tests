@@ -117,7 +117,10 @@ const labels = [
   "1", "2", "3", "4", "9", "2(1)", "2(3)", "3(1)(a)", "(1)", "(2)", "(3)", "(a)", "(b)",
 ]
 
-const links = [" to ", "-", ", ", " and ", " or ", ", and ", " of section ", " of subsection "]
+const links = [
+  " to ", "-", ", ", " and ", " or ", ", and ", " of section ", " of subsection ", " to section ",
+  " —", " (Fees) to ",
+]
 
 const endings = [
   ". ",
@@ -130,6 +133,9 @@ const endings = [
   " and (b) x ",
   " or (2) x ",
   ", 10 copies ",
+  "/3 ",
+  ",000 ",
+  " (Fees) of the Act ",
   " (a) ",
   "a ",
   ".5 ",
