@@ -57,6 +57,13 @@ test "lists and ranges" {
     == "<section 4(1) to (3) or 5(1)(a) or (b)> 4(1)..4(3) 5(1)(a) 5(1)(b)"
 }
 
+test "a list goes on past a heading, an ampersand or a bare comma" {
+  expect found("sections 2 (Quorum) and 3 (Voting)") == "<sections 2 (Quorum) and 3> 2 3"
+  expect found("sections 2 & 3") == "<sections 2 & 3> 2 3"
+  expect found("sections 98,99,100 and 101") == "<sections 98,99,100 and 101> 98 99 100 101"
+  expect found("section 2 (subject to section 7) and 3") == "<section 2> 2; <section 7> 7"
+}
+
 test "a list stops before a number that isn't a clause's" {
   expect found("section 4, 10 copies") == "<section 4> 4"
   expect found("sections 4 and 5, 10 copies") == "<sections 4 and 5> 4 5"
