@@ -109,6 +109,14 @@ test "a backslash before any noun keeps its number, and isn't shown" {
   expect renumbered("Fire Act, \\{words}") == "Fire Act, {words}"
 }
 
+test "every number in a list follows, however they're joined" {
+  aside = each(asides).trim_suffix(",")
+  (comma, last) = (each(", ", ","), each(" and ", " or ", " nor ", " & ", " and/or ", ", and "))
+  noun = each("section", "sections")
+  expect renumbered("{noun} 1{aside}{comma}2{aside}{last}3(1){aside}")
+    == "{noun} 2{aside}, 3{aside}{last}4(1){aside}"
+}
+
 // Inserts a section inside the range 2 to 5, and returns its words after a yes and what it cites
 // after a no.
 fn with_insertion(words: Str) -> (Text, Text) {
