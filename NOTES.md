@@ -29,6 +29,7 @@
 - A flag is never attached by itself, even if a clause gets that number later. That includes a reference to a clause that isn't written yet.
 - The nouns are section, subsection, sub-section, paragraph and clause. An abbreviation such as "s. 4" isn't followed, and "above" and "below" are plain words.
 - A reference is to another text if it's followed by "of that" or "of those", or by "of", "of the" or "of the said" and a capital or a digit, which may be in quotes. "The Bylaws" and "the Bylaw" are ours, unless they begin a name such as "the Bylaws Act" or "the Bylaw Enforcement Act". A heading in brackets, or "inclusive", may stand before the "of".
+- A list's numbers are joined by commas, "and", "or", "nor", "and/or" or "&". Each may be followed by "inclusive", or by a heading in brackets that has no figures in it.
 - A later number in a list is taken as a quantity if a word such as "days" or "members" follows it, as in "section 4 and 30 days' notice", unless a plural list is still unfinished, as in "sections 4 and 5 members may". One that's part of 5%, 2/3, 7:30, 1,000, 7-day or 1 June is always a quantity.
 - "Subsection 2" is flagged, since it could mean section 2 or subsection (2).
 - A number with letters or figures run on to it, such as 4.2 or 4(2)a, is flagged.

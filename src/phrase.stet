@@ -30,7 +30,7 @@ pub type Mention =
   // A flag that this editor wrote, such as [4 deleted].
   | flag(Text)
 
-// `joiner` is what stands before the mention, such as ", " or " and ".
+// `joiner` is what stands before the mention, such as ", ", " and " or " (Fees) or ".
 pub data Item { joiner: Text, mention: Mention }
 
 pub data Phrase { start: Size, end: Size, manner: Manner, items: List<Item> }
@@ -84,7 +84,7 @@ pub fn without_escapes(text: Str) -> Text {
 const digits = ascii_set("0123456789")
 const capitals = ascii_set_where(c => c is 'A'..='Z')
 const alphanumeric = ascii_set_where(c => c is 'a'..='z' | 'A'..='Z' | '0'..='9')
-const joiners = [", and ", ", or ", " and/or ", " and ", " or ", ", "]
+const joiners = [", and ", ", or ", " and/or ", " and ", " or ", " nor ", " & ", ", ", ","]
 const quotes = ["\"", "'", "“", "‘"]
 const range_words = [" to ", " through to ", " through ", " thru ", " up to and including "]
 const dashes = ["-", "‐", "‑", "‒", "–", "—", "−"]
@@ -206,6 +206,8 @@ type Typed = one(Label) | range(Label, Text, Label) | flag(Text)
 data Entry { joiner: Text, typed: Typed, end: Size, repeats_noun: Bool = false }
 data TypedList { manner: Manner, entries: List<Entry>, end: Size }
 
+fn Entry.follows_comma(self) -> Bool { @joiner.ends_with(", ") }
+
 fn TypedList.begins_with_subsection(self) -> Bool {
   @entries[0].typed is :one(label) | :range(label, _, _)
     and label.parts is some(parts)
@@ -217,22 +219,22 @@ fn read_list(text: Str, start: Size) -> TypedList? {
   var entries = [try read_entry(text, first_at, "", noun, is_plural)].list()
   loop {
     previous = entries[entries.size - 1]
-    joiner = one_of(text, previous.end, joiners) else break
-    entry = read_entry(text, previous.end + joiner.size, joiner, noun, is_plural) else break
+    (joiner, next_at) = read_joiner(text, previous.end) else break
+    entry = read_entry(text, next_at, joiner, noun, is_plural) else break
     if not continues(previous.typed, entry.typed) { break }
 
     // "Sections 4" and "sections 3, 4" are unfinished, so their "and 5 members" has a clause in it.
     is_unfinished =
-      previous.joiner == ", " or (entries.size == 1 and previous.typed is not :range(..))
-    is_awaited = is_plural and is_unfinished and joiner != ", "
+      previous.follows_comma() or (entries.size == 1 and previous.typed is not :range(..))
+    is_awaited = is_plural and is_unfinished and not entry.follows_comma()
     if entry.typed is :one(label) and is_quantity(text, label, is_awaited) { break }
 
     entries.push(entry)
   }
 
   // In "section 4, 10 copies" and "sections 4 and 5, 10 copies", the comma ends the list.
-  is_comma_list = is_plural and entries[1..].all(entry => entry.joiner == ", ")
-  while not is_comma_list and entries[entries.size - 1].joiner == ", " { entries.pop() }
+  is_comma_list = is_plural and entries[1..].all(entry => entry.follows_comma())
+  while not is_comma_list and entries[entries.size - 1].follows_comma() { entries.pop() }
 
   is_relative = entries[0].typed is :one(label) | :range(label, _, _) and label.is_relative()
   manner = Manner {
@@ -244,6 +246,14 @@ fn read_list(text: Str, start: Size) -> TypedList? {
   }
 
   TypedList { manner, end: entries[entries.size - 1].end, entries }
+}
+
+// Reads what stands between two items, with any aside that belongs to the first. A bare comma gets
+// a space, so that new numbers can't run together as 99,100.
+fn read_joiner(text: Str, start: Size) -> (Text, Size)? {
+  at = skip_aside(text, start)
+  word = try one_of(text, at, joiners)
+  ("{text[start..at]}{if word == "," { ", " } else { word }}", at + word.size)
 }
 
 fn read_entry(text: Str, at: Size, joiner: Str, noun: Noun, is_plural: Bool) -> Entry? {
@@ -308,18 +318,20 @@ fn first_level(parts: Number) -> Level {
 // A unit after the number doesn't decide it where the grammar awaits a clause.
 fn is_quantity(text: Str, label: Label, is_awaited: Bool) -> Bool {
   if label.text.skip(0, digits) < label.text.size { return false }
-  if continues_as_figure(text, label.end) { return true }
+  if continues_as_figure(text, label) { return true }
   not is_awaited and is_unit(word_at(text, after(text, label.end, " ") else return false))
 }
 
-// Whether the digits that end at `at` are part of 5%, 2/3, 7:30, 1,000, 7-day or 1 June.
-fn continues_as_figure(text: Str, at: Size) -> Bool {
+// Whether the label's digits are part of 5%, 2/3, 7:30, 1,000, 7-day or 1 June.
+fn continues_as_figure(text: Str, label: Label) -> Bool {
+  at = label.end
   mark = text.get(at) else return false
   digit_count = text.skip(at + 1, digits) - (at + 1)
   match mark {
     '%' => true
     '/' | ':' => digit_count > 0
-    ',' => digit_count == 3
+    // The 99 in "sections 98,99,100" is in a list that has no spaces.
+    ',' => digit_count == 3 and text.get(at - label.text.size - 1) != ','
     '-' => is_unit(word_at(text, at + 1))
     ' ' => text.get(at + 1) == '%' or months.has(word_at(text, at + 1))
     else => false

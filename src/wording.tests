@@ -119,7 +119,7 @@ const labels = [
 
 const links = [
   " to ", "-", ", ", " and ", " or ", ", and ", " of section ", " of subsection ", " to section ",
-  " —", " (Fees) to ",
+  " —", " (Fees) to ", " (Fees) and ", " inclusive, ", ",",
 ]
 
 const endings = [
