@@ -37,6 +37,12 @@ test "a flag survives an edit, until its brackets are taken off" {
   expect text.editable(1) == "See section 1"
 }
 
+test "a short number is flagged if it isn't clear whose it is" {
+  owner = each("sections 1 and 2", "the preceding section")
+  text = bylaws(["s One", "u A", "s Two", "u See subsection (1) of {owner}."])
+  expect text.editable(3) == "See subsection [(1) not found] of {owner}."
+}
+
 test "pasted words become one paragraph" {
   var text = bylaws(["s  See\r\n\tsection\u{a0}1\x1b "])
   _ = text.insert(Place { from: 0, level: :section })
