@@ -117,6 +117,36 @@ test "every number in a list follows, however they're joined" {
     == "{noun} 2{aside}, 3{aside}{last}4(1){aside}"
 }
 
+test "a short number that's said to be elsewhere follows its clause there, or is flagged" {
+  aside = each("", " (Fees)")
+  owner = each(
+    "section 2",
+    "sections 2 and 3",
+    "section 2 or 3",
+    "sections 2 to 3",
+    "section 2 to section 3",
+    "the preceding section",
+    "the said section",
+    "such section",
+    "each Section",
+    "the other sections",
+  )
+  var text = ending_with("subsection (1){aside} of {owner}")
+  _ = text.insert(Place { from: 2, level: :subsection })
+  if aside.is_empty() and owner == "section 2" {
+    expect text.last_words() == "subsection 2(2)"
+  } else {
+    expect text.last_words() == "subsection [(1) not found]{aside} of {owner}"
+  }
+}
+
+test "no part of a chain is lost when it's flagged, and another text's chain isn't flagged" {
+  chain = "paragraph (a) of subsection (1) of sections 2 and 3"
+  expect renumbered(chain)
+    == "paragraph [(a) not found] of subsection [(1) not found] of sections 3 and 4"
+  expect_only_marks_to_follow("{chain} of the Fire Act")
+}
+
 // Inserts a section inside the range 2 to 5, and returns its words after a yes and what it cites
 // after a no.
 fn with_insertion(words: Str) -> (Text, Text) {
