@@ -32,6 +32,7 @@
 - A list's numbers are joined by commas, "and", "or", "nor", "and/or" or "&". Each may be followed by "inclusive", or by a heading in brackets that has no figures in it.
 - A later number in a list is taken as a quantity if a word such as "days" or "members" follows it, as in "section 4 and 30 days' notice", unless a plural list is still unfinished, as in "sections 4 and 5 members may". One that's part of 5%, 2/3, 7:30, 1,000, 7-day or 1 June is always a quantity.
 - "Subsection 2" is flagged, since it could mean section 2 or subsection (2).
+- A short number is flagged if it's said to be of several clauses, as in "subsection (1) of sections 4 and 5", or of one that isn't numbered, as in "of the preceding section", or if a heading parts it from its section. Write 4(1) instead.
 - A number with letters or figures run on to it, such as 4.2 or 4(2)a, is flagged.
 - If a new number would make the words around it read differently, the editor offers them with a backslash, as in `section 3 and 5\ members`. If they still wouldn't read back as the same clauses, it refuses to edit them.
 - The clerk's wording is kept while it's right. Otherwise it's rewritten plainly, so "subsection (2) of section 4" may become "subsection 5(2)".

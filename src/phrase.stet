@@ -343,37 +343,56 @@ fn is_unit(word: Str) -> Bool {
   units.has(lower) or units.has(lower.trim_suffix("s"))
 }
 
+// A short number under this owner has no section, so it names no clause and is flagged.
+const unclear_owner = Number {}
+
 // Reads what follows a list, such as "of section 4" or "of the Fire Act". Returns the number that
 // the list's short numbers are relative to, or none if they aren't ours to follow, and the end of
 // what was read.
 fn read_owner(text: Str, list: TypedList, here: Number) -> (Number?, Size) {
   at = after_of(text, list.end) else return (copy here, list.end)
   if names_another_text(text, at) { return (none, list.end) }
-  if not list.manner.is_relative or skip_aside(text, list.end) > list.end {
-    return (copy here, list.end)
-  }
+  if not list.manner.is_relative { return (copy here, list.end) }
 
+  // An aside can't be taken into the phrase, since rewriting that would drop it.
+  has_aside = skip_aside(text, list.end) > list.end
   if after_word(text, at, "this section") is some(end) {
-    return (Number { section: copy here.section }, end)
+    return (Number { section: copy here.section }, if has_aside { list.end } else { end })
   }
 
-  if after_word(text, at, "this subsection") is some(end) { return (copy here, end) }
+  if after_word(text, at, "this subsection") is some(end) {
+    return (copy here, if has_aside { list.end } else { end })
+  }
 
-  outer = read_list(text, at) else return (copy here, list.end)
-
-  // "subsection (1) of sections 4 and 5" has no one owner, so only the sections are followed.
-  [Entry { typed: :one(Label { parts: some(parts), .. }), .. }] =
-    outer.entries else return (none, list.end)
+  outer = read_list(text, at)
+    else return (copy (if describes_a_clause(text, at) { unclear_owner } else { here }), list.end)
 
   // Each owner has to be above the last, which also keeps the recursion short. The numbers decide
   // that, and not the nouns, since "clause" fits any level.
   if outer.manner.is_relative
-      and (first_level(parts) == :paragraph or list.begins_with_subsection()) {
+      and (list.begins_with_subsection() or not outer.begins_with_subsection()) {
     return (none, list.end)
   }
 
-  (base, end) = read_owner(text, outer, here)
-  (base.map(found => completed(parts, found)), end)
+  (outer_owner, end) = read_owner(text, outer, here)
+  base = outer_owner else return (none, end)
+  if has_aside or base == unclear_owner { return (unclear_owner, list.end) }
+  match outer.entries {
+    [Entry { typed: :one(Label { parts: some(parts), .. }), .. }] => (completed(parts, base), end)
+    // The owner is flagged itself, and mending that will attach the whole chain.
+    [Entry { typed: :one(_) | :flag(_), .. }] => (none, list.end)
+    // "Subsection (1) of sections 4 and 5" has no one owner.
+    else => (unclear_owner, list.end)
+  }
+}
+
+// Whether the words after "of" are like "the preceding section" or "such subsection".
+fn describes_a_clause(text: Str, start: Size) -> Bool {
+  at = after(text, start, "the ") else start
+  if after(text, at, "this ") is not none { return false }
+  noun_at = after(text, at + word_at(text, at).size, " ") else return false
+  word = word_at(text, noun_at).lower_ascii()
+  Noun.all.any(noun => noun.word == word.trim_suffix("s"))
 }
 
 // Returns the position after the "of" that follows a list, which an aside may stand before.

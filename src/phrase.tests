@@ -35,7 +35,8 @@ test "a short number is relative to the owner that's named" {
     == "<paragraph (a) of subsection (2) of Section 4> 4(2)(a)"
   expect found("subsections (1) and (2) of this section")
     == "<subsections (1) and (2) of this section> 7(1) 7(2)"
-  expect found("subsection (1) of sections 4 and 5") == "<sections 4 and 5> 4 5"
+  expect found("subsection (1) of sections 4 and 5")
+    == "<subsection (1)> (1); <sections 4 and 5> 4 5"
 }
 
 test "an owner is known by its number, whatever the nouns are" {

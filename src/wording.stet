@@ -86,7 +86,8 @@ fn joined_as_words(words: Str, rest: Str, here: Number) -> Text {
 
 fn joined_as_reference(reference: Str, rest: Str, here: Number) -> Text {
   text = "{reference}{rest}"
-  if phrase.find_next(text, 0, here)?.end == reference.size { text } else { "{reference}\\{rest}" }
+  reads_as_alone = phrase.find_next(text, 0, here) == phrase.find_next(reference, 0, here)
+  if reads_as_alone { text } else { "{reference}\\{rest}" }
 }
 
 // Whether the two have the same references, in the same order.

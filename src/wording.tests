@@ -130,6 +130,8 @@ const endings = [
   " of this section ",
   " of this section of Bylaw 9 ",
   " of the Act ",
+  " of the next section ",
+  " (Fees) of this section ",
   " and (b) x ",
   " or (2) x ",
   ", 10 copies ",
