@@ -46,6 +46,12 @@ test "Esc drops what was typed, and a blank clause is refused" {
   expect clerk.text() == "1. One 2. Two" and clerk.app.lines.size == 2
 }
 
+test "pressing Ctrl-S out of habit loses no words" {
+  var clerk = clerk_with([])
+  clerk.press("sFirst\x13 and second\r")
+  expect clerk.text() == "1. First and second"
+}
+
 test "the list can be scrolled while typing" {
   var clerk = clerk_with(["s One", "s Two"])
   clerk.press("\r and{down}")
