@@ -52,6 +52,13 @@ test "pressing Ctrl-S out of habit loses no words" {
   expect clerk.text() == "1. First and second"
 }
 
+test "words go into the clause after any control key that doesn't end the typing" {
+  letter = each("abdefghijklnopqrstuvwxy".bytes)
+  var clerk = clerk_with([])
+  clerk.press("sFirst{Char(letter - 'a' + 1)}More\r")
+  expect clerk.text().contains("More")
+}
+
 test "the list can be scrolled while typing" {
   var clerk = clerk_with(["s One", "s Two"])
   clerk.press("\r and{down}")
