@@ -141,6 +141,9 @@ fn links_panel(line: Line) {
 fn name_of(line: Line) -> Text { "{line.number.level().noun} {line.number}" }
 
 fn typing_panel(edit app: App, typing: Typing) {
+  // The input has no history, and its search of one would swallow the words that follow.
+  ui.intercept_keys(event => event is :key(:char('r') | :char('s'), :ctrl))
+
   var is_done = false
   title = "{if typing.place is none { "Editing" } else { "New" }} {name_of(app.lines[typing.at])}"
   shown = app.shown
