@@ -67,6 +67,16 @@ test "the list can be scrolled while typing" {
   expect clerk.text() == "1. One and more 2. Two"
 }
 
+// The words that are highlighted as references, if this is typed in section 1.
+fn highlighted(typed: Str) -> List<Text> {
+  highlights(typed, bylaws(["s One"]).outline, 0).map(range => "{typed[range.start..range.end]}")
+}
+
+test "pasted words are highlighted as they'll be followed" {
+  expect highlighted("See section\u{a0}1.") == ["section\u{a0}1"]
+  expect highlighted("See section 1\nof the Fire Act.").is_empty()
+}
+
 test "a reference to nothing is flagged" {
   screen = clerk_with([]).press("sSee section 9.\r")
   expect screen.contains("See section [9 not found].") and screen.contains("1 clause flagged")
