@@ -1,4 +1,5 @@
 import ./helpers { bylaws }
+import ./wording
 
 type Clerk { app: App, session: ui.Session = ui.Session.new((80, 24)) }
 
@@ -75,6 +76,26 @@ fn highlighted(typed: Str) -> List<Text> {
 test "pasted words are highlighted as they'll be followed" {
   expect highlighted("See section\u{a0}1.") == ["section\u{a0}1"]
   expect highlighted("See section 1\nof the Fire Act.").is_empty()
+}
+
+const scraps = ["section", "Sections", "1", "9", "(2)", "and", "to", "of", "Act", "é", ",", "–"]
+const gaps = [" ", " ", "", "  ", "\n", "\u{a0}", " \t", "\u{2003}"]
+
+test "whatever the spacing, the highlights are just the references that will be stored" (
+  choices: List<(u8, u8)>,
+) {
+  typed = choices
+      .map(((gap, scrap)) => "{gaps[gap % gaps.size]}{scraps[scrap % scraps.size]}")
+      .join("")
+    + " section\n1"
+  text = bylaws(["s {typed}"])
+  stored =
+    text.wording(0).pieces.filter_map(piece => if piece is :citation(cited) { cited } else { none })
+  expect highlighted(typed).size == stored.size
+  for at, words in highlighted(typed) {
+    expect words == words.trim()
+    if stored[at].typed is some(kept) { expect wording.tidied(words) == kept }
+  }
 }
 
 test "a reference to nothing is flagged" {
