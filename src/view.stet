@@ -9,6 +9,7 @@ import ./number { Level }
 import ./outline { Outline, Place }
 import ./phrase
 import ./refusal { Refusal }
+import ./wording
 
 table style_of(kind: Kind) -> Style {
   :words         => Style {}
@@ -174,7 +175,8 @@ fn typing_panel(edit app: App, typing: Typing) {
 }
 
 // Shows what's being taken as a reference while it's typed.
-fn highlights(text: Str, outline: Outline, at: Size) -> List<tui.StyledRange> {
+fn highlights(typed: Str, outline: Outline, at: Size) -> List<tui.StyledRange> {
+  (text, origins) = wording.tidied_with_origins(typed)
   phrase.find_all(text, outline.clauses[at].number).map(found => {
     kind: Kind = if citation.attach(text, found, outline).typed is none {
       :flagged
@@ -182,7 +184,11 @@ fn highlights(text: Str, outline: Outline, at: Size) -> List<tui.StyledRange> {
       :reference
     }
 
-    tui.StyledRange { start: found.start, end: found.end, style: style_of(kind) }
+    tui.StyledRange {
+      start: origins[found.start],
+      end: origins[found.end - 1] + 1,
+      style: style_of(kind),
+    }
   })
 }
 

@@ -1,4 +1,5 @@
 // A clause's words, with the references in them attached.
+import unicode
 import ./citation { Citation }
 import ./number { Number }
 import ./outline { Id, Outline }
@@ -25,13 +26,27 @@ pub fn read(typed: Str, here: Number, outline: Outline) -> Wording {
 
 // A clause is one paragraph. Pasted text often has line breaks, and a no-break space in "section
 // 4".
-pub fn tidied(typed: Str) -> Text {
-  var spaced = ""
-  for char in typed.chars {
-    spaced.push_char(if char.is_space() or char.is_unsafe_to_print() { ' ' } else { char })
+pub fn tidied(typed: Str) -> Text { tidied_with_origins(typed).0 }
+
+// Also returns where each byte of the tidied text stands in `typed`.
+pub fn tidied_with_origins(typed: Str) -> (Text, List<Size>) {
+  var text = "", origins = List<Size>(), is_after_space = false
+  for (at, char) in unicode.char_indices(typed) {
+    if char.is_space() or char.is_unsafe_to_print() {
+      is_after_space = not text.is_empty()
+      continue
+    }
+
+    if replace(edit is_after_space, false) {
+      text.push(' ')
+      origins.push(at)
+    }
+
+    text.push_char(char)
+    for origin in at..at + char.utf8_size() { origins.push(origin) }
   }
 
-  spaced.words().list().join(" ")
+  (text, origins)
 }
 
 // Whether the two halves have the same references apart as they do together.
