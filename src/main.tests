@@ -90,6 +90,14 @@ test "a damaged file is left alone" {
   expect Log.lines.any(line => line.contains("is damaged"))
 }
 
+test "a file that has lost its outline isn't taken for new bylaws" {
+  run_as_written()
+  damaged = `{"wordings": [[0, {"pieces": [{"words": "Precious"}]}]]}`
+  io.make_folders("town")
+  io.save("town/bylaws.json", damaged)
+  expect session("sNew\rq") == 1 and io.read_text("town/bylaws.json") == damaged
+}
+
 test "e exports the numbered text and the references" {
   run_as_written()
   expect session("sOne\rsSee section 1.\req") == 0
