@@ -3,6 +3,7 @@ import sockets { FakeSignals }
 import system { FakeDisk, FakeEnv, FakeLog, FakeStdin, FakeStdout }
 import unix { FakeTerminal }
 import ./fair_copy
+import ./helpers { bylaws }
 
 with Env = FakeEnv { vars: Map(), arguments: ["town"] },
   Fs, Disk, FileInfo, FileControl = FakeDisk.new(),
@@ -96,6 +97,24 @@ test "a file that has lost its outline isn't taken for new bylaws" {
   io.make_folders("town")
   io.save("town/bylaws.json", damaged)
   expect session("sNew\rq") == 1 and io.read_text("town/bylaws.json") == damaged
+}
+
+test "whichever lines a file loses, no clause goes missing or blank unnoticed" {
+  io.make_folders("town")
+  saved = storage.saved_form(bylaws(["s One", "u Two", "s Three"]))
+  lines = saved.lines()
+  for from in 0..lines.size {
+    for to in from..=lines.size {
+      damaged = (lines[..from].list() + lines[to..].list()).join("\n")
+      io.save("town/bylaws.json", damaged)
+      _ = storage.load("town") catch _ {
+        expect from < to
+        continue
+      }
+
+      expect saved_text() == "1. One (1) Two 2. Three" or damaged == "\{\n}"
+    }
+  }
 }
 
 test "e exports the numbered text and the references" {
