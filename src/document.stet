@@ -24,6 +24,12 @@ pub fn Document.cites_only_its_own(self) -> Bool {
   @wordings.all((_, words) => words.cited_ids().all(id => @outline.ever_had(id)))
 }
 
+// So is this, once each new clause has been given its words.
+pub fn Document.matches_words_to_clauses(self) -> Bool {
+  @wordings.all((id, words) => @outline.ever_had(id) and not words.pieces.is_empty())
+    and @outline.clauses.all(clause => @wordings.has(clause.id))
+}
+
 // A clause that has just been inserted has no words yet.
 pub fn Document.wording(self, at: Size) -> Frozen<Wording> {
   @wordings.get(@outline.clauses[at].id) else Frozen.of(Wording {})

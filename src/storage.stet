@@ -25,6 +25,10 @@ pub fn load(folder: Path) -> Document {
     fail Unreadable { reason: "bylaws.json is damaged: it cites a clause that it never had" }
   }
 
+  if not document.matches_words_to_clauses() {
+    fail Unreadable { reason: "bylaws.json is damaged: a clause or its words are missing" }
+  }
+
   document
 }
 
