@@ -4,6 +4,13 @@
 - **Is a number given after adoption frozen too?** Taken as yes, at once. A new 4A can be repealed, but not undone or deleted.
 - **May an adopted clause move?** Taken as no, since its number would change. Repeal it, and insert its words at the new place.
 - **What follows the last adopted section?** The next whole number, as in statutes: 5 after 4. It's 4A only when there's a 5 already.
+- **Should words that can be read two ways be flagged, or asked about?** Taken as no. The editor picks one reading, and the highlight is the only warning. A wrong pick changes a figure, or lets a reference go stale:
+  - These are followed as ours: the 2 in "section 2 and section 3 of the Fire Act", "section 3 or 2 thirds" and "under this section 2 members may", the 5 in "section 3 and 5 or 7 days", and both the 5 and the 7 in "sections 2 and 3 and 5 to 7 days".
+  - These aren't followed: "section 2 of the Annual Meeting", the (1) in "subsection (1) of that section", the 6 in "sections 2 to 4 and 6 members may", and what's after the comma in "section 2(1), 2(2)" and "sections 1 and 2, 4 to 6".
+  - In "section 2, subsection (1)", the (1) is the citing section's. "Section 4 (aa)" is section 4, since the bracket could be a word. "Between sections 2 and 5" isn't a range.
+- **Should a split section keep its subsections?** Taken as no: they go to the second half, while references to the section stay with the first. So "subject to section 4" may stop covering them.
+- **Should a range with a gap stay one range when its clause is reworded?** Taken as no. "Sections 1 and 3 to 4" then has a lone section 1, and splitting that asks no question.
+- **What if something else replaces bylaws.json or its folder while it's open,** as a sync or a restored backup would? The next change saves over it without a warning, even if it had been adopted. The editor could refuse to save instead.
 
 ## Rules that must always hold
 1. A reference names the clause that I attached it to, whatever I add, split or move.
@@ -17,6 +24,7 @@
 **Numbers**
 - Insertions are numbered as in UK statutes: 4B after 4A, 4AA between 4A and 4B, 4ZA between 4 and 4A, A1 before 1, (aa) between (a) and (b), and (za) before (a). After 4Y comes 4YA, and after (z) comes (z1).
 - There are three levels. A paragraph may stand directly under a section, ahead of any subsections.
+- A clause that's moved with `i` takes the level of the one that it's put above.
 - When a clause is moved down a level, those under it become paragraphs. The move is refused if any would have to go lower.
 
 **Splitting and removing**
@@ -30,11 +38,12 @@
 - The nouns are section, subsection, sub-section, paragraph and clause. An abbreviation such as "s. 4" isn't followed, and "above" and "below" are plain words.
 - A reference is to another text if it's followed by "of that" or "of those", or by "of", "of the" or "of the said" and a capital or a digit, which may be in quotes. "The Bylaws" and "the Bylaw" are ours, unless they begin a name such as "the Bylaws Act" or "the Bylaw Enforcement Act". A heading in brackets, or "inclusive", may stand before the "of".
 - A list's numbers are joined by commas, "and", "or", "nor", "and/or" or "&". Each may be followed by "inclusive", or by a heading in brackets that has no figures in it.
-- A later number in a list is taken as a quantity if a word such as "days" or "members" follows it, as in "section 4 and 30 days' notice", unless a plural list is still unfinished, as in "sections 4 and 5 members may". One that's part of 5%, 2/3, 7:30, 1,000, 7-day or 1 June is always a quantity.
+- A later number in a list is taken as a quantity if a word such as "days" or "members" follows it, as in "section 4 and 30 days' notice", unless a plural list is still unfinished, as in "sections 4 and 5 members may", or it ends a range after a plural noun. One that's part of 5%, 2/3, 7:30, 1,000, 7-day or 1 June is always a quantity.
 - "Subsection 2" is flagged, since it could mean section 2 or subsection (2).
 - A short number is flagged if it's said to be of several clauses, as in "subsection (1) of sections 4 and 5", or of one that isn't numbered, as in "of the preceding section", or if a heading parts it from its section. Write 4(1) instead.
 - A number with letters or figures run on to it, such as 4.2 or 4(2)a, is flagged.
 - If a new number would make the words around it read differently, the editor offers them with a backslash, as in `section 3 and 5\ members`. If they still wouldn't read back as the same clauses, it refuses to edit them.
+- A backslash before any number is hidden, so one that's meant to show, as in a file's path, has to be typed twice.
 - The clerk's wording is kept while it's right. Otherwise it's rewritten plainly, so "subsection (2) of section 4" may become "subsection 5(2)".
 
 **Ranges**

@@ -34,6 +34,9 @@ These are all followed, and are highlighted as you type them:
 
     section 4(2)(a)      subsection (2)      paragraph (a) of subsection (2) of section 4
     sections 2 to 5      clause 4A           subsections 4(1), (3) or (5)
+    sections 2 (Quorum) and 3 (Voting)       section 2 to section 5
+
+Check the highlights: a highlighted number will change when its clause is renumbered, and a plain one won't. Some words can be read two ways, and NOTES.md lists the ones that are known.
 
 "Section 12 of the Fire Act" is left alone. To keep any other number from being followed, put a backslash before it or its noun, as in `Fire Act, \section 12`. A backslash straight after a reference ends it there. The backslash isn't shown or exported.
 
@@ -60,7 +63,7 @@ Each line says where its proof stops.
 - A reference is marked as flagged just when it has a number that wasn't found, or a clause that was deleted or repealed, and it gets the note "repealed" just when it names such a clause. Carrying those to the screen and the exports is only tested.
 
 **Ranges**
-- When a clause is added, moved or split, the questions are about just the ranges that it has landed inside, leaving out references that already name it or stand in a repealed clause. The change isn't finished until each is answered. Going back with Esc is only tested.
+- When a clause is added, moved or split, the questions are about just the ranges that it has landed inside, leaving out references that already name it or stand in a repealed clause. The change isn't finished until each is answered. Recognizing a range in your words, and going back with Esc, are only tested.
 - A yes adds that one clause to that one range, and changes nothing else. A no changes nothing. Only the key `y` says yes, and no other stored range grows unless its clause is typed again.
 
 **Saving**
@@ -68,11 +71,12 @@ Each line says where its proof stops.
 
 ## What's checked as it runs
 - Before a clause's words are offered for editing, they're read back, and each reference has to name the same clauses and have as many flags. If not, the edit is refused. So entering them as they're offered keeps their references. That no edit is refused in this way, and that typing elsewhere in the clause leaves its references alone, are only tested.
-- A file is checked as it's opened, and a damaged one is refused and left alone.
+- A file is checked as it's opened. If its numbers are out of order, or a clause or its words are missing, it's refused and left alone. A change that leaves it well formed, such as other words or a lost mark of adoption, isn't noticed.
 
 ## What's only tested
 Besides what's named above, the screen, the exports and the lock on the folder are only tested. These tests do the most:
 - src/session.tests plays random sessions at the keys, with lists, chains, several references in a clause, undo, redo, Esc at a question and reopening the folder. A separate reader checks every reference after each step, and a model says which questions have to be asked. src/model.tests makes random edits without the screen.
+- src/prose.tests renumbers sentences whose meaning is known, with quantities, other texts, headings and each way of writing a list or a range.
 - src/wording.tests types random phrases among awkward words, renumbers their clauses and rewords them.
 - src/processes.tests has a second editor, a kill, signals, a failing disk and a power cut.
 - test/large.py edits 5,000 clauses in the built program.
