@@ -1,9 +1,12 @@
 // These tests run whole processes on a simulated machine.
 import extra/tui
 import server/scenarios {
-  HostProcess, becomes_true, power_loss, read_file, set_disk_fault, start_command, wait,
+  HostProcess, becomes_true, power_loss, read_file, set_disk_fault, start_command, wait, write_file,
 }
+import ./helpers { bylaws }
 import ./main
+import ./outline { Place }
+import ./storage
 
 fn screen(editor: HostProcess) -> Text {
   var pane = tui.Pane.new(80, 24, 0)
@@ -88,5 +91,56 @@ test "a power cut loses nothing that the screen showed as saved, however the dis
     press(reopened, "", "2.   Two")
     expect screen(reopened).contains("Adopted")
     expect was_told or screen(reopened).contains("1A.  Precious")
+  })
+}
+
+const file = "town/bylaws.json"
+
+fn draft_file() -> Text { storage.saved_form(bylaws(["s One", "s Two", "s Three"])) }
+
+fn adopted_file() -> Text {
+  var text = bylaws(["s One", "s Two", "s Three"])
+  text.adopt()
+  text.reword(text.insert(Place { from: 1, level: :section }), "Seal")
+  storage.saved_form(text)
+}
+
+fn editor_with_draft() -> HostProcess {
+  write_file(file, draft_file())
+  editor = start_command("town", has_terminal: true)
+  press(editor, "", "3.   Three")
+  editor
+}
+
+test "a file that's replaced while it's open is neither saved over nor exported" with scenarios {
+  scenarios.run(main.main, autostart: false, () => {
+    editor = editor_with_draft()
+    write_file(file, adopted_file())
+    press(editor, "e", "Not exported: something else changed bylaws.json. Quit and reopen it.")
+    press(
+      editor,
+      "iPrecious\r",
+      "Not saved yet: something else changed bylaws.json. Quit and reopen it.",
+    )
+    editor.type_text("q")
+    expect editor.wait_for_exit(1s) == 1
+    expect editor.terminal_output().contains(`"words": "Precious"`)
+    expect read_file(file) == adopted_file()
+    expect read_file("town/bylaws.txt") is none and read_file("town/references.txt") is none
+    press(start_command("town", has_terminal: true), "", "1A.  Seal")
+  })
+}
+
+test "once the file that was opened is put back, the next try saves" with scenarios {
+  scenarios.run(main.main, autostart: false, () => {
+    editor = editor_with_draft()
+    write_file(file, adopted_file())
+    press(editor, "iPrecious\r", "Not saved yet")
+    write_file(file, draft_file())
+    wait(2s)
+    expect is_in_file("Precious") and not screen(editor).contains("Not saved yet")
+    press(editor, "e", "Exported")
+    editor.type_text("q")
+    expect editor.wait_for_exit(1s) == 0
   })
 }
