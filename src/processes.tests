@@ -1,7 +1,8 @@
 // These tests run whole processes on a simulated machine.
 import extra/tui
 import server/scenarios {
-  HostProcess, becomes_true, power_loss, read_file, set_disk_fault, start_command, wait, write_file,
+  HostProcess, becomes_true, power_loss, read_file, remove_file, set_disk_fault, start_command,
+  wait, write_file,
 }
 import ./helpers { bylaws }
 import ./main
@@ -142,5 +143,80 @@ test "once the file that was opened is put back, the next try saves" with scenar
     press(editor, "e", "Exported")
     editor.type_text("q")
     expect editor.wait_for_exit(1s) == 0
+  })
+}
+
+// What the clerk does, and what something else does to the file.
+type Event =
+  | insert
+  | export
+  | wait_for_retry
+  | copy_in_adopted
+  | change_a_letter
+  | empty
+  | copy_in_first
+  | copy_in_latest
+  | remove
+
+// `latest` is what the editor last read or wrote, and `held` is what the file has to hold.
+data Model { latest: Text?, held: Text?, is_unsaved: Bool = false }
+
+fn Model.is_foreign(self) -> Bool { @held is not none and @held != @latest }
+
+fn Model.copy_in(edit self, contents: Str) {
+  write_file(file, contents)
+  @held = contents
+}
+
+// Checks a try at saving a text whose newest clause has these words.
+fn Model.try_saving(edit self, words: Str) {
+  if not @is_unsaved or @is_foreign() { return }
+  expect is_in_file(words)
+  self = Model { latest: read_file(file), held: read_file(file) }
+}
+
+test "whatever happens to the file, the editor writes just when it holds nothing unread" (
+  starts_with_file: Bool,
+  events: List<Event>,
+) with scenarios {
+  scenarios.run(main.main, autostart: false, () => {
+    if starts_with_file { write_file(file, draft_file()) }
+    editor = start_command("town", has_terminal: true)
+    press(editor, "", "Draft")
+    var model = Model { latest: read_file(file), held: read_file(file) }, words = ""
+    for at, event in events.first_items(12) {
+      match event {
+        :insert => {
+          words = "New{at}."
+          press(editor, "s{words}\r", words)
+          model.is_unsaved = true
+          model.try_saving(words)
+          expect screen(editor).contains("Not saved yet: something else") == model.is_foreign()
+        }
+        :export => {
+          write_file("town/bylaws.txt", "earlier")
+          is_refused = model.is_foreign() or model.is_unsaved
+          press(editor, "e", if is_refused { "Not exported" } else { "Exported" })
+          expect (read_file("town/bylaws.txt") == "earlier") == is_refused
+        }
+        :wait_for_retry => {
+          wait(2s)
+          model.try_saving(words)
+        }
+        :copy_in_adopted => model.copy_in(adopted_file())
+        :change_a_letter => model.copy_in((model.held else continue).replace("w", "W"))
+        :empty => model.copy_in("")
+        :copy_in_first => model.copy_in(draft_file())
+        :copy_in_latest => model.copy_in(copy (model.latest else continue))
+        :remove => if model.held.take() is not none { remove_file(file) }
+      }
+
+      expect read_file(file) == model.held
+    }
+
+    editor.type_text("q")
+    exit_code = editor.wait_for_exit(1s)
+    model.try_saving(words)
+    expect read_file(file) == model.held and exit_code == if model.is_unsaved { 1 } else { 0 }
   })
 }
