@@ -10,7 +10,6 @@
   - In "section 2, subsection (1)", the (1) is the citing section's. "Section 4 (aa)" is section 4, since the bracket could be a word. "Between sections 2 and 5" isn't a range.
 - **Should a split section keep its subsections?** Taken as no: they go to the second half, while references to the section stay with the first. So "subject to section 4" may stop covering them.
 - **Should a range with a gap stay one range when its clause is reworded?** Taken as no. "Sections 1 and 3 to 4" then has a lone section 1, and splitting that asks no question.
-- **What if something else replaces bylaws.json or its folder while it's open,** as a sync or a restored backup would? The next change saves over it without a warning, even if it had been adopted. The editor could refuse to save instead.
 
 ## Rules that must always hold
 1. A reference names the clause that I attached it to, whatever I add, split or move.
@@ -19,6 +18,7 @@
 4. No two clauses have the same number, and the numbers run in order.
 5. A cited range takes in a new clause only if I was asked and said yes.
 6. What I've finished typing is saved, or I'm told that it isn't.
+7. The editor never knowingly saves or exports over bylaws that it hasn't read.
 
 ## Other rules
 **Numbers**

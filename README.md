@@ -44,6 +44,15 @@ A reference that names nothing is flagged, on screen and in the exports, as `sec
 
 When a clause lands inside a cited range, you're asked whether the range includes it. If a new 4A isn't to be included, "sections 2 to 6" becomes "sections 2 to 4 and 5 to 6".
 
+## If something else changes the file
+Before each save and each export, the editor reads bylaws.json. If that holds anything but what the editor last read or wrote, nothing is written, and the screen says to quit and reopen. An unsaved change is tried again every two seconds, so putting the old file back lets it through. If it's still unsaved when you quit, it's printed, and the exit code is 1. Only the contents count: an identical copy is no change, and a missing file is written again at the next save.
+
+There are limits to what's noticed:
+- The file isn't watched, so you hear of a change only at the next save or export.
+- A file that arrives in the instant between the check and the write is still saved over, or has the old text exported beside it.
+- bylaws.txt and references.txt aren't checked, and an export replaces them.
+- If the whole folder is replaced, the lock stays with the old one, so a second editor can open the new one. Each still refuses to save over the other's work. An editor that was started inside the folder, as `bylaws .`, stays with the old folder.
+
 ## What's proved
 Each line says where its proof stops.
 
@@ -68,6 +77,7 @@ Each line says where its proof stops.
 
 **Saving**
 - Every finished change makes a save fall due, and it only counts as saved once the whole text has been written durably. Nothing is exported while a change is unsaved. If the last try fails as you quit, the exit code is 1. That a save is tried after each key, that a failure is shown, and that the file reads back are only tested.
+- A save or an export goes ahead only if the file was found to be missing, or to hold what the editor remembers as its own. That it looks at the right file, that it remembers just what it last read or wrote, and that it does go ahead then, are only tested.
 
 ## What's checked as it runs
 - Before a clause's words are offered for editing, they're read back, and each reference has to name the same clauses and have as many flags. If not, the edit is refused. So entering them as they're offered keeps their references. That no edit is refused in this way, and that typing elsewhere in the clause leaves its references alone, are only tested.
@@ -78,5 +88,5 @@ Besides what's named above, the screen, the exports and the lock on the folder a
 - src/session.tests plays random sessions at the keys, with lists, chains, several references in a clause, undo, redo, Esc at a question and reopening the folder. A separate reader checks every reference after each step, and a model says which questions have to be asked. src/model.tests makes random edits without the screen.
 - src/prose.tests renumbers sentences whose meaning is known, with quantities, other texts, headings and each way of writing a list or a range.
 - src/wording.tests types random phrases among awkward words, renumbers their clauses and rewords them.
-- src/processes.tests has a second editor, a kill, signals, a failing disk and a power cut.
+- src/processes.tests has a second editor, a kill, signals, a failing disk, a power cut, and random changes to the file while it's open. test/replaced.py replaces the whole folder under the built program.
 - test/large.py edits 5,000 clauses in the built program.

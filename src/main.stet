@@ -8,7 +8,7 @@ import terminal
 import extra/term_ui as ui
 import ./app { App }
 import ./document { Document }
-import ./storage
+import ./storage { Known }
 import ./view
 
 // A range takes in a clause only by an answer that's given on the screen.
@@ -28,12 +28,14 @@ Options is cli.Cli { folder as "FOLDER" }
 // How long the program has to finish after a signal such as SIGTERM.
 const time_to_stop = 5s
 
+data State { app: App, known: Known }
+
 // Takes over the terminal, runs the view until it ends, and then puts the terminal back.
-fn run_on_screen(folder: Path, edit app: App) -> ui.Ending {
+fn run_on_screen(folder: Path, edit state: State) -> ui.Ending {
   (ending, received) = terminal.full_screen(time_to_stop, screen => with ScreenIo = screen.io() {
-    ui.run(edit app, (edit draft, edit provider) => with ui.View = edit provider {
-      view.show(edit draft)
-      storage.keep_up(folder, edit draft)
+    ui.run(edit state, (edit draft, edit provider) => with ui.View = edit provider {
+      view.show(edit draft.app)
+      storage.keep_up(folder, edit draft.known, edit draft.app)
     })
   })
 
@@ -59,19 +61,20 @@ fn main() -> u8 {
     return io.report(1, "bylaws: {e}")
   }
 
-  var app = App.new(storage.load(folder) catch e { return io.report(1, "bylaws: {e.reason}") })
-  ending = run_on_screen(folder, edit app) catch e {
+  (opened, known) = storage.load(folder) catch e { return io.report(1, "bylaws: {e.reason}") }
+  var state = State { app: App.new(opened), known }
+  ending = run_on_screen(folder, edit state) catch e {
     return io.report(1, "bylaws: can't use the terminal: {e}")
   }
 
-  finish(folder, edit app, ending)
+  finish(folder, edit state.known, edit state.app, ending)
 }
 
 // Tries once more to save, if that's needed, and returns the exit code.
-fn finish(folder: Path, edit app: App, ending: ui.Ending) -> u8 {
+fn finish(folder: Path, edit known: Known, edit app: App, ending: ui.Ending) -> u8 {
   claim (result == 1) == (app.saving is not :saved)
 
-  if app.saving is not :saved { storage.save(folder, edit app) }
+  if app.saving is not :saved { storage.save(folder, edit known, edit app) }
   if app.saving is :failed(_) {
     Console.print(storage.saved_form(app.document.value))
     return io.report(1, "bylaws: can't save bylaws.json, so what it should hold is printed above")

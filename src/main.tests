@@ -15,7 +15,7 @@ with Env = FakeEnv { vars: Map(), arguments: ["town"] },
 
 // The text that the folder holds, on one line.
 fn saved_text() -> Text {
-  fair_copy.numbered_text(fair_copy.lines_of(storage.load("town"))).words().list().join(" ")
+  fair_copy.numbered_text(fair_copy.lines_of(storage.load("town").0)).words().list().join(" ")
 }
 
 fn session(keys: Str) -> u8 {

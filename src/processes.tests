@@ -196,7 +196,9 @@ test "whatever happens to the file, the editor writes just when it holds nothing
         :export => {
           write_file("town/bylaws.txt", "earlier")
           is_refused = model.is_foreign() or model.is_unsaved
-          press(editor, "e", if is_refused { "Not exported" } else { "Exported" })
+          editor.type_text("e")
+          wait(10ms)  // The last export's notice may still be on the screen.
+          press(editor, "", if is_refused { "Not exported" } else { "Exported" })
           expect (read_file("town/bylaws.txt") == "earlier") == is_refused
         }
         :wait_for_retry => {
@@ -218,5 +220,21 @@ test "whatever happens to the file, the editor writes just when it holds nothing
     exit_code = editor.wait_for_exit(1s)
     model.try_saving(words)
     expect read_file(file) == model.held and exit_code == if model.is_unsaved { 1 } else { 0 }
+  })
+}
+
+test "what a failed save left in the file isn't taken for another's work" with scenarios {
+  scenarios.run(main.main, autostart: false, () => {
+    editor = editor_with_draft()
+    for words in ["First", "Second"] {
+      set_disk_fault(:error_after(each(0..4)), optional: true)
+      press(editor, "i{words}\r", "1.   {words}")
+    }
+
+    set_disk_fault(:ok)
+    wait(2s)
+    expect is_in_file("Second") and not screen(editor).contains("Not saved yet")
+    power_loss()
+    expect is_in_file("Second")
   })
 }

@@ -28,6 +28,7 @@ data Version { exported: Text, is_adopted: Bool = false, cites: Map<Text, List<R
 
 type Clerk {
   app: App,
+  known: storage.Known,
   session: ui.Session = ui.Session.new((80, 24)),
   now: Version,
   past: List<Version> = [],
@@ -42,7 +43,7 @@ fn Clerk.press(edit self, keys: Str) -> ignorable Text {
   @session.send_keys(keys, uses_alt: false)
   frame = @session.render((edit provider) => with ui.View = edit provider {
     view.show(edit @app)
-    storage.keep_up(".", edit @app)
+    storage.keep_up(".", edit @known, edit @app)
   })
 
   frame.text()
@@ -109,12 +110,8 @@ fn Clerk.finish(edit self, cites: Map<Text, List<Reference>>) {
 
 // Starts again from the file, as after a kill.
 fn Clerk.reopen(edit self) {
-  self = Clerk {
-    app: App.new(storage.load(".")),
-    now: @now,
-    owners: @owners,
-    tag_count: @tag_count,
-  }
+  (opened, known) = storage.load(".")
+  self = Clerk { app: App.new(opened), known, now: @now, owners: @owners, tag_count: @tag_count }
 }
 
 // What a reference in the clause at `at` cites when it's typed by the numbers in `clauses`.
@@ -392,14 +389,19 @@ fn clerk_at_work() -> Clerk {
     "s M",
   ]))
 
-  var clerk = Clerk { now: Version { exported: fair_copy.numbered_text(app.lines.value) }, app }
+  var clerk = Clerk {
+    now: Version { exported: fair_copy.numbered_text(app.lines.value) },
+    app,
+    known: storage.load(".").1,
+  }
+
   clauses = clerk.clauses()
   for at, clause in clauses {
     clerk.now.cites[clause.tag] =
       references_in(clause.words).map(reference => clerk.meaning(reference, at, clauses))
   }
 
-  storage.save(".", edit clerk.app)
+  storage.save(".", edit clerk.known, edit clerk.app)
   clerk
 }
 

@@ -1,4 +1,5 @@
 // The folder that holds one set of bylaws.
+import file_changes { Snapshot }
 import io
 import json
 import extra/term_ui as ui
@@ -7,13 +8,29 @@ import ./document { Document }
 import ./fair_copy
 
 const retry_interval = 2s
+const changed_message = "something else changed bylaws.json. Quit and reopen it."
 
 pub data Unreadable { reason: LogLine }
 
+// What this editor knows bylaws.json to have held. Anything else there is another's work.
+pub type Known {
+  // What it last read or wrote.
+  latest: Frozen<List<u8>>? = none,
+  // What it has tried to write since. A save that fails may still have replaced the file.
+  tried: Frozen<List<u8>>? = none,
+}
+
+// A missing file has nothing to lose.
+fn Known.covers(self, found: Snapshot) -> Bool {
+  contents = found.bytes else return true
+  (@latest is some(latest) and latest.value == contents)
+    or (@tried is some(tried) and tried.value == contents)
+}
+
 // Only a missing file means new bylaws. A damaged one must not be saved over.
-pub fn load(folder: Path) -> Document {
+pub fn load(folder: Path) -> (Document, Known) {
   saved = io.read("{folder}/bylaws.json") catch e {
-    if e.reason is :missing { return Document.new() }
+    if e.reason is :missing { return (Document.new(), Known {}) }
     fail Unreadable { reason: "{e}" }
   }
 
@@ -29,29 +46,40 @@ pub fn load(folder: Path) -> Document {
     fail Unreadable { reason: "bylaws.json is damaged: a clause or its words are missing" }
   }
 
-  document
+  (document, Known { latest: Frozen.of(saved) })
 }
 
 pub fn saved_form(document: Document) -> Text { json.pretty(json.encode(document)) + "\n" }
 
-pub fn save(folder: Path, edit app: App) {
+pub fn save(folder: Path, edit known: Known, edit app: App) {
   claim identical(app.document, old app.document) and app.saving is not :due
-  claim (app.saving is :saved) == (io.save returned _)
-  claim before io.save(_, contents, is_durable) {
-    is_durable and contents == saved_form((old app).document.value).bytes
+  claim (app.saving is :saved) == (Snapshot.replace_if_unchanged returned _)
+  claim before Snapshot.replace_if_unchanged(replaced, _, written, _) {
+    (old known).covers(replaced) and written == saved_form((old app).document.value).bytes
   }
 
-  io.save("{folder}/bylaws.json", saved_form(app.document.value)) catch e {
-    return app.mark_saving(:failed("{e}"))
+  contents = Frozen.of(saved_form(app.document.value).into_bytes())
+  {
+    found = file_changes.snapshot("{folder}/bylaws.json")
+    if not known.covers(found) { return app.mark_saving(:failed(changed_message)) }
+    if found.bytes is some(held) { known.latest = Frozen.of(held) }
+    known.tried = contents
+    found.replace_if_unchanged("{folder}/bylaws.json", contents.value)
+  } catch e {
+    return app.mark_saving(:failed(if e.reason is :changed { changed_message } else { "{e}" }))
   }
 
+  known = Known { latest: contents }
   app.mark_saving(:saved)
 }
 
 // An export never gets ahead of the saved file, since a number that was published and then lost
 // could be given out again.
-fn export(folder: Path, edit app: App) {
+fn export(folder: Path, known: Known, edit app: App) {
   claim if old app.saving is not :saved { io.save never called }
+  claim before io.save(_, _, _) {
+    last file_changes.snapshot(_, _) returned found and known.covers(found)
+  }
 
   app.mark_export_due(false)
   if app.saving is not :saved {
@@ -60,6 +88,10 @@ fn export(folder: Path, edit app: App) {
 
   lines = fair_copy.lines_of(app.document.value)
   {
+    if not known.covers(file_changes.snapshot("{folder}/bylaws.json")) {
+      return app.warn("Not exported: {changed_message}")
+    }
+
     io.save("{folder}/bylaws.txt", fair_copy.numbered_text(lines))
     io.save("{folder}/references.txt", fair_copy.reference_list(lines))
   } catch e {
@@ -71,12 +103,12 @@ fn export(folder: Path, edit app: App) {
 
 // Call this in each pass of the view. It saves each change before the next key is read, and keeps
 // trying after a failure.
-pub fn keep_up(folder: Path, edit app: App) {
+pub fn keep_up(folder: Path, edit known: Known, edit app: App) {
   claim app.saving is not :due
 
   if app.saving is :due or (app.saving is :failed(_) and ui.every("retry", retry_interval)) {
-    save(folder, edit app)
+    save(folder, edit known, edit app)
   }
 
-  if app.is_export_due { export(folder, edit app) }
+  if app.is_export_due { export(folder, known, edit app) }
 }
