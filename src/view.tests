@@ -1,3 +1,5 @@
+import json
+import ./document { Document }
 import ./helpers { bylaws }
 import ./wording
 
@@ -102,6 +104,81 @@ test "a reference to nothing is flagged" {
   screen = clerk_with([]).press("sSee section 9.\r")
   expect screen.contains("See section [9 not found].") and screen.contains("1 clause flagged")
   expect screen.contains("To mend a flag")
+}
+
+// Types the words as a new 3(2), and inserts a section above 1, so that they stand in 4(2).
+fn clerk_after_renumbering(words: Str) -> Clerk {
+  var clerk = clerk_with(["s A", "s B", "u C", "u D", "s E", "u F"])
+  clerk.press("{down.repeat(5)}u{words}\r{up.repeat(6)}iNew\r")
+  clerk
+}
+
+fn Clerk.last_words(self) -> Text {
+  @app.lines[@app.lines.size - 1].segments.map(segment => segment.text).join("")
+}
+
+test "words that read two ways are flagged" {
+  (typed, exported, cites) = each(
+    (
+      "See section 2 and section 3 of the Fire Act.",
+      "See section [2 unclear] and section 3 of the Fire Act.",
+      "[2 unclear]",
+    ),
+    (
+      "See section 1, section 2 or section 3 of the Fire Act.",
+      "See section [1 unclear], section [2 unclear] or section 3 of the Fire Act.",
+      "[1 unclear], [2 unclear]",
+    ),
+    (
+      "See section 2, subsection (1).",
+      "See section 3, subsection [(1) unclear].",
+      "3, [(1) unclear]",
+    ),
+    (
+      "Section 2 applies, except subsection (1) of that section.",
+      "Section 3 applies, except subsection [(1) unclear] of that section.",
+      "3, [(1) unclear]",
+    ),
+  )
+  var clerk = clerk_after_renumbering(typed)
+  expect clerk.last_words() == exported and clerk.app.lines[6].cited_by.is_empty()
+
+  screen = clerk.press("n")
+  expect screen.contains("1 clause flagged") and clerk.app.selected == 7
+  expect clerk.press("r").contains("4(2) refers to {cites}\n")
+}
+
+test "words that read one way aren't flagged, and keep their reading when they're added to" {
+  (typed, exported, cites) = each(
+    (
+      `See \section 2 and section 7 of the Fire Act.`,
+      "See section 2 and section 7 of the Fire Act.",
+      "",
+    ),
+    (
+      `See section 2\ and section 7 of the Fire Act.`,
+      "See section 3 and section 7 of the Fire Act.",
+      "3",
+    ),
+    (
+      "See section 2 of these bylaws and section 7 of the Fire Act.",
+      "See section 3 of these bylaws and section 7 of the Fire Act.",
+      "3",
+    ),
+    (
+      `Despite section 2\, subsection (1) applies.`,
+      "Despite section 3, subsection (1) applies.",
+      "3, 4(1)",
+    ),
+    ("See section 2 of that Act.", "See section 2 of that Act.", ""),
+  )
+  saved = json.encode(clerk_after_renumbering(typed).app.document.value)
+  var clerk = Clerk { app: App.new(json.decode_saved<Document>(saved)) }
+  expect clerk.last_words() == exported
+
+  clerk.press("{down.repeat(7)}\r More.\r")
+  expect clerk.last_words() == "{exported} More." and clerk.app.flagged_count() == 0
+  expect clerk.app.lines[7].cites_text() == cites
 }
 
 test "a clause is picked up and put down elsewhere" {
