@@ -1,6 +1,7 @@
 // Builds sentences whose meaning is known, as a clerk would word them, and checks that a new first
 // section changes the numbers of our own clauses and nothing else. The parser has no say in what's
-// expected: each section number that has to follow is marked, as in "section #4".
+// expected: each section number that has to follow is marked, as in "section #4", and so is each
+// number that has to be flagged as unclear, as in "section <4>".
 import ./document { Document }
 import ./fair_copy
 import ./helpers { bylaws }
@@ -15,7 +16,10 @@ fn ending_with(words: Str) -> Document {
     text.reword(text.insert(Place { from: text.outline.clauses.size, level }), "Words")
   }
 
-  text.reword(text.outline.clauses.size - 1, words.replace("#", ""))
+  text.reword(
+    text.outline.clauses.size - 1,
+    words.replace("#", "").replace("<", "").replace(">", ""),
+  )
   text
 }
 
@@ -35,7 +39,7 @@ fn renumbered(words: Str) -> Text {
 }
 
 fn expect_only_marks_to_follow(words: Str) {
-  var expected = copy words
+  var expected = words.replace("<", "[").replace(">", " unclear]").replace("\\", "")
   for cited in 1..=9 { expected = expected.replace("#{cited}", "{cited + 1}") }
 
   expect renumbered(words) == expected
@@ -145,6 +149,77 @@ test "no part of a chain is lost when it's flagged, and another text's chain isn
   expect renumbered(chain)
     == "paragraph [(a) not found] of subsection [(1) not found] of sections 3 and 4"
   expect_only_marks_to_follow("{chain} of the Fire Act")
+}
+
+const unclear_references = [
+  "section <2>",
+  "Sections <1>, <2> or <30>",
+  "clauses <2 to 4>",
+  "subsection <(1)>",
+  "subsections <2(1)> and <(2)>",
+  "paragraph <(a)> of subsection <(1)> of section <2>",
+  "subsection <(1)> of sections <2> and <3>",
+]
+
+const joiners = [", ", ",", " and ", " or ", " nor ", " & ", " and/or ", ", and ", " (Fees) or "]
+
+test "every reference that runs into another text's is flagged, and no other" {
+  (reference, joiner) = (each(unclear_references), each(joiners))
+  run = "{reference}{joiner}".repeat(each(1, 2))
+  theirs = each("section 3 of the Fire Act", "subsection (1) of section 3 (entry) of that Act")
+  expect_only_marks_to_follow("Section #1 yields to {run}{theirs}{joiner}section #5.")
+}
+
+test "a reference that's parted from another text's follows" {
+  parting = each("\\", " of these bylaws", " applies", ";")
+  expect_only_marks_to_follow(
+    "Section #1 or {each(finished_lists)}{parting}{each(joiners)}section 3 of the Fire Act"
+  )
+}
+
+test "a reference that's said to be of this section isn't another text's" {
+  expect_only_marks_to_follow("subsection (1) of this section and section 3 of the Fire Act")
+}
+
+const unclear_short_references = [
+  "subsection <(1)>",
+  "Sub-sections <(1)> and <(2)>",
+  "clauses <(1) to (2)>",
+  "paragraph <(a)>",
+  "paragraph <(a)> of subsection <(1)>",
+]
+
+test "a short number after a higher reference and a comma is flagged" {
+  higher = each("section #2", "sections #2(1) and #3", "clauses #2 to #3")
+  comma = each(", ", ",", " (Fees), ")
+  expect_only_marks_to_follow("See {higher}{comma}{each(unclear_short_references)}, or section #5.")
+}
+
+test "a comma leaves in doubt just the short numbers that could belong before it" {
+  expect_only_marks_to_follow(
+    each(
+      "section #2, subsection <(1)>, paragraph <(a)>",
+      "section #2(1), paragraph <(a)>",
+      "section #2, subsections <(1)>, #3(1) and (2)",
+      "section [12 not found], subsection <(1)>",
+      "section #2, subsection <(1)> of these bylaws",
+      "section #2, subsection (1) of this section",
+      "section #2, subsection #3(1)",
+      "section #2, and subsection (1)",
+      "section #2(2), subsection (1)",
+      `section #2\, subsection (1)`,
+    )
+  )
+  expect renumbered("section 2, subsection (1) of section 3") == "section 3, subsection 4(1)"
+}
+
+test "a short number of that clause is flagged, but not one of that Act" {
+  reference = each(unclear_short_references)
+  noun = each(phrase.Noun.all).word
+  owner = each("that {noun}", "those {noun}s", "That {noun.upper_ascii()}")
+  aside = each("", " (Fees)")
+  expect_only_marks_to_follow("Section #2 applies, but not {reference}{aside} of {owner}.")
+  expect_only_marks_to_follow("See subsection (7){aside} of that {each("Act", "sectional plan")}.")
 }
 
 // Inserts a section inside the range 2 to 5, and returns its words after a yes and what it cites

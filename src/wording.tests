@@ -119,7 +119,8 @@ const labels = [
 
 const links = [
   " to ", "-", ", ", " and ", " or ", ", and ", " of section ", " of subsection ", " to section ",
-  " —", " (Fees) to ", " (Fees) and ", " inclusive, ", ",",
+  " —", " (Fees) to ", " (Fees) and ", " inclusive, ", ",", " and section ", ", subsection ",
+  ", paragraph ",
 ]
 
 const endings = [
@@ -131,6 +132,10 @@ const endings = [
   " of this section of Bylaw 9 ",
   " of the Act ",
   " of the next section ",
+  " of that section ",
+  " or section 2 of the Act ",
+  ", ",
+  "\\, ",
   " (Fees) of this section ",
   " and (b) x ",
   " or (2) x ",
