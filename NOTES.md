@@ -4,10 +4,6 @@
 - **Is a number given after adoption frozen too?** Taken as yes, at once. A new 4A can be repealed, but not undone or deleted.
 - **May an adopted clause move?** Taken as no, since its number would change. Repeal it, and insert its words at the new place.
 - **What follows the last adopted section?** The next whole number, as in statutes: 5 after 4. It's 4A only when there's a 5 already.
-- **Should words that can be read two ways be flagged, or asked about?** Taken as no. The editor picks one reading, and the highlight is the only warning. A wrong pick changes a figure, or lets a reference go stale:
-  - These are followed as ours: the 2 in "section 2 and section 3 of the Fire Act", "section 3 or 2 thirds" and "under this section 2 members may", the 5 in "section 3 and 5 or 7 days", and both the 5 and the 7 in "sections 2 and 3 and 5 to 7 days".
-  - These aren't followed: "section 2 of the Annual Meeting", the (1) in "subsection (1) of that section", the 6 in "sections 2 to 4 and 6 members may", and what's after the comma in "section 2(1), 2(2)" and "sections 1 and 2, 4 to 6".
-  - In "section 2, subsection (1)", the (1) is the citing section's. "Section 4 (aa)" is section 4, since the bracket could be a word. "Between sections 2 and 5" isn't a range.
 - **Should a split section keep its subsections?** Taken as no: they go to the second half, while references to the section stay with the first. So "subject to section 4" may stop covering them.
 - **Should a range with a gap stay one range when its clause is reworded?** Taken as no. "Sections 1 and 3 to 4" then has a lone section 1, and splitting that asks no question.
 
@@ -19,6 +15,7 @@
 5. A cited range takes in a new clause only if I was asked and said yes.
 6. What I've finished typing is saved, or I'm told that it isn't.
 7. The editor never knowingly saves or exports over bylaws that it hasn't read.
+8. An unclear number stays flagged and unattached until I settle it. Once settled, it stays so through renumbering, rewording elsewhere in the clause and reopening.
 
 ## Other rules
 **Numbers**
@@ -36,7 +33,7 @@
 - Numbers are read as they stand on the screen, where a new clause has already taken its place.
 - A flag is never attached by itself, even if a clause gets that number later. That includes a reference to a clause that isn't written yet.
 - The nouns are section, subsection, sub-section, paragraph and clause. An abbreviation such as "s. 4" isn't followed, and "above" and "below" are plain words.
-- A reference is to another text if it's followed by "of that" or "of those", or by "of", "of the" or "of the said" and a capital or a digit, which may be in quotes. "The Bylaws" and "the Bylaw" are ours, unless they begin a name such as "the Bylaws Act" or "the Bylaw Enforcement Act". A heading in brackets, or "inclusive", may stand before the "of".
+- A reference is to another text if it's followed by "of that" or "of those" (unless that makes a short number unclear), or by "of", "of the" or "of the said" and a capital or a digit, which may be in quotes. "The Bylaws" and "the Bylaw" are ours, unless they begin a name such as "the Bylaws Act" or "the Bylaw Enforcement Act". A heading in brackets, or "inclusive", may stand before the "of".
 - A list's numbers are joined by commas, "and", "or", "nor", "and/or" or "&". Each may be followed by "inclusive", or by a heading in brackets that has no figures in it.
 - A later number in a list is taken as a quantity if a word such as "days" or "members" follows it, as in "section 4 and 30 days' notice", unless a plural list is still unfinished, as in "sections 4 and 5 members may", or it ends a range after a plural noun. One that's part of 5%, 2/3, 7:30, 1,000, 7-day or 1 June is always a quantity.
 - "Subsection 2" is flagged, since it could mean section 2 or subsection (2).
@@ -45,6 +42,18 @@
 - If a new number would make the words around it read differently, the editor offers them with a backslash, as in `section 3 and 5\ members`. If they still wouldn't read back as the same clauses, it refuses to edit them.
 - A backslash before any number is hidden, so one that's meant to show, as in a file's path, has to be typed twice.
 - The clerk's wording is kept while it's right. Otherwise it's rewritten plainly, so "subsection (2) of section 4" may become "subsection 5(2)".
+
+**Words that read two ways**
+- README.md gives the three wordings that are flagged as unclear. The others get one reading, and the highlight is the only warning:
+  - These are followed as ours: the 2 in "section 3 or 2 thirds" and "under this section 2 members may", the 5 in "section 3 and 5 or 7 days", and both the 5 and the 7 in "sections 2 and 3 and 5 to 7 days".
+  - These aren't followed: "section 2 of the Annual Meeting", the 6 in "sections 2 to 4 and 6 members may", and what's after the comma in "section 2(1), 2(2)" and "sections 1 and 2, 4 to 6".
+  - The (1) is the citing section's in "section 2(2), subsection (1)" and "section 2 of the Fire Act, subsection (1)".
+  - "Section 4 (aa)" is section 4, since the bracket could be a word. "Between sections 2 and 5" isn't a range.
+- An unclear range gets one flag, as in [2 to 4 unclear]. In a chain such as "subsection (1) of section 2", each number gets its own.
+- A short number that's "of this section" or "of this subsection" isn't unclear, and another text's name doesn't reach back past it. Nor does a comma make one unclear if it names its section, as in "section 2, subsection (1) of section 3".
+- After a comma, levels go by the numbers and not the nouns, and a list's is that of its last number. A heading may stand before the comma.
+- A short number that follows an unclear one in a list is unclear too.
+- Words that were saved with one reading keep it, and the editor offers them with the backslash that says so.
 
 **Ranges**
 - A range's ends have to be siblings, in order. Any other is flagged as not found, and so is one with a heading between its ends.

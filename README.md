@@ -36,11 +36,21 @@ These are all followed, and are highlighted as you type them:
     sections 2 to 5      clause 4A           subsections 4(1), (3) or (5)
     sections 2 (Quorum) and 3 (Voting)       section 2 to section 5
 
-Check the highlights: a highlighted number will change when its clause is renumbered, and a plain one won't. Some words can be read two ways, and NOTES.md lists the ones that are known.
+Check the highlights: a highlighted number will change when its clause is renumbered, and a plain one won't.
 
 "Section 12 of the Fire Act" is left alone. To keep any other number from being followed, put a backslash before it or its noun, as in `Fire Act, \section 12`. A backslash straight after a reference ends it there. The backslash isn't shown or exported.
 
 A reference that names nothing is flagged, on screen and in the exports, as `section [4 deleted]`, `section 4 [repealed]` or `section [9 not found]`. Mend it by editing the clause.
+
+Three wordings can be read two ways, so the number in doubt is attached to nothing, and is flagged:
+
+| Wording | Flagged as |
+|-|-|
+| A reference that runs into another text's, with only a list's joiners or other references between | `section [2 unclear] and section 3 of the Fire Act` |
+| A short number with its own noun, after a reference to a higher level and a comma | `section 2, subsection [(1) unclear]` |
+| A short number that's "of that" or "of those" and one of our nouns | `subsection [(1) unclear] of that section` |
+
+Only those three are flagged. Other words that read two ways, such as "section 3 or 2 thirds", get one reading with no flag, and NOTES.md lists the ones that are known. Bylaws that were saved before these flags existed keep their readings, right or wrong.
 
 When a clause lands inside a cited range, you're asked whether the range includes it. If a new 4A isn't to be included, "sections 2 to 6" becomes "sections 2 to 4 and 5 to 6".
 

@@ -27,7 +27,7 @@ pub type Mention =
   | range(Number, Text, Number)
   // Something that's meant as a number and can't be one, such as 4.2.
   | unreadable(Text)
-  // A flag that this editor wrote, such as [4 deleted].
+  // A flag, such as [4 deleted] or [2 unclear].
   | flag(Text)
 
 // `joiner` is what stands before the mention, such as ", ", " and " or " (Fees) or ".
@@ -38,12 +38,16 @@ pub data Phrase { start: Size, end: Size, manner: Manner, items: List<Item> }
 // Finds the phrases that cite these bylaws, in the words of the clause that's numbered `here`.
 pub fn find_all(text: Str, here: Number) -> List<Phrase> {
   var phrases = List<Phrase>()
-  while find_next(text, phrases.last()?.end else 0, here) is some(found) { phrases.push(found) }
-  phrases
+  loop {
+    found = find_next(text, phrases.last()?.end else 0, here)
+    if found.is_empty() { return phrases }
+    phrases.append(found)
+  }
 }
 
-// Finds the first of them that starts at or after `from`.
-pub fn find_next(text: Str, from: Size, here: Number) -> Phrase? {
+// Finds the first of them that starts at or after `from`, and those that it runs on into, as in
+// "section 2, subsection (1) or section 3". Each of these can change how the others read.
+pub fn find_next(text: Str, from: Size, here: Number) -> List<Phrase> {
   var at = from
   while at < text.size {
     // The whole of an escaped noun is passed over, or "sub-section" would be read from its hyphen.
@@ -52,21 +56,18 @@ pub fn find_next(text: Str, from: Size, here: Number) -> Phrase? {
       continue
     }
 
-    list = if can_start_phrase(text, at) { read_list(text, at) } else { none }
-    found = list else {
+    run = if can_start_phrase(text, at) { read_run(text, at, here) } else { [] }
+    last = run.last() else {
       at += 1
       continue
     }
 
-    (owner, end) = read_owner(text, found, here)
-    if owner is some(base) {
-      return Phrase { start: at, end, manner: found.manner, items: items_of(found, base) }
-    }
-
-    at = end
+    phrases = phrases_of(text, run)
+    if not phrases.is_empty() { return phrases }
+    at = last.owner.end
   }
 
-  none
+  []
 }
 
 // Drops each backslash that keeps a noun or a number from being read as a reference.
@@ -204,9 +205,21 @@ fn skip_aside(text: Str, at: Size) -> Size {
 // One item of a list, as it was typed.
 type Typed = one(Label) | range(Label, Text, Label) | flag(Text)
 data Entry { joiner: Text, typed: Typed, end: Size, repeats_noun: Bool = false }
-data TypedList { manner: Manner, entries: List<Entry>, end: Size }
+data TypedList { start: Size, manner: Manner, entries: List<Entry>, end: Size }
 
 fn Entry.follows_comma(self) -> Bool { @joiner.ends_with(", ") }
+
+// A flag has a label too, inside its brackets.
+fn Entry.first_label(self) -> Label? {
+  match @typed {
+    :one(label) | :range(label, _, _) => label
+    :flag(flag) => read_label(flag, 1)
+  }
+}
+
+fn Entry.is_short(self) -> Bool { @first_label() is some(label) and label.is_relative() }
+
+fn Entry.level(self) -> Level? { (try (try @first_label()).parts).level() }
 
 fn TypedList.begins_with_subsection(self) -> Bool {
   @entries[0].typed is :one(label) | :range(label, _, _)
@@ -245,7 +258,7 @@ fn read_list(text: Str, start: Size) -> TypedList? {
     is_relative,
   }
 
-  TypedList { manner, end: entries[entries.size - 1].end, entries }
+  TypedList { start, manner, end: entries[entries.size - 1].end, entries }
 }
 
 // Reads what stands between two items, with any aside that belongs to the first. A bare comma gets
@@ -292,7 +305,23 @@ fn after_range_link(text: Str, at: Size) -> Size? {
 fn read_flag(text: Str, at: Size) -> Str? {
   _ = try after(text, at, "[")
   flag = text[at..at + (try text[at..].find(']')) + 1]
-  if flag.ends_with(" deleted]") or flag.ends_with(" not found]") { flag } else { none }
+  is_ours =
+    flag.ends_with(" deleted]") or flag.ends_with(" not found]") or unclear_number(flag) is not none
+  if is_ours { flag } else { none }
+}
+
+// Returns the 2 of [2 unclear], or none for any other flag.
+pub fn unclear_number(flag: Str) -> Str? {
+  inside = try (try flag.strip_prefix("[")).strip_suffix(" unclear]")
+  if read_label(inside, 0) is none { none } else { inside }
+}
+
+fn Typed.as_unclear(self) -> Mention {
+  :flag(match self {
+    :one(label) => "[{label.text} unclear]"
+    :range(from, word, to) => "[{from.text}{word}{to.text} unclear]"
+    :flag(flag) => flag
+  })
 }
 
 fn continues(previous: Typed, next: Typed) -> Bool {
@@ -343,47 +372,72 @@ fn is_unit(word: Str) -> Bool {
   units.has(lower) or units.has(lower.trim_suffix("s"))
 }
 
-// A short number under this owner has no section, so it names no clause and is flagged.
-const unclear_owner = Number {}
+// Whose clauses a list is said to name, by the last "of" that follows it.
+type Whose = unstated | this_clause | that_clause | another_text | unreadable
 
-// Reads what follows a list, such as "of section 4" or "of the Fire Act". Returns the number that
-// the list's short numbers are relative to, or none if they aren't ours to follow, and the end of
-// what was read.
-fn read_owner(text: Str, list: TypedList, here: Number) -> (Number?, Size) {
-  at = after_of(text, list.end) else return (copy here, list.end)
-  if names_another_text(text, at) { return (none, list.end) }
-  if not list.manner.is_relative { return (copy here, list.end) }
+// A short number on this base has no section, so it names no clause and is flagged.
+const no_base = Number {}
+
+// `base` is what the list's short numbers are relative to, and `end` is the end of what was read.
+data Owner { whose: Whose = :unstated, base: Number = no_base, end: Size }
+
+// Reads what follows a list, such as "of section 4" or "of the Fire Act".
+fn read_owner(text: Str, list: TypedList, here: Number) -> Owner {
+  at = after_of(text, list.end) else return Owner { base: copy here, end: list.end }
+  if list.entries[0].is_short() and after_that_clause(text, at) is some(end) {
+    return Owner { whose: :that_clause, end }
+  }
+
+  if names_another_text(text, at) { return Owner { whose: :another_text, end: list.end } }
+  if not list.manner.is_relative { return Owner { base: copy here, end: list.end } }
 
   // An aside can't be taken into the phrase, since rewriting that would drop it.
   has_aside = skip_aside(text, list.end) > list.end
   if after_word(text, at, "this section") is some(end) {
-    return (Number { section: copy here.section }, if has_aside { list.end } else { end })
+    base = Number { section: copy here.section }
+    return Owner { whose: :this_clause, base, end: if has_aside { list.end } else { end } }
   }
 
   if after_word(text, at, "this subsection") is some(end) {
-    return (copy here, if has_aside { list.end } else { end })
+    return Owner {
+      whose: :this_clause,
+      base: copy here,
+      end: if has_aside { list.end } else { end },
+    }
   }
 
-  outer = read_list(text, at)
-    else return (copy (if describes_a_clause(text, at) { unclear_owner } else { here }), list.end)
+  outer = read_list(text, at) else {
+    if describes_a_clause(text, at) { return Owner { end: list.end } }
+    return Owner { base: copy here, end: list.end }
+  }
 
   // Each owner has to be above the last, which also keeps the recursion short. The numbers decide
   // that, and not the nouns, since "clause" fits any level.
   if outer.manner.is_relative
       and (list.begins_with_subsection() or not outer.begins_with_subsection()) {
-    return (none, list.end)
+    return Owner { whose: :unreadable, end: list.end }
   }
 
-  (outer_owner, end) = read_owner(text, outer, here)
-  base = outer_owner else return (none, end)
-  if has_aside or base == unclear_owner { return (unclear_owner, list.end) }
+  owner = read_owner(text, outer, here)
+  if owner.whose is :that_clause | :another_text | :unreadable { return owner }
+  if has_aside or owner.base == no_base { return Owner { end: list.end } }
   match outer.entries {
-    [Entry { typed: :one(Label { parts: some(parts), .. }), .. }] => (completed(parts, base), end)
+    [Entry { typed: :one(Label { parts: some(parts), .. }), .. }] => Owner {
+      ..owner,
+      base: completed(parts, owner.base),
+    }
     // The owner is flagged itself, and mending that will attach the whole chain.
-    [Entry { typed: :one(_) | :flag(_), .. }] => (none, list.end)
+    [Entry { typed: :one(_) | :flag(_), .. }] => Owner { whose: :unreadable, end: list.end }
     // "Subsection (1) of sections 4 and 5" has no one owner.
-    else => (unclear_owner, list.end)
+    else => Owner { end: list.end }
   }
+}
+
+// Returns the position after words like "that section" or "those paragraphs".
+fn after_that_clause(text: Str, start: Size) -> Size? {
+  at = try after_any(text, start, ["that ", "those "])
+  noun = try Noun.all.first_where(each => after(text, at, each.word) is not none)
+  after_word(text, at, noun.word) else after_word(text, at, "{noun.word}s")
 }
 
 // Whether the words after "of" are like "the preceding section" or "such subsection".
@@ -401,7 +455,7 @@ fn after_of(text: Str, list_end: Size) -> Size? {
   after(text, at, " of ") else (if at > list_end { after(text, at, ", of ") } else { none })
 }
 
-// Whether the words after "of" are like "the Fire Act", "Schedule 1" or "that section".
+// Whether the words after "of" are like "the Fire Act", "Schedule 1" or "that Act".
 fn names_another_text(text: Str, at: Size) -> Bool {
   if one_of(text, at, ["that ", "those "]) is not none { return true }
   if read_noun(text, at) is not none { return false }
@@ -432,11 +486,87 @@ pub fn completed(parts: Number, base: Number) -> Number {
   base.with_part(:paragraph, parts.paragraph)
 }
 
-// The first short number is relative to `owner`, and each later one to the number before it.
-fn items_of(list: TypedList, owner: Number) -> List<Item> {
-  var base = copy owner, items = List<Item>()
+// A list and its owners. "Subsection (1) of section 2" has two links.
+data Reference { links: List<TypedList>, owner: Owner }
+
+fn Reference.outermost(self) -> read TypedList { @links[@links.size - 1] }
+
+fn read_reference(text: Str, start: Size, here: Number) -> Reference? {
+  list = try read_list(text, start)
+  var reference = Reference { owner: read_owner(text, list, here), links: [list] }
+  while after_of(text, reference.outermost().end) is some(at) and at < reference.owner.end {
+    reference.links.push(read_list(text, at) else break)
+  }
+
+  reference
+}
+
+// Reads references for as long as only a joiner, or the "of" after a short number, parts them.
+fn read_run(text: Str, start: Size, here: Number) -> List<Reference> {
+  var run = List<Reference>(), at = start
+  while read_reference(text, at, here) is some(reference) {
+    (end, is_short) = (reference.owner.end, reference.outermost().entries[0].is_short())
+    run.push(reference)
+    at = (if is_short { after_of(text, end) } else { none })
+      else read_joiner(text, end)?.1
+      else break
+  }
+
+  run
+}
+
+// The phrases of a run, with a flag for each number that the words leave in doubt.
+fn phrases_of(text: Str, run: [Reference]) -> List<Phrase> {
+  // "Of the Fire Act" may reach back over any reference that isn't said to be ours.
+  first_in_reach = if run[run.size - 1].owner.whose is :another_text {
+    run.find_last_where(reference => reference.owner.whose is :this_clause).map(at => at + 1) else 0
+  } else {
+    run.size
+  }
+
+  var phrases = List<Phrase>()
+  for at, reference in run {
+    (list, owner) = (reference.links[0], reference.owner)
+    if owner.whose is :another_text | :unreadable { continue }
+
+    is_base_unclear = at > 0 and could_be_under(text, reference, run[at - 1])
+    if at >= first_in_reach
+        or owner.whose is :that_clause
+        or (is_base_unclear and reference.links.size > 1) {
+      phrases.append(reference.links.map(unclear_phrase))
+    } else {
+      items = items_of(list, owner.base, is_base_unclear)
+      phrases.push(Phrase { start: list.start, end: owner.end, manner: list.manner, items })
+    }
+  }
+
+  phrases
+}
+
+// The (1) of "section 2, subsection (1)" could be section 2's, or the citing section's own.
+fn could_be_under(text: Str, reference: Reference, earlier: Reference) -> Bool {
+  (first, above) = (reference.outermost().entries[0], earlier.links[0].entries)
+  text[skip_aside(text, earlier.owner.end)..reference.links[0].start].trim() == ","
+    and first.is_short()
+    and reference.owner.whose is :unstated
+    and reference.owner.base != no_base
+    and (above[above.size - 1].level(), first.level()) is (some(higher), some(lower))
+    and higher.depth < lower.depth
+}
+
+fn unclear_phrase(list: TypedList) -> Phrase {
+  items =
+    list.entries.map(entry => Item { joiner: entry.joiner, mention: entry.typed.as_unclear() })
+  Phrase { start: list.start, end: list.end, manner: list.manner, items }
+}
+
+// The first short number is relative to `owner`, and each later one to the number before it. So
+// it's unclear if that is.
+fn items_of(list: TypedList, owner: Number, is_owner_unclear: Bool) -> List<Item> {
+  var base = copy owner, is_base_unclear = is_owner_unclear, items = List<Item>()
   for entry in list.entries {
     mention: Mention = match entry.typed {
+      _ if is_base_unclear and entry.is_short() => entry.typed.as_unclear()
       :flag(flag) => :flag(flag)
       :one(label) => if meaning(label, list.manner.noun, edit base) is some(meant) {
         :one(meant)
@@ -454,6 +584,7 @@ fn items_of(list: TypedList, owner: Number) -> List<Item> {
       }
     }
 
+    is_base_unclear = mention is :flag(flag) and unclear_number(flag) is not none
     items.push(Item { joiner: entry.joiner, mention })
   }
 

@@ -91,7 +91,7 @@ test "a fraction, a sum or a date isn't a clause" {
 test "another text's sections are left alone" {
   expect found("section 12 of the Local Government Act") == ""
   expect found("subsection (2) of section 4 of Bylaw 9") == ""
-  expect found("subsection (2) of that section") == ""
+  expect found("subsection (2) of that Act") == ""
   expect found("section 4 of the Bylaws") == "<section 4> 4"
   expect found("notice under section 4 of the meeting") == "<section 4> 4"
 }
@@ -130,7 +130,10 @@ test "what can't be a number isn't guessed at" {
 
 test "a flag stays a flag" {
   expect found("sections [4 deleted] and 5") == "<sections [4 deleted] and 5> [4 deleted] 5"
+  expect found("subsection [(2) unclear] of that section")
+    == "<subsection [(2) unclear]> [(2) unclear]"
   expect found("section [to come]") == ""
+  expect found("section [number unclear]") == ""
 }
 
 test "a backslash keeps words as they are" {

@@ -92,17 +92,22 @@ fn joined_as_words(words: Str, rest: Str, here: Number) -> Text {
     text.insert(words.size - 1, "\\")
   }
 
-  while phrase.find_next(text, 0, here) is some(found) and found.start < text.size - rest.size {
+  while phrase.find_next(text, 0, here) is [found, ..] and found.start < text.size - rest.size {
     text.insert(found.start, "\\")
   }
 
   text
 }
 
+// A backslash goes between the two if either would change how the other reads.
 fn joined_as_reference(reference: Str, rest: Str, here: Number) -> Text {
   text = "{reference}{rest}"
-  reads_as_alone = phrase.find_next(text, 0, here) == phrase.find_next(reference, 0, here)
-  if reads_as_alone { text } else { "{reference}\\{rest}" }
+  together = phrase.find_next(text, 0, here)
+  reads_as_apart = together.first_items(1) == phrase.find_next(reference, 0, here)
+    and (together.size <= 1
+      or together[1..].map(found => found.items)
+        == phrase.find_next(rest, 0, here).map(found => found.items))
+  if reads_as_apart { text } else { "{reference}\\{rest}" }
 }
 
 // Whether the two have the same references, in the same order.

@@ -90,6 +90,50 @@ test "a reference that comes to stand after sub- can still be reworded" {
   expect text.editable(3) == `Under sub\-section 5`
 }
 
+test "words that were saved with another reading keep it when they're reworded" {
+  (first, words, second, offered) = each(
+    ("section 2", " and section 3 of the Act", "", `section 2\ and section 3 of the Act`),
+    ("section 2", ", ", "subsection (1)", `section 2\, subsection (1)`),
+    (
+      "",
+      "clause (a) of clause (1) of that section",
+      "",
+      `\clause (a) of \clause (1) of that section`,
+    ),
+  )
+  outline = citing("Words").outline
+  here = outline.clauses[3].number
+  pieces = read(first, here, outline).pieces + [:words(words)] + read(second, here, outline).pieces
+  expect Wording { pieces }.editable(here, outline) == offered
+}
+
+test "a move neither settles an unclear number nor unsettles a clear one" {
+  expect offered_after_move("section 4, subsection (1)", 13, 13, :subsection)
+    == "section 3(2), subsection [(1) unclear]"
+  expect offered_after_move("section 2(3), subsection (1)", 8, 9, :section)
+    == `section 3\, subsection (1)`
+}
+
+test "an unclear number stays flagged when it's split from what made it so" {
+  var text = citing("section 2 and section 3 of the Fire Act")
+  offered = text.editable(3)
+  (before, after) = offered.cut_text(" and ")
+  text.split(3, before, after else "")
+  expect text.add_a_word() == "section [2 unclear]" and text.seen().1.keys() == ["[2 unclear]"]
+}
+
+test "a number that's typed again without being settled is flagged again" {
+  (typed, shown) = each(
+    ("section [2 unclear], subsection (1)", "section [2 unclear], subsection [(1) unclear]"),
+    ("subsections [(1) unclear] and (2)", "subsections [(1) unclear] and [(2) unclear]"),
+    (
+      "section 1, section [2 unclear] or section 3 of the Act",
+      "section [1 unclear], section [2 unclear] or section 3 of the Act",
+    ),
+  )
+  expect citing(typed).seen().0 == shown
+}
+
 test "the check on what's offered tells references apart" {
   text = citing("sections 1 to 3 and 9")
   here = text.outline.clauses[3].number
