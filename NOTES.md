@@ -1,6 +1,7 @@
 # Notes
 
 ## Open questions about the spec
+- **Should a backslash alone attach an unclear flag,** as in `section [2 unclear]\`? Taken as no: the number has to be typed again, as for any flag, since section 2 may have been renumbered since. A backslash alone does make it plain.
 - **Is a number given after adoption frozen too?** Taken as yes, at once. A new 4A can be repealed, but not undone or deleted.
 - **May an adopted clause move?** Taken as no, since its number would change. Repeal it, and insert its words at the new place.
 - **What follows the last adopted section?** The next whole number, as in statutes: 5 after 4. It's 4A only when there's a 5 already.

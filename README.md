@@ -50,6 +50,8 @@ Three wordings can be read two ways, so the number in doubt is attached to nothi
 | A short number with its own noun, after a reference to a higher level and a comma | `section 2, subsection [(1) unclear]` |
 | A short number that's "of that" or "of those" and one of our nouns | `subsection [(1) unclear] of that section` |
 
+To settle one, edit the clause and type the number, as it stands now, in place of the flag. Then reword it, as in "section 2 of these bylaws" or "section 2(1)", or add a backslash. `\section 2 and section 3 of the Fire Act` keeps the 2 plain, while `section 2\ and section 3 of the Fire Act` and `Despite section 2\, subsection (1) applies` are read apart.
+
 Only those three are flagged. Other words that read two ways, such as "section 3 or 2 thirds", get one reading with no flag, and NOTES.md lists the ones that are known. Bylaws that were saved before these flags existed keep their readings, right or wrong.
 
 When a clause lands inside a cited range, you're asked whether the range includes it. If a new 4A isn't to be included, "sections 2 to 6" becomes "sections 2 to 4 and 5 to 6".

@@ -73,7 +73,7 @@ pub fn Document.split(edit self, at: Size, before: Str, after: Str) {
 
 fn Document.read(self, at: Size, typed: Str) -> Frozen<Wording> {
   if @outline.clauses[at].is_repealed { fail Refusal.repealed }
-  words = wording.read(typed, @outline.clauses[at].number, @outline)
+  words = @wording(at).reworded(typed, @outline.clauses[at].number, @outline)
   if words.pieces.is_empty() { fail Refusal.blank }
   Frozen.of(words)
 }

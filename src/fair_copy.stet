@@ -20,6 +20,10 @@ pub data Line {
 
 pub fn Line.is_flagged(self) -> Bool { @cites.any(label => label.kind == :flagged) }
 
+pub fn Line.is_unclear(self) -> Bool {
+  @cites.any(label => phrase.unclear_number(label.text) is not none)
+}
+
 // The clause's own part of its number, as it stands in the margin.
 pub fn Line.label(self) -> Text {
   level = @number.level()

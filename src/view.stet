@@ -309,18 +309,20 @@ fn notice_line(app: App) {
     ui.text("Not saved yet: {reason}", style: style_of(:flagged))
   }
 
-  notice = app.notice else {
-    is_at_flag =
-      app.mode is :browsing and app.lines.get(app.selected) is some(line) and line.is_flagged()
-    return ui.label(
-      if is_at_flag {
-        "To mend a flag, press Enter and type the number that's meant in its place."
-      } else {
-        ""
-      },
-      style: muted,
-    )
+  notice = app.notice else return hint_line(app)
+  ui.text(notice.text, style: Style { color: if notice.is_warning { :yellow } else { :green } })
+}
+
+fn hint_line(app: App) {
+  is_at_flag =
+    app.mode is :browsing and app.lines.get(app.selected) is some(line) and line.is_flagged()
+  if not is_at_flag { return ui.label("") }
+
+  hint = if app.lines[app.selected].is_unclear() {
+    "To settle an unclear flag, press Enter and type the number in its place. Then reword it, or put a backslash before it to keep it plain (\\2), or straight after a reference to end that there (section 2\\)."
+  } else {
+    "To mend a flag, press Enter and type the number that's meant in its place."
   }
 
-  ui.text(notice.text, style: Style { color: if notice.is_warning { :yellow } else { :green } })
+  ui.text(hint, style: muted)
 }

@@ -21,6 +21,7 @@ fn Clerk.text(self) -> Text {
 const up = "\x1b[A"
 const down = "\x1b[B"
 const left = "\x1b[D"
+const clear_line = "\x15"
 const ctrl_x = "\x18"
 const escape = "\x1b"
 
@@ -145,6 +146,7 @@ test "words that read two ways are flagged" {
 
   screen = clerk.press("n")
   expect screen.contains("1 clause flagged") and clerk.app.selected == 7
+  expect screen.contains("To settle an unclear flag") and screen.contains("backslash")
   expect clerk.press("r").contains("4(2) refers to {cites}\n")
 }
 
@@ -178,6 +180,28 @@ test "words that read one way aren't flagged, and keep their reading when they'r
 
   clerk.press("{down.repeat(7)}\r More.\r")
   expect clerk.last_words() == "{exported} More." and clerk.app.flagged_count() == 0
+  expect clerk.app.lines[7].cites_text() == cites
+}
+
+test "an unclear number is settled as the hint says" {
+  (typed, shown, cites) = each(
+    (`section \2`, "section 2", ""),
+    (`\section [2 unclear]`, "section 2", ""),
+    (`section \[2 unclear]`, "section 2", ""),
+    (`section [\2 unclear]`, "section 2", ""),
+    ("section [2 unclear] of the Act", "section 2 of the Act", ""),
+    (`section 3\`, "section 3", "3"),
+    ("section 3 of these bylaws", "section 3 of these bylaws", "3"),
+    ("section 3", "section [3 unclear]", "[3 unclear]"),
+    // What was section 2 is now section 3, so the flag's own number mustn't be attached.
+    (`section [2 unclear]\`, "section [2 unclear]", "[2 unclear]"),
+  )
+  rest = " and section 3 of the Fire Act [1987 unclear]."
+  var clerk = clerk_after_renumbering("See section 2{rest}")
+  clerk.press("n\r{clear_line}See {typed}{rest}\r")
+  expect clerk.last_words() == "See {shown}{rest}" and clerk.app.lines[7].cites_text() == cites
+  clerk.press("\r More.\r")
+  expect clerk.last_words() == "See {shown}{rest} More."
   expect clerk.app.lines[7].cites_text() == cites
 }
 

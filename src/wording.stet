@@ -11,7 +11,7 @@ pub type Piece = words(Text) | citation(Citation)
 pub data Wording { pieces: List<Piece> = [] }
 
 // Reads what the clerk typed for the clause that's numbered `here`.
-pub fn read(typed: Str, here: Number, outline: Outline) -> Wording {
+fn read(typed: Str, here: Number, outline: Outline) -> Wording {
   text = tidied(typed)
   var pieces = List<Piece>(), end = 0
   for found in phrase.find_all(text, here) {
@@ -22,6 +22,22 @@ pub fn read(typed: Str, here: Number, outline: Outline) -> Wording {
 
   if end < text.size { pieces.push(:words(text[end..])) }
   Wording { pieces }
+}
+
+// Reads what the clerk typed in place of these words. An unclear flag that has been made plain, as
+// by a backslash before its noun, goes back to its number.
+pub fn Wording.reworded(self, typed: Str, here: Number, outline: Outline) -> Wording {
+  var next = read(typed, here, outline)
+  for part in @citations().flat_map(cited => cited.parts) {
+    :unattached(flag) = part.target else continue
+    plain = phrase.unclear_number(flag) else continue
+    for edit piece in next.pieces {
+      :words(words) = edit piece else continue
+      words = words.replace(flag, plain).replace(flag.replace("[", "[\\"), "\\{plain}")
+    }
+  }
+
+  next
 }
 
 // A clause is one paragraph. Pasted text often has line breaks, and a no-break space in "section
@@ -62,10 +78,10 @@ fn phrases_in(typed: Str, here: Number) -> List<Text> {
 // The words as the clerk edits them. Rewording attaches their references afresh, so they're only
 // given out once they've been read back as the same clauses.
 pub fn Wording.editable(self, here: Number, outline: Outline) -> Text {
-  claim if succeeds { @cites_the_same(read(result, here, outline), outline) }
+  claim if succeeds { @cites_the_same(@reworded(result, here, outline), outline) }
 
   text = @written(here, outline)
-  if not @cites_the_same(read(text, here, outline), outline) { fail Refusal.cannot_reword }
+  if not @cites_the_same(@reworded(text, here, outline), outline) { fail Refusal.cannot_reword }
   text
 }
 
