@@ -173,6 +173,12 @@ test "words that read one way aren't flagged, and keep their reading when they'r
       "3, 4(1)",
     ),
     ("See section 2 of that Act.", "See section 2 of that Act.", ""),
+    ("See section 2(1), 2(2).", "See section 3(1), (2).", "3(1), 3(2)"),
+    (
+      "Under section 2, 3 members may call a meeting.",
+      "Under section 3, 3 members may call a meeting.",
+      "3",
+    ),
   )
   saved = json.encode(clerk_after_renumbering(typed).app.document.value)
   var clerk = Clerk { app: App.new(json.decode_saved<Document>(saved)) }
