@@ -121,6 +121,15 @@ test "every number in a list follows, however they're joined" {
     == "{noun} 2{aside}, 3{aside}{last}4(1){aside}"
 }
 
+test "after a comma, a number with a bracketed part is in the list, and a quantity still isn't" {
+  more = each("#3(1)", "#3(1), #9(1)", "#3(1) to (2)", "#3(1), (2)", "#5, #3(2)")
+  words = "Under {each(finished_lists)}, {more}{each(".", " members may", ", 3 members may")}"
+  expect_only_marks_to_follow(words)
+
+  lines = fair_copy.lines_of(ending_with(words))
+  expect lines[lines.size - 1].cites_text().contains("3(2)") == more.contains("(2)")
+}
+
 test "a short number that's said to be elsewhere follows its clause there, or is flagged" {
   aside = each("", " (Fees)")
   owner = each(
