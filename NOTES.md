@@ -36,6 +36,7 @@
 - The nouns are section, subsection, sub-section, paragraph and clause. An abbreviation such as "s. 4" isn't followed, and "above" and "below" are plain words.
 - A reference is to another text if it's followed by "of that" or "of those" (unless that makes a short number unclear), or by "of", "of the" or "of the said" and a capital or a digit, which may be in quotes. "The Bylaws" and "the Bylaw" are ours, unless they begin a name such as "the Bylaws Act" or "the Bylaw Enforcement Act". A heading in brackets, or "inclusive", may stand before the "of".
 - A list's numbers are joined by commas, "and", "or", "nor", "and/or" or "&". Each may be followed by "inclusive", or by a heading in brackets that has no figures in it.
+- After a comma, a number with a bracketed part belongs to the list, as in "section 2(1), 2(2)" and "section 2(1), (2)". If the last one becomes a whole section, its comma is written as "and" where it would otherwise end the list.
 - A later number in a list is taken as a quantity if a word such as "days" or "members" follows it, as in "section 4 and 30 days' notice", unless a plural list is still unfinished, as in "sections 4 and 5 members may", or it ends a range after a plural noun. One that's part of 5%, 2/3, 7:30, 1,000, 7-day or 1 June is always a quantity.
 - "Subsection 2" is flagged, since it could mean section 2 or subsection (2).
 - A short number is flagged if it's said to be of several clauses, as in "subsection (1) of sections 4 and 5", or of one that isn't numbered, as in "of the preceding section", or if a heading parts it from its section. Write 4(1) instead.
@@ -47,7 +48,7 @@
 **Words that read two ways**
 - README.md gives the three wordings that are flagged as unclear. The others get one reading, and the highlight is the only warning:
   - These are followed as ours: the 2 in "section 3 or 2 thirds" and "under this section 2 members may", the 5 in "section 3 and 5 or 7 days", and both the 5 and the 7 in "sections 2 and 3 and 5 to 7 days".
-  - These aren't followed: "section 2 of the Annual Meeting", the 6 in "sections 2 to 4 and 6 members may", and what's after the comma in "section 2(1), 2(2)" and "sections 1 and 2, 4 to 6".
+  - These aren't followed: "section 2 of the Annual Meeting", the 6 in "sections 2 to 4 and 6 members may", and what's after the comma in "sections 1 and 2, 4 to 6".
   - The (1) is the citing section's in "section 2(2), subsection (1)" and "section 2 of the Fire Act, subsection (1)".
   - "Section 4 (aa)" is section 4, since the bracket could be a word. "Between sections 2 and 5" isn't a range.
 - An unclear range gets one flag, as in [2 to 4 unclear]. In a chain such as "subsection (1) of section 2", each number gets its own.

@@ -156,7 +156,23 @@ pub fn Citation.text(self, here: Number, outline: Outline) -> Text {
     }
   }
 
+  close_list(edit listed, @manner)
   written(listed, @manner, here)
+}
+
+// When the 2(2) of "section 2(1), 2(2)" becomes a section, a comma would no longer keep it in the
+// list, so that's written as "section 2(1) and 3".
+fn close_list(edit listed: [(Text, Span)], manner: Manner) {
+  if manner.is_plural and listed.all(((joiner, _)) => joiner.is_empty() or joiner.ends_with(", ")) {
+    return
+  }
+
+  edit last = listed.last() else return
+  if last.0.ends_with(", ")
+      and last.1 is :one(first) | :range(first, _, _)
+      and first.level() == :section {
+    last.0 = "{last.0.trim_suffix(", ")} and "
+  }
 }
 
 // One item of a written list. A range that has gaps in it takes several.

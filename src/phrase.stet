@@ -217,6 +217,10 @@ fn Entry.first_label(self) -> Label? {
   }
 }
 
+fn Entry.is_bare_after_comma(self) -> Bool {
+  @follows_comma() and @typed is :one(label) | :range(label, _, _) and not label.text.has('(')
+}
+
 fn Entry.is_short(self) -> Bool { @first_label() is some(label) and label.is_relative() }
 
 fn Entry.level(self) -> Level? { (try (try @first_label()).parts).level() }
@@ -247,7 +251,7 @@ fn read_list(text: Str, start: Size) -> TypedList? {
 
   // In "section 4, 10 copies" and "sections 4 and 5, 10 copies", the comma ends the list.
   is_comma_list = is_plural and entries[1..].all(entry => entry.follows_comma())
-  while not is_comma_list and entries[entries.size - 1].follows_comma() { entries.pop() }
+  while not is_comma_list and entries[entries.size - 1].is_bare_after_comma() { entries.pop() }
 
   is_relative = entries[0].typed is :one(label) | :range(label, _, _) and label.is_relative()
   manner = Manner {

@@ -38,11 +38,15 @@ fn renumbered(words: Str) -> Text {
   shown
 }
 
-fn expect_only_marks_to_follow(words: Str) {
+fn with_marks_followed(words: Str) -> Text {
   var expected = words.replace("<", "[").replace(">", " unclear]").replace("\\", "")
   for cited in 1..=9 { expected = expected.replace("#{cited}", "{cited + 1}") }
 
-  expect renumbered(words) == expected
+  expected
+}
+
+fn expect_only_marks_to_follow(words: Str) {
+  expect renumbered(words) == with_marks_followed(words)
 }
 
 const finished_lists = [
@@ -124,7 +128,15 @@ test "every number in a list follows, however they're joined" {
 test "after a comma, a number with a bracketed part is in the list, and a quantity still isn't" {
   more = each("#3(1)", "#3(1), #9(1)", "#3(1) to (2)", "#3(1), (2)", "#5, #3(2)")
   words = "Under {each(finished_lists)}, {more}{each(".", " members may", ", 3 members may")}"
-  expect_only_marks_to_follow(words)
+
+  // "Subsections 5" is flagged, in a list as anywhere.
+  expected = if words.contains("subsections") {
+    words.replace("#5", "[5 not found]")
+  } else {
+    copy words
+  }
+
+  expect renumbered(words) == with_marks_followed(expected)
 
   lines = fair_copy.lines_of(ending_with(words))
   expect lines[lines.size - 1].cites_text().contains("3(2)") == more.contains("(2)")

@@ -55,6 +55,15 @@ test "rewording doesn't take a renumbered clause for a quantity" {
     == `Under section 1 and 3\ members vote`
 }
 
+test "a number after a comma stays in its list when it loses its brackets or its clause" {
+  expect offered_after_move("section 2(1), 2(3)", 8, 9, :section) == "section 2(1) and 3"
+  expect offered_after_move("sections 2(1), 2(3)", 8, 9, :section) == "sections 2(1), 3"
+
+  var text = citing("section 2(1), 2(3)")
+  text.remove(8)
+  expect text.add_a_word() == "section 2(1), [2(3) deleted]"
+}
+
 test "rewording doesn't take the words after a reference into it" {
   expect offered_after_move("section 2(3) and (b) the mayor", 8, 13, :paragraph)
     == `section 3(1)(c)\ and (b) the mayor`
@@ -93,6 +102,7 @@ test "a reference that comes to stand after sub- can still be reworded" {
 test "words that were saved with another reading keep it when they're reworded" {
   (first, words, second, offered) = each(
     ("section 2", " and section 3 of the Act", "", `section 2\ and section 3 of the Act`),
+    ("section 3(1)", ", 2(2)", "", `section 3(1)\, 2(2)`),
     ("section 2", ", ", "subsection (1)", `section 2\, subsection (1)`),
     (
       "",
