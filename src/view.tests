@@ -20,6 +20,8 @@ fn Clerk.text(self) -> Text {
 
 const up = "\x1b[A"
 const down = "\x1b[B"
+const page_up = "\x1b[5~"
+const page_down = "\x1b[6~"
 const left = "\x1b[D"
 const clear_line = "\x15"
 const ctrl_x = "\x18"
@@ -69,6 +71,33 @@ test "the list can be scrolled while typing" {
   expect clerk.app.selected == 1
   clerk.press(" more\r")
   expect clerk.text() == "1. One and more 2. Two"
+}
+
+fn numbered_words(count: Size) -> Text { List.filled_by(count, at => "word{at + 1}").join(" ") }
+
+// Presses the key until the word with the number `last` shows, and counts the words that were seen.
+// Each press has to show new ones, and keep the selection.
+fn Clerk.page_to(edit self, key: Str, last: Int) -> Size {
+  selected = @app.selected
+  var seen = Set<Int>(), screen = @press("")
+  loop {
+    seen_before = seen.size
+    seen.extend(
+      screen.replace("┃", " ").words().filter_map(word => (try word.strip_prefix("word")).to_int())
+    )
+    expect @app.selected == selected and seen.size > seen_before
+    if seen.has(last) { return seen.size }
+    screen = @press(key)
+  }
+}
+
+test "Page Down and Page Up go through a tall clause, and Down leaves it at any point" {
+  var clerk = clerk_with(["s One", "s {numbered_words(600)}", "s Three"])
+  clerk.press(down)
+  expect clerk.page_to(page_down, 600) == 600
+  expect clerk.page_to(page_up, 1) == 600
+  expect clerk.press("{page_down.repeat(each(0..=4))}{down}").contains("› 3.   Three")
+  expect clerk.press(up).contains("› 2.   word1 ")
 }
 
 // The words that are highlighted as references, if this is typed in section 1.
