@@ -100,6 +100,32 @@ test "Page Down and Page Up go through a tall clause, and Down leaves it at any 
   expect clerk.press(up).contains("› 2.   word1 ")
 }
 
+type WordCount = Int where 1 <= it <= 400
+type Columns = Int where 40 <= it <= 120
+type Rows = Int where 20 <= it <= 40
+
+test "every word of any clause can be read on any screen, and then the paging moves on" (
+  count: WordCount,
+  columns: Columns,
+  rows: Rows,
+  level: Level,
+  has_hint: Bool,
+) {
+  opening = if has_hint { "clause (1) of that clause " } else { "" }
+  var clerk = clerk_with(["s A", "u B", "{key_for(level)} {opening}{numbered_words(count)}", "s C"])
+  clerk.session.resize((columns, rows))
+  clerk.press(down.repeat(2))
+  expect clerk.page_to(page_down, count) == count
+  expect clerk.page_to(page_up, 1) == count
+  clerk.press(page_up)
+  expect clerk.app.selected < 2
+
+  clerk.press(down.repeat(2 - clerk.app.selected))
+  expect clerk.page_to(page_down, count) == count
+  clerk.press(page_down)
+  expect clerk.app.selected == 3
+}
+
 // The words that are highlighted as references, if this is typed in section 1.
 fn highlighted(typed: Str) -> List<Text> {
   highlights(typed, bylaws(["s One"]).outline, 0).map(range => "{typed[range.start..range.end]}")
@@ -367,6 +393,8 @@ const presses = [
   "r",
   up,
   down,
+  page_up,
+  page_down,
   left,
   ctrl_x,
   escape,
