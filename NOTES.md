@@ -64,6 +64,9 @@
 - The question is also asked when a clause is moved into a range, and when any member is split. It isn't asked for a clause that's added under a member, since that's part of the member.
 - Rewording a clause attaches its references afresh as they read, so a range with a gap becomes separate ranges.
 
+**Reading**
+- A tall clause is shown from its start each time it's selected. Its pages overlap by a row, and its number stays in the margin.
+
 **Saving**
 - Only one editor can have a folder open.
 - Words that are still being typed, or that wait on a question, aren't saved. Undo lasts for one session.

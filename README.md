@@ -17,7 +17,7 @@ A terminal editor for numbered clauses. It recognizes phrases such as "subject t
 ## Keys
 | Key | What it does |
 |-|-|
-| Up, Down, Page Up, Page Down, Home, End | Select a clause |
+| Up, Down, Page Up, Page Down, Home, End | Select a clause. If it's taller than the list, Page Up and Page Down first scroll through it |
 | `s`, `u`, `p` | Add a section, a subsection or a paragraph below it |
 | `i` | Insert a clause above it, at its level |
 | Enter | Edit its words. Then Enter finishes, Esc cancels, and Ctrl-X splits the clause at the cursor |

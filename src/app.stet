@@ -39,6 +39,8 @@ pub type App {
   pub readonly lines: Frozen<List<Line>>,
   pub readonly mode: Mode = :browsing,
   pub readonly selected: Size = 0,
+  // How many rows of the selected clause have been scrolled off the top.
+  pub readonly hidden_rows: Size = 0,
   editor: tui.Editor = tui.Editor.new([]),
   pub readonly notice: Notice? = none,
   pub readonly saving: Saving = :saved,
@@ -64,6 +66,8 @@ pub fn App.new(take opened: Document) -> App {
 }
 
 pub fn App.select(edit self, at: Size) { @selected = at }
+
+pub fn App.hide_rows(edit self, count: Size) { @hidden_rows = count }
 
 pub fn App.use_editor(edit self, use: fn(edit tui.Editor)) { use(edit @editor) }
 

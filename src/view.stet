@@ -25,6 +25,7 @@ table key_for(level: Level) -> Char {
 }
 
 const muted = Style { dim: true }
+const scrollbar_width = 1
 
 pub fn show(edit app: App) {
   // A yes to a question about a range is only ever the key y.
@@ -87,20 +88,53 @@ fn clauses(edit app: App) {
     (0, 0)
   }
 
-  selected = ui.list("clauses", app.lines.size, app.selected, takes_focus: false, at => {
-    mark = if first_moving <= at < end_moving { "↕" } else if at == app.selected { "›" } else { "" }
-    clause_row(app.lines[at], mark)
-  })
+  ui.with_size((columns, rows) => {
+    paged = paged_words(edit app, columns, rows)
+    selected = ui.list("clauses", app.lines.size, app.selected, takes_focus: false, at => {
+      line = app.lines[at]
+      mark = if first_moving <= at < end_moving {
+        "↕"
+      } else if at == app.selected {
+        "›"
+      } else {
+        ""
+      }
 
-  app.select(selected)
+      words = if at == app.selected { copy paged } else { line.segments.map(run_of) }
+      clause_row(line, mark, words)
+    })
+
+    app.select(selected)
+  })
 }
 
-fn clause_row(line: Line, mark: Str) {
-  label = line.label()
+// The list only scrolls by whole clauses, so this takes Page Up and Page Down while part of the
+// selected one is hidden that way. It returns that clause's words from the first row to show.
+fn paged_words(edit app: App, columns: Size, rows: Size) -> List<Run> {
+  line = app.lines[app.selected]
+  width = max(columns - mark_width(line) - label_width(line) - scrollbar_width, 1)
+  wrapped = tui.wrap(line.segments.map(run_of), width)
+  last_top = max(wrapped.size - rows, 0)
+
+  // Pages overlap by a row, so that the clerk can find the place.
+  step = max(rows - 1, 1)
+  is_new = ui.has_changed("selection", "{app.shown.outline.clauses[app.selected].id}")
+  var top = if is_new { 0 } else { min(app.hidden_rows, last_top) }
+  if top < last_top and ui.is_pressed(:page_down) { top = min(top + step, last_top) }
+  if top > 0 and ui.is_pressed(:page_up) { top = max(top - step, 0) }
+  app.hide_rows(top)
+  wrapped[top..].flatten()
+}
+
+fn mark_width(line: Line) -> Size { 2 + 5 * line.depth() }
+
+fn label_width(line: Line) -> Size { max(line.label().size + 1, 5) }
+
+fn clause_row(line: Line, mark: Str, take words: List<Run>) {
   ui.row(() => {
-    ui.label(mark, width: :fixed(2 + 5 * line.depth()))
-    ui.label(label, style: Style { bold: true }, width: :fixed(max(label.size + 1, 5)))
-    ui.styled_text(line.segments.map(run_of), width: :fill)
+    ui.label(mark, width: :fixed(mark_width(line)))
+    ui.label(line.label(), style: Style { bold: true }, width: :fixed(label_width(line)))
+    ui.styled_text(words, width: :fill)
   })
 }
 

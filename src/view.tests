@@ -100,6 +100,38 @@ test "Page Down and Page Up go through a tall clause, and Down leaves it at any 
   expect clerk.press(up).contains("› 2.   word1 ")
 }
 
+test "a tall clause can be paged whatever else is on the screen, except a dialog" {
+  var clerk = clerk_with(["s {numbered_words(600)}", "s Two"])
+  clerk.press(each("{down}\r{up}", "m", "Aym"))
+  expect clerk.page_to(page_down, 600) == 600
+  expect clerk.page_to(page_up, 1) == 600
+  expect clerk.press("{escape}{up}d{page_down}n").contains("› 1.   word1 ")
+}
+
+test "a tall clause can be paged when it's the only one" {
+  var clerk = clerk_with(["s {numbered_words(600)}"])
+  expect clerk.page_to(page_down, 600) == 600
+  expect clerk.press(page_down).contains("word600")
+  expect clerk.page_to(page_up, 1) == 600
+}
+
+test "a tall clause is shown from its start, however it comes to be selected" {
+  tall = "s {numbered_words(600)}"
+  var clerk = clerk_with([tall, tall, "s Three"])
+  click = "\x1b[<0;20;5M\x1b[<0;20;5m"
+  clerk.press(page_down)
+  for keys in each(
+    ["dy"].list(),
+    [down, down, "dy"].list(),
+    [down, down, page_up].list(),
+    [down, down, click].list(),
+  ) {
+    clerk.press(keys)
+  }
+
+  expect clerk.page_to(page_down, 600) == 600
+}
+
 type WordCount = Int where 1 <= it <= 400
 type Columns = Int where 40 <= it <= 120
 type Rows = Int where 20 <= it <= 40
@@ -111,8 +143,9 @@ test "every word of any clause can be read on any screen, and then the paging mo
   level: Level,
   has_hint: Bool,
 ) {
-  opening = if has_hint { "clause (1) of that clause " } else { "" }
-  var clerk = clerk_with(["s A", "u B", "{key_for(level)} {opening}{numbered_words(count)}", "s C"])
+  var words = numbered_words(count)
+  if has_hint { words.insert("word1".size, " clause (1) of that clause") }
+  var clerk = clerk_with(["s A", "u B", "{key_for(level)} {words}", "s C"])
   clerk.session.resize((columns, rows))
   clerk.press(down.repeat(2))
   expect clerk.page_to(page_down, count) == count
