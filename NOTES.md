@@ -2,11 +2,7 @@
 
 ## Open questions about the spec
 - **Should a backslash alone attach an unclear flag,** as in `section [2 unclear]\`? Taken as no: the number has to be typed again, as for any flag, since section 2 may have been renumbered since. A backslash alone does make it plain.
-- **Is a number given after adoption frozen too?** Taken as yes, at once. A new 4A can be repealed, but not undone or deleted.
-- **May an adopted clause move?** Taken as no, since its number would change. Repeal it, and insert its words at the new place.
-- **What follows the last adopted section?** The next whole number, as in statutes: 5 after 4. It's 4A only when there's a 5 already.
-- **Should a split section keep its subsections?** Taken as no: they go to the second half, while references to the section stay with the first. So "subject to section 4" may stop covering them.
-- **Should a range with a gap stay one range when its clause is reworded?** Taken as no. "Sections 1 and 3 to 4" then has a lone section 1, and splitting that asks no question.
+- **Should settling words survive a rewrite?** Taken as no, as for any wording. When its (1) becomes (2), "section 2, subsection (1) of this section" is rewritten as "section 2, subsection (2)". It stays attached and unflagged, but a reader of the export could take it two ways.
 
 ## Rules that must always hold
 1. A reference names the clause that I attached it to, whatever I add, split or move.
@@ -21,12 +17,15 @@
 ## Other rules
 **Numbers**
 - Insertions are numbered as in UK statutes: 4B after 4A, 4AA between 4A and 4B, 4ZA between 4 and 4A, A1 before 1, (aa) between (a) and (b), and (za) before (a). After 4Y comes 4YA, and after (z) comes (z1).
+- A number that's given after adoption is frozen at once. A new 4A can be repealed, but not undone or deleted.
+- An adopted clause can't move, since its number would change. Repeal it, and insert its words at the new place.
+- The next whole number follows the last adopted section: 5 after 4. It's 4A only when there's a 5 already.
 - There are three levels. A paragraph may stand directly under a section, ahead of any subsections.
 - A clause that's moved with `i` takes the level of the one that it's put above.
 - When a clause is moved down a level, those under it become paragraphs. The move is refused if any would have to go lower.
 
 **Splitting and removing**
-- References to a clause that's split stay with its first half. The clauses under it go to the second half, which keeps the reading order. So after adoption, a clause that has others under it can't be split.
+- References to a clause that's split stay with its first half. The clauses under it go to the second half, which keeps the reading order, so "subject to section 4" may stop covering them. After adoption, a clause that has others under it can't be split.
 - Deleting or repealing a clause takes all that's under it. A repealed clause can't be edited or added to, and its own references no longer count.
 - An adopted clause may be reworded.
 
@@ -62,12 +61,12 @@
 - The ends may be linked by "to", "through", "through to", "thru", "up to and including" or any dash. "Section 2 to section 5" is a range too, and is rewritten as "sections 3 to 6".
 - A member that moves away is still cited, and one that's deleted or repealed is flagged.
 - The question is also asked when a clause is moved into a range, and when any member is split. It isn't asked for a clause that's added under a member, since that's part of the member.
-- Rewording a clause attaches its references afresh as they read, so a range with a gap becomes separate ranges.
+- Rewording a clause attaches its references afresh as they read, so a range with a gap becomes separate parts. "Sections 1 and 3 to 4" then has a lone section 1, and splitting that asks no question.
 
 **Reading**
 - A tall clause is shown from its start each time it's selected. Its pages overlap by a row, and its number stays in the margin.
 
 **Saving**
-- Only one editor can have a folder open.
+- Only one editor can have a folder open, unless the folder itself has been replaced.
 - Words that are still being typed, or that wait on a question, aren't saved. Undo lasts for one session.
 - If a save fails, the screen says so, it's tried again every two seconds, and exports are refused. If it still fails at the end, the file's contents are printed and the exit code is 1.

@@ -78,7 +78,7 @@ Each line says where its proof stops.
 - Short of undo and redo, a repealed clause stays repealed, a deleted one stays deleted, and a new clause never gets an old one's identity. That those two restore the right text is only tested.
 
 **References**
-- A number is attached to the clause that has it, and a range to just the siblings from its first number to its last. If there are none such, it's flagged. Finding the numbers in your words is only tested.
+- A number is attached to the clause that has it, and a range to just the siblings from its first number to its last. If there are none such, it's flagged. Finding the numbers in your words, and telling which are unclear, are only tested.
 - A reference is stored as the identities of its clauses. Inserting, moving, deleting, repealing and adopting change no stored reference, and rewording or splitting a clause changes none in any other.
 - The numbers and ranges that are worked out for a reference cover its clauses and no others, and have a flag if one was deleted. A short label such as (3) reads back as the number that it stands for. Putting those together into a phrase, and choosing when your own wording can stay, are only tested.
 - A reference is marked as flagged just when it has a number that wasn't found, or a clause that was deleted or repealed, and it gets the note "repealed" just when it names such a clause. Carrying those to the screen and the exports is only tested.
@@ -98,7 +98,7 @@ Each line says where its proof stops.
 ## What's only tested
 Besides what's named above, the screen, the exports and the lock on the folder are only tested. These tests do the most:
 - src/session.tests plays random sessions at the keys, with lists, chains, several references in a clause, undo, redo, Esc at a question and reopening the folder. A separate reader checks every reference after each step, and a model says which questions have to be asked. src/model.tests makes random edits without the screen.
-- src/prose.tests renumbers sentences whose meaning is known, with quantities, other texts, headings and each way of writing a list or a range.
+- src/prose.tests renumbers sentences whose meaning is known, with quantities, other texts, headings and each way of writing a list or a range, and checks which numbers are flagged as unclear.
 - src/wording.tests types random phrases among awkward words, renumbers their clauses and rewords them.
 - src/processes.tests has a second editor, a kill, signals, a failing disk, a power cut, and random changes to the file while it's open. test/replaced.py replaces the whole folder under the built program.
 - test/large.py edits 5,000 clauses in the built program.
