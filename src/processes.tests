@@ -1,4 +1,5 @@
 // These tests run whole processes on a simulated machine.
+import sim
 import extra/tui
 import server/scenarios {
   HostProcess, becomes_true, power_loss, read_file, remove_file, set_disk_fault, start_command,
@@ -179,6 +180,8 @@ test "whatever happens to the file, the editor writes just when it holds nothing
   starts_with_file: Bool,
   events: List<Event>,
 ) with scenarios {
+  // The model has to know just when an export ends and a retry falls due.
+  sim.set_max_delay(0ms)
   scenarios.run(main.main, autostart: false, () => {
     if starts_with_file { write_file(file, draft_file()) }
     editor = start_command("town", has_terminal: true)
