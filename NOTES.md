@@ -1,8 +1,8 @@
 # Notes
 
 ## Open questions about the spec
-- **Should a backslash alone attach an unclear flag,** as in `section [2 unclear]\`? Taken as no: the number has to be typed again, as for any flag, since section 2 may have been renumbered since. A backslash alone does make it plain.
-- **Should settling words survive a rewrite?** Taken as no, as for any wording. When its (1) becomes (2), "section 2, subsection (1) of this section" is rewritten as "section 2, subsection (2)". It stays attached and unflagged, but a reader of the export could take it two ways.
+- **Is 1ZA with no 1A a skipped number?** The editor only gives out 1ZA once there's a 1A, and 1AA once there's a 1B. Taken as no: a file is refused only if a number that belongs earlier is missing, so a later insertion can be given that 1A.
+- **May a flagged reference lose the file's wording?** Taken as yes, but only where those words wouldn't read back as the same clauses. "Subsections (9) and (1) of section 2" comes in as "subsections [2(9) not found] and 2(1)", and "subsection (9) of section 2" as "subsection [2(9) not found]".
 
 ## Rules that must always hold
 1. A reference names the clause that I attached it to, whatever I add, split or move.
@@ -13,6 +13,8 @@
 6. What I've finished typing is saved, or I'm told that it isn't.
 7. The editor never knowingly saves or exports over bylaws that it hasn't read.
 8. An unclear number stays flagged and unattached until I settle it. Once settled, it stays so through renumbering, rewording elsewhere in the clause and reopening.
+9. A text file comes in whole or not at all, and is only read. Taken as adopted, every clause has the file's number and words, apart from spacing, backslashes and flags.
+10. Each reference that's brought in names the clause that had that number in the file, or is flagged.
 
 ## Other rules
 **Numbers**
@@ -43,6 +45,7 @@
 - If a new number would make the words around it read differently, the editor offers them with a backslash, as in `section 3 and 5\ members`. If they still wouldn't read back as the same clauses, it refuses to edit them.
 - A backslash before any number is hidden, so one that's meant to show, as in a file's path, has to be typed twice.
 - The clerk's wording is kept while it's right. Otherwise it's rewritten plainly, so "subsection (2) of section 4" may become "subsection 5(2)".
+- "Of this section" or "of this subsection" stays after a rewritten short number, for as long as all the reference's clauses are there.
 
 **Words that read two ways**
 - README.md gives the three wordings that are flagged as unclear. The others get one reading, and the highlight is the only warning:
@@ -54,6 +57,7 @@
 - A short number that's "of this section" or "of this subsection" isn't unclear, and another text's name doesn't reach back past it. Nor does a comma make one unclear if it names its section, as in "section 2, subsection (1) of section 3".
 - After a comma, levels go by the numbers and not the nouns, and a list's is that of its last number. A heading may stand before the comma.
 - A short number that follows an unclear one in a list is unclear too.
+- A backslash alone doesn't attach an unclear flag. Its number has to be typed again, since it may have been renumbered.
 - Words that were saved with one reading keep it, and the editor offers them with the backslash that says so.
 
 **Ranges**
@@ -62,6 +66,16 @@
 - A member that moves away is still cited, and one that's deleted or repealed is flagged.
 - The question is also asked when a clause is moved into a range, and when any member is split. It isn't asked for a clause that's added under a member, since that's part of the member.
 - Rewording a clause attaches its references afresh as they read, so a range with a gap becomes separate parts. "Sections 1 and 3 to 4" then has a lone section 1, and splitting that asks no question.
+
+**Bringing in a text file**
+- The path is taken as it's typed, from the folder that the editor was started in. It has to name an ordinary file, and not a pipe or a device.
+- Only LF and CR LF end a line. A line of nothing but white space is blank.
+- What isn't spelled as the editor spells a label is words, such as `4a.`, `4.1` or `(1)(a)`. So is a second label on a line that isn't at a lower level, as in `(a) (b)`.
+- A number is skipped if the one that it's counted on from is missing: 4 for 5, 4A or 4ZA, and 4A for 4B or 4AA. Nothing has to come before 1, A1, (a) or (za).
+- A repealed marker has a capital R and nothing after its bracket. It may wrap, or have brackets inside it, and its references don't count.
+- A note such as [repealed] is worked out afresh inside a reference too, so "sections 3 [repealed] and 4" follows both. After a reference that names no repealed clause, it's ordinary words.
+- In a draft, a dropped clause is flagged by the number that it had in the file.
+- A clause can come in with no words, but can't be typed or edited to have none.
 
 **Reading**
 - A tall clause is shown from its start each time it's selected. Its pages overlap by a row, and its number stays in the margin.
