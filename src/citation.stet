@@ -1,6 +1,6 @@
 // A reference that's attached to its clauses. It holds their ids, so no renumbering can change what
 // it names, and its text is worked out from the numbers that they have now.
-import ./number { Number }
+import ./number { Level, Number }
 import ./outline { Id, Outline, Standing, all_numbers_rise }
 import ./phrase { Manner, Mention, Phrase }
 
@@ -157,7 +157,32 @@ pub fn Citation.text(self, here: Number, outline: Outline) -> Text {
   }
 
   close_list(edit listed, @manner)
-  written(listed, @manner, here)
+  (owner, base) = @owner_to_keep(listed, here) else return written(listed, @manner, here)
+  written(listed, @manner, base) + owner
+}
+
+// The clerk's " of this section" or " of this subsection" may be what settled the reading, so it
+// stays while it's true. This also returns the clause that it stands for.
+fn Citation.owner_to_keep(self, listed: [(Text, Span)], here: Number) -> (Text, Number)? {
+  (owner, level) = try this_clause_at_end(try @typed)
+  base = here.with_part(level, here.part(level))
+  is_true = base.level() == level and listed.all(((_, span)) => match span {
+    :one(cited) | :range(cited, _, _) =>
+      cited != base and cited.with_part(level, cited.part(level)) == base
+    :flag(_) => true
+  })
+
+  // A list that begins with a flag has no short number to settle.
+  if is_true and (try listed.first()).1 is not :flag(_) { (owner, base) } else { none }
+}
+
+fn this_clause_at_end(typed: Str) -> (Text, Level)? {
+  for level in Level.all {
+    owner = " of this {level.noun}"
+    if typed.lower_ascii().ends_with(owner) { return (typed.last_bytes(owner.size), level) }
+  }
+
+  none
 }
 
 // When the 2(2) of "section 2(1), 2(2)" becomes a section, a comma would no longer keep it in the

@@ -40,6 +40,38 @@ test "a short reference is written out when its clause is no longer near" {
   expect moved("supp", "paragraph (a)", 2, 1, :paragraph) == "paragraph 1(a)"
 }
 
+test "of this section stays after a new number, while it's true" {
+  one = "subsection (1) of this section"
+  expect moved("suuu", one, 1, 3, :subsection) == "subsection (2) of this section"
+  expect moved("suuu", one.upper_ascii(), 1, 3, :subsection) == "Subsection (2) OF THIS SECTION"
+  expect moved("suppp", "paragraph (a) of {one}", 2, 4, :paragraph)
+    == "paragraph (1)(b) of this section"
+  expect moved("sppu", "paragraph (a) of this section", 1, 3, :paragraph)
+    == "paragraph (b) of this section"
+  expect moved("ssuu", one, 2, 1, :subsection) == "subsection 1(1)"
+  expect moved("ssuu", one, 3, 1, :subsection) == "subsection 2(1)"
+  expect moved("suu", one, 1, 3, :section) == "section 2"
+
+  two = "subsections (1) to (2) of this section"
+  expect moved("suuuu", two, 3, 2, :subsection) == "subsections (1) and (3) of this section"
+  expect moved("ssuuu", two, 3, 1, :subsection) == "subsections 1(1) and 2(1)"
+}
+
+test "so does of this subsection" {
+  typed = "paragraph (a) of this subsection"
+  expect moved("suppp", typed, 2, 4, :paragraph) == "paragraph (b) of this subsection"
+  expect moved("suupp", typed, 3, 2, :paragraph) == "paragraph (1)(a)"
+  expect moved("supp", typed, 2, 1, :subsection) == "subsection (1)"
+}
+
+test "of this section stays beside a deleted clause's flag, unless that comes first" {
+  typed = "subsections (1) and (2) of this section"
+  expect after_change("suuu", typed, (edit text) => text.remove(2))
+    == "subsections (1) and [1(2) deleted] of this section"
+  expect after_change("suuu", typed, (edit text) => text.remove(1))
+    == "subsections [1(1) deleted] and 1(1)"
+}
+
 test "the noun changes with the level" {
   expect moved("suu", "Subsection (1)", 1, 1, :section) == "Section 2"
   expect moved("supp", "paragraph (a)", 2, 1, :subsection) == "subsection (1)"

@@ -299,6 +299,17 @@ test "an unclear number is settled as the hint says" {
   expect clerk.app.lines[7].cites_text() == cites
 }
 
+test "the words that settled a short number stay when it's renumbered" {
+  words = "Despite section 2, subsection (1) of this section applies."
+  var clerk = clerk_with(["s A", "s B", "s C", "u D", "u {words}"])
+  clerk.press("{down.repeat(3)}iNew\r")
+  expect clerk.last_words() == "Despite section 2, subsection (2) of this section applies."
+
+  clerk.press("{down.repeat(2)}\r More.\r")
+  expect clerk.last_words() == "Despite section 2, subsection (2) of this section applies. More."
+  expect clerk.app.lines[5].cites_text() == "2, 3(2)"
+}
+
 test "a clause is picked up and put down elsewhere" {
   var clerk = clerk_with(["s One", "u Under", "s See section 1(1)."])
   expect clerk.press("m{down}{down}").contains("Moving section 1")

@@ -183,6 +183,7 @@ const endings = [
   "% ",
   " of ",
   " of this section ",
+  " of this subsection ",
   " of this section of Bylaw 9 ",
   " of the Act ",
   " of the next section ",
