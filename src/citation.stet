@@ -167,8 +167,7 @@ fn Citation.owner_to_keep(self, listed: [(Text, Span)], here: Number) -> (Text, 
   (owner, level) = try this_clause_at_end(try @typed)
   base = here.with_part(level, here.part(level))
   is_true = base.level() == level and listed.all(((_, span)) => match span {
-    :one(cited) | :range(cited, _, _) =>
-      cited != base and cited.with_part(level, cited.part(level)) == base
+    :one(cited) | :range(cited, _, _) => cited.is_under(base)
     :flag(_) => true
   })
 

@@ -24,12 +24,6 @@ pub fn Line.is_unclear(self) -> Bool {
   @cites.any(label => phrase.unclear_number(label.text) is not none)
 }
 
-// The clause's own part of its number, as it stands in the margin.
-pub fn Line.label(self) -> Text {
-  level = @number.level()
-  if level == :section { "{@number}." } else { @number.part_text(level) }
-}
-
 // A paragraph that's directly under a section is indented as a subsection would be.
 pub fn Line.depth(self) -> Size {
   [@number.subsection, @number.paragraph].count(part => part != number.absent)
@@ -143,7 +137,7 @@ pub fn numbered_text(lines: [Line]) -> Text {
   for at, line in lines {
     if at > 0 and line.depth() == 0 { text.add("\n") }
     words = line.segments.map(segment => segment.text).join("")
-    text.add("{"    ".repeat(line.depth())}{line.label()} {words}\n")
+    text.add("{"    ".repeat(line.depth())}{line.number.label()} {words}\n")
   }
 
   text

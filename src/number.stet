@@ -85,6 +85,10 @@ pub spec fn Number.begins_with(self, head: Number) -> Bool {
   @section == head.section and (head.subsection == absent or @subsection == head.subsection)
 }
 
+pub fn Number.is_under(self, head: Number) -> Bool {
+  self != head and @with_part(head.level(), @part(head.level())) == head
+}
+
 pub fn Number.is_before(self, other: Number) -> Bool {
   if @section != other.section { return @section.is_before(other.section) }
   if @subsection != other.subsection { return @subsection.is_before(other.subsection) }
@@ -107,6 +111,11 @@ pub fn Number.part_text(self, level: Level) -> Text {
     :subsection => "({figures(part)})"
     :paragraph => "({letters(part)})"
   }
+}
+
+// Writes the clause's own part as it stands in the margin: 4A., (2) or (b).
+pub fn Number.label(self) -> Text {
+  if @level() == :section { "{self}." } else { @part_text(@level()) }
 }
 
 // Writes the parts from `level` down, as in (2)(b).

@@ -128,12 +128,12 @@ fn paged_words(edit app: App, columns: Size, rows: Size) -> List<Run> {
 
 fn mark_width(line: Line) -> Size { 2 + 5 * line.depth() }
 
-fn label_width(line: Line) -> Size { max(line.label().size + 1, 5) }
+fn label_width(line: Line) -> Size { max(line.number.label().size + 1, 5) }
 
 fn clause_row(line: Line, mark: Str, take words: List<Run>) {
   ui.row(() => {
     ui.label(mark, width: :fixed(mark_width(line)))
-    ui.label(line.label(), style: Style { bold: true }, width: :fixed(label_width(line)))
+    ui.label(line.number.label(), style: Style { bold: true }, width: :fixed(label_width(line)))
     ui.styled_text(words, width: :fill)
   })
 }
