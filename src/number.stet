@@ -23,6 +23,16 @@ pub fn Ordinal.is_before(self, other: Ordinal) -> Bool {
 
 pub fn Ordinal.next_whole(self) -> Ordinal { Ordinal { whole: @whole + 1 } }
 
+// The ordinal that this one is counted on from: 4 for 5, 4A or 4ZA, and 4A for 4B or 4AA. It's
+// absent for one that can come first, as 1 and A1 can.
+pub fn Ordinal.counted_from(self) -> Ordinal {
+  var suffix = copy @suffix
+  letter = suffix.pop() else return Ordinal { whole: max(@whole - 1, 0) }
+  suffix.push(letter - 1)
+  while suffix.last() == 0 { suffix.pop() }
+  Ordinal { whole: @whole, suffix }
+}
+
 // Chooses the ordinal for a clause that's inserted between two others, adding a letter only when no
 // shorter ordinal is free.
 pub fn between(low: Ordinal, high: Ordinal) -> Ordinal {

@@ -13,6 +13,7 @@ pub type Fault =
   | before_any_section
   | repeated(Number)
   | out_of_order(found: Number, previous: Number)
+  | skipped(found: Number, missing: Number)
   | under_repealed(found: Number, repealed: Number)
 
 // Lines count from 1.
@@ -26,6 +27,7 @@ pub fn Problem.message(self) -> Text {
     :before_any_section => "a subsection or a paragraph comes before any section."
     :repeated(found) => "{found} is repeated."
     :out_of_order(found, previous) => "{found} is out of order, after {previous}."
+    :skipped(found, missing) => "{missing} is missing before {found}. It may once have been adopted, so add a line such as \"{missing.label()} [Repealed]\" for each skipped number."
     :under_repealed(found, repealed) => "{found} is in force under {repealed}, which is repealed."
   }
 
@@ -119,8 +121,15 @@ fn clauses_of(entries: [Entry]) -> List<Clause> {
 fn fault_in_numbering(found: Number, earlier: [Clause]) -> Fault? {
   previous = earlier.last()?.number else Number {}
   if found.section == number.absent { return :before_any_section }
-  if previous.is_before(found) { return none }
-  if has_number(earlier, found) { :repeated(found) } else { :out_of_order(found, previous) }
+  if has_number(earlier, found) { return :repeated(found) }
+  if not previous.is_before(found) { return :out_of_order(found, previous) }
+
+  needed = found.with_part(found.level(), found.part(found.level()).counted_from())
+  if needed == found.parent() or has_number(earlier, needed) {
+    none
+  } else {
+    :skipped(found, needed)
+  }
 }
 
 // The clauses have to be in order.

@@ -1,3 +1,7 @@
+import ./helpers { draft }
+import ./number { Level }
+import ./outline { Place }
+
 // A slash stands for a line break in these files, as in the ticket's cases.
 fn read_lines(file: Str) -> List<Clause> { read(file.replace("/", "\n")) }
 
@@ -64,6 +68,53 @@ test "a file is refused at the line of its first problem" {
     ("\u{feff} /\r/", "no clause"),
   )
   expect refusal(file).contains(expected)
+}
+
+test "a skipped number is refused, with the line that would mend it" {
+  (file, line, missing) = each(
+    ("1. A/3. B", 2, "2."),
+    ("2. A", 1, "1."),
+    ("A1. A/2. B", 2, "1."),
+    ("B1. A/1. B", 1, "A1."),
+    ("1. A/(2) B", 2, "(1)"),
+    ("1. (1) A/2. (2) B", 2, "(1)"),
+    ("1. (a) A/(1) B/(b) C", 3, "(a)"),
+    ("1. A/1B. B", 2, "1A."),
+    ("1. A/1AA. B", 2, "1A."),
+    ("1. A/1ZA. B/1B. C", 3, "1A."),
+    ("1. A/1ZB. B", 2, "1ZA."),
+    ("1. A/2A. B", 2, "2."),
+    ("1. A/2ZA. B", 2, "2."),
+    ("1. A/(a) B/(b) C/(i) D", 4, "(h)"),
+    ("1. A/(z1) B", 2, "(z)"),
+  )
+  expect refusal(file).starts_with("Refused at line {line}: ")
+  expect refusal(file).contains("such as \"{missing} [Repealed]\"")
+}
+
+test "the numbers that the editor gives out are all read, however the clauses were inserted" (
+  insertions: List<(u8, Level)>,
+  crowded: (u8, Level),
+) {
+  var outline = draft("sup{"p".repeat(26)}uss")
+  outline.adopt()
+  for (from, level) in insertions.first_items(40).list() + List.filled(30, crowded) {
+    _ = outline.insert(Place { from: from % (outline.clauses.size + 1), level }) catch _ {
+      continue
+    }
+  }
+
+  numbers = outline.clauses.map(clause => clause.number)
+  expect read(numbers.map(each => each.label()).join("\n")).map(clause => clause.number) == numbers
+}
+
+test "a draft's numbers are refused if one is left out ahead of its sibling" {
+  numbers = draft("sppuu{"p".repeat(28)}uss").clauses.map(clause => clause.number)
+  gone = numbers[each(0..numbers.size)]
+  kept = numbers.filter(each => each != gone and not each.is_under(gone))
+  file = kept.map(each => each.label()).join("/")
+  expect refusal(file).contains("{gone} is missing")
+    == kept.any(each => each.is_sibling_of(gone) and gone.is_before(each))
 }
 
 test "a file that isn't UTF-8 is refused, at its first problem too" {
