@@ -1,8 +1,9 @@
 // The bylaws: an outline, and the words of each clause in it.
 import json { Json }
 import ./citation { Part, Range }
-import ./outline { Id, Outline, Place, is_removal, keeps_adopted_numbers, keeps_removals }
+import ./outline { Arrival, Id, Outline, Place, is_removal, keeps_adopted_numbers, keeps_removals }
 import ./refusal { Refusal }
+import ./text_file
 import ./wording { Wording }
 
 // The wordings are shared between copies, of which undo keeps many.
@@ -12,8 +13,11 @@ pub type Document {
 }
   claim every method { keeps_adopted_numbers((old self).outline, @outline) }
   claim every method { keeps_removals((old self).outline, @outline) }
-  // A stored reference changes only when its clause is typed, or by a yes to a question.
-  claim every method except [reword, split, include] { identical(@wordings, old @wordings) }
+  // A stored reference changes only when its clause is typed or brought in, or by a yes to a
+  // question.
+  claim every method except [reword, split, include, bring_in] {
+    identical(@wordings, old @wordings)
+  }
 
 pub Document is Json { is_saved = true }
 
@@ -88,6 +92,15 @@ pub fn Document.remove(edit self, at: Size) {
 }
 
 pub fn Document.adopt(edit self) { @outline.adopt() }
+
+// Fills empty bylaws with a file's clauses. Their references are read by the whole file's numbers.
+pub fn Document.bring_in(edit self, file: [text_file.Clause]) {
+  arrivals = file.map(clause => Arrival { number: clause.number, is_repealed: clause.is_repealed })
+  @outline.bring_in_adopted(arrivals)
+  for at, clause in @outline.clauses {
+    @wordings[clause.id] = Frozen.of(wording.brought_in(file[at].words, clause, @outline))
+  }
+}
 
 // Asks whether a cited range should take in `newcomer`. The range is in the clause at position
 // `citing`, and `piece` and `part` say where in its words.

@@ -51,13 +51,14 @@ fn line_of(document: Document, at: Size) -> Line {
   outline = document.outline
   here = outline.clauses[at].number
   if outline.clauses[at].is_repealed {
-    return Line { number: here, segments: [Segment { text: "[Repealed]", kind: :repeal_marker }] }
+    marker = Segment { text: document.wording(at).repeal_marker(), kind: :repeal_marker }
+    return Line { number: here, segments: [marker] }
   }
 
   var segments = List<Segment>(), cites = Set<Segment>()
   for index, piece in document.wording(at).pieces {
     match piece {
-      :words(words) => {
+      :words(words) | :repeal_marker(words) => {
         // Any but the first words follow a reference, which a backslash may have ended.
         shown = phrase.without_escapes(if index == 0 { words } else { words.trim_prefix("\\") })
         segments.push(Segment { text: shown, kind: :words })
@@ -137,7 +138,8 @@ pub fn numbered_text(lines: [Line]) -> Text {
   for at, line in lines {
     if at > 0 and line.depth() == 0 { text.add("\n") }
     words = line.segments.map(segment => segment.text).join("")
-    text.add("{"    ".repeat(line.depth())}{line.number.label()} {words}\n")
+    text.add("{"    ".repeat(line.depth())}{line.number.label()}")
+    text.add(if words.is_empty() { "\n" } else { " {words}\n" })
   }
 
   text

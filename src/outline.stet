@@ -36,7 +36,7 @@ pub type Outline {
   claim @is_adopted or @clauses.all(clause => not clause.is_repealed)
   claim every method { keeps_adopted_numbers(old self, self) }
   claim every method { keeps_removals(old self, self) }
-  claim every method except [remove] { removes_nothing(old self, self) }
+  claim every method except [remove, bring_in_adopted] { removes_nothing(old self, self) }
   // A new clause always gets an id that no clause has had.
   claim every method {
     @next_id >= old @next_id and every now in @clauses {
@@ -358,6 +358,30 @@ pub fn Outline.adopt(edit self) {
 
   if @clauses.is_empty() { fail Refusal.nothing_to_adopt }
   @is_adopted = true
+}
+
+// A clause of existing bylaws, under the number that it has there.
+pub data Arrival { number: Number, is_repealed: Bool }
+
+pub fn Outline.is_empty_draft(self) -> Bool { @clauses.is_empty() and not @is_adopted }
+
+// Fills an empty draft with existing clauses, and freezes their numbers as they are. Their ids
+// count from `next_id`.
+pub fn Outline.bring_in_adopted(edit self, arrivals: [Arrival]) {
+  require is_in_order(with_ids(arrivals, 0))
+
+  if not @is_empty_draft() { fail Refusal.not_empty }
+  @clauses = with_ids(arrivals, @next_id)
+  @next_id += arrivals.size
+  @is_adopted = true
+}
+
+fn with_ids(arrivals: [Arrival], first: Id) -> List<Clause> {
+  List.filled_by(arrivals.size, at => Clause {
+    id: first + at,
+    number: arrivals[at].number,
+    is_repealed: arrivals[at].is_repealed,
+  })
 }
 
 // Removes the clause at `at` and all that's under it. After adoption, they stay as repealed.

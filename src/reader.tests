@@ -10,10 +10,10 @@ pub fn clauses_in(exported: Str) -> List<Printed> {
   var clauses = List<Printed>(), parts = List<Text>()
   for line in exported.lines() {
     if line.is_empty() { continue }
-    (label, some(tagged)) = line.trim_start().cut(' ') else panic("{line} has no number")
+    (label, tagged) = line.trim_start().cut(' ')  // A clause that's being typed is its label alone.
     parts.truncate((line.size - line.trim_start().size) / 4)
     parts.push(label.trim_suffix("."))
-    (tag, words) = tagged.cut(' ')
+    (tag, words) = (tagged else "").cut(' ')
     clauses.push(Printed { parts, tag, words: words else "" })
   }
 

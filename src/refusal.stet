@@ -8,6 +8,7 @@ pub table Refusal  | message: Str {
   cannot_reword    | "Its references wouldn't read back as the same clauses. Write it again as a new clause."
   repealed         | "That clause has been repealed."
   nothing_to_adopt | "There's nothing to adopt yet."
+  not_empty        | "Bringing in a file needs empty bylaws."
   cannot_undo      | "Adoption can't be undone, and nor can a number that was given since."
   blank            | "A clause needs some words."
   inside_reference | "The cursor is inside a reference."

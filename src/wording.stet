@@ -2,11 +2,15 @@
 import unicode
 import ./citation { Citation }
 import ./number { Number }
-import ./outline { Id, Outline }
+import ./outline { Clause, Id, Outline }
 import ./phrase
 import ./refusal { Refusal }
 
-pub type Piece = words(Text) | citation(Citation)
+pub type Piece =
+  | words(Text)
+  | citation(Citation)
+  // All that a clause has if it was brought in as repealed, such as [Repealed by Bylaw 12].
+  | repeal_marker(Text)
 
 pub data Wording { pieces: List<Piece> = [] }
 
@@ -22,6 +26,20 @@ fn read(typed: Str, here: Number, outline: Outline) -> Wording {
 
   if end < text.size { pieces.push(:words(text[end..])) }
   Wording { pieces }
+}
+
+// Reads a clause's words from a text file. `outline` has to have the file's own numbers.
+pub fn brought_in(words: Str, clause: Clause, outline: Outline) -> Wording {
+  if clause.is_repealed { return Wording { pieces: [:repeal_marker(words)] } }
+
+  // A saved clause that has no pieces is taken for damage.
+  if words.is_empty() { return Wording { pieces: [:words("")] } }
+  read(words, clause.number, outline)
+}
+
+// What's shown in place of these words once their clause is repealed.
+pub fn Wording.repeal_marker(self) -> Text {
+  if @pieces is [:repeal_marker(marker)] { phrase.without_escapes(marker) } else { "[Repealed]" }
 }
 
 // Reads what the clerk typed in place of these words. An unclear flag that has been made plain, as
@@ -92,7 +110,7 @@ fn Wording.written(self, here: Number, outline: Outline) -> Text {
   var rest = ""
   for piece in reverse @pieces {
     rest = match piece {
-      :words(words) => joined_as_words(words, rest, here)
+      :words(words) | :repeal_marker(words) => joined_as_words(words, rest, here)
       :citation(cited) => joined_as_reference(cited.text(here, outline), rest, here)
     }
   }
@@ -138,7 +156,7 @@ fn Wording.citations(self) -> List<Citation> {
 
 pub fn Wording.cited_ids(self) -> List<Id> {
   @pieces.flat_map(piece => match piece {
-    :words(_) => []
+    :words(_) | :repeal_marker(_) => []
     :citation(cited) => cited.parts.flat_map(part => part.target.ids())
   })
 }

@@ -1,0 +1,86 @@
+// Brings text files into bylaws, and checks them by their exports.
+import json
+import ./document { Document }
+import ./fair_copy { Line }
+import ./helpers { bylaws }
+import ./outline { Place }
+import ./text_file
+
+fn adopted(file: Str) -> Document {
+  var text = Document.new()
+  text.bring_in(text_file.read(file))
+  text
+}
+
+fn Document.lines(self) -> List<Line> { fair_copy.lines_of(self) }
+
+fn Document.exported(self) -> Text { fair_copy.numbered_text(@lines()) }
+
+fn Document.reopened(self) -> Document {
+  text = json.decode_saved<Document>(json.encode(self))
+  expect text.cites_only_its_own() and text.matches_words_to_clauses()
+  text
+}
+
+test "an adopted file keeps its numbers, its markers and its clauses that have no words" {
+  file = [
+    "\u{feff}1. (1) Subject to section",
+    "2(a), council meets monthly.",
+    `(2) Section 12 of the Fire Act applies, and so does \section 2.`,
+    "2. The clerk gives notice of",
+    "(a) the date, and",
+    "(b) the place, as section 9 says.",
+    "3. [Repealed by Bylaw 12]",
+  ]
+  var text = adopted(file.join("\r\n") + "\r\n").reopened()
+  expect text.exported() == """
+    1.
+        (1) Subject to section 2(a), council meets monthly.
+        (2) Section 12 of the Fire Act applies, and so does section 2.
+
+    2. The clerk gives notice of
+        (a) the date, and
+        (b) the place, as section [9 not found] says.
+
+    3. [Repealed by Bylaw 12]
+
+    """
+  expect text.lines().map(line => line.cites_text())
+    == ["", "2(a)", "", "", "", "[9 not found]", ""]
+  expect text.lines().filter(line => line.is_flagged()).map(line => "{line.number}") == ["2(b)"]
+  expect text.outline.is_adopted and text.reword(6, "New") fails :repealed
+}
+
+test "a clause with no words can be given some, or be repealed" {
+  var text = adopted("1. (1) A\n2. (1) B")
+  expect text.editable(0) == ""
+  text.reword(0, "Meetings")
+  text.remove(2)
+  expect text.exported() == "1. Meetings\n    (1) A\n\n2. [Repealed]\n    (1) [Repealed]\n"
+}
+
+test "only a marker from a file is kept, and it cites nothing" {
+  var text = adopted("1. [Repealed by section 2]\n2. B")
+  text.reword(1, "[Repealed by Bylaw 5]")
+  text.remove(1)
+  expect text.exported() == "1. [Repealed by section 2]\n\n2. [Repealed]\n"
+  expect text.lines()[1].cited_by.is_empty()
+}
+
+test "a range takes in all that the file has between its ends" {
+  text = adopted("1. See sections 2 to 3.\n2. B\n(1) C\n2ZA. D\n2A. E\n3. F\n3A. G")
+  expect text.lines()[0].cites_text() == "2, 2ZA, 2A, 3"
+}
+
+test "only empty bylaws take a file, and what was deleted from them stays apart" {
+  var text = bylaws(["s Old", "s See section 1."])
+  file = text_file.read("1. See section 2.\n2. New")
+  expect text.bring_in(file) fails :not_empty
+  expect text == bylaws(["s Old", "s See section 1."])
+
+  text.remove(0)
+  text.remove(0)
+  text.bring_in(file)
+  text.reword(text.insert(Place { from: 1, level: :section }), "Newer")
+  expect text.reopened().exported() == "1. See section 2.\n\n1A. Newer\n\n2. New\n"
+}
