@@ -84,3 +84,51 @@ test "only empty bylaws take a file, and what was deleted from them stays apart"
   text.reword(text.insert(Place { from: 1, level: :section }), "Newer")
   expect text.reopened().exported() == "1. See section 2.\n\n1A. Newer\n\n2. New\n"
 }
+
+// Brings the words in as section 1 of five, of which 3 and 3(1) are repealed.
+fn citing_repealed(words: Str) -> Document {
+  adopted("1. {words}\n(1) A\n2. B\n3. [Repealed]\n(1) [Repealed]\n4. C\n5. D")
+}
+
+fn Line.words(self) -> Text { @segments.map(segment => segment.text).join("") }
+
+test "a note after a reference to a repealed clause is worked out afresh, and never doubled" {
+  (words, shown, offered) = each(
+    ("section 3 [repealed].", "section 3 [repealed].", "section 3."),
+    ("section 3.", "section 3 [repealed].", "section 3."),
+    ("section 3[repealed] [repealed]", "section 3 [repealed]", "section 3"),
+    (`section 3\ [repealed]`, "section 3 [repealed]", `section 3\`),
+    ("section 3 (Fees) [repealed]", "section 3 [repealed] (Fees)", "section 3 (Fees)"),
+    ("section 3 (é) [repealed] of Z", "section 3 [repealed] (é) of Z", `section 3\ (é) of Z`),
+    ("sections 2 to 4 [2, 3(1) repealed]", "sections 2 to 4 [3 repealed]", "sections 2 to 4"),
+    ("sections 3 [repealed] and 4", "sections 3 and 4 [3 repealed]", "sections 3 and 4"),
+    (
+      "clause 3 [repealed] or clause 3(1) [repealed]",
+      "clause 3 [repealed] or clause 3(1) [repealed]",
+      "clause 3 or clause 3(1)",
+    ),
+    (
+      "section 3 and 5 [3 repealed] members",
+      "section 3 and 5 [3 repealed] members",
+      `section 3 and 5\ members`,
+    ),
+    (
+      "section 3 [repealed] or section 4 of the Act",
+      "section 3 [repealed] or section 4 of the Act",
+      `section 3\ or section 4 of the Act`,
+    ),
+  )
+  text = citing_repealed("See {words}")
+  expect text.lines()[0].words() == "See {shown}" and text.editable(0) == "See {offered}"
+}
+
+test "any other bracket is part of the words" {
+  words = each(
+    "section 2 [repealed]",
+    "section 3 of the Fire Act [repealed]",
+    "section 3 [repealed] and Bylaw 7 [repealed]",
+    "section 3 [repealed] [since repealed]",
+    "[repealed] [ section 3 [repealed] [",
+  )
+  expect citing_repealed(words).lines()[0].words() == words
+}

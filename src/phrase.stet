@@ -194,7 +194,7 @@ const aside_stops = ascii_set("()[\\0123456789")
 
 // Returns the position after a heading in brackets or an "inclusive", or `at` if there's neither.
 // A heading has no number in it, so it can't hide a reference.
-fn skip_aside(text: Str, at: Size) -> Size {
+pub fn skip_aside(text: Str, at: Size) -> Size {
   if after_any(text, at, [" inclusive", ", inclusive"]) is some(end) { return end }
 
   inside = after(text, at, " (") else return at
