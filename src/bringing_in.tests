@@ -1,16 +1,18 @@
 // Brings text files into bylaws, and checks them by their exports.
 import json
-import ./document { Document }
+import ./document { Document, Status }
 import ./fair_copy { Line }
 import ./helpers { bylaws }
 import ./outline { Place }
 import ./text_file
 
-fn adopted(file: Str) -> Document {
+fn brought_in(file: Str, status: Status) -> Document {
   var text = Document.new()
-  text.bring_in(text_file.read(file))
+  text.bring_in(text_file.read(file), status)
   text
 }
+
+fn adopted(file: Str) -> Document { brought_in(file, :adopted) }
 
 fn Document.lines(self) -> List<Line> { fair_copy.lines_of(self) }
 
@@ -74,15 +76,56 @@ test "a range takes in all that the file has between its ends" {
 
 test "only empty bylaws take a file, and what was deleted from them stays apart" {
   var text = bylaws(["s Old", "s See section 1."])
-  file = text_file.read("1. See section 2.\n2. New")
-  expect text.bring_in(file) fails :not_empty
+  (file, status) = (text_file.read("1. See section 2.\n2. New"), each(Status.all))
+  expect text.bring_in(file, status) fails :not_empty
   expect text == bylaws(["s Old", "s See section 1."])
 
   text.remove(0)
   text.remove(0)
-  text.bring_in(file)
+  text.bring_in(file, status)
   text.reword(text.insert(Place { from: 1, level: :section }), "Newer")
-  expect text.reopened().exported() == "1. See section 2.\n\n1A. Newer\n\n2. New\n"
+  expect text.reopened().exported() == match status {
+    :adopted => "1. See section 2.\n\n1A. Newer\n\n2. New\n"
+    :draft => "1. See section 3.\n\n2. Newer\n\n3. New\n"
+  }
+}
+
+test "a draft drops what's repealed and closes up the rest, and references follow" {
+  file = """
+    A1. See section 1(1)(a) [repealed], and paragraph 2(2A)(aa).
+    1. [Repealed]
+    (1) [Repealed]
+    (a) [Repealed]
+    2. (1) [Repealed]
+    (2) Despite subsection (2A) of this section, subsections (1) to (2A) [2(1) repealed] apply.
+    (2A) (a) [Repealed]
+    (aa) See section A1.
+    """
+  expect brought_in(file, :draft).reopened().exported() == """
+    1. See section [1(1)(a) deleted], and paragraph 2(2)(a).
+
+    2.
+        (1) Despite subsection (2) of this section, subsections (1) to (2) and [2(1) deleted] apply.
+        (2)
+            (a) See section 1.
+
+    """
+  expect brought_in("1. [Repealed]", :draft).reopened().outline.is_empty_draft()
+}
+
+test "a file's flags stay flagged and unattached" {
+  file = "1. See section [2 deleted].\n2. See section 1 and section 3 of the Fire Act."
+  text = brought_in(file, each(Status.all))
+  expect text.exported()
+    == "1. See section [2 deleted].\n\n2. See section [1 unclear] and section 3 of the Fire Act.\n"
+  expect text.lines().all(line => line.is_flagged() and line.cited_by.is_empty())
+  expect brought_in(text.exported(), :draft).lines() == text.lines()
+}
+
+test "a number that the file lacks isn't attached to the clause that a draft gives it to" {
+  text = brought_in("1. See section 3.\n1A. B\n2. C", :draft)
+  expect text.lines()[0].words() == "See section [3 not found]."
+  expect text.lines()[2].cited_by.is_empty()
 }
 
 // Brings the words in as section 1 of five, of which 3 and 3(1) are repealed.

@@ -93,12 +93,21 @@ pub fn Document.remove(edit self, at: Size) {
 
 pub fn Document.adopt(edit self) { @outline.adopt() }
 
-// Fills empty bylaws with a file's clauses. Their references are read by the whole file's numbers.
-pub fn Document.bring_in(edit self, file: [text_file.Clause]) {
+pub type Status = adopted | draft
+
+// Fills empty bylaws with a file's clauses. Their references are read by the whole file's own
+// numbers, before a draft drops or renumbers anything.
+pub fn Document.bring_in(edit self, file: [text_file.Clause], status: Status) {
   arrivals = file.map(clause => Arrival { number: clause.number, is_repealed: clause.is_repealed })
-  @outline.bring_in_adopted(arrivals)
-  for at, clause in @outline.clauses {
-    @wordings[clause.id] = Frozen.of(wording.brought_in(file[at].words, clause, @outline))
+  var as_written = copy @outline
+  as_written.bring_in_adopted(arrivals)
+  match status {
+    :adopted => @outline = as_written
+    :draft => @outline.bring_in_draft(arrivals)
+  }
+
+  for at, clause in as_written.clauses {
+    @wordings[clause.id] = Frozen.of(wording.brought_in(file[at].words, clause, as_written))
   }
 }
 

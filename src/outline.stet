@@ -36,7 +36,9 @@ pub type Outline {
   claim @is_adopted or @clauses.all(clause => not clause.is_repealed)
   claim every method { keeps_adopted_numbers(old self, self) }
   claim every method { keeps_removals(old self, self) }
-  claim every method except [remove, bring_in_adopted] { removes_nothing(old self, self) }
+  claim every method except [remove, bring_in_adopted, bring_in_draft] {
+    removes_nothing(old self, self)
+  }
   // A new clause always gets an id that no clause has had.
   claim every method {
     @next_id >= old @next_id and every now in @clauses {
@@ -374,6 +376,15 @@ pub fn Outline.bring_in_adopted(edit self, arrivals: [Arrival]) {
   @clauses = with_ids(arrivals, @next_id)
   @next_id += arrivals.size
   @is_adopted = true
+}
+
+// Gives the clauses the same ids, but deletes the repealed ones and numbers the rest afresh.
+pub fn Outline.bring_in_draft(edit self, arrivals: [Arrival]) {
+  if not @is_empty_draft() { fail Refusal.not_empty }
+  arrived = with_ids(arrivals, @next_id)
+  @clauses = numbered(rows_of(arrived.filter(clause => not clause.is_repealed)))
+  @deleted.extend(arrived.filter(clause => clause.is_repealed))
+  @next_id += arrivals.size
 }
 
 fn with_ids(arrivals: [Arrival], first: Id) -> List<Clause> {
