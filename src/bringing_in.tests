@@ -175,3 +175,24 @@ test "any other bracket is part of the words" {
   )
   expect citing_repealed(words).lines()[0].words() == words
 }
+
+test "a flag takes the place of its own number, and leaves the file's words around it" {
+  (words, shown) = each(
+    ("SECTION 9", "SECTION [9 not found]"),
+    ("clauses 1(1), 1 (1) and 9", "clauses 1(1), 1 (1) and [9 not found]"),
+    ("section 4 to section 5 or 9", "section 4 to section 5 or [9 not found]"),
+    ("subsection (9) of this section", "subsection [1(9) not found] of this section"),
+    ("clauses (1) and (9) of section 1", "clauses (1) and [1(9) not found] of section 1"),
+    ("SECTION 2 or section 3 of the Act", "SECTION [2 unclear] or section 3 of the Act"),
+    // Left as it was, this (1) would be read as section 1's.
+    ("clauses (9) and (1) of section 3", "clauses [3(9) not found] and 3(1) [3(1) repealed]"),
+    ("subsection (9) of section 2", "subsection [2(9) not found]"),
+  )
+  var text = citing_repealed(words).reopened()
+  line = copy text.lines()[0]
+  expect line.words() == shown and line.is_flagged()
+  expect adopted(text.exported()).exported() == text.exported()
+
+  text.reword(0, text.editable(0))
+  expect text.lines()[0].cites == line.cites
+}

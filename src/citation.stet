@@ -2,7 +2,7 @@
 // it names, and its text is worked out from the numbers that they have now.
 import ./number { Level, Number }
 import ./outline { Id, Outline, Standing, all_numbers_rise }
-import ./phrase { Manner, Mention, Phrase }
+import ./phrase { Item, Manner, Mention, Phrase }
 
 // A range is the set of clauses that it was attached to, and not whatever comes to lie between its
 // ends. `members` is sorted, and `through` is a word such as " to ".
@@ -16,20 +16,38 @@ pub data Part { joiner: Text, target: Target }
 // `typed` is the clerk's own wording, which is shown for as long as it means the same clauses.
 pub data Citation { manner: Manner, parts: List<Part>, typed: Text? = none }
 
-// Attaches a phrase in `text` to the clauses that have its numbers now.
-pub fn attach(text: Str, found: Phrase, outline: Outline) -> Citation {
+pub fn Citation.is_attached(self) -> Bool { @parts.all(part => part.target is not :unattached(_)) }
+
+// Attaches a phrase in `text` to the clauses that have its numbers now. One that gets a flag is
+// written plainly, unless it `is_verbatim`, or has words such as "of this section" to keep.
+pub fn attach(text: Str, found: Phrase, outline: Outline, is_verbatim: Bool = false) -> Citation {
   claim result.parts.size == found.items.size and every at, item in found.items {
     is_attached_to(result.parts[at].target, item.mention, outline)
   }
 
   parts =
     found.items.map(item => Part { joiner: item.joiner, target: target_of(item.mention, outline) })
-  is_attached = parts.all(part => part.target is not :unattached(_))
-  Citation {
-    manner: found.manner,
-    parts,
-    typed: if is_attached { "{text[found.start..found.end]}" } else { none },
+  var cited = Citation { manner: found.manner, parts }
+  typed = text[found.start..found.end]
+  if is_verbatim
+      or cited.is_attached()
+      or (cited.parts[0].target is not :unattached(_) and this_clause_at_end(typed) is not none) {
+    cited.typed = with_flags(typed, found.items, cited.parts)
   }
+
+  cited
+}
+
+// Puts each flag in the place of the number that it stands for.
+fn with_flags(typed: Str, items: [Item], parts: [Part]) -> Text {
+  var text = "", end = 0
+  for at, item in items {
+    :unattached(flag) = parts[at].target else continue
+    text.add("{typed[end..item.start]}{flag}")
+    end = item.end
+  }
+
+  text + typed[end..]
 }
 
 // The target names just the clauses that the mention's numbers cover. It's a flag only if those

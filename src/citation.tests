@@ -72,6 +72,11 @@ test "of this section stays beside a deleted clause's flag, unless that comes fi
     == "subsections [1(1) deleted] and 1(1)"
 }
 
+test "of this section stays in a list that was typed with a number that names nothing" {
+  expect moved("suuu", "subsections (1) and (9) of this section", 1, 3, :subsection)
+    == "subsections (2) and [1(9) not found] of this section"
+}
+
 test "the noun changes with the level" {
   expect moved("suu", "Subsection (1)", 1, 1, :section) == "Section 2"
   expect moved("supp", "paragraph (a)", 2, 1, :subsection) == "subsection (1)"

@@ -30,8 +30,9 @@ pub type Mention =
   // A flag, such as [4 deleted] or [2 unclear].
   | flag(Text)
 
-// `joiner` is what stands before the mention, such as ", ", " and " or " (Fees) or ".
-pub data Item { joiner: Text, mention: Mention }
+// `joiner` is what stands before the mention, such as ", ", " and " or " (Fees) or ". The mention
+// was read from `start..end`, which count from the start of its phrase.
+pub data Item { joiner: Text, mention: Mention, start: Size, end: Size }
 
 pub data Phrase { start: Size, end: Size, manner: Manner, items: List<Item> }
 
@@ -204,7 +205,7 @@ pub fn skip_aside(text: Str, at: Size) -> Size {
 
 // One item of a list, as it was typed.
 type Typed = one(Label) | range(Label, Text, Label) | flag(Text)
-data Entry { joiner: Text, typed: Typed, end: Size, repeats_noun: Bool = false }
+data Entry { joiner: Text, typed: Typed, start: Size, end: Size, repeats_noun: Bool = false }
 data TypedList { start: Size, manner: Manner, entries: List<Entry>, end: Size }
 
 fn Entry.follows_comma(self) -> Bool { @joiner.ends_with(", ") }
@@ -275,11 +276,11 @@ fn read_joiner(text: Str, start: Size) -> (Text, Size)? {
 
 fn read_entry(text: Str, at: Size, joiner: Str, noun: Noun, is_plural: Bool) -> Entry? {
   if read_flag(text, at) is some(flag) {
-    return Entry { joiner, typed: :flag(flag), end: at + flag.size }
+    return Entry { joiner, typed: :flag(flag), start: at, end: at + flag.size }
   }
 
   first = try read_label(text, at)
-  single = Entry { joiner, end: first.end, typed: :one(first) }
+  single = Entry { joiner, start: at, end: first.end, typed: :one(first) }
   link_at = skip_aside(text, first.end)
   link_end = after_range_link(text, link_at) else return single
   after_noun = after(text, link_end, "{noun.word} ")
@@ -296,7 +297,7 @@ fn read_entry(text: Str, at: Size, joiner: Str, noun: Noun, is_plural: Bool) -> 
     :range(first, text[link_at..link_end], last)
   }
 
-  Entry { joiner, typed, end: last.end, repeats_noun }
+  Entry { joiner, typed, start: at, end: last.end, repeats_noun }
 }
 
 // Returns the position after a word such as " to ", or after a dash and the spaces around it.
@@ -558,9 +559,12 @@ fn could_be_under(text: Str, reference: Reference, earlier: Reference) -> Bool {
     and higher.depth < lower.depth
 }
 
+fn TypedList.item(self, entry: Entry, take mention: Mention) -> Item {
+  Item { joiner: entry.joiner, mention, start: entry.start - @start, end: entry.end - @start }
+}
+
 fn unclear_phrase(list: TypedList) -> Phrase {
-  items =
-    list.entries.map(entry => Item { joiner: entry.joiner, mention: entry.typed.as_unclear() })
+  items = list.entries.map(entry => list.item(entry, entry.typed.as_unclear()))
   Phrase { start: list.start, end: list.end, manner: list.manner, items }
 }
 
@@ -589,7 +593,7 @@ fn items_of(list: TypedList, owner: Number, is_owner_unclear: Bool) -> List<Item
     }
 
     is_base_unclear = mention is :flag(flag) and unclear_number(flag) is not none
-    items.push(Item { joiner: entry.joiner, mention })
+    items.push(list.item(entry, mention))
   }
 
   items

@@ -212,10 +212,10 @@ fn typing_panel(edit app: App, typing: Typing) {
 fn highlights(typed: Str, outline: Outline, at: Size) -> List<tui.StyledRange> {
   (text, origins) = wording.tidied_with_origins(typed)
   phrase.find_all(text, outline.clauses[at].number).map(found => {
-    kind: Kind = if citation.attach(text, found, outline).typed is none {
-      :flagged
-    } else {
+    kind: Kind = if citation.attach(text, found, outline).is_attached() {
       :reference
+    } else {
+      :flagged
     }
 
     tui.StyledRange {

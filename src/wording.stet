@@ -15,12 +15,12 @@ pub type Piece =
 pub data Wording { pieces: List<Piece> = [] }
 
 // Reads what the clerk typed for the clause that's numbered `here`.
-fn read(typed: Str, here: Number, outline: Outline) -> Wording {
+fn read(typed: Str, here: Number, outline: Outline, is_verbatim: Bool = false) -> Wording {
   text = tidied(typed)
   var pieces = List<Piece>(), end = 0
   for found in phrase.find_all(text, here) {
     if found.start > end { pieces.push(:words(text[end..found.start])) }
-    pieces.push(:citation(citation.attach(text, found, outline)))
+    pieces.push(:citation(citation.attach(text, found, outline, is_verbatim)))
     end = found.end
   }
 
@@ -34,7 +34,12 @@ pub fn brought_in(words: Str, clause: Clause, outline: Outline) -> Wording {
 
   // A saved clause that has no pieces is taken for damage.
   if words.is_empty() { return Wording { pieces: [:words("")] } }
-  read(without_repeal_notes(words, clause.number, outline), clause.number, outline)
+  read(
+    without_repeal_notes(words, clause.number, outline),
+    clause.number,
+    outline,
+    is_verbatim: true,
+  )
 }
 
 // Drops each note such as [3 repealed] that belongs to a reference to a repealed clause, since

@@ -1,8 +1,9 @@
-import ./document { Document }
+import ./document { Document, Status }
 import ./fair_copy
 import ./helpers { bylaws }
 import ./number { Level }
 import ./outline { Place }
+import ./text_file
 
 // The clause 1(2)(a), whose id is 3, has the words. Its references are read by these numbers:
 // 1, 1(1), 1(2), 1(2)(a), 1(2)(b), 2, 2(1), 2(2), 2(3), 3, 3(1), 3(1)(a), 3(1)(b) and 4.
@@ -237,4 +238,23 @@ test "whatever is typed and however it's renumbered, rewording keeps its referen
     var reworded = copy text
     reworded.add_a_word()
   }
+}
+
+test "whatever words a file has, they come in with the references that typing them would give" (
+  phrases: List<Typed>,
+  status: Status,
+) {
+  words = tidied("So " + phrases.first_items(4).map(typed => typed.text()).join(""))
+  typed = citing(words)
+  file = fair_copy.numbered_text(fair_copy.lines_of(citing("WORDS"))).replace("WORDS", words)
+  var text = Document.new()
+  text.bring_in(text_file.read(file), status)
+  expect text.wording(3).cites_the_same(typed.wording(3).value, text.outline)
+  expect text.seen().1 == typed.seen().1
+  if not text.seen().0.has('[') {
+    expect text.seen().0.replace("\\", "") == words.replace("\\", "")
+  }
+
+  text.reword(3, text.editable(3))
+  expect text.seen().1 == typed.seen().1
 }
