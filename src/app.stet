@@ -1,10 +1,11 @@
 // The editor's state, and what the clerk can do to it. This module draws nothing.
 import extra/tui
-import ./document { Document, Question, is_inclusion }
+import ./document { Document, Question, Status, is_inclusion }
 import ./fair_copy { Line }
 import ./number { Level, Number }
 import ./outline { Place, is_removal, keeps_adopted_numbers, keeps_removals }
 import ./refusal { Refusal }
+import ./text_file
 
 // The clause whose words are in the editor. `place` is where it was inserted, if it's new.
 pub data Typing { at: Size, place: Place? = none }
@@ -21,6 +22,11 @@ pub type Mode =
   | confirming_removal
   | confirming_adoption
   | listing_references
+  | typing_path
+  // The path has been entered, and the file has to be read before the next key.
+  | reading_file
+  // The file is on the screen as it numbers itself, and the clerk has yet to take it.
+  | previewing(Frozen<List<text_file.Clause>>)
 
 pub data Notice { text: Text, is_warning: Bool = false }
 
@@ -230,6 +236,40 @@ pub fn App.finish_adopting(edit self) {
   @tell("Adopted. The numbers are frozen from now on.")
 }
 
+pub fn App.start_bringing_in(edit self) {
+  if not @document.outline.is_empty_draft() { fail Refusal.not_empty }
+  @editor = tui.Editor.new([])
+  @mode = :typing_path
+}
+
+pub fn App.finish_typing_path(edit self) { @mode = :reading_file }
+
+pub fn App.typed_path(self) -> Text { @editor.text() }
+
+// The path stays typed, so that the clerk can mend the file and try again.
+pub fn App.refuse_file(edit self, reason: Str) {
+  @warn(reason)
+  @mode = :typing_path
+}
+
+pub fn App.preview(edit self, take file: Frozen<List<text_file.Clause>>) {
+  var next = copy @document.value
+  next.bring_in(file.value, :adopted)
+  @show(Frozen.of(next), 0)
+  @mode = :previewing(file)
+}
+
+pub fn App.finish_bringing_in(edit self, file: [text_file.Clause], status: Status) {
+  var next = copy @document.value
+  next.bring_in(file, status)
+  @show(Frozen.of(next), 0)
+  @commit()
+  @tell(match status {
+    :adopted => "Brought in as adopted. The numbers are frozen from now on."
+    :draft => "Brought in as a draft."
+  })
+}
+
 pub fn App.list_references(edit self) { @mode = :listing_references }
 
 pub fn App.flagged_count(self) -> Size { @lines.count(line => line.is_flagged()) }
@@ -273,6 +313,7 @@ pub fn App.cancel(edit self) {
     :typing(Typing { place: some(place), .. }) => max(place.from - 1, 0)
     :browsing | :asking(_) | :confirming_removal | :confirming_adoption | :listing_references =>
       @selected
+    :typing_path | :reading_file | :previewing(_) => 0
   }
 
   @show(@document, selected)

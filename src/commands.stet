@@ -14,6 +14,7 @@ pub table Command | key: Key   | key_name: Str | help: Str {
   adopt           | :char('A') | "A"           | "adopt"
   next_flag       | :char('n') | "n"           | "next flag"
   list_references | :char('r') | "r"           | "references"
+  bring_in        | :char('o') | "o"           | "bring in a file"
   export          | :char('e') | "e"           | "export"
   undo            | :char('z') | "z"           | "undo"
   redo            | :char('Z') | "Z"           | "redo"
@@ -28,10 +29,16 @@ pub fn Command.is_offered(self, app: App) -> Bool {
     :insert_above | :reword | :move => has_clauses
     :delete | :adopt => has_clauses and not is_adopted
     :repeal => has_clauses and is_adopted
+    // This is offered even when there are clauses, so that the refusal can say what it needs.
+    :bring_in => true
     :next_flag => app.flagged_count() > 0
     :undo => app.can_undo()
     :redo => app.can_redo()
   }
+}
+
+pub fn Command.is_listed(self, app: App) -> Bool {
+  @is_offered(app) and (self != :bring_in or app.lines.is_empty())
 }
 
 pub fn Command.run(self, edit app: App) {
@@ -46,6 +53,7 @@ pub fn Command.run(self, edit app: App) {
     :adopt => app.start_adopting()
     :next_flag => app.select_next_flagged()
     :list_references => app.list_references()
+    :bring_in => app.start_bringing_in()
     :export => app.mark_export_due(true)
     :undo => app.undo()
     :redo => app.redo()

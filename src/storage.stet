@@ -1,11 +1,14 @@
-// The folder that holds one set of bylaws.
+// The folder that holds one set of bylaws, and the text file that they may be brought in from.
 import file_changes { Snapshot }
 import io
 import json
+import system
 import extra/term_ui as ui
 import ./app { App }
 import ./document { Document }
 import ./fair_copy
+import ./refusal { Refusal }
+import ./text_file
 
 const retry_interval = 2s
 const changed_message = "something else changed bylaws.json. Quit and reopen it."
@@ -101,6 +104,25 @@ fn export(folder: Path, known: Known, edit app: App) {
   app.tell("Exported bylaws.txt and references.txt to {folder.display()}.")
 }
 
+// Shows the text file that the clerk has named, or says why it can't come in.
+fn read_text_file(edit app: App) {
+  path = system.any_path(app.typed_path())
+  {
+    // Reading a pipe or a device might never end.
+    if io.stat(path) is some(found) and found.kind is not :file | :folder {
+      fail io.error(path, :not_file)
+    }
+
+    app.preview(Frozen.of(text_file.read(io.read(path))))
+  } catch e {
+    app.refuse_file(match e {
+      io.Error(failure) => "The file can't be read: {failure}"
+      text_file.Problem(problem) => problem.message()
+      Refusal(refused) => refused.message
+    })
+  }
+}
+
 // Call this in each pass of the view. It saves each change before the next key is read, and keeps
 // trying after a failure.
 pub fn keep_up(folder: Path, edit known: Known, edit app: App) {
@@ -111,4 +133,5 @@ pub fn keep_up(folder: Path, edit known: Known, edit app: App) {
   }
 
   if app.is_export_due { export(folder, known, edit app) }
+  if app.mode is :reading_file { read_text_file(edit app) }
 }

@@ -9,6 +9,7 @@ import ./number { Level }
 import ./outline { Outline, Place }
 import ./phrase
 import ./refusal { Refusal }
+import ./text_file
 import ./wording
 
 table style_of(kind: Kind) -> Style {
@@ -52,6 +53,8 @@ pub fn show(edit app: App) {
     :confirming_removal => removal_dialog(edit app)
     :confirming_adoption => adoption_dialog(edit app)
     :listing_references => reference_list(edit app)
+    :typing_path | :reading_file => path_panel(edit app)
+    :previewing(file) => preview_panel(edit app, file.value)
   }
 }
 
@@ -64,7 +67,15 @@ fn header(app: App) {
   flagged = app.flagged_count()
   ui.row(gap: 2, padding: (1, 0), style: Style { reverse: true }, () => {
     ui.label("Bylaws", style: Style { bold: true })
-    ui.label(if app.shown.outline.is_adopted { "Adopted: the numbers are frozen" } else { "Draft" })
+    ui.label(
+      if app.mode is :previewing(_) {
+        "Not brought in yet"
+      } else if app.shown.outline.is_adopted {
+        "Adopted: the numbers are frozen"
+      } else {
+        "Draft"
+      }
+    )
     ui.spacer()
     if flagged > 0 {
       ui.label("{flagged.with_noun("clause", "clauses")} flagged", style: style_of(:flagged))
@@ -75,11 +86,9 @@ fn header(app: App) {
 // The list never takes the focus, so that the clerk can scroll it to look up a number while typing.
 fn clauses(edit app: App) {
   if app.lines.is_empty() {
-    return ui.column(
-      height: :fill,
-      padding: (2, 1),
-      () => ui.text("Press s to write the first section."),
-    )
+    return ui.column(height: :fill, padding: (2, 1), () => if app.mode is :browsing {
+      ui.text("Press s to write the first section. To bring in a text file, press o.")
+    })
   }
 
   (first_moving, end_moving) = if app.mode is :moving(at) {
@@ -142,10 +151,10 @@ fn run_of(segment: Segment) -> Run { Run { text: segment.text, style: style_of(s
 
 fn browsing(edit app: App) {
   if not app.lines.is_empty() { links_panel(app.lines[app.selected]) }
-  offered = Command.all.filter(command => command.is_offered(app))
-  key_list(offered.map(command => (command.key_name, command.help)) + [("q", "quit")])
+  listed = Command.all.filter(command => command.is_listed(app))
+  key_list(listed.map(command => (command.key_name, command.help)) + [("q", "quit")])
 
-  for command in offered {
+  for command in Command.all.filter(command => command.is_offered(app)) {
     if ui.is_pressed(command.key) { attempt(edit app, (edit it) => command.run(edit it)) }
   }
 
@@ -175,9 +184,13 @@ fn links_panel(line: Line) {
 
 fn name_of(line: Line) -> Text { "{line.number.level().noun} {line.number}" }
 
-fn typing_panel(edit app: App, typing: Typing) {
-  // The input has no history, and its search of one would swallow the words that follow.
+// The inputs have no history, and a search of one would swallow the words that follow.
+fn ignore_search_keys() {
   ui.intercept_keys(event => event is :key(:char('r') | :char('s'), :ctrl))
+}
+
+fn typing_panel(edit app: App, typing: Typing) {
+  ignore_search_keys()
 
   var is_done = false
   title = "{if typing.place is none { "Editing" } else { "New" }} {name_of(app.lines[typing.at])}"
@@ -224,6 +237,43 @@ fn highlights(typed: Str, outline: Outline, at: Size) -> List<tui.StyledRange> {
       style: style_of(kind),
     }
   })
+}
+
+fn path_panel(edit app: App) {
+  ignore_search_keys()
+
+  var is_done = false
+  ui.panel("Bring in a text file", padding: (1, 0), () => app.use_editor((edit editor) => {
+    is_done = ui.command_input(
+      "path",
+      edit editor,
+      placeholder: "Type its path, and press Enter.",
+      max_rows: 8,
+    )
+  }))
+
+  key_list([("enter", "read it"), ("escape", "cancel")])
+  if is_done { app.finish_typing_path() }
+  if ui.is_pressed(:escape) { app.cancel() }
+}
+
+fn preview_panel(edit app: App, file: [text_file.Clause]) {
+  counts = "{app.lines.size.with_noun("clause", "clauses")}, {app.flagged_count()} flagged"
+  ui.panel("Bring in this file? {counts}", padding: (1, 0), () => {
+    ui.text("As adopted, every number is frozen as written, and that can't be undone.")
+    ui.text("As a draft, repealed clauses are dropped, and the rest are renumbered.")
+  })
+
+  key_list([("A", "as adopted"), ("D", "as a draft"), ("escape", "cancel"), ("↑↓", "scroll")])
+  if ui.is_pressed(:char('A')) {
+    attempt(edit app, (edit it) => it.finish_bringing_in(file, :adopted))
+  }
+
+  if ui.is_pressed(:char('D')) {
+    attempt(edit app, (edit it) => it.finish_bringing_in(file, :draft))
+  }
+
+  if ui.is_pressed(:escape) { app.cancel() }
 }
 
 fn moving_panel(edit app: App, at: Size) {

@@ -435,6 +435,7 @@ const presses = [
   "Z",
   "A",
   "r",
+  "o",
   up,
   down,
   page_up,
