@@ -168,7 +168,15 @@ spec fn depth_at(outline: Outline, at: Size) -> Int {
 
 pub fn Outline.new() -> Outline { Outline {} }
 
-pub fn Outline.position(self, id: Id) -> Size? { @clauses.find_where(clause => clause.id == id) }
+pub fn Outline.position(self, id: Id) -> Size? {
+  claim every at, clause in @clauses { (result == at) == (clause.id == id) }
+  claim if result is some(at) { at < @clauses.size }
+
+  // A file's clauses come in with their ids in order, and its ranges can have many members to find.
+  likely = @clauses.partition_point(clause => clause.id < id)
+  if @clauses.get(likely)?.id == id { return likely }
+  @clauses.find_where(clause => clause.id == id)
+}
 
 pub spec fn Outline.lacks(self, id: Id) -> Bool { @clauses.all(clause => clause.id != id) }
 
@@ -192,7 +200,8 @@ pub fn Outline.standing(self, id: Id) -> Standing {
 
   claim (result is :deleted(_)) == @clauses.all(clause => clause.id != id)
 
-  if @clauses.first_where(clause => clause.id == id) is some(found) {
+  if @position(id) is some(at) {
+    found = @clauses[at]
     return if found.is_repealed { :repealed(found.number) } else { :in_force(found.number) }
   }
 

@@ -1,5 +1,5 @@
 #!/usr/bin/env python3
-"""Edits bylaws of 5,000 clauses, which all cite something, in the built program."""
+"""Edits and brings in bylaws of 5,000 clauses, which all cite something, in the built program."""
 import fcntl
 import json
 import os
@@ -9,6 +9,8 @@ import struct
 import subprocess
 import termios
 import time
+from contextlib import contextmanager
+from pathlib import Path
 
 SECTIONS = 1000
 FAMILY = ["", "(1)", "(1)(a)", "(1)(b)", "(2)"]
@@ -44,20 +46,14 @@ def press(terminal, keys, expected):
     print(f"{keys!r}: {time.monotonic() - start:.2f} s")
 
 
-def main():
-    write_bylaws()
+@contextmanager
+def editing(folder):
     terminal, its_end = pty.openpty()
     fcntl.ioctl(terminal, termios.TIOCSWINSZ, struct.pack("HHHH", 24, 80, 0, 0))
-    editor = subprocess.Popen([os.environ["PROGRAM"], "town"], stdin=its_end, stdout=its_end)
+    editor = subprocess.Popen([os.environ["PROGRAM"], folder], stdin=its_end, stdout=its_end)
     try:
         press(terminal, "", "Draft")
-        press(terminal, "sNew\r", "Include section 2 in this range?")
-        press(terminal, "y", "Refers to")
-        press(terminal, "Ay", "frozen from now on")
-        press(terminal, "sNewer\r", "Include section 2A in this range?")
-        press(terminal, "n", "Refers to")
-        press(terminal, "\x1b[F\r", "Editing")
-        press(terminal, "Reworded\r", "Refers to")
+        yield terminal
         press(terminal, "e", "Exported")
         os.write(terminal, b"q")
         while editor.poll() is None:
@@ -66,6 +62,18 @@ def main():
         assert editor.returncode == 0
     finally:
         editor.kill()
+
+
+def edit():
+    write_bylaws()
+    with editing("town") as terminal:
+        press(terminal, "sNew\r", "Include section 2 in this range?")
+        press(terminal, "y", "Refers to")
+        press(terminal, "Ay", "frozen from now on")
+        press(terminal, "sNewer\r", "Include section 2A in this range?")
+        press(terminal, "n", "Refers to")
+        press(terminal, "\x1b[F\r", "Editing")
+        press(terminal, "Reworded\r", "Refers to")
 
     with open("town/bylaws.txt") as file:
         lines = [line for line in file if line.strip()]
@@ -76,4 +84,34 @@ def main():
     assert lines[-1].endswith("Reworded\n")
 
 
-main()
+def text_file(label):
+    """Each clause cites its mirror image, and a range of 40 sections. `label` numbers a section."""
+    sections = []
+    for section in range(SECTIONS):
+        first = section % (SECTIONS - 40)
+        words = f"under sections {label(first)} to {label(first + 39)}, {FILLER}".strip()
+        mirror = label(SECTIONS - 1 - section)
+        margins = [f"{label(section)}.", "    (1)", "        (a)", "        (b)", "    (2)"]
+        lines = [f"{margin} See section {mirror}{rest}, {words}\n" for margin, rest in zip(margins, FAMILY)]
+        sections.append("".join(lines))
+    return "\n".join(sections)
+
+
+def bring_in():
+    as_written = text_file(lambda section: f"{section // 2 + 1}{'A' if section % 2 else ''}")
+    renumbered = text_file(lambda section: section + 1)
+    Path("old.txt").write_text(as_written)
+    os.mkfifo("pipe")
+    for folder, key, expected in [("adopted", "A", as_written), ("draft", "D", renumbered)]:
+        with editing(folder) as terminal:
+            press(terminal, "opipe\r", "can't be read")
+            start = time.monotonic()
+            press(terminal, f"\x15{os.path.abspath('old.txt')}\r", f"{COUNT:,} clauses, 0 flagged")
+            press(terminal, key, "Brought in")
+            assert time.monotonic() - start < 5
+        assert Path(folder, "bylaws.txt").read_text() == expected
+    assert Path("old.txt").read_text() == as_written
+
+
+edit()
+bring_in()
