@@ -253,6 +253,8 @@ pub fn App.refuse_file(edit self, reason: Str) {
 }
 
 pub fn App.preview(edit self, take file: Frozen<List<text_file.Clause>>) {
+  claim identical(@document, old @document) and identical(@saving, old @saving)
+
   var next = copy @document.value
   next.bring_in(file.value, :adopted)
   @show(Frozen.of(next), 0)
@@ -260,6 +262,11 @@ pub fn App.preview(edit self, take file: Frozen<List<text_file.Clause>>) {
 }
 
 pub fn App.finish_bringing_in(edit self, file: [text_file.Clause], status: Status) {
+  claim if fails { identical(@document, old @document) }
+  claim if succeeds {
+    @document.holds(file, status, (old self).document.outline.next_id)
+  }
+
   var next = copy @document.value
   next.bring_in(file, status)
   @show(Frozen.of(next), 0)

@@ -98,8 +98,14 @@ pub type Status = adopted | draft
 // Fills empty bylaws with a file's clauses. Their references are read by the whole file's own
 // numbers, before a draft drops or renumbers anything.
 pub fn Document.bring_in(edit self, file: [text_file.Clause], status: Status) {
+  claim if fails { identical(self, old self) }
+  claim if succeeds { @holds(file, status, (old self).outline.next_id) }
+  claim before wording.brought_in(_, _, read_by) { is_numbered_as(read_by, file) }
+
   arrivals = file.map(clause => Arrival { number: clause.number, is_repealed: clause.is_repealed })
   var as_written = copy @outline
+
+  // allow(slow-guard): the order is checked once for each file.
   as_written.bring_in_adopted(arrivals)
   match status {
     :adopted => @outline = as_written
@@ -108,6 +114,24 @@ pub fn Document.bring_in(edit self, file: [text_file.Clause], status: Status) {
 
   for at, clause in as_written.clauses {
     @wordings[clause.id] = Frozen.of(wording.brought_in(file[at].words, clause, as_written))
+  }
+}
+
+// The outline has just the file's clauses, under the file's numbers.
+pub spec fn is_numbered_as(outline: Outline, file: [text_file.Clause]) -> Bool {
+  outline.clauses.size == file.size and every at, clause in outline.clauses {
+    clause.number == file[at].number and clause.is_repealed == file[at].is_repealed
+  }
+}
+
+// The whole file has come in, with ids that count from `first`. A draft lacks just its repealed
+// clauses.
+pub spec fn Document.holds(self, file: [text_file.Clause], status: Status, first: Id) -> Bool {
+  match status {
+    :adopted => @outline.is_adopted and is_numbered_as(@outline, file)
+    :draft => not @outline.is_adopted and every at, written in file {
+      @outline.clauses.any(clause => clause.id == first + at) == not written.is_repealed
+    }
   }
 }
 

@@ -118,7 +118,7 @@ fn is_in_order(clauses: [Clause]) -> Bool {
 
 // Whether `next` may come straight after `previous`: its own part is higher, and it has the same
 // parts above that, so its parent is there.
-fn follows(previous: Number, next: Number) -> Bool {
+pub fn follows(previous: Number, next: Number) -> Bool {
   level = next.level()
   next.section != number.absent
     and next == previous.with_part(level, next.part(level))
@@ -199,6 +199,7 @@ pub fn Outline.standing(self, id: Id) -> Standing {
   }
 
   claim (result is :deleted(_)) == @clauses.all(clause => clause.id != id)
+  claim (result is :repealed(_)) == @clauses.any(clause => clause.id == id and clause.is_repealed)
 
   if @position(id) is some(at) {
     found = @clauses[at]
@@ -380,6 +381,9 @@ pub fn Outline.is_empty_draft(self) -> Bool { @clauses.is_empty() and not @is_ad
 // count from `next_id`.
 pub fn Outline.bring_in_adopted(edit self, arrivals: [Arrival]) {
   require is_in_order(with_ids(arrivals, 0))
+  claim fails == not (old self).is_empty_draft()
+  claim if fails { identical(self, old self) }
+  claim if succeeds { @is_adopted and @clauses == with_ids(arrivals, old @next_id) }
 
   if not @is_empty_draft() { fail Refusal.not_empty }
   @clauses = with_ids(arrivals, @next_id)
@@ -389,6 +393,18 @@ pub fn Outline.bring_in_adopted(edit self, arrivals: [Arrival]) {
 
 // Gives the clauses the same ids, but deletes the repealed ones and numbers the rest afresh.
 pub fn Outline.bring_in_draft(edit self, arrivals: [Arrival]) {
+  claim if fails { identical(self, old self) }
+  claim if succeeds {
+    not @is_adopted and every at, arrival in arrivals {
+      id = old @next_id + at
+      if arrival.is_repealed {
+        any gone in @deleted { gone.id == id and gone.number == arrival.number }
+      } else {
+        any clause in @clauses { clause.id == id }
+      }
+    }
+  }
+
   if not @is_empty_draft() { fail Refusal.not_empty }
   arrived = with_ids(arrivals, @next_id)
   @clauses = numbered(rows_of(arrived.filter(clause => not clause.is_repealed)))

@@ -106,6 +106,9 @@ fn export(folder: Path, known: Known, edit app: App) {
 
 // Shows the text file that the clerk has named, or says why it can't come in.
 fn read_text_file(edit app: App) {
+  claim identical(app.document, old app.document) and identical(app.saving, old app.saving)
+  claim never uses files except [files.read]
+
   path = system.any_path(app.typed_path())
   {
     // Reading a pipe or a device might never end.

@@ -1,7 +1,7 @@
 // Reads existing bylaws from a text file, as the clauses that it numbers. It guesses nothing, so a
 // file with any problem gives no clauses at all.
 import ./number { Number }
-import ./phrase
+import ./outline
 import ./wording
 
 // A clause as the file has it. A repealed one's words are its marker.
@@ -36,6 +36,8 @@ pub fn Problem.message(self) -> Text {
 
 // Fails with the first problem in the file.
 pub fn read(contents: [u8]) -> List<Clause> {
+  claim if succeeds { not result.is_empty() and is_in_order(result) }
+
   garbled = contents.split('\n').list().find_where(line => line.utf8() is none).map(at => at + 1)
   clauses = clauses_of(entries_in(contents.utf8_lossy())) catch problem {
     fail if problem is :at_line(later, _) and garbled is some(line) and line <= later {
@@ -48,6 +50,13 @@ pub fn read(contents: [u8]) -> List<Clause> {
   if garbled is some(line) { fail Problem.at_line(line, :not_utf8) }
   if clauses.is_empty() { fail Problem.no_clause }
   clauses
+}
+
+// Each number is higher than the last, and has its parent above it.
+spec fn is_in_order(clauses: [Clause]) -> Bool {
+  every at, clause in clauses {
+    outline.follows(if at == 0 { Number {} } else { clauses[at - 1].number }, clause.number)
+  }
 }
 
 // A line and those that continue it. Each label is a number with just one part.
@@ -92,11 +101,18 @@ fn read_label(word: Str) -> Number? {
 }
 
 fn clauses_of(entries: [Entry]) -> List<Clause> {
+  claim if succeeds { is_in_order(result) }
+
   var clauses = List<Clause>(), repealed: Number? = none
   for entry in entries {
+    invariant is_in_order(clauses)
+
     if entry.labels.is_empty() { fail Problem.at_line(entry.line, :unlabelled) }
     for at, label in entry.labels {
-      found = phrase.completed(label, clauses.last()?.number else Number {})
+      invariant is_in_order(clauses)
+
+      previous = clauses.last()?.number else Number {}
+      found = previous.with_part(label.level(), label.part(label.level()))
       if fault_in_numbering(found, clauses) is some(fault) {
         fail Problem.at_line(entry.line, fault)
       }
