@@ -4,10 +4,12 @@
 import system { FakeDisk }
 import extra/term_ui as ui
 import ./app { App }
+import ./document { Document, Status }
 import ./fair_copy
 import ./helpers { bylaws }
 import ./reader { Printed, are_siblings, is_lettered }
 import ./storage
+import ./text_file
 import ./view
 
 with Fs, Disk, FileInfo, FileControl = FakeDisk.new()
@@ -112,6 +114,21 @@ fn Clerk.finish(edit self, cites: Map<Text, List<Reference>>) {
 fn Clerk.reopen(edit self) {
   (opened, known) = storage.load(".")
   self = Clerk { app: App.new(opened), known, now: @now, owners: @owners, tag_count: @tag_count }
+}
+
+// Brings the export into empty bylaws, where every reference has to cite the same tags.
+fn Clerk.check_bringing_in(self, status: Status) {
+  var text = Document.new()
+  text.bring_in(text_file.read(@now.exported), status)
+  var other = Clerk { app: App.new(text), known: @known, now: @now, owners: @owners }
+  other.now.is_adopted = status == :adopted
+  if status == :draft {
+    in_force = @clauses().map(clause => clause.tag)
+    other.now.cites.retain((tag, _) => in_force.has(tag))
+    (other.now.exported, other.owners) = (other.on_screen(), Map())
+  }
+
+  other.check()
 }
 
 // What a reference in the clause at `at` cites when it's typed by the numbers in `clauses`.
@@ -423,4 +440,6 @@ test "through any session, a reference keeps its clauses, and a range grows only
     clerk.take_step(step)
     clerk.check()
   }
+
+  for status in Status.all { clerk.check_bringing_in(status) }
 }
