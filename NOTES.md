@@ -2,7 +2,7 @@
 
 ## Open questions about the spec
 - **Is 1ZA with no 1A a skipped number?** The editor only gives out 1ZA once there's a 1A, and 1AA once there's a 1B. Taken as no: a file is refused only if a number that belongs earlier is missing, so a later insertion can be given that 1A.
-- **May a flagged reference lose the file's wording?** Taken as yes, but only where those words wouldn't read back as the same clauses. "Subsections (9) and (1) of section 2" comes in as "subsections [2(9) not found] and 2(1)", and "subsection (9) of section 2" as "subsection [2(9) not found]".
+- **May a reference lose the file's wording?** Taken as yes, but only where its words wouldn't read back by themselves as the same reference. "Subsections (9) and (1) of section 2" comes in as "subsections [2(9) not found] and 2(1)", and "subsection (9) of section 2" as "subsection [2(9) not found]". In a subsection of section 2, "paragraph (a) (Fees) of this section" has its (a) written as 2(a).
 
 ## Rules that must always hold
 1. A reference names the clause that I attached it to, whatever I add, split or move.
@@ -45,7 +45,7 @@
 - If a new number would make the words around it read differently, the editor offers them with a backslash, as in `section 3 and 5\ members`. If they still wouldn't read back as the same clauses, it refuses to edit them.
 - A backslash before any number is hidden, so one that's meant to show, as in a file's path, has to be typed twice.
 - The clerk's wording is kept while it's right. Otherwise it's rewritten plainly, so "subsection (2) of section 4" may become "subsection 5(2)".
-- "Of this section" or "of this subsection" stays after a rewritten short number, for as long as all the reference's clauses are there.
+- "Of this section" or "of this subsection" stays after a rewritten short number, while it's true of all the reference's clauses, unless the list now begins with a flag.
 
 **Words that read two ways**
 - README.md gives the three wordings that are flagged as unclear. The others get one reading, and the highlight is the only warning:
@@ -74,6 +74,7 @@
 - A number is skipped if the one that it's counted on from is missing: 4 for 5, 4A or 4ZA, and 4A for 4B or 4AA. Nothing has to come before 1, A1, (a) or (za).
 - A repealed marker has a capital R and nothing after its bracket. It may wrap, or have brackets inside it, and its references don't count.
 - A note such as [repealed] is worked out afresh inside a reference too, so "sections 3 [repealed] and 4" follows both. After a reference that names no repealed clause, it's ordinary words.
+- A reference that comes in with a flag keeps the file's words around it, until it's renumbered or its clause is reworded.
 - In a draft, a dropped clause is flagged by the number that it had in the file.
 - A clause can come in with no words, but can't be typed or edited to have none.
 

@@ -24,6 +24,7 @@ A terminal editor for numbered clauses. It recognizes phrases such as "subject t
 | `m` | Pick it up, with all that's under it. Select another clause, and press Enter to put it below, `i` to put it above, or `s`, `u` or `p` to put it below at that level |
 | `d` | Delete it, or after adoption repeal it |
 | `A` | Adopt the text |
+| `o` | Bring in existing bylaws from a text file, while there are no clauses |
 | `n` | Go to the next flagged reference |
 | `r`, `e` | List the references; export |
 | `z`, `Z` | Undo; redo |
@@ -56,6 +57,38 @@ Only those three are flagged. Other words that read two ways, such as "section 3
 
 When a clause lands inside a cited range, you're asked whether the range includes it. If a new 4A isn't to be included, "sections 2 to 6" becomes "sections 2 to 4 and 5 to 6".
 
+## Bringing in existing bylaws
+While there are no clauses, press `o`, type the path of a UTF-8 text file like this one, and press Enter:
+
+    1. (1) Subject to section
+    2A, council meets monthly.
+    (2) Notice under section 3 may be waived.
+    2. The clerk gives notice of
+    (a) the date, and
+    (b) the place.
+    2A. No meeting is held in August.
+    3. [Repealed by Bylaw 12]
+
+Each clause opens with its label, spelled as the editor spells it. A line may open with several, each at a lower level, and a line with none continues the one directly above. Indentation and blank lines decide no levels. A clause that's just one square bracket beginning "Repealed" is repealed.
+
+The file is shown first, with its counts of clauses and of flagged clauses, and nothing is saved until you choose:
+
+| Key | What it does |
+|-|-|
+| `A` | Take it as adopted. Every number is frozen as written, and this can't be undone |
+| `D` | Take it as a draft. Repealed clauses are dropped as if deleted, and the rest are renumbered, so 2A above becomes 3. One undo takes it all back |
+| Esc | Call it off |
+
+References are read as if you'd typed them, by the whole file's own numbers, so they can point forward. A range takes in all that the file has between its ends. An export's flags stay flagged, and its [repealed] notes are worked out afresh.
+
+Nothing comes in if the file can't be read, isn't UTF-8 or has no clause, or if it has unlabelled words at the start or after a blank line, a subsection or paragraph before any section, a number that's repeated, out of order or skipped, or a clause in force under a repealed one. The screen gives the first problem and its line. Mend the file, and press Enter again. For a skipped number, add a line such as `2. [Repealed]`.
+
+There are limits:
+- There are no titles or headings, and there's no fourth level.
+- A wrapped line, or a clause's words, that begin like a label are taken as one. Join a line such as `(2) applies` to the one above.
+- Exports carry no backslashes, so the readings that those settled need settling again.
+- The file is only read. But an export replaces the folder's own bylaws.txt, so keep your original somewhere else.
+
 ## If something else changes the file
 Before each save and each export, the editor reads bylaws.json. If that holds anything but what the editor last read or wrote, nothing is written, and the screen says to quit and reopen. An unsaved change is tried again every two seconds, so putting the old file back lets it through. If it's still unsaved when you quit, it's printed, and the exit code is 1. Only the contents count: an identical copy is no change, and a missing file is written again at the next save.
 
@@ -87,6 +120,11 @@ Each line says where its proof stops.
 - When a clause is added, moved or split, the questions are about just the ranges that it has landed inside, leaving out references that already name it or stand in a repealed clause. The change isn't finished until each is answered. Recognizing a range in your words, and going back with Esc, are only tested.
 - A yes adds that one clause to that one range, and changes nothing else. A no changes nothing. Only the key `y` says yes, and no other stored range grows unless its clause is typed again.
 
+**Bringing in a file**
+- Reading a file and showing it write no file and change no finished text. The clauses that are read from it are in order, each under its parent. Finding the labels and the words, and the other reasons for refusing a file, are only tested.
+- The clauses that were read come in all together or not at all. As adopted, there are just those, with their numbers, and the same ones are repealed. A draft has each of them unless it's repealed. That their words are kept, and a draft's order and levels, are only tested.
+- Either way, their words are read against the file's own numbers, so what's proved above of attaching a reference holds for those. That each clause gets its own words is only tested.
+
 **Saving**
 - Every finished change makes a save fall due, and it only counts as saved once the whole text has been written durably. Nothing is exported while a change is unsaved. If the last try fails as you quit, the exit code is 1. That a save is tried after each key, that a failure is shown, and that the file reads back are only tested.
 - A save or an export goes ahead only if the file was found to be missing, or to hold what the editor remembers as its own. That it looks at the right file, that it remembers just what it last read or wrote, and that it does go ahead then, are only tested.
@@ -97,8 +135,9 @@ Each line says where its proof stops.
 
 ## What's only tested
 Besides what's named above, the screen, the exports and the lock on the folder are only tested. These tests do the most:
-- src/session.tests plays random sessions at the keys, with lists, chains, several references in a clause, undo, redo, Esc at a question and reopening the folder. A separate reader checks every reference after each step, and a model says which questions have to be asked. src/model.tests makes random edits without the screen.
+- src/session.tests plays random sessions at the keys, with lists, chains, several references in a clause, undo, redo, Esc at a question and reopening the folder. A separate reader checks every reference after each step, and a model says which questions have to be asked. Each session's export is then brought back in, as adopted and as a draft. src/model.tests makes random edits without the screen.
 - src/prose.tests renumbers sentences whose meaning is known, with quantities, other texts, headings and each way of writing a list or a range, and checks which numbers are flagged as unclear.
 - src/wording.tests types random phrases among awkward words, renumbers their clauses and rewords them.
 - src/processes.tests has a second editor, a kill, signals, a failing disk, a power cut, and random changes to the file while it's open. test/replaced.py replaces the whole folder under the built program.
-- test/large.py edits 5,000 clauses in the built program.
+- src/text_file.tests reads good and bad files, and every numbering that random insertions give. src/bringing_in.tests checks the words, flags and notes that come in, and src/choosing.tests does it at the keys.
+- test/large.py edits 5,000 clauses in the built program, and brings in as many within five seconds.
