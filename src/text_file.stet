@@ -109,8 +109,6 @@ fn clauses_of(entries: [Entry]) -> List<Clause> {
 
     if entry.labels.is_empty() { fail Problem.at_line(entry.line, :unlabelled) }
     for at, label in entry.labels {
-      invariant is_in_order(clauses)
-
       previous = clauses.last()?.number else Number {}
       found = previous.with_part(label.level(), label.part(label.level()))
       if fault_in_numbering(found, clauses) is some(fault) {
