@@ -122,7 +122,7 @@ Each line says where its proof stops.
 
 **Bringing in a file**
 - Reading a file and showing it write no file and change no finished text. The clauses that are read from it are in order, each under its parent. Finding the labels and the words, and the other reasons for refusing a file, are only tested.
-- The clauses that were read come in all together or not at all. As adopted, there are just those, with their numbers, and the same ones are repealed. A draft has each of them unless it's repealed. That their words are kept, and a draft's order and levels, are only tested.
+- The clauses that were read come in all together or not at all, and only into empty bylaws. As adopted, there are just those, with their numbers, and the same ones are repealed. A draft has each of them unless it's repealed. That their words are kept, and a draft's order and levels, are only tested.
 - Either way, their words are read against the file's own numbers, so what's proved above of attaching a reference holds for those. That each clause gets its own words is only tested.
 
 **Saving**

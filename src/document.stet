@@ -98,6 +98,7 @@ pub type Status = adopted | draft
 // Fills empty bylaws with a file's clauses. Their references are read by the whole file's own
 // numbers, before a draft drops or renumbers anything.
 pub fn Document.bring_in(edit self, file: [text_file.Clause], status: Status) {
+  claim if not (old self).outline.is_empty_draft() { fails }
   claim if fails { identical(self, old self) }
   claim if succeeds { @holds(file, status, (old self).outline.next_id) }
   claim before wording.brought_in(_, _, read_by) { is_numbered_as(read_by, file) }
