@@ -1,11 +1,11 @@
 # Notes
 
 ## Open questions about the spec
-- **Is 1ZA with no 1A a skipped number?** The editor only gives out 1ZA once there's a 1A, and 1AA once there's a 1B. Taken as no: a file is refused only if a number that belongs earlier is missing, so a later insertion can be given that 1A.
-- **May a reference lose the file's wording?** Taken as yes, but only where its words wouldn't read back by themselves as the same reference. "Subsections (9) and (1) of section 2" comes in as "subsections [2(9) not found] and 2(1)", and "subsection (9) of section 2" as "subsection [2(9) not found]". In a subsection of section 2, "paragraph (a) (Fees) of this section" has its (a) written as 2(a).
+- **What does a join do after adoption?** The ticket doesn't say, so rule 3 decides. The selected clause leaves a repealed marker under its number. The join is refused if that clause has any under it, even repealed ones, since their numbers would change.
+- **Should a reference to a joined clause follow its words?** Taken as no, by rule 2: the clause is gone, so the reference is flagged. If 3 is joined to 2, "section 3" becomes "section [3 deleted]", and "sections 2 to 4" becomes "sections 2 to 3 and [3 deleted]".
 
 ## Rules that must always hold
-1. A reference names the clause that I attached it to, whatever I add, split or move.
+1. A reference names the clause that I attached it to, whatever I add, split, join or move.
 2. If that clause is gone, the reference is flagged. It never slides onto another clause.
 3. An adopted number never changes, and is never given to another clause.
 4. No two clauses have the same number, and the numbers run in order.
@@ -13,8 +13,10 @@
 6. What I've finished typing is saved, or I'm told that it isn't.
 7. The editor never knowingly saves or exports over bylaws that it hasn't read.
 8. An unclear number stays flagged and unattached until I settle it. Once settled, it stays so through renumbering, rewording elsewhere in the clause and reopening.
-9. A text file comes in whole or not at all, and is only read. Taken as adopted, every clause has the file's number and words, apart from spacing, backslashes and flags.
+9. A text file comes in whole or not at all, and is only read. Taken as adopted, every clause has the file's number and words, apart from spacing, backslashes, flags and a reference that has to be written plainly.
 10. Each reference that's brought in names the clause that had that number in the file, or is flagged.
+11. A join loses none of my words, and keeps them in their reading order.
+12. A join is made whole or not at all.
 
 ## Other rules
 **Numbers**
@@ -30,6 +32,11 @@
 - References to a clause that's split stay with its first half. The clauses under it go to the second half, which keeps the reading order, so "subject to section 4" may stop covering them. After adoption, a clause that has others under it can't be split.
 - Deleting or repealing a clause takes all that's under it. A repealed clause can't be edited or added to, and its own references no longer count.
 - An adopted clause may be reworded.
+
+**Joining**
+- A join doesn't read the words afresh. Each reference, flag and plain number stays what it was, so "see section" joined to "4 applies" isn't followed, and "section 2" joined to "of the Fire Act" still is. The editor offers them with the backslash that says so.
+- A repealed clause can't be joined, or joined to, and isn't passed over to reach the one above it. A repealed marker counts as standing under its parent.
+- A join asks no question about a range, since what it adds to a member is part of that member. If it flags any references, the screen says so.
 
 **References**
 - Numbers are read as they stand on the screen, where a new clause has already taken its place.
@@ -71,10 +78,11 @@
 - The path is taken as it's typed, from the folder that the editor was started in. It has to name an ordinary file, and not a pipe or a device.
 - Only LF and CR LF end a line. A line of nothing but white space is blank.
 - What isn't spelled as the editor spells a label is words, such as `4a.`, `4.1` or `(1)(a)`. So is a second label on a line that isn't at a lower level, as in `(a) (b)`.
-- A number is skipped if the one that it's counted on from is missing: 4 for 5, 4A or 4ZA, and 4A for 4B or 4AA. Nothing has to come before 1, A1, (a) or (za).
+- A number is skipped if the one that it's counted on from is missing: 4 for 5, 4A or 4ZA, and 4A for 4B or 4AA. Nothing has to come before 1, A1, (a) or (za). 1ZA with no 1A isn't a skip, and a later insertion can be given that 1A.
 - A repealed marker has a capital R and nothing after its bracket. It may wrap, or have brackets inside it, and its references don't count.
 - A note such as [repealed] is worked out afresh inside a reference too, so "sections 3 [repealed] and 4" follows both. After a reference that names no repealed clause, it's ordinary words.
 - A reference that comes in with a flag keeps the file's words around it, until it's renumbered or its clause is reworded.
+- Among the references that come in written plainly, "subsections (9) and (1) of section 2" becomes "subsections [2(9) not found] and 2(1)". In a subsection of section 2, "paragraph (a) (Fees) of this section" has its (a) written as 2(a).
 - In a draft, a dropped clause is flagged by the number that it had in the file.
 - A clause can come in with no words, but can't be typed or edited to have none.
 

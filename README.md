@@ -86,6 +86,7 @@ Nothing comes in if the file can't be read, isn't UTF-8 or has no clause, or if 
 There are limits:
 - There are no titles or headings, and there's no fourth level.
 - A wrapped line, or a clause's words, that begin like a label are taken as one. Join a line such as `(2) applies` to the one above.
+- A reference is written plainly where its words wouldn't read back as the same reference. If there's no 2(9), "subsection (9) of section 2" comes in as "subsection [2(9) not found]".
 - Exports carry no backslashes, so the readings that those settled need settling again.
 - The file is only read. But an export replaces the folder's own bylaws.txt, so keep your original somewhere else.
 
