@@ -36,7 +36,7 @@ pub type Outline {
   claim @is_adopted or @clauses.all(clause => not clause.is_repealed)
   claim every method { keeps_adopted_numbers(old self, self) }
   claim every method { keeps_removals(old self, self) }
-  claim every method except [remove, bring_in_adopted, bring_in_draft] {
+  claim every method except [remove, join, bring_in_adopted, bring_in_draft] {
     removes_nothing(old self, self)
   }
   // A new clause always gets an id that no clause has had.
@@ -432,11 +432,35 @@ pub fn Outline.remove(edit self, at: Size) {
     return
   }
 
-  var rows = rows_of(@clauses)
-  rows.remove_range(at, end)
-  remaining = numbered(rows)
+  remaining = numbered_without(@clauses, at, end)
   @deleted.extend(@clauses[at..end])
   @clauses = remaining
+}
+
+// Removes just the clause at `at`, whose words are to go to the sibling straight before it. The
+// clauses that were under it go to that sibling too. After adoption, it stays as repealed.
+pub fn Outline.join(edit self, at: Size) {
+  require at < @clauses.size
+
+  if @clauses[at].is_repealed { fail Refusal.repealed }
+  above = @previous_sibling(at) else fail Refusal.nothing_above
+  if @clauses[above].is_repealed { fail Refusal.above_repealed }
+  if above + 1 < at { fail Refusal.above_is_parent }
+  if @is_adopted {
+    if @end_of(at) > at + 1 { fail Refusal.cannot_join }
+    @clauses[at].is_repealed = true
+    return
+  }
+
+  remaining = numbered_without(@clauses, at, at + 1)
+  @deleted.push(@clauses[at])
+  @clauses = remaining
+}
+
+fn numbered_without(clauses: [Clause], from: Size, to: Size) -> List<Clause> {
+  var rows = rows_of(clauses)
+  rows.remove_range(from, to)
+  numbered(rows)
 }
 
 // Moves the clause at `at` with all that's under it, and returns its new position.

@@ -36,6 +36,20 @@ test "a removal takes the clauses under it, and its id isn't used again" {
   expect outline.deleted.map(clause => "{clause.number}") == ["2", "2(1)", "2(1)(a)"]
 }
 
+test "a join takes just the one clause, and those under it go to the one above" {
+  var outline = draft("sspups")
+  outline.join(1)
+  expect outline.listing() == "a=1 c=1(a) d=1(1) e=1(1)(a) f=2"
+  expect outline.deleted.map(clause => "{clause.number}") == ["2"]
+}
+
+test "a join needs a sibling above that has nothing under it" {
+  var outline = draft("spuupusu")
+  expect outline.join(each(0, 1, 2, 4, 7)) fails :nothing_above
+  expect outline.join(each(5, 6)) fails :above_is_parent
+  expect outline == draft("spuupusu")
+}
+
 test "a clause moves with those under it" {
   var outline = draft("sussp")
   expect outline.move(0, Place { from: 4, level: :section }) == 3
@@ -112,6 +126,24 @@ test "a change that would renumber adopted clauses is refused" {
   expect outline.split(0) fails :cannot_split
   outline.split(1)
   expect outline.listing() == "a=1 b=1(1) d=1(2) c=2"
+}
+
+test "after adoption, a join leaves the clause repealed under its number" {
+  var outline = adopted("sss")
+  outline.join(1)
+  expect outline.listing() == "a=1 b=2 c=3"
+  expect outline.clauses.map(clause => clause.is_repealed) == [false, true, false]
+  expect outline.join(1) fails :repealed
+  expect outline.join(2) fails :above_repealed
+}
+
+test "after adoption, the clauses under either one stop a join, even if they're repealed" {
+  var outline = adopted("ssus")
+  if each(false, true) { outline.remove(2) }
+  before = copy outline
+  expect outline.join(1) fails :cannot_join
+  expect outline.join(3) fails :above_is_parent
+  expect outline == before
 }
 
 test "an empty text can't be adopted" { expect adopted("") fails :nothing_to_adopt }

@@ -5,6 +5,10 @@ pub table Refusal  | message: Str {
   too_deep         | "The clauses under it would have to go below a paragraph."
   cannot_move      | "Adopted numbers can't change. Repeal the clause, and add its words at the new place."
   cannot_split     | "Splitting it would change the adopted numbers of the clauses under it."
+  cannot_join      | "Joining it would change the adopted numbers of the clauses under it."
+  nothing_above    | "There's no clause above it at the same level, under the same parent."
+  above_is_parent  | "The one above has clauses under it, and these words would jump ahead of them."
+  above_repealed   | "The one above has been repealed."
   cannot_reword    | "Its references wouldn't read back as the same clauses. Write it again as a new clause."
   repealed         | "That clause has been repealed."
   nothing_to_adopt | "There's nothing to adopt yet."
