@@ -13,9 +13,9 @@ pub type Document {
 }
   claim every method { keeps_adopted_numbers((old self).outline, @outline) }
   claim every method { keeps_removals((old self).outline, @outline) }
-  // A stored reference changes only when its clause is typed or brought in, or by a yes to a
+  // Stored words change only when their clause is typed, joined to or brought in, or by a yes to a
   // question.
-  claim every method except [reword, split, include, bring_in] {
+  claim every method except [reword, split, join, include, bring_in] {
     identical(@wordings, old @wordings)
   }
 
@@ -80,6 +80,13 @@ fn Document.read(self, at: Size, typed: Str) -> Frozen<Wording> {
   words = @wording(at).reworded(typed, @outline.clauses[at].number, @outline)
   if words.pieces.is_empty() { fail Refusal.blank }
   Frozen.of(words)
+}
+
+// Puts the words of the clause at `at` on the end of the one straight before it, and removes it.
+pub fn Document.join(edit self, at: Size) {
+  moved = @wording(at)
+  @outline.join(at)
+  @wordings[@outline.clauses[at - 1].id] = Frozen.of(@wording(at - 1).followed_by(moved.value))
 }
 
 pub fn Document.move(edit self, at: Size, place: Place) -> Size { @outline.move(at, place) }

@@ -1,3 +1,4 @@
+import ./fair_copy
 import ./helpers { bylaws }
 
 fn Document.lines(self) -> List<Text> {
@@ -24,6 +25,35 @@ test "a split can't cut a reference, or leave a half blank" {
   expect text.split(0, "See section 1", " of the Fire Act") fails :inside_reference
   expect text.split(0, "Words", " ") fails :blank
   expect text.lines() == ["1 Words"]
+}
+
+test "a join keeps the references in both clauses, and those to the clauses under it" {
+  var text = bylaws([
+    "s See section 3.",
+    "s Despite subsection (1) of this section,",
+    "u meet.",
+    "s Under section 2(1).",
+  ])
+  text.join(1)
+  expect text.lines() == [
+    "1 See section 2. Despite subsection (1) of this section,",
+    "1(1) meet.",
+    "2 Under section 1(1).",
+  ]
+}
+
+test "a reference to a joined clause is flagged, and slides onto no other" {
+  (typed, in_draft, once_adopted) = each(
+    ("section 3", "section [3 deleted]", "3 [repealed]"),
+    ("sections 2 to 4", "sections 2 to 3 and [3 deleted]", "2, 3 [repealed], 4"),
+  )
+  var text = bylaws(["s {typed}", "s Two", "s Three", "s Four"]), adopted = copy text
+  text.join(2)
+  expect text.editable(0) == in_draft
+
+  adopted.adopt()
+  adopted.join(2)
+  expect fair_copy.lines_of(adopted)[0].cites_text() == once_adopted
 }
 
 test "a flag survives an edit, until its brackets are taken off" {

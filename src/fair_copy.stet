@@ -56,11 +56,14 @@ fn line_of(document: Document, at: Size) -> Line {
   }
 
   var segments = List<Segment>(), cites = Set<Segment>()
-  for index, piece in document.wording(at).pieces {
+  stored = document.wording(at)
+  for index, piece in stored.pieces {
     match piece {
       :words(words) | :repeal_marker(words) => {
-        // Any but the first words follow a reference, which a backslash may have ended.
-        shown = phrase.without_escapes(if index == 0 { words } else { words.trim_prefix("\\") })
+        // A backslash may have ended the reference that these words follow.
+        follows_reference = stored.pieces.get(index - 1) is some(:citation(_))
+        shown =
+          phrase.without_escapes(if follows_reference { words.trim_prefix("\\") } else { words })
         segments.push(Segment { text: shown, kind: :words })
       }
       :citation(cited) => {

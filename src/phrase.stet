@@ -83,6 +83,18 @@ pub fn without_escapes(text: Str) -> Text {
   shown
 }
 
+// Finds a noun that stops at `end`, if what follows would give it a number, or would hide a
+// backslash that shows before it, as in `C:\clause`.
+pub fn find_loose_noun(text: Str, end: Size) -> Size? {
+  for at in 0..end {
+    if can_start_phrase(text, at) and read_noun(text, at)?.2 == end + 1 {
+      return if text[..at].ends_with("\\") or read_list(text, at) is not none { at } else { none }
+    }
+  }
+
+  none
+}
+
 const digits = ascii_set("0123456789")
 const capitals = ascii_set_where(c => c is 'A'..='Z')
 const alphanumeric = ascii_set_where(c => c is 'a'..='z' | 'A'..='Z' | '0'..='9')

@@ -111,6 +111,16 @@ pub fn Wording.reworded(self, typed: Str, here: Number, outline: Outline) -> Wor
   next
 }
 
+// Puts `next` after these words. Neither is read again, since that could attach a plain number or
+// let go of a reference where the two meet.
+pub fn Wording.followed_by(self, next: Wording) -> Wording {
+  if next.is_blank() { return self }
+  if @is_blank() { return next }
+  Wording { pieces: @pieces + [:words(" ")] + next.pieces }
+}
+
+fn Wording.is_blank(self) -> Bool { @pieces.all(piece => piece is :words("")) }
+
 // A clause is one paragraph. Pasted text often has line breaks, and a no-break space in "section
 // 4".
 pub fn tidied(typed: Str) -> Text { tidied_with_origins(typed).0 }
@@ -177,6 +187,11 @@ fn joined_as_words(words: Str, rest: Str, here: Number) -> Text {
   // When "sub-paragraph (a)" becomes "sub-section 3", a backslash before it would hide the 3.
   if words.lower_ascii().ends_with("sub-") and rest.first_bytes(7).lower_ascii() == "section" {
     text.insert(words.size - 1, "\\")
+  }
+
+  // Only a join puts a space at the start of what follows some words.
+  if rest.starts_with(" ") and phrase.find_loose_noun(text, words.size) is some(at) {
+    text.insert(at, "\\")
   }
 
   while phrase.find_next(text, 0, here) is [found, ..] and found.start < text.size - rest.size {

@@ -145,6 +145,46 @@ test "a number that's typed again without being settled is flagged again" {
   expect citing(typed).seen().0 == shown
 }
 
+// Types the words as 1(2)(c) and 1(2)(d), which nothing here cites, and joins the two. The reader
+// has to see just what they had, also after rewording. Returns what the editor offered.
+fn offered_after_join(first: Str, second: Str) -> ignorable Text {
+  var text = citing("Words")
+  for _ in 0..2 { _ = text.insert(Place { from: 3, level: :paragraph }) }
+  text.reword(5, first)
+  text.reword(6, second)
+  halves = copy fair_copy.lines_of(text)[5..7]
+  text.join(6)
+  expect text.seen()
+    == (
+      halves.map(line => line.segments.map(segment => segment.text).join("")).join(" "),
+      Set.of(halves.flat_map(line => line.cites).map(label => label.text)),
+    )
+  text.add_a_word()
+}
+
+test "a join changes no reading where the two clauses meet" {
+  (first, second, offered) = each(
+    ("See section", "4 applies", `See \section 4 applies`),
+    ("See section 2", "of the Fire Act", `See section 2\ of the Fire Act`),
+    ("See section 2", "and 3 others", `See section 2 and 3 others`),
+    ("See sections 2", "to 4", `See sections 2\ to 4`),
+    ("See section 2,", "subsection (1)", `See section 2\, subsection (1)`),
+    ("See subsection (1) of", "section 2", `See subsection (1)\ of section 2`),
+    ("See section 2 and", "section 3 of the Act", `See section 2\ and section 3 of the Act`),
+    ("See section [2 unclear]", "or section 9", "See section [2 unclear] or section [9 not found]"),
+    (
+      "See section",
+      "(1) to section 1 of section 9",
+      `See \section (1) to section 1 of section [9 not found]`,
+    ),
+    ("In this section", "fees means dues", "In this section fees means dues"),
+    ("See", `\section 2`, `See \section 2`),
+    ("Save in", `\\2027\files`, `Save in \\2027\files`),
+    (`Save in C:\clause`, "today", `Save in C:\\clause today`),
+  )
+  expect offered_after_join(first, second) == offered
+}
+
 test "the check on what's offered tells references apart" {
   text = citing("sections 1 to 3 and 9")
   here = text.outline.clauses[3].number
@@ -237,6 +277,16 @@ test "whatever is typed and however it's renumbered, rewording keeps its referen
     if text.outline.position(3) is none { return }
     var reworded = copy text
     reworded.add_a_word()
+  }
+}
+
+test "wherever two clauses part, joining them keeps their words and their references" (
+  first: Typed,
+  more: List<Typed>,
+) {
+  words = tidied("So {first.text()}" + more.first_items(2).map(typed => typed.text()).join(""))
+  for at, byte in words.bytes {
+    if byte == ' ' { offered_after_join(words[..at], words[at..]) }
   }
 }
 
