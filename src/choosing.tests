@@ -1,10 +1,7 @@
 // Brings text files in at the keys, with the real view and storage on a fake disk.
 import io
 import system { FakeDisk }
-import extra/term_ui as ui
-import ./app { App }
-import ./storage
-import ./view
+import ./clerk { Clerk, clerk_in }
 
 with Fs, Disk, FileInfo, FileControl = FakeDisk.new()
 
@@ -12,40 +9,6 @@ const up = "\x1b[A"
 const down = "\x1b[B"
 const end = "\x1b[F"
 const escape = "\x1b"
-
-type Clerk {
-  folder: Path,
-  app: App,
-  known: storage.Known,
-  session: ui.Session = ui.Session.new((80, 24)),
-}
-
-fn clerk_in(take folder: Path) -> Clerk {
-  io.make_folders(folder)
-  (opened, known) = storage.load(folder)
-  Clerk { folder, app: App.new(opened), known }
-}
-
-// Types the keys, and returns the text on the screen.
-fn Clerk.press(edit self, keys: Str) -> ignorable Text {
-  @session.send_keys(keys, uses_alt: false)
-  frame = @session.render((edit provider) => with ui.View = edit provider {
-    view.show(edit @app)
-    storage.keep_up(@folder, edit @known, edit @app)
-  })
-
-  frame.text()
-}
-
-fn Clerk.open(edit self, file: [u8]) -> ignorable Text {
-  io.save("old.txt", file)
-  @press("oold.txt\r")
-}
-
-fn Clerk.exported(edit self) -> Text {
-  expect @press("e").contains("Exported")
-  io.read_text("{@folder}/bylaws.txt")
-}
 
 fn Clerk.has_taken_nothing(self) -> Bool {
   @app.lines.is_empty() and not @app.can_undo() and io.list_names(@folder).is_empty()
