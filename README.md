@@ -21,6 +21,7 @@ A terminal editor for numbered clauses. It recognizes phrases such as "subject t
 | `s`, `u`, `p` | Add a section, a subsection or a paragraph below it |
 | `i` | Insert a clause above it, at its level |
 | Enter | Edit its words. Then Enter finishes, Esc cancels, and Ctrl-X splits the clause at the cursor |
+| `j` | Join it to the one above, which is the previous clause at its level under the same parent, and has to have nothing under it. Its words go on the end of that one's, and the clauses under it go under that one |
 | `m` | Pick it up, with all that's under it. Select another clause, and press Enter to put it below, `i` to put it above, or `s`, `u` or `p` to put it below at that level |
 | `d` | Delete it, or after adoption repeal it |
 | `A` | Adopt the text |

@@ -143,6 +143,16 @@ pub fn App.split(edit self, typing: Typing) {
   @ask(@shown.questions_after_splitting(typing.at), typing)
 }
 
+// Joins the selected clause to the one above it.
+pub fn App.join(edit self) {
+  (number, is_cited) = (copy @lines[@selected].number, not @lines[@selected].cited_by.is_empty())
+  var next = copy @document.value
+  next.join(@selected)
+  @show(Frozen.of(next), @selected - 1)
+  @commit()
+  if is_cited { @tell("References to what was {number} are now flagged.") }
+}
+
 pub fn App.start_moving(edit self) {
   if @shown.outline.is_adopted { fail Refusal.cannot_move }
   @mode = :moving(@selected)

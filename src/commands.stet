@@ -8,6 +8,7 @@ pub table Command | key: Key   | key_name: Str | help: Str {
   add_paragraph   | :char('p') | "p"           | "paragraph"
   insert_above    | :char('i') | "i"           | "insert above"
   reword          | :enter     | "enter"       | "edit or split"
+  join            | :char('j') | "j"           | "join"
   move            | :char('m') | "m"           | "move"
   delete          | :char('d') | "d"           | "delete"
   repeal          | :char('d') | "d"           | "repeal"
@@ -26,7 +27,7 @@ pub fn Command.is_offered(self, app: App) -> Bool {
   match self {
     :add_section | :add_subsection | :add_paragraph | :list_references | :export => true
     // After adoption, a move is still offered, so that the refusal can say what to do instead.
-    :insert_above | :reword | :move => has_clauses
+    :insert_above | :reword | :join | :move => has_clauses
     :delete | :adopt => has_clauses and not is_adopted
     :repeal => has_clauses and is_adopted
     // This is offered even when there are clauses, so that the refusal can say what it needs.
@@ -48,6 +49,7 @@ pub fn Command.run(self, edit app: App) {
     :add_paragraph => app.start_adding(app.below(:paragraph))
     :insert_above => app.start_adding(app.above())
     :reword => app.start_editing()
+    :join => app.join()
     :move => app.start_moving()
     :delete | :repeal => app.start_removing()
     :adopt => app.start_adopting()

@@ -427,6 +427,7 @@ const presses = [
   "p",
   "i",
   "\r",
+  "j",
   "m",
   "d",
   "y",
