@@ -1,6 +1,7 @@
 // Plays a clerk's random sessions through the keys, with undo, redo, Esc and reopening the folder.
 // After each step the reader checks the text against a model, which is just the tags that each
 // reference is meant to cite. A clause's words are its tag and then references, parted by "; ".
+// A join leaves the other clause's tag among them.
 import system { FakeDisk }
 import extra/term_ui as ui
 import ./app { App }
@@ -70,7 +71,13 @@ fn Clerk.tag_of(self, clause: Printed) -> Text {
 fn is_repealed(clause: Printed) -> Bool { clause.tag == "[Repealed]" }
 
 fn references_in(words: Str) -> List<Text> {
-  if words.is_empty() { [] } else { words.split(';').map(reference => "{reference.trim()}") }
+  parted = words.words().map(word => if is_tag(word) { ";" } else { "{word}" }).join(" ")
+  parted.split(';').map(reference => "{reference.trim()}").filter(each => not each.is_empty())
+}
+
+// A tag is like K or T12, and a number like A1 isn't one.
+fn is_tag(word: Str) -> Bool {
+  word[0] is 'A'..='Z' and (word.trim_suffix(";").size == 1 or word[0] == 'T')
 }
 
 fn Clerk.new_tag(edit self) -> Text {
@@ -302,6 +309,37 @@ fn Clerk.split(edit self, at: Size, choice: u8, replies: [Reply]) {
   @conclude(ctrl_x, cites, replies)
 }
 
+fn Clerk.join(edit self, at: Size) {
+  before = @clauses()
+  @press_on(at, "j")
+  has_clauses_under = before.get(at + 1) is some(next) and next.parts.size > before[at].parts.size
+  expect @was_refused()
+    == (at == 0
+      or not are_siblings(before[at - 1], before[at])
+      or before[at - 1..at + 1].any(is_repealed)
+      or (@now.is_adopted and has_clauses_under))
+  if @was_refused() { return }
+
+  // Each other clause keeps its level and its depth, and no tag is lost or out of order.
+  var others = copy before, after = @clauses()
+  others.remove(at)
+  if @now.is_adopted { expect is_repealed(after.remove(at)) }
+  expect after.map(shape_of) == others.map(shape_of) and @app.selected == at - 1
+  expect tags_in(after) == tags_in(before)
+
+  var cites = copy @now.cites
+  cites[before[at - 1].tag] += @now.cites[before[at].tag]
+  if not @now.is_adopted { cites.swap_remove(before[at].tag) }
+  @finish(cites)
+}
+
+fn shape_of(clause: Printed) -> Text { "{clause.tag} {noun_of(clause.parts)} {clause.parts.size}" }
+
+fn tags_in(clauses: [Printed]) -> List<Text> {
+  words = clauses.map(clause => "{clause.tag} {clause.words}").join(" ")
+  words.words().map(word => "{word}").filter(word => is_tag(word))
+}
+
 fn Clerk.move(edit self, at: Size, to: Size, key: Str, replies: [Reply]) {
   @press_on(at, "m")
   expect @was_refused() == @now.is_adopted
@@ -368,6 +406,7 @@ type Step =
   | add(at: u8, spot: Spot, citings: List<Citing>, replies: List<Reply>)
   | cite(at: u8, citing: Citing, is_kept: Bool)
   | split(at: u8, choice: u8, replies: List<Reply>)
+  | join(at: u8)
   | move(at: u8, to: u8, spot: Spot?, replies: List<Reply>)
   | remove(at: u8)
   | undo
@@ -381,6 +420,7 @@ fn Clerk.take_step(edit self, step: Step) {
     :add(at, spot, citings, replies) => @add(at % count, spot.key, citings, replies)
     :cite(at, citing, is_kept) => @cite(at % count, citing, is_kept)
     :split(at, choice, replies) => @split(at % count, choice, replies)
+    :join(at) => @join(at % count)
     :move(at, to, spot, replies) => @move(at % count, to % count, spot?.key else "\r", replies)
     :remove(at) => @remove(at % count)
     :undo => @undo()
