@@ -1,5 +1,5 @@
 #!/usr/bin/env python3
-"""Edits and brings in bylaws of 5,000 clauses, which all cite something, in the built program."""
+"""Edits, joins and brings in bylaws of 5,000 clauses, which all cite something, in the built program."""
 import fcntl
 import json
 import os
@@ -28,11 +28,11 @@ def wording(at):
     return {"pieces": [{"words": "Under "}, {"citation": citation}, {"words": ", " + FILLER}]}
 
 
-def write_bylaws():
+def write_bylaws(folder):
     numbers = [f"{section + 1}{rest}" for section in range(SECTIONS) for rest in FAMILY]
     clauses = [{"id": at, "number": number} for at, number in enumerate(numbers)]
-    os.mkdir("town")
-    with open("town/bylaws.json", "w") as file:
+    os.mkdir(folder)
+    with open(f"{folder}/bylaws.json", "w") as file:
         wordings = [[at, wording(at)] for at in range(COUNT)]
         json.dump({"outline": {"clauses": clauses, "next_id": COUNT}, "wordings": wordings}, file)
 
@@ -65,7 +65,7 @@ def editing(folder):
 
 
 def edit():
-    write_bylaws()
+    write_bylaws("town")
     with editing("town") as terminal:
         press(terminal, "sNew\r", "Include section 2 in this range?")
         press(terminal, "y", "Refers to")
@@ -82,6 +82,25 @@ def edit():
     assert lines[5:7] == ["2. New\n", "2A. Newer\n"]
     assert lines[-1].startswith("    (2) Under sections 1 to 2 and 3 to 1001, ")
     assert lines[-1].endswith("Reworded\n")
+
+
+def join():
+    write_bylaws("joined")
+    down = "\x1b[B"
+    with editing("joined") as terminal:
+        press(terminal, down * 3 + "j", "1(1)(b)")
+        press(terminal, "Ay", "frozen from now on")
+        press(terminal, down * 5 + "j", "2(1)(b)")
+        # Only changed cells are redrawn, so the notice has to go before the export's can be read.
+        press(terminal, "\x1b[F", "›")
+
+    lines = [line.strip() for line in Path("joined/bylaws.txt").read_text().splitlines() if line]
+    assert len(lines) == COUNT - 1
+    for at, cited in [(2, 1000), (6, 999)]:
+        assert lines[at] == f"(a) Under section {cited}(1)(a), {FILLER} Under section {cited}(1), {FILLER}".strip()
+    assert lines[7] == "(b) [Repealed]"
+    assert lines[-4].startswith("(1) Under section [1(1)(b) deleted], ")
+    assert lines[-9].startswith("(1) Under section 2(1)(b) [repealed], ")
 
 
 def text_file(label):
@@ -114,4 +133,5 @@ def bring_in():
 
 
 edit()
+join()
 bring_in()
