@@ -1,6 +1,6 @@
 // The editor's state, and what the clerk can do to it. This module draws nothing.
 import extra/tui
-import ./document { Document, Question, Status, is_inclusion }
+import ./document { Document, Question, Status, is_inclusion, is_joined }
 import ./fair_copy { Line }
 import ./number { Level, Number }
 import ./outline { Place, is_removal, keeps_adopted_numbers, keeps_removals }
@@ -145,6 +145,12 @@ pub fn App.split(edit self, typing: Typing) {
 
 // Joins the selected clause to the one above it.
 pub fn App.join(edit self) {
+  claim succeeds == (old self).document.outline.can_join(old @selected)
+  claim if fails { identical(self, old self) }
+  claim if succeeds {
+    is_joined((old self).document.value, @document.value, old @selected)
+  }
+
   (number, is_cited) = (copy @lines[@selected].number, not @lines[@selected].cited_by.is_empty())
   var next = copy @document.value
   next.join(@selected)

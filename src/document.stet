@@ -1,7 +1,9 @@
 // The bylaws: an outline, and the words of each clause in it.
 import json { Json }
 import ./citation { Part, Range }
-import ./outline { Arrival, Id, Outline, Place, is_removal, keeps_adopted_numbers, keeps_removals }
+import ./outline {
+  Arrival, Id, Outline, Place, is_join, is_removal, keeps_adopted_numbers, keeps_removals,
+}
 import ./refusal { Refusal }
 import ./text_file
 import ./wording { Wording }
@@ -84,9 +86,24 @@ fn Document.read(self, at: Size, typed: Str) -> Frozen<Wording> {
 
 // Puts the words of the clause at `at` on the end of the one straight before it, and removes it.
 pub fn Document.join(edit self, at: Size) {
+  claim succeeds == (old self).outline.can_join(at)
+  claim if succeeds { is_joined(old self, self, at) } else { identical(self, old self) }
+
   moved = @wording(at)
   @outline.join(at)
   @wordings[@outline.clauses[at - 1].id] = Frozen.of(@wording(at - 1).followed_by(moved.value))
+}
+
+// The clause at `at` is gone, and its words follow those of the one above. No other words change.
+pub spec fn is_joined(before: Document, after: Document, at: Size) -> Bool {
+  above = before.outline.clauses.get(at - 1) else return false
+  is_join(before.outline, after.outline, at)
+    and after.wording(at - 1).joins(before.wording(at - 1).value, before.wording(at).value)
+    and every other: Id {
+      if other != above.id {
+        identical(after.wordings.get(other), before.wordings.get(other))
+      }
+    }
 }
 
 pub fn Document.move(edit self, at: Size, place: Place) -> Size { @outline.move(at, place) }

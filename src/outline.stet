@@ -88,6 +88,31 @@ pub spec fn is_removal(before: Outline, after: Outline, at: Size) -> Bool {
   }
 }
 
+// The clause at `at` comes straight after a sibling, and neither is repealed. After adoption, it
+// has nothing under it either.
+pub spec fn Outline.can_join(self, at: Size) -> Bool {
+  @are_neighbors(at - 1, at)
+    and not (@clauses[at - 1].is_repealed or @clauses[at].is_repealed)
+    and not (@is_adopted and depth_at(self, at + 1) > depth_at(self, at))
+}
+
+// Just the clause at `at` is gone from `after`. The others keep their order and their levels.
+pub spec fn is_join(before: Outline, after: Outline, at: Size) -> Bool {
+  joined = before.clauses.get(at) else return false
+  after.is_adopted == before.is_adopted
+    and if before.is_adopted {
+      after.deleted == before.deleted
+        and after.clauses == before.clauses.with_item_at(at, Clause { ..joined, is_repealed: true })
+    } else {
+      after.deleted == before.deleted + [joined]
+        and after.clauses.size == before.clauses.size - 1
+        and every index, now in after.clauses {
+          was = before.clauses[if index < at { index } else { index + 1 }]
+          now.id == was.id and now.number.level() == was.number.level()
+        }
+    }
+}
+
 spec fn has_every_id(before: [Clause], after: [Clause]) -> Bool {
   every was in before {
     any now in after { now.id == was.id }
@@ -441,6 +466,8 @@ pub fn Outline.remove(edit self, at: Size) {
 // clauses that were under it go to that sibling too. After adoption, it stays as repealed.
 pub fn Outline.join(edit self, at: Size) {
   require at < @clauses.size
+  claim succeeds == (old self).can_join(at)
+  claim if succeeds { is_join(old self, self, at) } else { identical(self, old self) }
 
   if @clauses[at].is_repealed { fail Refusal.repealed }
   above = @previous_sibling(at) else fail Refusal.nothing_above
@@ -522,6 +549,10 @@ fn numbered(rows: [Row]) -> List<Clause> {
     every at in 0..rows.size { result[at].id == rows[at].id and not result[at].is_repealed }
   }
 
+  claim if succeeds {
+    every at in 0..rows.size { result[at].number.level() == rows[at].level }
+  }
+
   if rows.first() is some(first) and first.level != :section { fail Refusal.no_section }
 
   var clauses = List<Clause>()
@@ -529,6 +560,8 @@ fn numbered(rows: [Row]) -> List<Clause> {
     invariant every done in 0..at {
       clauses[done].id == rows[done].id and not clauses[done].is_repealed
     }
+
+    invariant every done in 0..at { clauses[done].number.level() == rows[done].level }
 
     previous = number_before(clauses, at)
     next = previous.with_part(row.level, previous.part(row.level).next_whole())

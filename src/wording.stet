@@ -114,12 +114,27 @@ pub fn Wording.reworded(self, typed: Str, here: Number, outline: Outline) -> Wor
 // Puts `next` after these words. Neither is read again, since that could attach a plain number or
 // let go of a reference where the two meet.
 pub fn Wording.followed_by(self, next: Wording) -> Wording {
+  claim result.joins(self, next)
+
   if next.is_blank() { return self }
   if @is_blank() { return next }
   Wording { pieces: @pieces + [:words(" ")] + next.pieces }
 }
 
 fn Wording.is_blank(self) -> Bool { @pieces.all(piece => piece is :words("")) }
+
+// These are all the words and references of `first` and then of `second`, with one space between
+// if both have any.
+pub spec fn Wording.joins(self, first: Wording, second: Wording) -> Bool {
+  (ours, theirs) = (first.contents(), second.contents())
+  if ours.is_empty() or theirs.is_empty() {
+    @contents() == ours + theirs
+  } else {
+    @contents() == ours + [:words(" ")] + theirs
+  }
+}
+
+spec fn Wording.contents(self) -> [Piece] { @pieces.filter(piece => piece is not :words("")) }
 
 // A clause is one paragraph. Pasted text often has line breaks, and a no-break space in "section
 // 4".
