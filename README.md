@@ -1,6 +1,6 @@
 # Bylaws with living references
 
-A terminal editor for numbered clauses. It recognizes phrases such as "subject to section 4(2)", and keeps them right as clauses are added, split and moved. After adoption the numbers freeze: an insertion becomes 4A, and a removed clause leaves a repealed marker.
+A terminal editor for numbered clauses. It recognizes phrases such as "subject to section 4(2)", and keeps them right as clauses are added, split, joined and moved. After adoption the numbers freeze: an insertion becomes 4A, and a removed clause leaves a repealed marker.
 
     stet build
     tmp/main town
@@ -55,6 +55,8 @@ Three wordings can be read two ways, so the number in doubt is attached to nothi
 To settle one, edit the clause and type the number, as it stands now, in place of the flag. Then reword it, as in "section 2 of these bylaws" or "section 2(1)", or add a backslash. `\section 2 and section 3 of the Fire Act` keeps the 2 plain, while `section 2\ and section 3 of the Fire Act` and `Despite section 2\, subsection (1) applies` are read apart.
 
 Only those three are flagged. Other words that read two ways, such as "section 3 or 2 thirds", get one reading with no flag, and NOTES.md lists the ones that are known. Bylaws that were saved before these flags existed keep their readings, right or wrong.
+
+A clause that's joined to the one above is gone, so references to it are flagged, as if you'd deleted or repealed it. After adoption it leaves a repealed marker, and it can't be joined if it has clauses under it, since their numbers would change.
 
 When a clause lands inside a cited range, you're asked whether the range includes it. If a new 4A isn't to be included, "sections 2 to 6" becomes "sections 2 to 4 and 5 to 6".
 
@@ -112,6 +114,11 @@ Each line says where its proof stops.
 - Inserting, splitting and moving lose no clause and repeal none. That the other clauses keep their order and levels in a draft is only tested.
 - Short of undo and redo, a repealed clause stays repealed, a deleted one stays deleted, and a new clause never gets an old one's identity. That those two restore the right text is only tested.
 
+**Joining**
+- A join is made just when the selected clause comes straight after one at the same level under the same parent, and neither is repealed. After adoption, it also has to have nothing under it. Otherwise nothing changes. Showing the reason, and which clause ends up selected, are only tested.
+- The one above then holds all its own words and references, and then all of the selected clause's, with one space between if both have any. No other clause's stored words change. That they're shown that way, and can still be edited, is only tested.
+- Just the selected clause is deleted or repealed, and the others keep their order and their levels.
+
 **References**
 - A number is attached to the clause that has it, and a range to just the siblings from its first number to its last. If there are none such, it's flagged. Finding the numbers in your words, and telling which are unclear, are only tested.
 - A reference is stored as the identities of its clauses. Inserting, moving, deleting, repealing and adopting change no stored reference, and rewording or splitting a clause changes none in any other.
@@ -137,9 +144,9 @@ Each line says where its proof stops.
 
 ## What's only tested
 Besides what's named above, the screen, the exports and the lock on the folder are only tested. These tests do the most:
-- src/session.tests plays random sessions at the keys, with lists, chains, several references in a clause, undo, redo, Esc at a question and reopening the folder. A separate reader checks every reference after each step, and a model says which questions have to be asked. Each session's export is then brought back in, as adopted and as a draft. src/model.tests makes random edits without the screen.
+- src/session.tests plays random sessions at the keys, with lists, chains, several references in a clause, joins, undo, redo, Esc at a question and reopening the folder. A separate reader checks every reference after each step, and a model says which questions have to be asked. Each session's export is then brought back in, as adopted and as a draft. src/model.tests makes random edits without the screen.
 - src/prose.tests renumbers sentences whose meaning is known, with quantities, other texts, headings and each way of writing a list or a range, and checks which numbers are flagged as unclear.
-- src/wording.tests types random phrases among awkward words, renumbers their clauses and rewords them.
+- src/wording.tests types random phrases among awkward words, renumbers their clauses and rewords them. It also parts them at each space, and joins the halves. src/joining.tests joins clauses at the keys.
 - src/processes.tests has a second editor, a kill, signals, a failing disk, a power cut, and random changes to the file while it's open. test/replaced.py replaces the whole folder under the built program.
 - src/text_file.tests reads good and bad files, and every numbering that random insertions give. src/bringing_in.tests checks the words, flags and notes that come in, and src/choosing.tests does it at the keys.
-- test/large.py edits 5,000 clauses in the built program, and brings in as many within five seconds.
+- test/large.py edits and joins among 5,000 clauses in the built program, and brings in as many within five seconds.
