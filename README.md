@@ -103,47 +103,54 @@ There are limits to what's noticed:
 - If the whole folder is replaced, the lock stays with the old one, so a second editor can open the new one. Each still refuses to save over the other's work. An editor that was started inside the folder, as `bylaws .`, stays with the old folder.
 
 ## What's proved
-Each line says where its proof stops.
+Each rule is proved of the step that carries it out, and each line says where its proof stops. Three things are only tested, for all of them:
+- That a key runs the right step on the right clause, and that the step goes ahead when it should. That includes adopting.
+- That the words you type, split or bring in are all kept.
+- That the screen and the exports show what's stored.
 
 **Numbers**
-- No two clauses have the same number, and the numbers run in order. No two numbers are spelled alike, and each reads back from its spelling. Laying them out in the margin is only tested.
+- No two clauses have the same number, and the numbers run in order. No two numbers are spelled alike, and each reads back from its spelling.
 - Once the text is adopted, nothing that you do in the editor changes a number, drops it or gives it to another clause. For undo and redo, that's checked on every call.
 
 **Removing**
-- Deleting or repealing takes the selected clause and those whose numbers begin with its own, and no other.
+- Deleting or repealing takes the selected clause and all that's under it, and no other.
 - Inserting, splitting and moving lose no clause and repeal none. That the other clauses keep their order and levels in a draft is only tested.
-- Short of undo and redo, a repealed clause stays repealed, a deleted one stays deleted, and a new clause never gets an old one's identity. That those two restore the right text is only tested.
+- Apart from undo and redo, a repealed clause stays repealed, a deleted one stays deleted, and a new clause is never taken for an old one. That undo and redo restore the right text is only tested.
 
 **Joining**
-- A join is made just when the selected clause comes straight after one at the same level under the same parent, and neither is repealed. After adoption, it also has to have nothing under it. Otherwise nothing changes. Showing the reason, and which clause ends up selected, are only tested.
-- The one above then holds all its own words and references, and then all of the selected clause's, with one space between if both have any. No other clause's stored words change. That they're shown that way, and can still be edited, is only tested.
+- A clause can be joined if it comes straight after one at the same level under the same parent, and neither is repealed. After adoption, it also has to have nothing under it. In any other case, nothing changes.
+- The one above then holds all its own words and references, and then all of the selected clause's, with one space between if both have any. No other clause's stored words change. That the joined words can still be edited, and which clause ends up selected, are only tested.
 - Just the selected clause is deleted or repealed, and the others keep their order and their levels.
 
 **References**
-- A number is attached to the clause that has it, and a range to just the siblings from its first number to its last. If there are none such, it's flagged. Finding the numbers in your words, and telling which are unclear, are only tested.
-- A reference is stored as the identities of its clauses. Inserting, moving, deleting, repealing and adopting change no stored reference, and rewording or splitting a clause changes none in any other.
-- The numbers and ranges that are worked out for a reference cover its clauses and no others, and have a flag if one was deleted. A short label such as (3) reads back as the number that it stands for. Putting those together into a phrase, and choosing when your own wording can stay, are only tested.
-- A reference is marked as flagged just when it has a number that wasn't found, or a clause that was deleted or repealed, and it gets the note "repealed" just when it names such a clause. Carrying those to the screen and the exports is only tested.
+
+Reading your words is only tested. That means finding the references, telling which are unclear or another text's, and working out which section a short number such as (1) belongs to. So a reference can be attached to a clause that you didn't mean, and REVIEWS.md has cases. The line "Refers to" shows which clauses it names.
+- Once a full number has been worked out, it's attached to the clause that has it. A range is attached to the clauses from its first number to its last, at that level. If there are none such, it's flagged.
+- A reference is stored as the clauses that it names, and not as their numbers. Inserting, moving, deleting, repealing and adopting change no stored reference. Rewording or splitting a clause changes none in any other clause.
+- The numbers and ranges that are worked out to show a reference cover its clauses and no others, with a flag if one was deleted. Each short number, taken by itself, reads back as the right clause. Writing them into your sentence is only tested, and so is whether the sentence still means the same.
+- A reference counts as flagged if a number in it is attached to nothing, or if it names a clause that was deleted or repealed, and not otherwise. It gets the note "repealed" only if it names a repealed clause, and then it always does.
 
 **Ranges**
-- When a clause is added, moved or split, the questions are about just the ranges that it has landed inside, leaving out references that already name it or stand in a repealed clause. The change isn't finished until each is answered. Recognizing a range in your words, and going back with Esc, are only tested.
-- A yes adds that one clause to that one range, and changes nothing else. A no changes nothing. Only the key `y` says yes, and no other stored range grows unless its clause is typed again.
+- When a clause is added or moved between two of a range's clauses, at their level, or when one of them is split, you're asked about that range. You're asked about no others, nor about a reference that already names the clause or stands in a repealed one. The change isn't finished until each question is answered. Going back with Esc is only tested.
+- A yes adds that one clause to that one range, and changes nothing else. A no changes nothing. Only the key `y` says yes.
+- A range gains a clause in no other way, unless you retype the clause that cites it. But a range covers whatever is put under one of its clauses, or joined to one, and you aren't asked about those.
 
 **Bringing in a file**
-- Reading a file and showing it write no file and change no finished text. The clauses that are read from it are in order, each under its parent. Finding the labels and the words, and the other reasons for refusing a file, are only tested.
-- The clauses that were read come in all together or not at all, and only into empty bylaws. As adopted, there are just those, with their numbers, and the same ones are repealed. A draft has each of them unless it's repealed. That their words are kept, and a draft's order and levels, are only tested.
-- Either way, their words are read against the file's own numbers, so what's proved above of attaching a reference holds for those. That each clause gets its own words is only tested.
+- Reading a file and showing it write no file and change no finished text. The clauses that are read from it are in order, each under its parent. Finding the labels and the repealed markers, and the other reasons for refusing a file, are only tested.
+- The clauses that were read come in all together or not at all, and only into empty bylaws. As adopted, there are just those, with their numbers, and the same ones are repealed. A draft has each of them unless it's repealed. A draft's order and levels are only tested.
+- Either way, references are looked up by the file's own numbers.
 
 **Saving**
-- Every finished change makes a save fall due, and it only counts as saved once the whole text has been written durably. Nothing is exported while a change is unsaved. If the last try fails as you quit, the exit code is 1. That a save is tried after each key, that a failure is shown, and that the file reads back are only tested.
-- A save or an export goes ahead only if the file was found to be missing, or to hold what the editor remembers as its own. That it looks at the right file, that it remembers just what it last read or wrote, and that it does go ahead then, are only tested.
+- Every finished change makes a save fall due, and it only counts as saved once a write to the disk has succeeded. That a save is tried after each key, and that the file holds the whole text and reads back, are only tested.
+- Nothing is exported while a change is unsaved. If the last try at saving fails as you quit, the exit code is 1.
+- A save or an export goes ahead only after the check for someone else's changes has passed. The check itself is only tested: that it reads bylaws.json, and tells the editor's own contents from any others.
 
 ## What's checked as it runs
 - Before a clause's words are offered for editing, they're read back, and each reference has to name the same clauses and have as many flags. If not, the edit is refused. So entering them as they're offered keeps their references. That no edit is refused in this way, and that typing elsewhere in the clause leaves its references alone, are only tested.
 - A file is checked as it's opened. If its numbers are out of order, or a clause or its words are missing, it's refused and left alone. A change that leaves it well formed, such as other words or a lost mark of adoption, isn't noticed.
 
 ## What's only tested
-Besides what's named above, the screen, the exports and the lock on the folder are only tested. These tests do the most:
+Besides what's named above, the lock on the folder is only tested. These tests do the most:
 - src/session.tests plays random sessions at the keys, with lists, chains, several references in a clause, joins, undo, redo, Esc at a question and reopening the folder. A separate reader checks every reference after each step, and a model says which questions have to be asked. Each session's export is then brought back in, as adopted and as a draft. src/model.tests makes random edits without the screen.
 - src/prose.tests renumbers sentences whose meaning is known, with quantities, other texts, headings and each way of writing a list or a range, and checks which numbers are flagged as unclear.
 - src/wording.tests types random phrases among awkward words, renumbers their clauses and rewords them. It also parts them at each space, and joins the halves. src/joining.tests joins clauses at the keys.
