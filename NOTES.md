@@ -1,8 +1,7 @@
 # Notes
 
 ## Open questions about the spec
-- **What does a join do after adoption?** The ticket doesn't say, so rule 3 decides. The selected clause leaves a repealed marker under its number. The join is refused if that clause has any under it, even repealed ones, since their numbers would change.
-- **Should a reference to a joined clause follow its words?** Taken as no, by rule 2: the clause is gone, so the reference is flagged. If 3 is joined to 2, "section 3" becomes "section [3 deleted]", and "sections 2 to 4" becomes "sections 2 to 3 and [3 deleted]".
+None.
 
 ## Rules that must always hold
 1. A reference names the clause that I attached it to, whatever I add, split, join or move.
@@ -34,6 +33,8 @@
 - An adopted clause may be reworded.
 
 **Joining**
+- After adoption, the selected clause leaves a repealed marker under its number. The join is refused if that clause has any under it, even repealed ones.
+- A reference to a joined clause doesn't follow its words. If 3 is joined to 2, "section 3" becomes "section [3 deleted]", and "sections 2 to 4" becomes "sections 2 to 3 and [3 deleted]".
 - A join doesn't read the words afresh. Each reference, flag and plain number stays what it was, so "see section" joined to "4 applies" isn't followed, and "section 2" joined to "of the Fire Act" still is. The editor offers them with the backslash that says so.
 - A repealed clause can't be joined, or joined to, and isn't passed over to reach the one above it. A repealed marker counts as standing under its parent.
 - A join asks no question about a range, since what it adds to a member is part of that member. If it flags any references, the screen says so.
