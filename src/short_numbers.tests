@@ -1,0 +1,113 @@
+// Whose a short number such as (1) is, at the keys. The words stand in 3(2) of one small draft.
+import system { FakeDisk }
+import ./clerk { Clerk, clerk_in }
+import ./fair_copy { Line }
+
+with Fs, Disk, FileInfo, FileControl = FakeDisk.new()
+
+const home = "\x1b[H"
+const down = "\x1b[B"
+const clear_line = "\x15"
+
+const draft = """
+  1. Name
+  2. Notice
+  (a) By post.
+  (b) By hand.
+  (1) Early.
+  (2) Late.
+  3. Meetings
+  (1) Monthly.
+  (2) WORDS
+  (a) in May
+  (b) in June
+  4. Fees
+  (1) Dogs.
+  (2) Cats.
+  """
+
+// Tries the words both typed and brought in.
+fn clerk_with(words: Str) -> Clerk {
+  var clerk = clerk_in("town")
+  is_typed = each(true, false)
+  clerk.open(draft.replace("WORDS", if is_typed { "Words" } else { words }))
+  clerk.press("D")
+  if is_typed { clerk.retype(words) }
+  clerk
+}
+
+fn words_of(line: Line) -> Text { line.segments.map(segment => segment.text).join("") }
+
+fn Clerk.position_of(self, words: Str) -> Size {
+  @app.lines.find_where(line => words_of(line) == words) else panic("no clause says {words}")
+}
+
+fn Clerk.citing_at(self) -> Size { @position_of("in May") - 1 }
+
+// The citing clause's words, and what it refers to.
+fn Clerk.seen(self) -> (Text, Text) {
+  line = @app.lines[@citing_at()]
+  (words_of(line), line.cites_text())
+}
+
+fn Clerk.press_on(edit self, at: Size, keys: Str) { @press("{home}{down.repeat(at)}{keys}") }
+
+fn Clerk.retype(edit self, words: Str) { @press_on(@citing_at(), "\r{clear_line}{words}\r") }
+
+fn Clerk.add_subsection(edit self) { @press_on(@position_of("Monthly."), "iQuorum.\r") }
+
+// The words have to keep their reading when they're added to, and when the folder is reopened.
+fn Clerk.expect_to_keep(edit self, words: Str, cites: Str) {
+  expect @seen() == (words, cites)
+  @press_on(@citing_at(), "\r More.\r")
+  expect clerk_in(@folder).seen() == ("{words} More.", cites)
+}
+
+test "a short number that may be another section's is flagged, and stays so" {
+  (shown, cites) = each(
+    ("See subsection [(1) unclear] or subsection (2) of section 2.", "[(1) unclear], 2(2)"),
+    ("Section 2 subsection [(1) unclear] applies.", "2, [(1) unclear]"),
+    ("Subsection [(1) unclear] in section 2 applies.", "[(1) unclear], 2"),
+    ("Section 4, and subsection [(1) unclear] thereof, applies.", "4, [(1) unclear]"),
+    ("Subsection [(1) unclear] of s. 2 applies.", "[(1) unclear]"),
+    ("Subsection [(1) unclear] of each of sections 2 and 4 applies.", "[(1) unclear], 2, 4"),
+    ("Subsection [(1) unclear] of the immediately preceding section applies.", "[(1) unclear]"),
+  )
+  var clerk = clerk_with(shown.replace("[(1) unclear]", "(1)"))
+  expect clerk.seen() == (shown, cites)
+  clerk.add_subsection()
+  clerk.expect_to_keep(shown, cites)
+}
+
+test "a short number that's clear, or has been settled, follows its clause" {
+  (typed, shown, cites) = each(
+    (
+      "Give notice under subsection (1) of any change.",
+      "Give notice under subsection (2) of any change.",
+      "3(2)",
+    ),
+    (
+      "Act under subsection (1) in accordance with section 2.",
+      "Act under subsection (2) in accordance with section 2.",
+      "3(2), 2",
+    ),
+    (
+      "See subsection (1) or subsection (2) of this section.",
+      "See subsection (2) or subsection (3) of this section.",
+      "3(2), 3(3)",
+    ),
+    (
+      "See subsection (1) or (2) of section 2.",
+      "See subsection (1) or (2) of section 2.",
+      "2(1), 2(2)",
+    ),
+    (
+      `Act under subsection (1)\ of a notice under section 2.`,
+      "Act under subsection (2) of a notice under section 2.",
+      "3(2), 2",
+    ),
+  )
+  var clerk = clerk_with(typed)
+  clerk.add_subsection()
+  clerk.expect_to_keep(shown, cites)
+}
