@@ -243,6 +243,118 @@ test "a short number of that clause is flagged, but not one of that Act" {
   expect_only_marks_to_follow("See subsection (7){aside} of that {each("Act", "sectional plan")}.")
 }
 
+// The citing section gains a first subsection, and the citing subsection a first paragraph. That
+// may change a short number that's marked as its own, as in "subsection ^(1)", and no other word.
+fn expect_only_own_numbers_to_follow(words: Str) {
+  var text = ending_with("Words")
+  at = text.outline.clauses.size - 1
+  for from in at + 1..at + 3 { _ = text.insert(Place { from, level: :paragraph }) }
+  text.reword(at, words.replace("^", "").replace("<", "").replace(">", ""))
+  _ = text.insert(Place { from: at + 1, level: :paragraph })
+  _ = text.insert(Place { from: at - 1, level: :subsection })
+
+  expected = with_marks_followed(words.replace("^(1)", "(2)").replace("^(a)", "(b)"))
+  for _ in 0..2 {
+    line = fair_copy.lines_of(text)[at + 1]
+    expect line.segments.map(segment => segment.text).join("") == expected
+    expect line.cites.any(label => label.text.starts_with("9")) == words.has('^')
+    text.reword(at + 1, text.editable(at + 1))
+  }
+}
+
+test "a short number in a list with a later one of a numbered clause is flagged" {
+  first = each(
+    "subsection <(1)>",
+    "Sub-sections <(1)> and <(2)>",
+    "clauses <(1) to (2)>",
+    "subsection <(1)(a)>",
+    "paragraph <(a)> of subsection <(1)>",
+    "subsection <(1)> or clause [(3) unclear]",
+    "subsection <(1)> or subsection <(2)>",
+  )
+  later = each(
+    "subsection (2) of section 2",
+    "subsections (1) and (2) of clause 3",
+    "subsection [(2) not found] of sections 2 and 3",
+    "subsection <(2)> of s. 2",
+  )
+  expect_only_own_numbers_to_follow("See {first}{each(joiners)}{later}.")
+}
+
+test "a later number's owner reaches back over short numbers alone, and to its own level" {
+  expect_only_own_numbers_to_follow(
+    each(
+      "paragraph <(a)> or paragraph <(b)> of subsection <(1)> thereof",
+      "subsection <(1)> or paragraph [(a) not found] of subsection [(2) not found] of sections 2-3",
+      "subsection <(1)>, or paragraph ^(a), or subsection (2) of section 2",
+      "paragraph ^(a) or subsection (2) of section 2",
+      "subsection ^(1) or section 4 or subsection (2) of section 2",
+      "subsection ^(1) or subsection 3(1) or subsection (2) of section 2",
+      "subsection ^(1) of this section or subsection (2) of section 2",
+      "subsection ^(1) or subsection ^(1) of this section or subsection (2) of section 2",
+      "subsection ^(1); subsection (2) of section 2",
+      `subsection ^(1)\ or subsection (2) of section 2`,
+    )
+  )
+}
+
+test "a short number straight after a higher reference is flagged" {
+  higher = each("section 2", "sections 2(1) and 3", "clauses 2 to 3", "subsection (1) of section 2")
+  gap = each(" ", " (Fees) ")
+  expect_only_own_numbers_to_follow("See {higher}{gap}{each(unclear_short_references)} now.")
+}
+
+test "a space leaves in doubt just the short numbers that could belong before it" {
+  expect_only_own_numbers_to_follow(
+    each(
+      "section 2 subsection <(1)> paragraph <(a)>",
+      "section 2(1) paragraph <(a)>",
+      "section 2 subsection ^(1) of this section",
+      "section 2(2) subsection ^(1)",
+      "section 2 lets subsection ^(1)",
+      `section 2\ subsection ^(1)`,
+      "subsection ^(1) section 3 of the Fire Act",
+    )
+  )
+}
+
+test "a short number is flagged if the words after it may give it to another clause" {
+  noun = each(phrase.Noun.all).word
+  after = each(
+    "thereof",
+    "in {noun} 2(1)",
+    "IN {noun}s 2(1) and 3(1) of the Fire Act",
+    "in \\{noun} 2",
+    "in s. 2",
+    "of s. 2",
+    "of ss.2 and 3",
+    "of the immediately preceding {noun}",
+    "of one of the last two {noun.upper_ascii()}S",
+    "of the definition of “notice” in {noun} 2(1)",
+    "of item 2.5 in {noun} 2(1)",
+    "of these bylaws under \\{noun} 2",
+  )
+  reference = each(unclear_short_references)
+  expect_only_own_numbers_to_follow("See {reference}{each("", " (Fees)")} {after}.")
+}
+
+test "other words after a short number leave it the citing clause's own" {
+  after = each(
+    " of any change",
+    " of any change{each(",", ";", ".")} See section 2",
+    " of any breach of this section",
+    " of this section under section 2",
+    " of the members. The clerk's. The cafés.",
+    " of any intersection or sectional plan",
+    " in accordance with section 2",
+    " in this section",
+    ", in section 2",
+    " thereafter",
+    "\\ {each("thereof", "in section 2", "of s. 2")}",
+  )
+  expect_only_own_numbers_to_follow("See subsection ^(1){after}.")
+}
+
 // Inserts a section inside the range 2 to 5, and returns its words after a yes and what it cites
 // after a no.
 fn with_insertion(words: Str) -> (Text, Text) {
