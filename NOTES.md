@@ -56,14 +56,17 @@ None.
 - "Of this section" or "of this subsection" stays after a rewritten short number, while it's true of all the reference's clauses, unless the list now begins with a flag.
 
 **Words that read two ways**
-- README.md gives the three wordings that are flagged as unclear. The others get one reading, and the highlight is the only warning:
+- README.md gives the wordings that are flagged as unclear. The others get one reading, and the highlight is the only warning:
   - These are followed as ours: the 2 in "section 3 or 2 thirds" and "under this section 2 members may", the 5 in "section 3 and 5 or 7 days", and both the 5 and the 7 in "sections 2 and 3 and 5 to 7 days".
   - These aren't followed: "section 2 of the Annual Meeting", the 6 in "sections 2 to 4 and 6 members may", and what's after the comma in "sections 1 and 2, 4 to 6".
   - The (1) is the citing section's in "section 2(2), subsection (1)" and "section 2 of the Fire Act, subsection (1)".
   - "Section 4 (aa)" is section 4, since the bracket could be a word. "Between sections 2 and 5" isn't a range.
 - An unclear range gets one flag, as in [2 to 4 unclear]. In a chain such as "subsection (1) of section 2", each number gets its own.
 - A short number that's "of this section" or "of this subsection" isn't unclear, and another text's name doesn't reach back past it. Nor does a comma make one unclear if it names its section, as in "section 2, subsection (1) of section 3".
-- After a comma, levels go by the numbers and not the nouns, and a list's is that of its last number. A heading may stand before the comma.
+- Levels go by the numbers and not the nouns. Before a comma or a space, a list's is that of its last number. In a list with a later short number, (1)(a) is at the level of both (2) and (b).
+- A heading or "inclusive" doesn't part a reference from what comes straight after it.
+- The words after a list's last short number make all its short numbers unclear, as in "subsections (1) and (2) thereof". A chain's short numbers count as other short numbers, so both (a) and (1) are unclear in "paragraph (a) of subsection (1) or paragraph (b) of subsection (2) of section 2".
+- "S. 2", "ss. 2" and a reference with a backslash before it count as numbered clauses. A decimal point isn't a full stop. "Of this section" doesn't count wherever it stands, so "subsection (1) of any breach of this section" is clear.
 - A short number that follows an unclear one in a list is unclear too.
 - A backslash alone doesn't attach an unclear flag. Its number has to be typed again, since it may have been renumbered.
 - Words that were saved with one reading keep it, and the editor offers them with the backslash that says so.

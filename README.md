@@ -44,17 +44,20 @@ Check the highlights: a highlighted number will change when its clause is renumb
 
 A reference that names nothing is flagged, on screen and in the exports, as `section [4 deleted]`, `section 4 [repealed]` or `section [9 not found]`. Mend it by editing the clause.
 
-Three wordings can be read two ways, so the number in doubt is attached to nothing, and is flagged:
+These wordings can be read two ways, so the number in doubt is attached to nothing, and is flagged:
 
 | Wording | Flagged as |
 |-|-|
 | A reference that runs into another text's, with only a list's joiners or other references between | `section [2 unclear] and section 3 of the Fire Act` |
-| A short number with its own noun, after a reference to a higher level and a comma | `section 2, subsection [(1) unclear]` |
+| A short number with its own noun, straight after a reference to a higher level, or after that and a comma | `section 2 subsection [(1) unclear]` |
+| A short number that only a list's joiners and other short numbers part from a later one at its level that's "of" a numbered clause | `subsection [(1) unclear] or subsection (2) of section 2` |
+| A short number with "thereof", or "in" and a numbered clause, straight after it | `subsection [(1) unclear] in section 2` |
+| A short number with "of" straight after it, and then "s." or one of our nouns before the next comma, semicolon or full stop. "Of this section" and "of this subsection" don't count | `subsection [(1) unclear] of the immediately preceding section` |
 | A short number that's "of that" or "of those" and one of our nouns | `subsection [(1) unclear] of that section` |
 
-To settle one, edit the clause and type the number, as it stands now, in place of the flag. Then reword it, as in "section 2 of these bylaws" or "section 2(1)", or add a backslash. `\section 2 and section 3 of the Fire Act` keeps the 2 plain, while `section 2\ and section 3 of the Fire Act` and `Despite section 2\, subsection (1) applies` are read apart.
+To settle one, edit the clause and type the number, as it stands now, in place of the flag. Then reword it, as in "section 2 of these bylaws" or "section 2(1)", or add a backslash. `\section 2 and section 3 of the Fire Act` keeps the 2 plain, while `section 2\ and section 3 of the Fire Act`, `Despite section 2\, subsection (1) applies` and `subsection (1)\ of a notice under section 2` are read apart.
 
-Only those three are flagged. Other words that read two ways, such as "section 3 or 2 thirds", get one reading with no flag, and NOTES.md lists the ones that are known. Bylaws that were saved before these flags existed keep their readings, right or wrong.
+Only those wordings are flagged. In any others, a short number with no stated owner is taken for the citing clause's own, as the (1) is in "in section 2, see subsection (1)" and "subsection (1) or subsection (2) of that section". Other words that read two ways, such as "section 3 or 2 thirds", also get one reading with no flag, and NOTES.md lists the ones that are known. Bylaws that were saved before these flags existed keep their readings, right or wrong.
 
 A clause that's joined to the one above is gone, so references to it are flagged, as if you'd deleted or repealed it. After adoption it leaves a repealed marker, and it can't be joined if it has clauses under it, since their numbers would change.
 

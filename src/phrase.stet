@@ -101,6 +101,7 @@ const alphanumeric = ascii_set_where(c => c is 'a'..='z' | 'A'..='Z' | '0'..='9'
 const joiners = [", and ", ", or ", " and/or ", " and ", " or ", " nor ", " & ", ", ", ","]
 const quotes = ["\"", "'", "“", "‘"]
 const range_words = [" to ", " through to ", " through ", " thru ", " up to and including "]
+const abbreviations = ["s.", "ss."]
 const dashes = ["-", "‐", "‑", "‒", "–", "—", "−"]
 
 // A number before one of these is a quantity, as in "section 4 and 30 days' notice".
@@ -150,6 +151,12 @@ fn read_noun(text: Str, at: Size) -> (Noun, Bool, Size)? {
   }
 
   none
+}
+
+// Returns the position after a noun that's a whole word, whether it's singular or plural.
+fn after_noun(text: Str, at: Size) -> Size? {
+  noun = try Noun.all.first_where(each => after(text, at, each.word) is not none)
+  after_word(text, at, noun.word) else after_word(text, at, "{noun.word}s")
 }
 
 // A number as it was typed. `parts` is none if it can't be read.
@@ -238,6 +245,15 @@ fn Entry.is_short(self) -> Bool { @first_label() is some(label) and label.is_rel
 
 fn Entry.level(self) -> Level? { (try (try @first_label()).parts).level() }
 
+// The levels that its short numbers have a part for.
+fn TypedList.short_levels(self) -> List<Level> {
+  numbers =
+    @entries.filter(entry => entry.is_short()).filter_map(entry => entry.first_label()?.parts)
+  Level.all.filter(level => numbers.any(parts => parts.part(level) != number.absent))
+}
+
+fn TypedList.last_entry(self) -> read Entry { @entries[@entries.size - 1] }
+
 fn TypedList.begins_with_subsection(self) -> Bool {
   @entries[0].typed is :one(label) | :range(label, _, _)
     and label.parts is some(parts)
@@ -295,9 +311,9 @@ fn read_entry(text: Str, at: Size, joiner: Str, noun: Noun, is_plural: Bool) -> 
   single = Entry { joiner, start: at, end: first.end, typed: :one(first) }
   link_at = skip_aside(text, first.end)
   link_end = after_range_link(text, link_at) else return single
-  after_noun = after(text, link_end, "{noun.word} ")
-  repeats_noun = after_noun is not none
-  last = read_label(text, after_noun else link_end) else return single
+  noun_end = after(text, link_end, "{noun.word} ")
+  repeats_noun = noun_end is not none
+  last = read_label(text, noun_end else link_end) else return single
   if not can_follow(first, last) or is_quantity(text, last, is_awaited: is_plural or repeats_noun) {
     return single
   }
@@ -410,17 +426,9 @@ fn read_owner(text: Str, list: TypedList, here: Number) -> Owner {
 
   // An aside can't be taken into the phrase, since rewriting that would drop it.
   has_aside = skip_aside(text, list.end) > list.end
-  if after_word(text, at, "this section") is some(end) {
-    base = Number { section: copy here.section }
+  if after_this_clause(text, at) is some((level, end)) {
+    base = if level == :section { Number { section: copy here.section } } else { copy here }
     return Owner { whose: :this_clause, base, end: if has_aside { list.end } else { end } }
-  }
-
-  if after_word(text, at, "this subsection") is some(end) {
-    return Owner {
-      whose: :this_clause,
-      base: copy here,
-      end: if has_aside { list.end } else { end },
-    }
   }
 
   outer = read_list(text, at) else {
@@ -450,11 +458,15 @@ fn read_owner(text: Str, list: TypedList, here: Number) -> Owner {
   }
 }
 
+// Reads "this section" or "this subsection".
+fn after_this_clause(text: Str, at: Size) -> (Level, Size)? {
+  if after_word(text, at, "this section") is some(end) { return (:section, end) }
+  (:subsection, try after_word(text, at, "this subsection"))
+}
+
 // Returns the position after words like "that section" or "those paragraphs".
 fn after_that_clause(text: Str, start: Size) -> Size? {
-  at = try after_any(text, start, ["that ", "those "])
-  noun = try Noun.all.first_where(each => after(text, at, each.word) is not none)
-  after_word(text, at, noun.word) else after_word(text, at, "{noun.word}s")
+  after_noun(text, try after_any(text, start, ["that ", "those "]))
 }
 
 // Whether the words after "of" are like "the preceding section" or "such subsection".
@@ -466,10 +478,15 @@ fn describes_a_clause(text: Str, start: Size) -> Bool {
   Noun.all.any(noun => noun.word == word.trim_suffix("s"))
 }
 
-// Returns the position after the "of" that follows a list, which an aside may stand before.
-fn after_of(text: Str, list_end: Size) -> Size? {
+// Returns where the word that follows a list starts. An aside may stand before it.
+fn next_word(text: Str, list_end: Size) -> Size? {
   at = skip_aside(text, list_end)
-  after(text, at, " of ") else (if at > list_end { after(text, at, ", of ") } else { none })
+  after(text, at, " ") else (if at > list_end { after(text, at, ", ") } else { none })
+}
+
+// Returns the position after the "of" that follows a list.
+fn after_of(text: Str, list_end: Size) -> Size? {
+  after(text, try next_word(text, list_end), "of ")
 }
 
 // Whether the words after "of" are like "the Fire Act", "Schedule 1" or "that Act".
@@ -518,7 +535,16 @@ fn read_reference(text: Str, start: Size, here: Number) -> Reference? {
   reference
 }
 
-// Reads references for as long as only a joiner, or the "of" after a short number, parts them.
+// Whether its short numbers are taken for the citing clause's own only because no owner is stated.
+fn Reference.is_presumed_own(self) -> Bool { @owner.whose is :unstated and @owner.base != no_base }
+
+// What stands between this and the reference before it, apart from an aside.
+fn Reference.gap_after(self, earlier: Reference, text: Str) -> Text {
+  text[skip_aside(text, earlier.owner.end)..@links[0].start]
+}
+
+// Reads references for as long as only a joiner, a space or the "of" after a short number parts
+// them.
 fn read_run(text: Str, start: Size, here: Number) -> List<Reference> {
   var run = List<Reference>(), at = start
   while read_reference(text, at, here) is some(reference) {
@@ -526,6 +552,7 @@ fn read_run(text: Str, start: Size, here: Number) -> List<Reference> {
     run.push(reference)
     at = (if is_short { after_of(text, end) } else { none })
       else read_joiner(text, end)?.1
+      else after(text, skip_aside(text, end), " ")
       else break
   }
 
@@ -534,19 +561,18 @@ fn read_run(text: Str, start: Size, here: Number) -> List<Reference> {
 
 // The phrases of a run, with a flag for each number that the words leave in doubt.
 fn phrases_of(text: Str, run: [Reference]) -> List<Phrase> {
-  // "Of the Fire Act" may reach back over any reference that isn't said to be ours.
-  first_in_reach = if run[run.size - 1].owner.whose is :another_text {
-    run.find_last_where(reference => reference.owner.whose is :this_clause).map(at => at + 1) else 0
-  } else {
-    run.size
-  }
-
+  first_in_reach = first_in_reach_of_another_text(text, run)
+  could_share = could_share_a_later_owner(text, run)
   var phrases = List<Phrase>()
   for at, reference in run {
     (list, owner) = (reference.links[0], reference.owner)
     if owner.whose is :another_text | :unreadable { continue }
 
-    is_base_unclear = at > 0 and could_be_under(text, reference, run[at - 1])
+    outermost = reference.outermost()
+    is_base_unclear = reference.is_presumed_own()
+      and ((at > 0 and could_be_under(text, reference, run[at - 1]))
+        or (outermost.last_entry().is_short()
+          and (could_share[at] or points_elsewhere(text, outermost.end))))
     if at >= first_in_reach
         or owner.whose is :that_clause
         or (is_base_unclear and reference.links.size > 1) {
@@ -560,15 +586,93 @@ fn phrases_of(text: Str, run: [Reference]) -> List<Phrase> {
   phrases
 }
 
-// The (1) of "section 2, subsection (1)" could be section 2's, or the citing section's own.
+// "Of the Fire Act" may reach back over any reference in its list that isn't said to be ours.
+fn first_in_reach_of_another_text(text: Str, run: [Reference]) -> Size {
+  if run[run.size - 1].owner.whose is not :another_text { return run.size }
+  for at in reverse 1..run.size {
+    if run[at - 1].owner.whose is :this_clause or run[at].gap_after(run[at - 1], text) == " " {
+      return at
+    }
+  }
+
+  0
+}
+
+// The (1) of "section 2, subsection (1)" or "section 2 subsection (1)" could be section 2's, or the
+// citing section's own.
 fn could_be_under(text: Str, reference: Reference, earlier: Reference) -> Bool {
-  (first, above) = (reference.outermost().entries[0], earlier.links[0].entries)
-  text[skip_aside(text, earlier.owner.end)..reference.links[0].start].trim() == ","
-    and first.is_short()
-    and reference.owner.whose is :unstated
-    and reference.owner.base != no_base
-    and (above[above.size - 1].level(), first.level()) is (some(higher), some(lower))
+  above = match reference.gap_after(earlier, text).trim() {
+    "," => earlier.links[0].last_entry().level()
+    "" => earlier.outermost().last_entry().level()
+    else => return false
+  }
+
+  first = reference.outermost().entries[0]
+  first.is_short()
+    and (above, first.level()) is (some(higher), some(lower))
     and higher.depth < lower.depth
+}
+
+// So could the (1) of "subsection (1) or subsection (2) of section 2". This has an answer for each
+// reference in the run.
+fn could_share_a_later_owner(text: Str, run: [Reference]) -> List<Bool> {
+  var answers = List.filled(run.size, false), owned_levels = Set<Level>()
+  for at, reference in reverse run {
+    answers[at] = reference.outermost().short_levels().any(level => owned_levels.has(level))
+    if reference.owner.whose is not :unstated { owned_levels = Set() }
+    for link in reverse reference.links {
+      if not link.entries.all(entry => entry.is_short()) {
+        owned_levels = Set()
+      } else if after_of(text, link.end) is some(owner_at) and is_numbered_clause(text, owner_at) {
+        owned_levels.extend(link.short_levels())
+      }
+    }
+  }
+
+  answers
+}
+
+// Whether the words after a short number could give it to another clause, as "thereof", "in section
+// 2" and "of the immediately preceding section" do.
+fn points_elsewhere(text: Str, list_end: Size) -> Bool {
+  at = next_word(text, list_end) else return false
+  if after(text, at, "in ") is some(owner_at) { return is_numbered_clause(text, owner_at) }
+  if after(text, at, "of ") is some(owner_at) {
+    return after_this_clause(text, owner_at) is none and has_noun_before_stop(text, owner_at)
+  }
+
+  after_word(text, at, "thereof") is not none
+}
+
+const spacing = ascii_set(" \\")
+
+// Whether words like "section 2" or "s. 2" stand here, even with a backslash that keeps them plain.
+fn is_numbered_clause(text: Str, start: Size) -> Bool {
+  noun_at = text.skip(start, spacing)
+  noun_end =
+    after_noun(text, noun_at) else after_any(text, noun_at, abbreviations) else return false
+  at = text.skip(noun_end, spacing)
+  read_label(text, at) is not none or read_flag(text, at) is not none
+}
+
+// Whether "s." or a noun comes before the next comma, semicolon or full stop. The noun of "of this
+// section" or "of this subsection" doesn't count.
+fn has_noun_before_stop(text: Str, start: Size) -> Bool {
+  var at = start
+  while text.get(at) is some(byte) {
+    is_full_stop = byte == '.' and text.skip(at + 1, digits) == at + 1
+    if is_full_stop or byte is ',' | ';' { return false }
+    if can_start_phrase(text, at) and after_noun(text, at) is not none { return true }
+    if text[at - 1] is ' ' | '(' and after_any(text, at, abbreviations) is not none { return true }
+    at = if after(text, at, " of ") is some(owner_at)
+        and after_this_clause(text, owner_at) is some((_, end)) {
+      end
+    } else {
+      at + 1
+    }
+  }
+
+  false
 }
 
 fn TypedList.item(self, entry: Entry, take mention: Mention) -> Item {
@@ -604,7 +708,12 @@ fn items_of(list: TypedList, owner: Number, is_owner_unclear: Bool) -> List<Item
       }
     }
 
-    is_base_unclear = mention is :flag(flag) and unclear_number(flag) is not none
+    is_base_unclear = match mention {
+      :flag(flag) => is_base_unclear or unclear_number(flag) is not none
+      :unreadable(_) => is_base_unclear
+      :one(_) | :range(..) => false
+    }
+
     items.push(list.item(entry, mention))
   }
 

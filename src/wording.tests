@@ -105,6 +105,10 @@ test "words that were saved with another reading keep it when they're reworded" 
     ("section 2", " and section 3 of the Act", "", `section 2\ and section 3 of the Act`),
     ("section 3(1)", ", 2(2)", "", `section 3(1)\, 2(2)`),
     ("section 2", ", ", "subsection (1)", `section 2\, subsection (1)`),
+    ("section 2", " ", "subsection (1)", `section 2\ subsection (1)`),
+    ("subsection (1)", " in ", "section 2", `subsection (1)\ in section 2`),
+    ("subsection (1)", " of s. 2", "", `subsection (1)\ of s. 2`),
+    ("clause (1)", " or ", "clause (2) of section 2", `clause (1)\ or clause (2) of section 2`),
     (
       "",
       "clause (a) of clause (1) of that section",
@@ -215,7 +219,7 @@ const labels = [
 const links = [
   " to ", "-", ", ", " and ", " or ", ", and ", " of section ", " of subsection ", " to section ",
   " —", " (Fees) to ", " (Fees) and ", " inclusive, ", ",", " and section ", ", subsection ",
-  ", paragraph ",
+  ", paragraph ", " or subsection ", " subsection ", " in section ",
 ]
 
 const endings = [
@@ -229,6 +233,8 @@ const endings = [
   " of the Act ",
   " of the next section ",
   " of that section ",
+  " of s. 2 ",
+  " thereof ",
   " or section 2 of the Act ",
   ", ",
   "\\, ",
