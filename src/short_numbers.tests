@@ -54,6 +54,8 @@ fn Clerk.press_on(edit self, at: Size, keys: Str) { @press("{home}{down.repeat(a
 
 fn Clerk.retype(edit self, words: Str) { @press_on(@citing_at(), "\r{clear_line}{words}\r") }
 
+fn Clerk.add_section(edit self) { @press_on(0, "iNew\r") }
+
 fn Clerk.add_subsection(edit self) { @press_on(@position_of("Monthly."), "iQuorum.\r") }
 
 // The words have to keep their reading when they're added to, and when the folder is reopened.
@@ -110,4 +112,29 @@ test "a short number that's clear, or has been settled, follows its clause" {
   var clerk = clerk_with(typed)
   clerk.add_subsection()
   clerk.expect_to_keep(shown, cites)
+}
+
+test "subsection 2 isn't taken for section 2 when it owns a short number" {
+  letter = each("(a)", "(c)")
+  words = "Paragraph {letter} of subsection 2 applies."
+  shown = "Paragraph [{letter} unclear] of subsection [2 unclear] applies."
+  cites = "[{letter} unclear], [2 unclear]"
+  var clerk = clerk_with(words)
+  expect clerk.seen() == (shown, cites)
+  clerk.add_section()
+  clerk.expect_to_keep(shown, cites)
+
+  var adopted = clerk_in("adopted")
+  adopted.open(draft.replace("WORDS", words))
+  adopted.press("A")
+  adopted.expect_to_keep(shown, cites)
+}
+
+test "nor is it when its own section is named" {
+  var clerk = clerk_with("Paragraph (a) of subsection 2 of section 3 applies.")
+  clerk.add_section()
+  clerk.expect_to_keep(
+    "Paragraph [(a) unclear] of subsection [2 unclear] of section 4 applies.",
+    "[(a) unclear], [2 unclear], 4",
+  )
 }
