@@ -355,6 +355,23 @@ test "other words after a short number leave it the citing clause's own" {
   expect_only_own_numbers_to_follow("See subsection ^(1){after}.")
 }
 
+test "a number that's flagged by itself attaches nothing as an owner, and its chain keeps its words" {
+  owner = "{each(phrase.Noun.all).word}{each("", "s")} {each("2", "2A", "12", "2(1)", "2.1")}"
+  chain = each("clause (1)", "Paragraph (a)", "clauses (1) and (2)", "clause (a) of clause (1)")
+  alone = fair_copy.lines_of(ending_with(owner))
+  if not alone[alone.size - 1].is_flagged() { return }
+
+  text = ending_with("{chain} of {owner}")
+  lines = fair_copy.lines_of(text)
+  expect lines[lines.size - 1].is_flagged() and lines.all(line => line.cited_by.is_empty())
+
+  // A number that names nothing may be written plainly, but one that isn't a subsection's may not.
+  if not owner.starts_with("section") and not owner.starts_with("clause") {
+    bare = text.last_words().replace(" unclear]", "").replace(" not found]", "").replace("[", "")
+    expect bare == "{chain} of {owner}"
+  }
+}
+
 // Inserts a section inside the range 2 to 5, and returns its words after a yes and what it cites
 // after a no.
 fn with_insertion(words: Str) -> (Text, Text) {
