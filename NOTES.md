@@ -69,7 +69,7 @@ None.
 - "S. 2", "ss. 2" and a reference with a backslash before it count as numbered clauses. A decimal point isn't a full stop. "Of this section" doesn't count wherever it stands, so "subsection (1) of any breach of this section" is clear.
 - A short number that follows an unclear one in a list is unclear too.
 - A backslash alone doesn't attach an unclear flag. Its number has to be typed again, since it may have been renumbered.
-- Words that were saved with one reading keep it, and the editor offers them with the backslash that says so.
+- Words that were saved with one reading keep it, and the editor offers them with the backslash that says so. A saved "paragraph (a) of subsection 2" is offered as "paragraph 2(a)".
 
 **Ranges**
 - A range's ends have to be siblings, in order. Any other is flagged as not found, and so is one with a heading between its ends.

@@ -53,6 +53,7 @@ These wordings can be read two ways, so the number in doubt is attached to nothi
 | A short number that only a list's joiners and other short numbers part from a later one at its level that's "of" a numbered clause | `subsection [(1) unclear] or subsection (2) of section 2` |
 | A short number with "thereof", or "in" and a numbered clause, straight after it | `subsection [(1) unclear] in section 2` |
 | A short number with "of" straight after it, and then "s." or one of our nouns before the next comma, semicolon or full stop. "Of this section" and "of this subsection" don't count | `subsection [(1) unclear] of the immediately preceding section` |
+| A short number that's of "subsection 2" or the like, which could mean section 2 or subsection (2) | `paragraph [(a) unclear] of subsection [2 unclear]` |
 | A short number that's "of that" or "of those" and one of our nouns | `subsection [(1) unclear] of that section` |
 
 To settle one, edit the clause and type the number, as it stands now, in place of the flag. Then reword it, as in "section 2 of these bylaws" or "section 2(1)", or add a backslash. `\section 2 and section 3 of the Fire Act` keeps the 2 plain, while `section 2\ and section 3 of the Fire Act`, `Despite section 2\, subsection (1) applies` and `subsection (1)\ of a notice under section 2` are read apart.

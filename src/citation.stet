@@ -160,7 +160,7 @@ pub spec fn Citation.takes_in(self, before: Citation, part: Size, newcomer: Id) 
 // Writes the reference as it has to read in the clause that's numbered `here`.
 pub fn Citation.text(self, here: Number, outline: Outline) -> Text {
   if @typed is some(typed)
-      and phrase.find_all(typed, here) is [found]
+      and phrase.read_saved(typed, here) is some(found)
       and attach(typed, found, outline).parts == @parts {
     return typed
   }
@@ -177,6 +177,11 @@ pub fn Citation.text(self, here: Number, outline: Outline) -> Text {
   close_list(edit listed, @manner)
   (owner, base) = @owner_to_keep(listed, here) else return written(listed, @manner, here)
   written(listed, @manner, base) + owner
+}
+
+// Writes it plainly, with nothing left out of its first number.
+pub fn Citation.text_in_full(self, here: Number, outline: Outline) -> Text {
+  Citation { manner: Manner { ..@manner, is_relative: false }, parts: @parts }.text(here, outline)
 }
 
 // The clerk's " of this section" or " of this subsection" may be what settled the reading, so it

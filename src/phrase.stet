@@ -71,6 +71,14 @@ pub fn find_next(text: Str, from: Size, here: Number) -> List<Phrase> {
   []
 }
 
+// Reads the wording that was saved with one reference. If it's like "paragraph (a) of subsection
+// 2", it was saved before that was flagged, and keeps the reading that it had.
+pub fn read_saved(typed: Str, here: Number) -> Phrase? {
+  if find_all(typed, here) is [found] { return found }
+  reference = try read_reference(typed, 0, here)
+  if reference.has_ambiguous_owner() { reference.phrase(is_base_unclear: false) } else { none }
+}
+
 // Drops each backslash that keeps a noun or a number from being read as a reference.
 pub fn without_escapes(text: Str) -> Text {
   var shown = ""
@@ -538,6 +546,18 @@ fn read_reference(text: Str, start: Size, here: Number) -> Reference? {
 // Whether its short numbers are taken for the citing clause's own only because no owner is stated.
 fn Reference.is_presumed_own(self) -> Bool { @owner.whose is :unstated and @owner.base != no_base }
 
+fn Reference.has_ambiguous_owner(self) -> Bool {
+  @links.size > 1
+    and @outermost().entries[0].typed is :one(Label { parts: some(parts), .. })
+    and is_ambiguous(@outermost().manner.noun, parts)
+}
+
+fn Reference.phrase(self, is_base_unclear: Bool) -> Phrase {
+  list = @links[0]
+  items = items_of(list, @owner.base, is_base_unclear)
+  Phrase { start: list.start, end: @owner.end, manner: list.manner, items }
+}
+
 // What stands between this and the reference before it, apart from an aside.
 fn Reference.gap_after(self, earlier: Reference, text: Str) -> Text {
   text[skip_aside(text, earlier.owner.end)..@links[0].start]
@@ -565,8 +585,7 @@ fn phrases_of(text: Str, run: [Reference]) -> List<Phrase> {
   could_share = could_share_a_later_owner(text, run)
   var phrases = List<Phrase>()
   for at, reference in run {
-    (list, owner) = (reference.links[0], reference.owner)
-    if owner.whose is :another_text | :unreadable { continue }
+    if reference.owner.whose is :another_text | :unreadable { continue }
 
     outermost = reference.outermost()
     is_base_unclear = reference.is_presumed_own()
@@ -574,12 +593,12 @@ fn phrases_of(text: Str, run: [Reference]) -> List<Phrase> {
         or (outermost.last_entry().is_short()
           and (could_share[at] or points_elsewhere(text, outermost.end))))
     if at >= first_in_reach
-        or owner.whose is :that_clause
+        or reference.owner.whose is :that_clause
+        or reference.has_ambiguous_owner()
         or (is_base_unclear and reference.links.size > 1) {
       phrases.append(reference.links.map(unclear_phrase))
     } else {
-      items = items_of(list, owner.base, is_base_unclear)
-      phrases.push(Phrase { start: list.start, end: owner.end, manner: list.manner, items })
+      phrases.push(reference.phrase(is_base_unclear))
     }
   }
 
@@ -723,10 +742,13 @@ fn items_of(list: TypedList, owner: Number, is_owner_unclear: Bool) -> List<Item
 // Returns the number that a label means, which becomes the base for the next label.
 fn meaning(label: Label, noun: Noun, edit base: Number) -> Number? {
   parts = try label.parts
-
-  // "subsection 2" could be section 2 or this section's (2), and a guess could be wrong.
-  if noun.level != :section and parts.level() == :section { return none }
+  if is_ambiguous(noun, parts) { return none }
   meant = completed(parts, base)
   base = copy meant
   meant
+}
+
+// "Subsection 2" could be section 2 or this section's (2), and a guess could be wrong.
+fn is_ambiguous(noun: Noun, parts: Number) -> Bool {
+  noun.level != :section and parts.level() == :section
 }

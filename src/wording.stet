@@ -189,7 +189,16 @@ fn Wording.written(self, here: Number, outline: Outline) -> Text {
   for piece in reverse @pieces {
     rest = match piece {
       :words(words) | :repeal_marker(words) => joined_as_words(words, rest, here)
-      :citation(cited) => joined_as_reference(cited.text(here, outline), rest, here)
+      :citation(cited) => {
+        // No backslash gives "paragraph (a) of subsection 2" the reading that it was saved with.
+        text = cited.text(here, outline)
+        is_whole = phrase.find_all(text, here).size == 1
+        joined_as_reference(
+          if is_whole { text } else { cited.text_in_full(here, outline) },
+          rest,
+          here,
+        )
+      }
     }
   }
 

@@ -122,6 +122,15 @@ test "words that were saved with another reading keep it when they're reworded" 
   expect Wording { pieces }.editable(here, outline) == offered
 }
 
+test "a chain that was saved with subsection 2 taken for section 2 keeps its words and its clause" {
+  outline = citing("Words").outline
+  here = outline.clauses[3].number
+  var saved = read("Clause (3) of section 2", here, outline).citations()[0]
+  saved.typed = "Clause (3) of subsection 2"
+  expect saved.text(here, outline) == "Clause (3) of subsection 2"
+  expect Wording { pieces: [:citation(saved)] }.editable(here, outline) == "Clause 2(3)"
+}
+
 test "a move neither settles an unclear number nor unsettles a clear one" {
   expect offered_after_move("section 4, subsection (1)", 13, 13, :subsection)
     == "section 3(2), subsection [(1) unclear]"
