@@ -138,3 +138,16 @@ test "nor is it when its own section is named" {
     "[(a) unclear], [2 unclear], 4",
   )
 }
+
+test "a renumbering still says whose subsection it is" {
+  var clerk = clerk_with("Despite section 2, subsection (1) of section 3 applies.")
+  clerk.add_section()
+  shown = "Despite section 3, subsection 4(1) applies."
+  expect clerk.seen() == (shown, "3, 4(1)")
+
+  var other = clerk_in("other")
+  other.open(clerk.exported())
+  other.press("D")
+  expect other.seen() == clerk.seen() and other.app.flagged_count() == 0
+  clerk.expect_to_keep(shown, "3, 4(1)")
+}
