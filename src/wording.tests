@@ -323,3 +323,84 @@ test "whatever words a file has, they come in with the references that typing th
   text.reword(3, text.editable(3))
   expect text.seen().1 == typed.seen().1
 }
+
+// An export has no backslashes, so this reads the words just as they're shown. No number in one of
+// their references may get an unclear flag that it doesn't have already.
+fn Document.expect_to_be_clear(self) {
+  line = fair_copy.lines_of(self)[@citing_at()]
+  shown = line.segments.map(segment => segment.text).join("")
+  kinds = line.segments.flat_map(segment => List.filled(segment.text.size, segment.kind))
+  for found in phrase.find_all(shown, line.number) {
+    for item in found.items {
+      at = found.start + item.start
+      if kinds[at] == :words or shown[at] == '[' { continue }
+      expect not (item.mention is :flag(flag) and flag.ends_with(" unclear]"))
+    }
+  }
+}
+
+const clear_settings = [
+  "Despite section 2, SHORT applies",
+  "Despite section 2 SHORT applies",
+  "Despite section 2(3), SHORT applies",
+  "Despite sections 9 and 2(3), SHORT applies",
+  `Despite \section 2, SHORT applies`,
+  `Despite section 2\, SHORT applies`,
+  "SHORT of a notice under section 2",
+  "SHORT in section 2",
+  "SHORT thereof",
+  "SHORT or subsection (2) of section 2",
+  "paragraph (b), SHORT or paragraph (a) of subsection 3(1)",
+  "SHORT and section 3 of the Fire Act",
+  "section 4 or SHORT and section 3 of the Fire Act",
+]
+
+const short_references = [
+  "subsection (1)",
+  "subsection (1) of section 1",
+  "subsection (1) of section 2",
+  "subsection (1) of this section",
+  "subsection (9) of this section",
+  "subsections (1) and (9) of section 1",
+  "subsections (1) to (2) of section 1",
+  "paragraph (b) of subsection (2) of section 1",
+  "paragraph (b) of this subsection",
+]
+
+const renumberings: List<Change> = [
+  :insert(0, :section),
+  :insert(1, :subsection),
+  :insert(2, :subsection),
+  :insert(3, :paragraph),
+  :move(1, 9, :subsection),
+  :move(2, 9, :subsection),
+  :move(2, 14, :section),
+  :move(3, 2, :paragraph),
+  :move(6, 1, :subsection),
+  :move(8, 9, :section),
+  :remove(1),
+]
+
+test "no renumbering makes clear words unclear, whatever stands around a short number" {
+  typed = each(clear_settings).replace("SHORT", each(short_references))
+  var text = citing(typed)
+  if citing(typed.replace("\\", "")).seen().0.contains("unclear") { return }
+  text.expect_to_be_clear()
+  text.make(each(renumberings))
+  text.expect_to_be_clear()
+  text.add_a_word()
+}
+
+test "whatever is typed and however it's renumbered, clear words stay clear" (
+  phrases: List<Typed>,
+  changes: List<Change>,
+) {
+  typed = "So " + phrases.first_items(3).map(each => each.text()).join("").replace("\\", "")
+  var text = citing(typed)
+  text.expect_to_be_clear()
+  for change in changes.first_items(20) {
+    text.make(change) catch _ { continue }
+    if text.outline.position(3) is none { return }
+    text.expect_to_be_clear()
+  }
+}
