@@ -16,6 +16,7 @@ None.
 10. Each reference that's brought in names the clause that had that number in the file, or is flagged.
 11. A join loses none of my words, and keeps them in their reading order.
 12. A join is made whole or not at all.
+13. The editor never rewrites a clear reference into a wording that it would flag as unclear.
 
 ## Other rules
 **Numbers**
@@ -53,6 +54,7 @@ None.
 - If a new number would make the words around it read differently, the editor offers them with a backslash, as in `section 3 and 5\ members`. If they still wouldn't read back as the same clauses, it refuses to edit them.
 - A backslash before any number is hidden, so one that's meant to show, as in a file's path, has to be typed twice.
 - The clerk's wording is kept while it's right. Otherwise it's rewritten plainly, so "subsection (2) of section 4" may become "subsection 5(2)".
+- Where the plain wording would be unclear, the number is written in full, as in "Despite section 3, subsection 4(1)". If it would still run into another text's, "of these bylaws" is added. Words that are clear only by a backslash, a join or an earlier version's reading get neither.
 - "Of this section" or "of this subsection" stays after a rewritten short number, while it's true of all the reference's clauses, unless the list now begins with a flag.
 
 **Words that read two ways**

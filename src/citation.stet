@@ -13,8 +13,14 @@ pub type Target = clause(Id) | range(Range) | unattached(Text)
 
 pub data Part { joiner: Text, target: Target }
 
-// `typed` is the clerk's own wording, which is shown for as long as it means the same clauses.
-pub data Citation { manner: Manner, parts: List<Part>, typed: Text? = none }
+pub data Citation {
+  manner: Manner,
+  parts: List<Part>,
+  // The clerk's own wording, which is shown for as long as it means the same clauses.
+  typed: Text? = none,
+  // If it got a flag, this is how it read before its numbers were looked up. It's never shown.
+  unresolved: Text? = none,
+}
 
 pub fn Citation.is_attached(self) -> Bool { @parts.all(part => part.target is not :unattached(_)) }
 
@@ -32,17 +38,25 @@ pub fn attach(text: Str, found: Phrase, outline: Outline, is_verbatim: Bool = fa
   if is_verbatim
       or cited.is_attached()
       or (cited.parts[0].target is not :unattached(_) and this_clause_at_end(typed) is not none) {
-    cited.typed = with_flags(typed, found.items, cited.parts)
+    cited.typed = with_flags(typed, found.items, at => {
+      if cited.parts[at].target is :unattached(flag) { flag } else { none }
+    })
+  }
+
+  if not cited.is_attached() {
+    cited.unresolved = with_flags(typed, found.items, at => {
+      if found.items[at].mention is :flag(flag) { flag } else { none }
+    })
   }
 
   cited
 }
 
 // Puts each flag in the place of the number that it stands for.
-fn with_flags(typed: Str, items: [Item], parts: [Part]) -> Text {
+fn with_flags(typed: Str, items: [Item], flag_at: fn(Size) -> Text?) -> Text {
   var text = "", end = 0
   for at, item in items {
-    :unattached(flag) = parts[at].target else continue
+    flag = flag_at(at) else continue
     text.add("{typed[end..item.start]}{flag}")
     end = item.end
   }
@@ -151,7 +165,8 @@ pub spec fn Citation.takes_in(self, before: Citation, part: Size, newcomer: Id) 
   before.parts.get(part) is some(Part { joiner, target: :range(was) })
     and @parts.get(part) is some(Part { target: :range(now), .. })
     and @parts == before.parts.with_item_at(part, Part { joiner, target: :range(now) })
-    and (@manner, @typed, now.through) == (before.manner, before.typed, was.through)
+    and (@manner, @typed, @unresolved) == (before.manner, before.typed, before.unresolved)
+    and now.through == was.through
     and every id: Id {
       now.members.has(id) == (was.members.has(id) or id == newcomer)
     }
@@ -181,8 +196,12 @@ pub fn Citation.text(self, here: Number, outline: Outline) -> Text {
 
 // Writes it plainly, with nothing left out of its first number.
 pub fn Citation.text_in_full(self, here: Number, outline: Outline) -> Text {
-  Citation { manner: Manner { ..@manner, is_relative: false }, parts: @parts }.text(here, outline)
+  manner = Manner { ..@manner, is_relative: false }
+  Citation { ..self, manner, typed: none }.text(here, outline)
 }
+
+// How it read before any rewriting. An early version may not have saved that.
+pub fn Citation.as_typed(self) -> Text? { @unresolved else @typed }
 
 // The clerk's " of this section" or " of this subsection" may be what settled the reading, so it
 // stays while it's true. This also returns the clause that it stands for.

@@ -281,9 +281,8 @@ pub spec fn is_inclusion(before: Document, after: Document, question: Question) 
 
 // Writes the reference that a question is about, as it reads now.
 pub fn Document.citation_text(self, question: Question) -> Text {
-  words = @wording(question.citing)
-  :citation(cited) = words.pieces[question.piece] else panic("a question is about a citation")
-  cited.text(@outline.clauses[question.citing].number, @outline)
+  here = @outline.clauses[question.citing].number
+  @wording(question.citing).shown(here, @outline)[question.piece]
 }
 
 pub fn Document.citation_text_after_yes(self, question: Question) -> Text {

@@ -57,23 +57,13 @@ fn line_of(document: Document, at: Size) -> Line {
 
   var segments = List<Segment>(), cites = Set<Segment>()
   stored = document.wording(at)
-  for index, piece in stored.pieces {
-    match piece {
-      :words(words) | :repeal_marker(words) => {
-        // A backslash may have ended the reference that these words follow.
-        follows_reference = stored.pieces.get(index - 1) is some(:citation(_))
-        shown =
-          phrase.without_escapes(if follows_reference { words.trim_prefix("\\") } else { words })
-        segments.push(Segment { text: shown, kind: :words })
-      }
+  for index, text in stored.shown(here, outline) {
+    match stored.pieces[index] {
+      :words(_) | :repeal_marker(_) => segments.push(Segment { text, kind: :words })
       :citation(cited) => {
         labels = labels_of(cited, outline)
         kind: Kind = if labels.any(label => label.kind == :flagged) { :flagged } else { :reference }
-        segments.push(Segment {
-          text: cited.text(here, outline) + repeal_note(cited, outline),
-          kind,
-        })
-
+        segments.push(Segment { text: text + repeal_note(cited, outline), kind })
         cites.extend(labels)
       }
     }

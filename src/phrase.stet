@@ -71,6 +71,14 @@ pub fn find_next(text: Str, from: Size, here: Number) -> List<Phrase> {
   []
 }
 
+// Finds where each number starts that would be flagged as unclear, and isn't a flag already.
+pub fn find_unclear(text: Str, here: Number) -> List<Size> {
+  find_all(text, here).flat_map(found => found.items.filter_map(item => {
+    at = found.start + item.start
+    if item.mention is :flag(_) and read_flag(text, at) is none { at } else { none }
+  }))
+}
+
 // Reads the wording that was saved with one reference. If it's like "paragraph (a) of subsection
 // 2", it was saved before that was flagged, and keeps the reading that it had.
 pub fn read_saved(typed: Str, here: Number) -> Phrase? {
@@ -237,9 +245,10 @@ data TypedList { start: Size, manner: Manner, entries: List<Entry>, end: Size }
 
 fn Entry.follows_comma(self) -> Bool { @joiner.ends_with(", ") }
 
-// A flag has a label too, inside its brackets.
+// A flag has a label too, inside its brackets, and so does a range that can't be read.
 fn Entry.first_label(self) -> Label? {
   match @typed {
+    :one(Label { text, parts: none, .. }) => read_label(text, 0)
     :one(label) | :range(label, _, _) => label
     :flag(flag) => read_label(flag, 1)
   }

@@ -231,6 +231,8 @@ test "a comma leaves in doubt just the short numbers that could belong before it
       `section #2\, subsection (1)`,
     )
   )
+  expect renumbered("sections 2 (Quorum) to 5, subsection (1)")
+    == "sections [2 (Quorum) to 5 not found], subsection [(1) unclear]"
   expect renumbered("section 2, subsection (1) of section 3") == "section 3, subsection 4(1)"
 }
 

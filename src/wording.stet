@@ -171,6 +171,68 @@ fn phrases_in(typed: Str, here: Number) -> List<Text> {
   phrase.find_all(text, here).map(found => "{text[found.start..found.end]}")
 }
 
+// The text of each piece, as a reader sees it in the clause that's numbered `here`.
+pub fn Wording.shown(self, here: Number, outline: Outline) -> List<Text> {
+  @without_escapes(@texts(here, outline))
+}
+
+fn Wording.without_escapes(self, texts: [Text]) -> List<Text> {
+  List.filled_by(texts.size, at => {
+    if @pieces[at] is :citation(_) { return copy texts[at] }
+
+    // A backslash may have ended the reference that these words follow.
+    follows_reference = @pieces.get(at - 1) is some(:citation(_))
+    phrase.without_escapes(if follows_reference { texts[at].trim_prefix("\\") } else { texts[at] })
+  })
+}
+
+// Writes each piece, with its backslashes. A reference says more where the rewriting would leave it
+// unclear. One that would be unclear as it was typed is left alone, since it has its reading from a
+// backslash, a join or an earlier version.
+fn Wording.texts(self, here: Number, outline: Outline) -> List<Text> {
+  var texts = @pieces.map(piece => match piece {
+    :words(words) | :repeal_marker(words) => copy words
+    :citation(cited) => cited.text(here, outline)
+  })
+
+  as_typed = List.filled_by(texts.size, at => {
+    if @pieces[at] is :citation(cited) { cited.as_typed() else texts[at] } else { texts[at] }
+  })
+
+  if texts == as_typed { return texts }
+  var unclear = @unclear_pieces(texts, here)
+  if unclear.is_empty() { return texts }
+
+  spoiled = unclear.difference(@unclear_pieces(as_typed, here)).keys()
+  for at in spoiled {
+    if @pieces[at] is :citation(cited) { texts[at] = cited.text_in_full(here, outline) }
+  }
+
+  // Even a full number is unclear if it runs into another text's. Mending the last one of a list
+  // mends those before it.
+  unclear = @unclear_pieces(texts, here)
+  for at in reverse spoiled {
+    if not unclear.has(at) { continue }
+    edit next = texts.get(at + 1) else continue
+    next = " of these bylaws{next.trim_prefix("\\")}"
+    unclear = @unclear_pieces(texts, here)
+  }
+
+  texts
+}
+
+// The references that would get an unclear flag if these texts were exported and brought in again.
+fn Wording.unclear_pieces(self, texts: [Text], here: Number) -> Set<Int> {
+  var shown = "", ends = List<Size>()
+  for text in @without_escapes(texts) {
+    shown.add(text)
+    ends.push(shown.size)
+  }
+
+  pieces = phrase.find_unclear(shown, here).map(start => ends.partition_point(end => end <= start))
+  Set.of(pieces.filter(at => @pieces[at] is :citation(_)))
+}
+
 // The words as the clerk edits them. Rewording attaches their references afresh, so they're only
 // given out once they've been read back as the same clauses.
 pub fn Wording.editable(self, here: Number, outline: Outline) -> Text {
@@ -186,12 +248,11 @@ pub fn Wording.editable(self, here: Number, outline: Outline) -> Text {
 // works back from the end, since a phrase is decided by what follows it.
 fn Wording.written(self, here: Number, outline: Outline) -> Text {
   var rest = ""
-  for piece in reverse @pieces {
-    rest = match piece {
-      :words(words) | :repeal_marker(words) => joined_as_words(words, rest, here)
+  for at, text in reverse @texts(here, outline) {
+    rest = match @pieces[at] {
+      :words(_) | :repeal_marker(_) => joined_as_words(text, rest, here)
       :citation(cited) => {
         // No backslash gives "paragraph (a) of subsection 2" the reading that it was saved with.
-        text = cited.text(here, outline)
         is_whole = phrase.find_all(text, here).size == 1
         joined_as_reference(
           if is_whole { text } else { cited.text_in_full(here, outline) },

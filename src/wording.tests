@@ -135,7 +135,7 @@ test "a move neither settles an unclear number nor unsettles a clear one" {
   expect offered_after_move("section 4, subsection (1)", 13, 13, :subsection)
     == "section 3(2), subsection [(1) unclear]"
   expect offered_after_move("section 2(3), subsection (1)", 8, 9, :section)
-    == `section 3\, subsection (1)`
+    == "section 3, subsection 1(1)"
 }
 
 test "an unclear number stays flagged when it's split from what made it so" {
@@ -158,6 +158,10 @@ test "a number that's typed again without being settled is flagged again" {
   expect citing(typed).seen().0 == shown
 }
 
+fn plain_words(line: fair_copy.Line) -> Text {
+  line.segments.map(segment => if segment.kind == :words { segment.text } else { "#" }).join("")
+}
+
 // Types the words as 1(2)(c) and 1(2)(d), which nothing here cites, and joins the two. The reader
 // has to see just what they had, also after rewording. Returns what the editor offered.
 fn offered_after_join(first: Str, second: Str) -> ignorable Text {
@@ -167,11 +171,18 @@ fn offered_after_join(first: Str, second: Str) -> ignorable Text {
   text.reword(6, second)
   halves = copy fair_copy.lines_of(text)[5..7]
   text.join(6)
-  expect text.seen()
-    == (
-      halves.map(line => line.segments.map(segment => segment.text).join("")).join(" "),
-      Set.of(halves.flat_map(line => line.cites).map(label => label.text)),
-    )
+  expect text.seen().1 == Set.of(halves.flat_map(line => line.cites).map(label => label.text))
+
+  // A reference may only come to say more if the editor's own rewriting would now be unclear.
+  joined = halves.map(line => line.segments.map(segment => segment.text).join("")).join(" ")
+  is_rewritten = joined.replace("\\", "") != tidied("{first} {second}").replace("\\", "")
+  if is_rewritten and not phrase.find_unclear(joined, halves[0].number).is_empty() {
+    expect plain_words(fair_copy.lines_of(text)[5]).replace(" of these bylaws", "")
+      == halves.map(plain_words).join(" ").replace(" of these bylaws", "")
+  } else {
+    expect text.seen().0 == joined
+  }
+
   text.add_a_word()
 }
 
@@ -189,6 +200,11 @@ test "a join changes no reading where the two clauses meet" {
       "See section",
       "(1) to section 1 of section 9",
       `See \section (1) to section 1 of section [9 not found]`,
+    ),
+    (
+      "See section 2 or clause (1) to 2(1)",
+      "of that section",
+      `See section 2 of these bylaws or clause [1(1) to 2(1) not found]\ of that section`,
     ),
     ("In this section", "fees means dues", "In this section fees means dues"),
     ("See", `\section 2`, `See \section 2`),
@@ -403,4 +419,38 @@ test "whatever is typed and however it's renumbered, clear words stay clear" (
     if text.outline.position(3) is none { return }
     text.expect_to_be_clear()
   }
+}
+
+test "a reference says more only where it has to" {
+  (typed, change, shown) = each(
+    ("clause (1) of section 1 of any fee", Change.insert(0, :section), "clause (1) of any fee"),
+    ("clause (1) of section 1 of s. 2", Change.insert(0, :section), "clause 2(1) of s. 2"),
+    (`section 4\, clause (1)`, Change.insert(1, :subsection), "section 4, clause (2)"),
+    (
+      "clause (1) of this section or section 3 of the Act",
+      Change.move(1, 9, :subsection),
+      "clause 2(4) of these bylaws or section 3 of the Act",
+    ),
+    (
+      "section 4 or clause (1) of this section or section 3 of the Act",
+      Change.remove(1),
+      "section 4 of these bylaws or clause [1(1) deleted] or section 3 of the Act",
+    ),
+    (
+      "section 4, subsection 1, (1) of the Act",
+      Change.insert(1, :subsection),
+      "section 4 of these bylaws, subsection [1 not found], (1) of the Act",
+    ),
+  )
+  var text = citing(typed)
+  text.make(change)
+  expect text.seen().0 == shown
+  text.add_a_word()
+}
+
+test "a question shows a range as its clause will have it" {
+  var text = citing("Despite section 2, clauses (1) to (2) of section 1 apply")
+  questions = text.questions_after_placing(text.insert(Place { from: 2, level: :subsection }))
+  expect text.citation_text(questions[0]) == "clauses 1(1) and (3)"
+  expect text.citation_text_after_yes(questions[0]) == "clauses 1(1) to (3)"
 }
