@@ -6,6 +6,7 @@ import ./fair_copy { Line }
 with Fs, Disk, FileInfo, FileControl = FakeDisk.new()
 
 const home = "\x1b[H"
+const end = "\x1b[F"
 const down = "\x1b[B"
 const clear_line = "\x15"
 
@@ -57,6 +58,9 @@ fn Clerk.retype(edit self, words: Str) { @press_on(@citing_at(), "\r{clear_line}
 fn Clerk.add_section(edit self) { @press_on(0, "iNew\r") }
 
 fn Clerk.add_subsection(edit self) { @press_on(@position_of("Monthly."), "iQuorum.\r") }
+
+// Puts the citing clause below "Cats.", where it's 4(3).
+fn Clerk.move_it(edit self) { @press_on(@citing_at(), "m{end}\r") }
 
 // The words have to keep their reading when they're added to, and when the folder is reopened.
 fn Clerk.expect_to_keep(edit self, words: Str, cites: Str) {
@@ -150,4 +154,35 @@ test "a renumbering still says whose subsection it is" {
   other.press("D")
   expect other.seen() == clerk.seen() and other.app.flagged_count() == 0
   clerk.expect_to_keep(shown, "3, 4(1)")
+}
+
+test "the number in of this section 3 follows the citing section" {
+  var clerk = clerk_with("Subsection (1) of this section 3 applies.")
+  expect clerk.seen() == ("Subsection (1) of this section 3 applies.", "3(1)")
+  if each(true, false) {
+    clerk.add_section()
+    clerk.expect_to_keep("Subsection (1) of this section 4 applies.", "4(1)")
+  } else {
+    clerk.move_it()
+    clerk.expect_to_keep("Subsection 3(1) applies.", "3(1)")
+  }
+}
+
+test "so does the one in of this subsection (2)" {
+  var clerk = clerk_with("Paragraph (a) of this subsection (2) applies.")
+  clerk.add_subsection()
+  clerk.expect_to_keep("Paragraph (a) of this subsection (3) applies.", "3(3)(a)")
+}
+
+test "of this section with another section's number is flagged, and stays so" {
+  var clerk = clerk_with("Subsection (1) of this section 4 applies.")
+  shown = "Subsection [(1) unclear] of this section [4 unclear] applies."
+  expect clerk.seen() == (shown, "[(1) unclear], [4 unclear]")
+  clerk.add_section()
+  clerk.expect_to_keep(shown, "[(1) unclear], [4 unclear]")
+
+  clerk.retype("Subsection (1) of this section [4 unclear] applies.")
+  expect clerk.seen().0 == shown
+  clerk.retype("Subsection (1) of this section 4 applies.")
+  expect clerk.seen().1 == "4(1)"
 }
