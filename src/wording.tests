@@ -254,6 +254,10 @@ const endings = [
   " of ",
   " of this section ",
   " of this subsection ",
+  " of this section 1 ",
+  " of this subsection (2) ",
+  " of this section 2 ",
+  " (Fees) of this section 1 ",
   " of this section of Bylaw 9 ",
   " of the Act ",
   " of the next section ",
@@ -376,11 +380,13 @@ const short_references = [
   "subsection (1) of section 1",
   "subsection (1) of section 2",
   "subsection (1) of this section",
+  "subsection (1) of this section 1",
   "subsection (9) of this section",
   "subsections (1) and (9) of section 1",
   "subsections (1) to (2) of section 1",
   "paragraph (b) of subsection (2) of section 1",
   "paragraph (b) of this subsection",
+  "paragraph (b) of this subsection (2)",
 ]
 
 const renumberings: List<Change> = [
@@ -453,4 +459,53 @@ test "a question shows a range as its clause will have it" {
   questions = text.questions_after_placing(text.insert(Place { from: 2, level: :subsection }))
   expect text.citation_text(questions[0]) == "clauses 1(1) and (3)"
   expect text.citation_text_after_yes(questions[0]) == "clauses 1(1) to (3)"
+}
+
+// Any such number that's shown has to be the citing section's or subsection's, as it is now.
+fn Document.expect_no_number_left_behind(self) {
+  line = fair_copy.lines_of(self)[@citing_at()]
+  expect plain_words(line) == "See # now"
+  own = (@seen().0.cut_text(" of this ").1 else return).trim_suffix(" now")
+  expect [
+    "section {line.number.part_text(:section)}",
+    "subsection {line.number.part_text(:subsection)}",
+    "subsection {line.number.with_part(:subsection, line.number.subsection)}",
+  ].has(own)
+}
+
+test "no number after of this section is left behind, however the clauses are renumbered" (
+  changes: List<Change>,
+) {
+  reference = each(
+    "subsection (1) of this section 1",
+    "clauses (1) to (2) of this section 1",
+    "paragraph (b) of subsection (2) of this section 1",
+    "paragraph (b) of this subsection (2)",
+    "paragraph (b) of this subsection 1(2)",
+  )
+  var text = citing("See {reference} now")
+  for change in changes.first_items(20) {
+    text.make(change) catch _ { continue }
+    if text.outline.position(3) is none { return }
+    text.expect_no_number_left_behind()
+  }
+}
+
+test "any other number there attaches nothing to the citing section" {
+  owner = each(
+    "section {each("2", "1A", "9", "1(2)", "(2)", "1.2", "1 or 2", "[1 deleted]")}",
+    "subsection {each("(1)", "(9)", "2", "1", "2(2)", "(2)(a)")}",
+  )
+  reference = each("clause (1)", "clause (b)", "clause (b) of clause (2)", "clause (1) (Fees)")
+  text = citing("{reference} of this {owner}")
+  expect text.seen().0.starts_with("clause [(") and text.seen().0.contains(" of this ")
+  expect reference.contains("Fees") or text.wording(3).cited_ids().is_empty()
+}
+
+test "a quantity, a heading or a lettered item after of this section is still plain words" {
+  rest = each("30 days' notice", "1 member", "1/3 of them", "(Fees)", "(a) the mayor", `\2`)
+  var text = citing("Under clause (1) of this section {rest}")
+  text.make(:insert(0, :section))
+  expect text.seen()
+    == ("Under clause (1) of this section {rest.trim_prefix("\\")}", Set.of(["2(1)"]))
 }
