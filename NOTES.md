@@ -55,7 +55,8 @@ None.
 - A backslash before any number is hidden, so one that's meant to show, as in a file's path, has to be typed twice.
 - The clerk's wording is kept while it's right. Otherwise it's rewritten plainly, so "subsection (2) of section 4" may become "subsection 5(2)".
 - Where the plain wording would be unclear, the number is written in full, as in "Despite section 3, subsection 4(1)". If it would still run into another text's, "of these bylaws" is added. Words that are clear only by a backslash, a join or an earlier version's reading get neither.
-- "Of this section" or "of this subsection" stays after a rewritten short number, while it's true of all the reference's clauses, unless the list now begins with a flag.
+- "Of this section" or "of this subsection" stays after a rewritten short number, while it's true of all the reference's clauses, unless the list now begins with a flag. A number after it is kept up to date, and goes when those words go.
+- What follows "of this section" is plain words if it's a quantity, a heading or a lettered item, as in "of this section 3 members may".
 
 **Words that read two ways**
 - README.md gives the wordings that are flagged as unclear. The others get one reading, and the highlight is the only warning:
@@ -64,7 +65,7 @@ None.
   - The (1) is the citing section's in "section 2(2), subsection (1)" and "section 2 of the Fire Act, subsection (1)".
   - "Section 4 (aa)" is section 4, since the bracket could be a word. "Between sections 2 and 5" isn't a range.
 - An unclear range gets one flag, as in [2 to 4 unclear]. In a chain such as "subsection (1) of section 2", each number gets its own.
-- A short number that's "of this section" or "of this subsection" isn't unclear, and another text's name doesn't reach back past it. Nor does a comma make one unclear if it names its section, as in "section 2, subsection (1) of section 3".
+- A short number that's "of this section" or "of this subsection" isn't unclear, unless a wrong number follows, and another text's name doesn't reach back past it. Nor does a comma make one unclear if it names its section, as in "section 2, subsection (1) of section 3".
 - Levels go by the numbers and not the nouns. Before a comma or a space, a list's is that of its last number. In a list with a later short number, (1)(a) is at the level of both (2) and (b).
 - A heading or "inclusive" doesn't part a reference from what comes straight after it.
 - The words after a list's last short number make all its short numbers unclear, as in "subsections (1) and (2) thereof". A chain's short numbers count as other short numbers, so both (a) and (1) are unclear in "paragraph (a) of subsection (1) or paragraph (b) of subsection (2) of section 2".

@@ -37,6 +37,7 @@ These are all followed, and are highlighted as you type them:
     section 4(2)(a)      subsection (2)      paragraph (a) of subsection (2) of section 4
     sections 2 to 5      clause 4A           subsections 4(1), (3) or (5)
     sections 2 (Quorum) and 3 (Voting)       section 2 to section 5
+    subsection (1) of this section           subsection (1) of this section 3
 
 Check the highlights: a highlighted number will change when its clause is renumbered, and a plain one won't.
 
@@ -54,6 +55,7 @@ These wordings can be read two ways, so the number in doubt is attached to nothi
 | A short number with "thereof", or "in" and a numbered clause, straight after it | `subsection [(1) unclear] in section 2` |
 | A short number with "of" straight after it, and then "s." or one of our nouns before the next comma, semicolon or full stop. "Of this section" and "of this subsection" don't count | `subsection [(1) unclear] of the immediately preceding section` |
 | A short number that's of "subsection 2" or the like, which could mean section 2 or subsection (2) | `paragraph [(a) unclear] of subsection [2 unclear]` |
+| A short number that's "of this section" or "of this subsection", with a number that isn't the citing one's | `subsection [(1) unclear] of this section [4 unclear]` |
 | A short number that's "of that" or "of those" and one of our nouns | `subsection [(1) unclear] of that section` |
 
 To settle one, edit the clause and type the number, as it stands now, in place of the flag. Then reword it, as in "section 2 of these bylaws" or "section 2(1)", or add a backslash. `\section 2 and section 3 of the Fire Act` keeps the 2 plain, while `section 2\ and section 3 of the Fire Act`, `Despite section 2\, subsection (1) applies` and `subsection (1)\ of a notice under section 2` are read apart.

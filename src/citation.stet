@@ -18,11 +18,15 @@ pub data Citation {
   parts: List<Part>,
   // The clerk's own wording, which is shown for as long as it means the same clauses.
   typed: Text? = none,
-  // If it got a flag, this is how it read before its numbers were looked up. It's never shown.
+  // If it got a flag, this is the wording without it, which is never shown.
   unresolved: Text? = none,
 }
 
 pub fn Citation.is_attached(self) -> Bool { @parts.all(part => part.target is not :unattached(_)) }
+
+pub fn Citation.unclear_count(self) -> Size {
+  @parts.count(part => part.target is :unattached(flag) and phrase.unclear_number(flag) is not none)
+}
 
 // Attaches a phrase in `text` to the clauses that have its numbers now. One that gets a flag is
 // written plainly, unless it `is_verbatim`, or has words such as "of this section" to keep.
@@ -38,25 +42,18 @@ pub fn attach(text: Str, found: Phrase, outline: Outline, is_verbatim: Bool = fa
   if is_verbatim
       or cited.is_attached()
       or (cited.parts[0].target is not :unattached(_) and this_clause_at_end(typed) is not none) {
-    cited.typed = with_flags(typed, found.items, at => {
-      if cited.parts[at].target is :unattached(flag) { flag } else { none }
-    })
+    cited.typed = with_flags(typed, found.items, cited.parts)
   }
 
-  if not cited.is_attached() {
-    cited.unresolved = with_flags(typed, found.items, at => {
-      if found.items[at].mention is :flag(flag) { flag } else { none }
-    })
-  }
-
+  if not cited.is_attached() { cited.unresolved = typed }
   cited
 }
 
 // Puts each flag in the place of the number that it stands for.
-fn with_flags(typed: Str, items: [Item], flag_at: fn(Size) -> Text?) -> Text {
+fn with_flags(typed: Str, items: [Item], parts: [Part]) -> Text {
   var text = "", end = 0
   for at, item in items {
-    flag = flag_at(at) else continue
+    :unattached(flag) = parts[at].target else continue
     text.add("{typed[end..item.start]}{flag}")
     end = item.end
   }
@@ -200,13 +197,18 @@ pub fn Citation.text_in_full(self, here: Number, outline: Outline) -> Text {
   Citation { ..self, manner, typed: none }.text(here, outline)
 }
 
-// How it read before any rewriting. An early version may not have saved that.
-pub fn Citation.as_typed(self) -> Text? { @unresolved else @typed }
+// How it read before any rewriting, though an early version may not have saved that. This leaves
+// out the number of "this section 3", which was only right where it was typed.
+pub fn Citation.as_typed(self) -> Text? {
+  typed = try (@unresolved else @typed)
+  "{typed.trim_suffix(this_clause_at_end(typed)?.number else "")}"
+}
 
 // The clerk's " of this section" or " of this subsection" may be what settled the reading, so it
 // stays while it's true. This also returns the clause that it stands for.
 fn Citation.owner_to_keep(self, listed: [(Text, Span)], here: Number) -> (Text, Number)? {
-  (owner, level) = try this_clause_at_end(try @typed)
+  ThisClause { words, level, number } = try this_clause_at_end(try @typed)
+  owner = if number.is_empty() { words } else { "{words} {here.part_text(level)}" }
   base = here.with_part(level, here.part(level))
   is_true = base.level() == level and listed.all(((_, span)) => match span {
     :one(cited) | :range(cited, _, _) => cited.is_under(base)
@@ -217,10 +219,17 @@ fn Citation.owner_to_keep(self, listed: [(Text, Span)], here: Number) -> (Text, 
   if is_true and (try listed.first()).1 is not :flag(_) { (owner, base) } else { none }
 }
 
-fn this_clause_at_end(typed: Str) -> (Text, Level)? {
+// The end of a wording such as "subsection (1) of this section 3". `number` is the " 3", if any.
+data ThisClause { words: Text, level: Level, number: Text }
+
+fn this_clause_at_end(typed: Str) -> ThisClause? {
+  lower = typed.lower_ascii()
   for level in Level.all {
     owner = " of this {level.noun}"
-    if typed.lower_ascii().ends_with(owner) { return (typed.last_bytes(owner.size), level) }
+    number = typed.last_bytes((try lower.split_text(owner).last()).size)
+    if number.size < typed.size and (number.is_empty() or phrase.is_label(number.trim_start())) {
+      return ThisClause { words: typed.trim_suffix(number).last_bytes(owner.size), level, number }
+    }
   }
 
   none

@@ -71,11 +71,11 @@ pub fn find_next(text: Str, from: Size, here: Number) -> List<Phrase> {
   []
 }
 
-// Finds where each number starts that would be flagged as unclear, and isn't a flag already.
+// Finds where each number starts that has an unclear flag, or would get one.
 pub fn find_unclear(text: Str, here: Number) -> List<Size> {
   find_all(text, here).flat_map(found => found.items.filter_map(item => {
-    at = found.start + item.start
-    if item.mention is :flag(_) and read_flag(text, at) is none { at } else { none }
+    is_unclear = item.mention is :flag(flag) and unclear_number(flag) is not none
+    if is_unclear { found.start + item.start } else { none }
   }))
 }
 
@@ -201,6 +201,9 @@ fn read_label(text: Str, start: Size) -> Label? {
   parts = number.read_parts(typed) else number.read_parts(typed.upper_ascii())
   Label { text: typed, parts, end }
 }
+
+// Whether the text is just one number, such as 4 or (2).
+pub fn is_label(text: Str) -> Bool { read_label(text, 0)?.end == text.size }
 
 fn bracket_end(text: Str, at: Size) -> Size? {
   inside = try after(text, at, "(")
@@ -423,7 +426,14 @@ fn is_unit(word: Str) -> Bool {
 }
 
 // Whose clauses a list is said to name, by the last "of" that follows it.
-type Whose = unstated | this_clause | that_clause | another_text | unreadable
+type Whose =
+  | unstated
+  | this_clause
+  // "Of this section 4", in another section.
+  | misnumbered
+  | that_clause
+  | another_text
+  | unreadable
 
 // A short number on this base has no section, so it names no clause and is flagged.
 const no_base = Number {}
@@ -443,7 +453,13 @@ fn read_owner(text: Str, list: TypedList, here: Number) -> Owner {
 
   // An aside can't be taken into the phrase, since rewriting that would drop it.
   has_aside = skip_aside(text, list.end) > list.end
-  if after_this_clause(text, at) is some((level, end)) {
+  if after_this_clause(text, at) is some((level, noun_end)) {
+    numbered = read_own_number(text, at + "this ".size)
+    end = numbered?.end else noun_end
+    if numbered is some(own) and not own.is_just(here, level) {
+      return if has_aside { Owner { end: list.end } } else { Owner { whose: :misnumbered, end } }
+    }
+
     base = if level == :section { Number { section: copy here.section } } else { copy here }
     return Owner { whose: :this_clause, base, end: if has_aside { list.end } else { end } }
   }
@@ -461,7 +477,7 @@ fn read_owner(text: Str, list: TypedList, here: Number) -> Owner {
   }
 
   owner = read_owner(text, outer, here)
-  if owner.whose is :that_clause | :another_text | :unreadable { return owner }
+  if owner.whose is not :unstated | :this_clause { return owner }
   if has_aside or owner.base == no_base { return Owner { end: list.end } }
   match outer.entries {
     [Entry { typed: :one(Label { parts: some(parts), .. }), .. }] => Owner {
@@ -479,6 +495,22 @@ fn read_owner(text: Str, list: TypedList, here: Number) -> Owner {
 fn after_this_clause(text: Str, at: Size) -> (Level, Size)? {
   if after_word(text, at, "this section") is some(end) { return (:section, end) }
   (:subsection, try after_word(text, at, "this subsection"))
+}
+
+// Reads the "section 3" of "this section 3", unless that's a quantity, a heading or a lettered
+// item.
+fn read_own_number(text: Str, noun_at: Size) -> TypedList? {
+  list = try read_list(text, noun_at)
+  first = list.entries[0]
+  if first.typed is :one(label) and is_quantity(text, label, is_awaited: false) { return none }
+  if text[first.start..first.end].find_in(digits) is none { none } else { list }
+}
+
+// Whether it names just the section or the subsection that the clause `here` is in.
+fn TypedList.is_just(self, here: Number, level: Level) -> Bool {
+  @entries is [Entry { typed: :one(Label { parts: some(parts), .. }), .. }]
+    and parts.level() == level
+    and completed(parts, here) == here.with_part(level, here.part(level))
 }
 
 // Returns the position after words like "that section" or "those paragraphs".
@@ -546,7 +578,8 @@ fn read_reference(text: Str, start: Size, here: Number) -> Reference? {
   list = try read_list(text, start)
   var reference = Reference { owner: read_owner(text, list, here), links: [list] }
   while after_of(text, reference.outermost().end) is some(at) and at < reference.owner.end {
-    reference.links.push(read_list(text, at) else break)
+    this_end = if reference.owner.whose is :misnumbered { after(text, at, "this ") } else { none }
+    reference.links.push(read_list(text, this_end else at) else break)
   }
 
   reference
@@ -592,19 +625,20 @@ fn read_run(text: Str, start: Size, here: Number) -> List<Reference> {
 fn phrases_of(text: Str, run: [Reference]) -> List<Phrase> {
   first_in_reach = first_in_reach_of_another_text(text, run)
   could_share = could_share_a_later_owner(text, run)
-  var phrases = List<Phrase>()
+  var phrases = List<Phrase>(), is_last_parted = false
   for at, reference in run {
     if reference.owner.whose is :another_text | :unreadable { continue }
 
     outermost = reference.outermost()
     is_base_unclear = reference.is_presumed_own()
-      and ((at > 0 and could_be_under(text, reference, run[at - 1]))
+      and ((at > 0 and could_be_under(text, reference, run[at - 1], is_last_parted))
         or (outermost.last_entry().is_short()
           and (could_share[at] or points_elsewhere(text, outermost.end))))
-    if at >= first_in_reach
-        or reference.owner.whose is :that_clause
-        or reference.has_ambiguous_owner()
-        or (is_base_unclear and reference.links.size > 1) {
+    is_last_parted = at >= first_in_reach
+      or reference.owner.whose is :misnumbered | :that_clause
+      or reference.has_ambiguous_owner()
+      or (is_base_unclear and reference.links.size > 1)
+    if is_last_parted {
       phrases.append(reference.links.map(unclear_phrase))
     } else {
       phrases.push(reference.phrase(is_base_unclear))
@@ -627,11 +661,11 @@ fn first_in_reach_of_another_text(text: Str, run: [Reference]) -> Size {
 }
 
 // The (1) of "section 2, subsection (1)" or "section 2 subsection (1)" could be section 2's, or the
-// citing section's own.
-fn could_be_under(text: Str, reference: Reference, earlier: Reference) -> Bool {
+// citing section's own. An earlier chain `is_parted` if each of its links has become a phrase.
+fn could_be_under(text: Str, reference: Reference, earlier: Reference, is_parted: Bool) -> Bool {
   above = match reference.gap_after(earlier, text).trim() {
-    "," => earlier.links[0].last_entry().level()
-    "" => earlier.outermost().last_entry().level()
+    "," if not is_parted => earlier.links[0].last_entry().level()
+    "," | "" => earlier.outermost().last_entry().level()
     else => return false
   }
 
@@ -651,7 +685,8 @@ fn could_share_a_later_owner(text: Str, run: [Reference]) -> List<Bool> {
     for link in reverse reference.links {
       if not link.entries.all(entry => entry.is_short()) {
         owned_levels = Set()
-      } else if after_of(text, link.end) is some(owner_at) and is_numbered_clause(text, owner_at) {
+      } else if after_of(text, link.end) is some(owner_at)
+          and (is_numbered_clause(text, owner_at) or reference.owner.whose is :misnumbered) {
         owned_levels.extend(link.short_levels())
       }
     }

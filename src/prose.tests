@@ -223,6 +223,7 @@ test "a comma leaves in doubt just the short numbers that could belong before it
       "section #2(1), paragraph <(a)>",
       "section #2, subsections <(1)>, #3(1) and (2)",
       "section [12 not found], subsection <(1)>",
+      "paragraph <(a)> of subsection <2>, paragraph <(b)>",
       "section #2, subsection <(1)> of these bylaws",
       "section #2, subsection (1) of this section",
       "section #2, subsection #3(1)",
@@ -279,6 +280,7 @@ test "a short number in a list with a later one of a numbered clause is flagged"
     "subsections (1) and (2) of clause 3",
     "subsection [(2) not found] of sections 2 and 3",
     "subsection <(2)> of s. 2",
+    "subsection <(2)> of this section <2>",
   )
   expect_only_own_numbers_to_follow("See {first}{each(joiners)}{later}.")
 }

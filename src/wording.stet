@@ -200,28 +200,48 @@ fn Wording.texts(self, here: Number, outline: Outline) -> List<Text> {
   })
 
   if texts == as_typed { return texts }
-  var unclear = @unclear_pieces(texts, here)
-  if unclear.is_empty() { return texts }
+  spoiled = @spoiled_pieces(texts, as_typed, here)
+  if spoiled.is_empty() { return texts }
 
-  spoiled = unclear.difference(@unclear_pieces(as_typed, here)).keys()
+  var in_full = copy texts
   for at in spoiled {
-    if @pieces[at] is :citation(cited) { texts[at] = cited.text_in_full(here, outline) }
+    if @pieces[at] is :citation(cited) { in_full[at] = cited.text_in_full(here, outline) }
   }
 
   // Even a full number is unclear if it runs into another text's. Mending the last one of a list
   // mends those before it.
-  unclear = @unclear_pieces(texts, here)
-  for at in reverse spoiled {
-    if not unclear.has(at) { continue }
-    edit next = texts.get(at + 1) else continue
-    next = " of these bylaws{next.trim_prefix("\\")}"
-    unclear = @unclear_pieces(texts, here)
+  var end = texts.size - 1
+  while @spoiled_pieces(in_full, as_typed, here).filter(at => at < end).max() is some(at) {
+    in_full[at + 1] = " of these bylaws{texts[at + 1].trim_prefix("\\")}"
+    (texts[at], texts[at + 1], end) = (in_full[at], in_full[at + 1], at)
   }
 
+  for at in @spoiled_pieces(texts, as_typed, here) { texts[at] = in_full[at] }
   texts
 }
 
-// The references that would get an unclear flag if these texts were exported and brought in again.
+// The references that are unclear in `texts`, and weren't as they were typed. That includes those
+// that were so before a join.
+fn Wording.spoiled_pieces(self, texts: [Text], as_typed: [Text], here: Number) -> List<Int> {
+  var spoiled = @unclear_pieces(texts, here)
+  if not spoiled.is_empty() {
+    spoiled = spoiled.difference(@unclear_pieces(as_typed, here))
+  }
+
+  if @pieces.has(:words(" ")) {
+    apart = @unclear_pieces(@parted_at_joins(texts), here)
+    spoiled.add_all(apart.difference(@unclear_pieces(@parted_at_joins(as_typed), here)))
+  }
+
+  spoiled.keys()
+}
+
+// No words change the reading of those beyond a semicolon.
+fn Wording.parted_at_joins(self, texts: [Text]) -> List<Text> {
+  List.filled_by(texts.size, at => if @pieces[at] is :words(" ") { "; " } else { texts[at] })
+}
+
+// The references that would gain an unclear flag if these texts were exported and brought in again.
 fn Wording.unclear_pieces(self, texts: [Text], here: Number) -> Set<Int> {
   var shown = "", ends = List<Size>()
   for text in @without_escapes(texts) {
@@ -229,8 +249,14 @@ fn Wording.unclear_pieces(self, texts: [Text], here: Number) -> Set<Int> {
     ends.push(shown.size)
   }
 
-  pieces = phrase.find_unclear(shown, here).map(start => ends.partition_point(end => end <= start))
-  Set.of(pieces.filter(at => @pieces[at] is :citation(_)))
+  var counts = Map<Int, Int>()
+  for start in phrase.find_unclear(shown, here) {
+    counts.increment(ends.partition_point(end => end <= start))
+  }
+
+  Set.of(counts.filter_map((at, count) => {
+    if @pieces[at] is :citation(cited) and count > cited.unclear_count() { at } else { none }
+  }))
 }
 
 // The words as the clerk edits them. Rewording attaches their references afresh, so they're only

@@ -176,7 +176,7 @@ fn offered_after_join(first: Str, second: Str) -> ignorable Text {
   // A reference may only come to say more if the editor's own rewriting would now be unclear.
   joined = halves.map(line => line.segments.map(segment => segment.text).join("")).join(" ")
   is_rewritten = joined.replace("\\", "") != tidied("{first} {second}").replace("\\", "")
-  if is_rewritten and not phrase.find_unclear(joined, halves[0].number).is_empty() {
+  if is_rewritten and phrase.find_unclear(joined, halves[0].number).any(at => joined[at] != '[') {
     expect plain_words(fair_copy.lines_of(text)[5]).replace(" of these bylaws", "")
       == halves.map(plain_words).join(" ").replace(" of these bylaws", "")
   } else {
@@ -443,9 +443,19 @@ test "a reference says more only where it has to" {
       "section 4 of these bylaws or clause [1(1) deleted] or section 3 of the Act",
     ),
     (
+      "clause (1) of section 2 or section 4 or clause (9) of this section of Bylaw 9",
+      Change.insert(1, :subsection),
+      "clause (1) of section 2 or section 4 of these bylaws or clause [1(9) not found] of Bylaw 9",
+    ),
+    (
       "section 4, subsection 1, (1) of the Act",
       Change.insert(1, :subsection),
       "section 4 of these bylaws, subsection [1 not found], (1) of the Act",
+    ),
+    (
+      "section 4, clause (a), (1) or section 3 of the Act",
+      Change.insert(1, :subsection),
+      "section 4 of these bylaws, clause [(a) unclear], (1) or section 3 of the Act",
     ),
   )
   var text = citing(typed)
@@ -508,4 +518,12 @@ test "a quantity, a heading or a lettered item after of this section is still pl
   text.make(:insert(0, :section))
   expect text.seen()
     == ("Under clause (1) of this section {rest.trim_prefix("\\")}", Set.of(["2(1)"]))
+}
+
+test "a reference that was written in full stays so after a join" {
+  var text = citing("Despite section 2(3), clause (1)")
+  text.reword(4, "of a notice under section 4")
+  text.make(:move(8, 9, :section))
+  text.join(4)
+  expect text.seen().0 == "Despite section 3, clause 1(1) of a notice under section 5"
 }
