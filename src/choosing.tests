@@ -8,6 +8,7 @@ with Fs, Disk, FileInfo, FileControl = FakeDisk.new()
 const up = "\x1b[A"
 const down = "\x1b[B"
 const end = "\x1b[F"
+const clear_line = "\x15"
 const escape = "\x1b"
 
 fn Clerk.has_taken_nothing(self) -> Bool {
@@ -159,4 +160,32 @@ test "an adopted text's export comes into a new folder as the same text" {
   second.press("ofirst/bylaws.txt\rA")
   expect second.exported() == exported
   expect io.read_text("second/references.txt") == io.read_text("first/references.txt")
+}
+
+const original = "1. Name\n2. [Repealed]\n3. Notice\n"
+
+fn clerk_beside_original() -> Clerk {
+  io.make_folders("town")
+  io.save("town/bylaws.txt", original)
+  clerk_in("town")
+}
+
+test "with no clauses, nothing is exported" {
+  var clerk = clerk_beside_original()
+  if each(false, true) { clerk.press("sOne\rdy") }
+  expect clerk.press("e").contains("Not exported, since there are no clauses")
+  expect io.read_text("town/bylaws.txt") == original and not io.exists("town/references.txt")
+}
+
+test "the folder's own bylaws.txt can't come in, but a copy of it can" {
+  var clerk = clerk_beside_original()
+  path = each("town/bylaws.txt", "town/../town/bylaws.txt")
+  expect clerk.press("o{path}\r").contains("Copy it elsewhere first")
+  expect clerk.app.lines.is_empty() and io.list_names("town") == ["bylaws.txt"]
+  expect io.read_text("town/bylaws.txt") == original
+
+  io.copy_file("town/bylaws.txt", "town/original.txt")
+  clerk.press("{clear_line}town/original.txt\rD")
+  expect clerk.exported() == "1. Name\n\n2. Notice\n"
+  expect io.read_text("town/original.txt") == original
 }
