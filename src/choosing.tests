@@ -1,4 +1,5 @@
 // Brings text files in at the keys, with the real view and storage on a fake disk.
+import file_details
 import io
 import system { FakeDisk }
 import ./clerk { Clerk, clerk_in }
@@ -188,4 +189,33 @@ test "the folder's own bylaws.txt can't come in, but a copy of it can" {
   clerk.press("{clear_line}town/original.txt\rD")
   expect clerk.exported() == "1. Name\n\n2. Notice\n"
   expect io.read_text("town/original.txt") == original
+}
+
+type Keeping = in_place | behind_a_link | hard_linked | elsewhere
+
+test "no export changes a file that the clerk has tried to bring in, wherever it's kept" {
+  // The names come from a real export, so this covers any file that one writes.
+  var other = clerk_in("other")
+  other.press("sOne\re")
+  name = each(io.list_names("other").filter(written => written != "bylaws.json"))
+
+  io.make_folders("town/old")
+  file_details.make_symlink("town", "hall")
+  keeping = each(Keeping.all)
+  kept = if keeping is :in_place { "town/{name}" } else { "town/old/{name}" }
+  io.save(system.any_path(kept), original)
+  if keeping is :behind_a_link { file_details.make_symlink("old/{name}", "town/{name}") }
+  if keeping is :hard_linked {
+    file_details.make_hard_link("town/old/{name}", "town/{name}")
+  }
+
+  file_details.make_symlink(system.any_path(kept), "shortcut")
+
+  path =
+    each(kept, "./{kept}", "town/old/../../{kept}", kept.replace("town/", "hall//"), "shortcut")
+  var clerk = clerk_in(each("town", "hall"))
+  is_shown = clerk.press("o{path}\r").contains("Bring in this file?")
+  clerk.press(if is_shown { "D" } else { escape })
+  clerk.press("e")
+  expect io.read_text(system.any_path(kept)) == original and is_shown == (keeping is :elsewhere)
 }

@@ -80,6 +80,7 @@ pub fn save(folder: Path, edit known: Known, edit app: App) {
 // could be given out again.
 fn export(folder: Path, known: Known, edit app: App) {
   claim if old app.saving is not :saved { io.save never called }
+  claim if (old app).document.outline.clauses.is_empty() { io.save never called }
   claim before io.save(_, _, _) {
     last file_changes.snapshot(_, _) returned found and known.covers(found)
   }
