@@ -17,6 +17,7 @@ None.
 11. A join loses none of my words, and keeps them in their reading order.
 12. A join is made whole or not at all.
 13. The editor never rewrites a clear reference into a wording that it would flag as unclear.
+14. An export never replaces the file that I brought in.
 
 ## Other rules
 **Numbers**
@@ -82,7 +83,7 @@ None.
 - Rewording a clause attaches its references afresh as they read, so a range with a gap becomes separate parts. "Sections 1 and 3 to 4" then has a lone section 1, and splitting that asks no question.
 
 **Bringing in a text file**
-- The path is taken as it's typed, from the folder that the editor was started in. It has to name an ordinary file, and not a pipe or a device.
+- The path is taken as it's typed, from the folder that the editor was started in. It has to name an ordinary file, and not a pipe or a device. A file that the folder's bylaws.txt or references.txt is linked to counts as that file.
 - Only LF and CR LF end a line. A line of nothing but white space is blank.
 - What isn't spelled as the editor spells a label is words, such as `4a.`, `4.1` or `(1)(a)`. So is a second label on a line that isn't at a lower level, as in `(a) (b)`.
 - A number is skipped if the one that it's counted on from is missing: 4 for 5, 4A or 4ZA, and 4A for 4B or 4AA. Nothing has to come before 1, A1, (a) or (za). 1ZA with no 1A isn't a skip, and a later insertion can be given that 1A.

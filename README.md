@@ -27,7 +27,7 @@ A terminal editor for numbered clauses. It recognizes phrases such as "subject t
 | `A` | Adopt the text |
 | `o` | Bring in existing bylaws from a text file, while there are no clauses |
 | `n` | Go to the next flagged reference |
-| `r`, `e` | List the references; export |
+| `r`, `e` | List the references; export, unless there are no clauses |
 | `z`, `Z` | Undo; redo |
 | `q` | Quit |
 
@@ -97,7 +97,7 @@ There are limits:
 - A wrapped line, or a clause's words, that begin like a label are taken as one. Join a line such as `(2) applies` to the one above.
 - A reference is written plainly where its words wouldn't read back as the same reference. If there's no 2(9), "subsection (9) of section 2" comes in as "subsection [2(9) not found]".
 - Exports carry no backslashes, so the readings that those settled need settling again.
-- The file is only read. But an export replaces the folder's own bylaws.txt, so keep your original somewhere else.
+- The file is only read. It can't be the folder's own bylaws.txt or references.txt, however its path is spelled, since an export replaces those. Copy it elsewhere first.
 
 ## If something else changes the file
 Before each save and each export, the editor reads bylaws.json. If that holds anything but what the editor last read or wrote, nothing is written, and the screen says to quit and reopen. An unsaved change is tried again every two seconds, so putting the old file back lets it through. If it's still unsaved when you quit, it's printed, and the exit code is 1. Only the contents count: an identical copy is no change, and a missing file is written again at the next save.
@@ -105,7 +105,7 @@ Before each save and each export, the editor reads bylaws.json. If that holds an
 There are limits to what's noticed:
 - The file isn't watched, so you hear of a change only at the next save or export.
 - A file that arrives in the instant between the check and the write is still saved over, or has the old text exported beside it.
-- bylaws.txt and references.txt aren't checked, and an export replaces them.
+- bylaws.txt and references.txt aren't checked, and an export replaces them. That includes an original that you move there after bringing it in.
 - If the whole folder is replaced, the lock stays with the old one, so a second editor can open the new one. Each still refuses to save over the other's work. An editor that was started inside the folder, as `bylaws .`, stays with the old folder.
 
 ## What's proved
@@ -143,12 +143,13 @@ Reading your words is only tested. That means finding the references, telling wh
 
 **Bringing in a file**
 - Reading a file and showing it write no file and change no finished text. The clauses that are read from it are in order, each under its parent. Finding the labels and the repealed markers, and the other reasons for refusing a file, are only tested.
+- A file is read only after the check that an export wouldn't replace it has passed. The check itself is only tested.
 - The clauses that were read come in all together or not at all, and only into empty bylaws. As adopted, there are just those, with their numbers, and the same ones are repealed. A draft has each of them unless it's repealed. A draft's order and levels are only tested.
 - Either way, references are looked up by the file's own numbers.
 
 **Saving**
 - Every finished change makes a save fall due, and it only counts as saved once a write to the disk has succeeded. That a save is tried after each key, and that the file holds the whole text and reads back, are only tested.
-- Nothing is exported while a change is unsaved. If the last try at saving fails as you quit, the exit code is 1.
+- Nothing is exported while a change is unsaved, or while there are no clauses. If the last try at saving fails as you quit, the exit code is 1.
 - A save or an export goes ahead only after the check for someone else's changes has passed. The check itself is only tested: that it reads bylaws.json, and tells the editor's own contents from any others.
 
 ## What's checked as it runs

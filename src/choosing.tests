@@ -204,7 +204,10 @@ test "no export changes a file that the clerk has tried to bring in, wherever it
   keeping = each(Keeping.all)
   kept = if keeping is :in_place { "town/{name}" } else { "town/old/{name}" }
   io.save(system.any_path(kept), original)
-  if keeping is :behind_a_link { file_details.make_symlink("old/{name}", "town/{name}") }
+  if keeping is :behind_a_link {
+    file_details.make_symlink(system.any_path("old/{name}"), "town/{name}")
+  }
+
   if keeping is :hard_linked {
     file_details.make_hard_link("town/old/{name}", "town/{name}")
   }
@@ -218,4 +221,12 @@ test "no export changes a file that the clerk has tried to bring in, wherever it
   clerk.press(if is_shown { "D" } else { escape })
   clerk.press("e")
   expect io.read_text(system.any_path(kept)) == original and is_shown == (keeping is :elsewhere)
+}
+
+test "a link out of the folder keeps out just the file that it leads to" {
+  var clerk = clerk_in("town")
+  file_details.make_symlink("../old.txt", "town/bylaws.txt")
+  io.save("copy.txt", original)
+  expect clerk.open(original).contains("Copy it elsewhere first")
+  expect clerk.press("{clear_line}copy.txt\r").contains("Bring in this file?")
 }

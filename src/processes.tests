@@ -198,7 +198,8 @@ test "whatever happens to the file, the editor writes just when it holds nothing
         }
         :export => {
           write_file("town/bylaws.txt", "earlier")
-          is_refused = model.is_foreign() or model.is_unsaved
+          is_empty = not starts_with_file and words.is_empty()
+          is_refused = model.is_foreign() or model.is_unsaved or is_empty
           editor.type_text("e")
           wait(10ms)  // The last export's notice may still be on the screen.
           press(editor, "", if is_refused { "Not exported" } else { "Exported" })

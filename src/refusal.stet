@@ -13,6 +13,7 @@ pub table Refusal  | message: Str {
   repealed         | "That clause has been repealed."
   nothing_to_adopt | "There's nothing to adopt yet."
   not_empty        | "Bringing in a file needs empty bylaws."
+  exported_over    | "An export would replace that file. Copy it elsewhere first, and give the copy."
   cannot_undo      | "Adoption can't be undone, and nor can a number that was given since."
   blank            | "A clause needs some words."
   inside_reference | "The cursor is inside a reference."

@@ -76,6 +76,10 @@ pub fn save(folder: Path, edit known: Known, edit app: App) {
   app.mark_saving(:saved)
 }
 
+fn text_path(folder: Path) -> Path { "{folder}/bylaws.txt" }
+
+fn references_path(folder: Path) -> Path { "{folder}/references.txt" }
+
 // An export never gets ahead of the saved file, since a number that was published and then lost
 // could be given out again.
 fn export(folder: Path, known: Known, edit app: App) {
@@ -90,14 +94,18 @@ fn export(folder: Path, known: Known, edit app: App) {
     return app.warn("Not exported, since the bylaws aren't saved yet.")
   }
 
+  if app.document.outline.clauses.is_empty() {
+    return app.warn("Not exported, since there are no clauses.")
+  }
+
   lines = fair_copy.lines_of(app.document.value)
   {
     if not known.covers(file_changes.snapshot("{folder}/bylaws.json")) {
       return app.warn("Not exported: {changed_message}")
     }
 
-    io.save("{folder}/bylaws.txt", fair_copy.numbered_text(lines))
-    io.save("{folder}/references.txt", fair_copy.reference_list(lines))
+    io.save(text_path(folder), fair_copy.numbered_text(lines))
+    io.save(references_path(folder), fair_copy.reference_list(lines))
   } catch e {
     return app.warn("The export failed: {e}")
   }
@@ -105,10 +113,16 @@ fn export(folder: Path, known: Known, edit app: App) {
   app.tell("Exported bylaws.txt and references.txt to {folder.display()}.")
 }
 
+// Whether an export would replace this file, by whatever path or link it's named.
+fn is_exported_over(folder: Path, path: Path) -> Bool {
+  io.is_same_file(path, text_path(folder)) or io.is_same_file(path, references_path(folder))
+}
+
 // Shows the text file that the clerk has named, or says why it can't come in.
-fn read_text_file(edit app: App) {
+fn read_text_file(folder: Path, edit app: App) {
   claim identical(app.document, old app.document) and identical(app.saving, old app.saving)
   claim never uses files except [files.read]
+  claim before io.read(read, _) { is_exported_over(folder, read) returned false }
 
   path = system.any_path(app.typed_path())
   {
@@ -117,6 +131,7 @@ fn read_text_file(edit app: App) {
       fail io.error(path, :not_file)
     }
 
+    if is_exported_over(folder, path) { fail Refusal.exported_over }
     app.preview(Frozen.of(text_file.read(io.read(path))))
   } catch e {
     app.refuse_file(match e {
@@ -137,5 +152,5 @@ pub fn keep_up(folder: Path, edit known: Known, edit app: App) {
   }
 
   if app.is_export_due { export(folder, known, edit app) }
-  if app.mode is :reading_file { read_text_file(edit app) }
+  if app.mode is :reading_file { read_text_file(folder, edit app) }
 }
