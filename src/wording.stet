@@ -200,7 +200,7 @@ fn Wording.texts(self, here: Number, outline: Outline) -> List<Text> {
   })
 
   if texts == as_typed { return texts }
-  spoiled = @spoiled_pieces(texts, as_typed, here)
+  var spoiled = @spoiled_pieces(texts, as_typed, here)
   if spoiled.is_empty() { return texts }
 
   var in_full = copy texts
@@ -214,9 +214,10 @@ fn Wording.texts(self, here: Number, outline: Outline) -> List<Text> {
   while @spoiled_pieces(in_full, as_typed, here).filter(at => at < end).max() is some(at) {
     in_full[at + 1] = " of these bylaws{texts[at + 1].trim_prefix("\\")}"
     (texts[at], texts[at + 1], end) = (in_full[at], in_full[at + 1], at)
+    spoiled = @spoiled_pieces(texts, as_typed, here)
   }
 
-  for at in @spoiled_pieces(texts, as_typed, here) { texts[at] = in_full[at] }
+  for at in spoiled { texts[at] = in_full[at] }
   texts
 }
 

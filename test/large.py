@@ -132,6 +132,26 @@ def bring_in():
     assert Path("old.txt").read_text() == as_written
 
 
+def write_in_full():
+    """After a new first section, each subsection's reference has to be written in full."""
+    def draft(first, cite):
+        return "\n".join(
+            f"{section}. Title\n" + "".join(
+                f"    ({part}) Despite section {first}, subsection {cite(section)}, {FILLER}end.\n"
+                for part in range(1, len(FAMILY))
+            )
+            for section in range(first, first + SECTIONS)
+        )
+
+    Path("clear.txt").write_text(draft(1, lambda section: f"(1) of section {section}"))
+    with editing("clear") as terminal:
+        press(terminal, "oclear.txt\r", f"{COUNT:,} clauses, 0 flagged")
+        press(terminal, "D", "Brought in")
+        press(terminal, "iNew\r", "New")
+    assert Path("clear/bylaws.txt").read_text() == "1. New\n\n" + draft(2, lambda section: f"{section}(1)")
+
+
 edit()
 join()
 bring_in()
+write_in_full()
