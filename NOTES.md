@@ -11,7 +11,7 @@ None.
 5. A cited range takes in a new clause only if I was asked and said yes.
 6. What I've finished typing is saved, or I'm told that it isn't.
 7. The editor never knowingly saves or exports over bylaws that it hasn't read.
-8. An unclear number stays flagged and unattached until I settle it. Once settled, it stays so through renumbering, rewording elsewhere in the clause and reopening.
+8. An unclear number, in any of the wordings that README.md lists, stays flagged and unattached until I settle it. Once settled, it stays so through renumbering, rewording elsewhere in the clause and reopening.
 9. A text file comes in whole or not at all, and is only read. Taken as adopted, every clause has the file's number and words, apart from spacing, backslashes, flags and a reference that has to be written plainly.
 10. Each reference that's brought in names the clause that had that number in the file, or is flagged.
 11. A join loses none of my words, and keeps them in their reading order.
@@ -49,6 +49,7 @@ None.
 - A list's numbers are joined by commas, "and", "or", "nor", "and/or" or "&". Each may be followed by "inclusive", or by a heading in brackets that has no figures in it.
 - After a comma, a number with a bracketed part belongs to the list, as in "section 2(1), 2(2)" and "section 2(1), (2)". If the last one becomes a whole section, its comma is written as "and" where it would otherwise end the list.
 - A later number in a list is taken as a quantity if a word such as "days" or "members" follows it, as in "section 4 and 30 days' notice", unless a plural list is still unfinished, as in "sections 4 and 5 members may", or it ends a range after a plural noun. One that's part of 5%, 2/3, 7:30, 1,000, 7-day or 1 June is always a quantity.
+- "Subsection (1) (Fees) of this section 4", in another section, has its (1) flagged as not found.
 - "Subsection 2" is flagged, since it could mean section 2 or subsection (2).
 - A short number is flagged if it's said to be of several clauses, as in "subsection (1) of sections 4 and 5", or of one that isn't numbered, as in "of the preceding section", or if a heading parts it from its section. Write 4(1) instead.
 - A number with letters or figures run on to it, such as 4.2 or 4(2)a, is flagged.
@@ -70,7 +71,7 @@ None.
 - Levels go by the numbers and not the nouns. Before a comma or a space, a list's is that of its last number. In a list with a later short number, (1)(a) is at the level of both (2) and (b).
 - A heading or "inclusive" doesn't part a reference from what comes straight after it.
 - The words after a list's last short number make all its short numbers unclear, as in "subsections (1) and (2) thereof". A chain's short numbers count as other short numbers, so both (a) and (1) are unclear in "paragraph (a) of subsection (1) or paragraph (b) of subsection (2) of section 2".
-- "S. 2", "ss. 2" and a reference with a backslash before it count as numbered clauses. A decimal point isn't a full stop. "Of this section" doesn't count wherever it stands, so "subsection (1) of any breach of this section" is clear.
+- "s. 2", "ss. 2" and a reference with a backslash before it count as numbered clauses. A decimal point isn't a full stop. "Of this section" doesn't count wherever it stands, so "subsection (1) of any breach of this section" is clear.
 - A short number that follows an unclear one in a list is unclear too.
 - A backslash alone doesn't attach an unclear flag. Its number has to be typed again, since it may have been renumbered.
 - Words that were saved with one reading keep it, and the editor offers them with the backslash that says so. A saved "paragraph (a) of subsection 2" is offered as "paragraph 2(a)".

@@ -62,9 +62,29 @@ To settle one, edit the clause and type the number, as it stands now, in place o
 
 Only those wordings are flagged. In any others, a short number with no stated owner is taken for the citing clause's own, as the (1) is in "in section 2, see subsection (1)" and "subsection (1) or subsection (2) of that section". Other words that read two ways, such as "section 3 or 2 thirds", also get one reading with no flag, and NOTES.md lists the ones that are known. Bylaws that were saved before these flags existed keep their readings, right or wrong.
 
+A renumbering doesn't make clear words unclear. Where a short number would be, it's written in full, as in "Despite section 3, subsection 4(1)". A reference that would run into another text's gets "of these bylaws". But words that you've settled with a backslash, or put together by a join, are left as they are, and a reader of the export may still take them two ways.
+
 A clause that's joined to the one above is gone, so references to it are flagged, as if you'd deleted or repealed it. After adoption it leaves a repealed marker, and it can't be joined if it has clauses under it, since their numbers would change.
 
 When a clause lands inside a cited range, you're asked whether the range includes it. If a new 4A isn't to be included, "sections 2 to 6" becomes "sections 2 to 4 and 5 to 6".
+
+### What can still go wrong with no flag
+These can change a number or a meaning, so check the highlights and the line "Refers to".
+
+| What happens | Where |
+|-|-|
+| Another text's number is renumbered as ours | "section 2 of the Bylaws Enforcement Act", "section 2 of the principal Act", "section 2 of this Schedule", "Fire Act, section 2", "section 2, as amended, of the Fire Act", "sections 1 and 2, respectively, of the Fire Act", "section 2 subsection (1) of the Fire Act" |
+| So is a number that isn't a section's | "a cross-section 2 metres wide", and the 1 in "clause 1 of section 4" |
+| A number isn't followed, and goes stale | "s. 2", and the 3 in "sections 1 to and including 3", "section 2 or 3 other than" and "subsection (1) of this section 3 members may". So do the 2 and the 3 in "sections 1; 2; and 3" |
+| Two references are rewritten as a range | "The reference in section 1 to section 3" becomes "The reference in sections 2 to 4" |
+| "Of this section" stays when it's false | After a full number, a heading or "inclusive". A move can give "subsection 3(1) (Frequency) of this section" in section 4 |
+| Part of an owner's number is ignored | "Subsection (1) of section 2(7)" is taken for 2(1) |
+| A no to a range leaves misleading words | "Sections 2 to 3 inclusive" becomes "sections 2 and 4 inclusive". A gap is always written with "and", even in a list of alternatives |
+| A change of level leaves a misleading list | If its (2) is made a section, "subsection (1) or (2)" becomes "section (1) or 2" |
+| A range comes to cover more words, with no question | When a clause is joined to one of its members, or moved under one |
+| A reference comes to cover fewer clauses | When its clause is split, since those under it go to the second half |
+
+A file can also come in with the wrong clauses, as the next part says.
 
 ## Bringing in existing bylaws
 While there are no clauses, press `o`, type the path of a UTF-8 text file like this one, and press Enter:
@@ -93,7 +113,9 @@ References are read as if you'd typed them, by the whole file's own numbers, so 
 Nothing comes in if the file can't be read, isn't UTF-8 or has no clause, or if it has unlabelled words at the start or after a blank line, a subsection or paragraph before any section, a number that's repeated, out of order or skipped, or a clause in force under a repealed one. The screen gives the first problem and its line. Mend the file, and press Enter again. For a skipped number, add a line such as `2. [Repealed]`.
 
 There are limits:
-- There are no titles or headings, and there's no fourth level.
+- There are no titles or headings, and there's no fourth level. A line such as `PART 2 MEETINGS` or `2.1 Fees` straight after a clause becomes part of its words.
+- `[Repealed].`, `[repealed]`, or `[Repealed]` with a heading on the next line is a clause in force, so references to it aren't flagged.
+- A file whose lines end in CR alone comes in as one clause.
 - A wrapped line, or a clause's words, that begin like a label are taken as one. Join a line such as `(2) applies` to the one above.
 - A reference is written plainly where its words wouldn't read back as the same reference. If there's no 2(9), "subsection (9) of section 2" comes in as "subsection [2(9) not found]".
 - Exports carry no backslashes, so the readings that those settled need settling again.
@@ -130,10 +152,10 @@ Each rule is proved of the step that carries it out, and each line says where it
 
 **References**
 
-Reading your words is only tested. That means finding the references, telling which are unclear or another text's, and working out which section a short number such as (1) belongs to. So a reference can be attached to a clause that you didn't mean, and REVIEWS.md has cases. The line "Refers to" shows which clauses it names.
+Reading your words is only tested. That means finding the references, telling which are unclear or another text's, and working out which section a short number such as (1) belongs to. So a reference can be attached to a clause that you didn't mean, and "What can still go wrong with no flag" has cases. The line "Refers to" shows which clauses it names.
 - Once a full number has been worked out, it's attached to the clause that has it. A range is attached to the clauses from its first number to its last, at that level. If there are none such, it's flagged.
 - A reference is stored as the clauses that it names, and not as their numbers. Inserting, moving, deleting, repealing and adopting change no stored reference. Rewording or splitting a clause changes none in any other clause.
-- The numbers and ranges that are worked out to show a reference cover its clauses and no others, with a flag if one was deleted. Each short number, taken by itself, reads back as the right clause. Writing them into your sentence is only tested, and so is whether the sentence still means the same.
+- The numbers and ranges that are worked out to show a reference cover its clauses and no others, with a flag if one was deleted. Each short number, taken by itself, reads back as the right clause. Writing them into your sentence is only tested, and so is whether the sentence is still clear and means the same.
 - A reference counts as flagged if a number in it is attached to nothing, or if it names a clause that was deleted or repealed, and not otherwise. It gets the note "repealed" only if it names a repealed clause, and then it always does.
 
 **Ranges**
@@ -159,8 +181,8 @@ Reading your words is only tested. That means finding the references, telling wh
 ## What's only tested
 Besides what's named above, the lock on the folder is only tested. These tests do the most:
 - src/session.tests plays random sessions at the keys, with lists, chains, several references in a clause, joins, undo, redo, Esc at a question and reopening the folder. A separate reader checks every reference after each step, and a model says which questions have to be asked. Each session's export is then brought back in, as adopted and as a draft. src/model.tests makes random edits without the screen.
-- src/prose.tests renumbers sentences whose meaning is known, with quantities, other texts, headings and each way of writing a list or a range, and checks which numbers are flagged as unclear.
-- src/wording.tests types random phrases among awkward words, renumbers their clauses and rewords them. It also parts them at each space, and joins the halves. src/joining.tests joins clauses at the keys.
+- src/prose.tests renumbers sentences whose meaning is known, with quantities, other texts, headings and each way of writing a list or a range, and checks which numbers are flagged as unclear. src/short_numbers.tests follows short numbers at the keys.
+- src/wording.tests types random phrases among awkward words, renumbers their clauses and rewords them, and checks that clear words stay clear. It also parts them at each space, and joins the halves. src/joining.tests joins clauses at the keys.
 - src/processes.tests has a second editor, a kill, signals, a failing disk, a power cut, and random changes to the file while it's open. test/replaced.py replaces the whole folder under the built program.
-- src/text_file.tests reads good and bad files, and every numbering that random insertions give. src/bringing_in.tests checks the words, flags and notes that come in, and src/choosing.tests does it at the keys.
+- src/text_file.tests reads good and bad files, and every numbering that random insertions give. src/bringing_in.tests checks the words, flags and notes that come in, and src/choosing.tests does it at the keys. That also tries to export over the original, by several paths and links.
 - test/large.py edits and joins among 5,000 clauses in the built program, and brings in as many within five seconds.

@@ -1,5 +1,7 @@
 # Reviews
 
+Bugs 1, 2, 4, 5 and 6 have been mended, and so has the export that wiped an original. README.md gives the other findings that can change a number or a meaning among its limits.
+
 ## 2027-01-08, at d02e55f
 
 ### What was tried
