@@ -165,7 +165,7 @@ Reading your words is only tested. That means finding the references, telling wh
 
 **Bringing in a file**
 - Reading a file and showing it write no file and change no finished text. The clauses that are read from it are in order, each under its parent. Finding the labels and the repealed markers, and the other reasons for refusing a file, are only tested.
-- A file is read only after the check that an export wouldn't replace it has passed. The check itself is only tested.
+- A file is shown only after the check that an export wouldn't replace it has passed. The check itself is only tested.
 - The clauses that were read come in all together or not at all, and only into empty bylaws. As adopted, there are just those, with their numbers, and the same ones are repealed. A draft has each of them unless it's repealed. A draft's order and levels are only tested.
 - Either way, references are looked up by the file's own numbers.
 

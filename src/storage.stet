@@ -123,6 +123,7 @@ fn read_text_file(folder: Path, edit app: App) {
   claim identical(app.document, old app.document) and identical(app.saving, old app.saving)
   claim never uses files except [files.read]
   claim before io.read(read, _) { is_exported_over(folder, read) returned false }
+  claim before App.preview(_, _) { io.read returned _ }
 
   path = system.any_path(app.typed_path())
   {
