@@ -70,7 +70,7 @@ None.
 - A short number that's "of this section" or "of this subsection" isn't unclear, unless a wrong number follows, and another text's name doesn't reach back past it. Nor does a comma make one unclear if it names its section, as in "section 2, subsection (1) of section 3".
 - Levels go by the numbers and not the nouns. Before a comma or a space, a list's is that of its last number. In a list with a later short number, (1)(a) is at the level of both (2) and (b).
 - A heading or "inclusive" doesn't part a reference from what comes straight after it.
-- The words after a list's last short number make all its short numbers unclear, as in "subsections (1) and (2) thereof". A chain's short numbers count as other short numbers, so both (a) and (1) are unclear in "paragraph (a) of subsection (1) or paragraph (b) of subsection (2) of section 2".
+- The words after a list's last short number make all its short numbers unclear, as in "subsections (1) and (2) thereof", unless it has a full number in it. A chain's short numbers count as other short numbers, so both (a) and (1) are unclear in "paragraph (a) of subsection (1) or paragraph (b) of subsection (2) of section 2".
 - "s. 2", "ss. 2" and a reference with a backslash before it count as numbered clauses. A decimal point isn't a full stop. "Of this section" doesn't count wherever it stands, so "subsection (1) of any breach of this section" is clear.
 - A short number that follows an unclear one in a list is unclear too.
 - A backslash alone doesn't attach an unclear flag. Its number has to be typed again, since it may have been renumbered.

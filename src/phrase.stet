@@ -71,11 +71,11 @@ pub fn find_next(text: Str, from: Size, here: Number) -> List<Phrase> {
   []
 }
 
-// Finds where each number starts that has an unclear flag, or would get one.
-pub fn find_unclear(text: Str, here: Number) -> List<Size> {
+// Finds where each number or range starts and ends that has an unclear flag, or would get one.
+pub fn find_unclear(text: Str, here: Number) -> List<(Size, Size)> {
   find_all(text, here).flat_map(found => found.items.filter_map(item => {
     is_unclear = item.mention is :flag(flag) and unclear_number(flag) is not none
-    if is_unclear { found.start + item.start } else { none }
+    if is_unclear { (found.start + item.start, found.start + item.end) } else { none }
   }))
 }
 
@@ -273,6 +273,14 @@ fn TypedList.short_levels(self) -> List<Level> {
 }
 
 fn TypedList.last_entry(self) -> read Entry { @entries[@entries.size - 1] }
+
+// Whether it ends with a short number, and has no full one to give that a section.
+fn TypedList.is_short_to_the_end(self) -> Bool {
+  @last_entry().is_short() and @entries.all(entry => match entry.typed {
+    :one(last) | :range(_, _, last) => last.is_relative() or last.parts is none
+    :flag(_) => true
+  })
+}
 
 fn TypedList.begins_with_subsection(self) -> Bool {
   @entries[0].typed is :one(label) | :range(label, _, _)
@@ -632,7 +640,7 @@ fn phrases_of(text: Str, run: [Reference]) -> List<Phrase> {
     outermost = reference.outermost()
     is_base_unclear = reference.is_presumed_own()
       and ((at > 0 and could_be_under(text, reference, run[at - 1], is_last_parted))
-        or (outermost.last_entry().is_short()
+        or (outermost.is_short_to_the_end()
           and (could_share[at] or points_elsewhere(text, outermost.end))))
     is_last_parted = at >= first_in_reach
       or reference.owner.whose is :misnumbered | :that_clause

@@ -352,6 +352,7 @@ test "other words after a short number leave it the citing clause's own" {
     " of any intersection or sectional plan",
     " in accordance with section 2",
     " in this section",
+    ", 3(1) or (2) thereof",
     ", in section 2",
     " thereafter",
     "\\ {each("thereof", "in section 2", "of s. 2")}",

@@ -200,25 +200,36 @@ fn Wording.texts(self, here: Number, outline: Outline) -> List<Text> {
   })
 
   if texts == as_typed { return texts }
-  var spoiled = @spoiled_pieces(texts, as_typed, here)
-  if spoiled.is_empty() { return texts }
-
-  var in_full = copy texts
-  for at in spoiled {
-    if @pieces[at] is :citation(cited) { in_full[at] = cited.text_in_full(here, outline) }
-  }
 
   // Even a full number is unclear if it runs into another text's. Mending the last one of a list
   // mends those before it.
   var end = texts.size - 1
-  while @spoiled_pieces(in_full, as_typed, here).filter(at => at < end).max() is some(at) {
-    in_full[at + 1] = " of these bylaws{texts[at + 1].trim_prefix("\\")}"
-    (texts[at], texts[at + 1], end) = (in_full[at], in_full[at + 1], at)
-    spoiled = @spoiled_pieces(texts, as_typed, here)
+  loop {
+    (in_full, still_spoiled) = @with_spoiled_in_full(texts, as_typed, here, outline)
+    end = still_spoiled.filter(at => at < end).max() else return in_full
+    texts[end] = in_full[end]
+    texts[end + 1] = " of these bylaws{texts[end + 1].trim_prefix("\\")}"
   }
+}
 
-  for at in spoiled { texts[at] = in_full[at] }
-  texts
+// Also returns the references that this doesn't mend. A full number may take the words after it
+// into its list, and so spoil another.
+fn Wording.with_spoiled_in_full(
+  self,
+  texts: [Text],
+  as_typed: [Text],
+  here: Number,
+  outline: Outline,
+) -> (List<Text>, List<Int>) {
+  var in_full = texts.list(), done = Set<Int>()
+  loop {
+    spoiled = @spoiled_pieces(in_full, as_typed, here)
+    if spoiled.all(at => done.has(at)) { return (in_full, spoiled) }
+    done.extend(spoiled)
+    for at in spoiled {
+      if @pieces[at] is :citation(cited) { in_full[at] = cited.text_in_full(here, outline) }
+    }
+  }
 }
 
 // The references that are unclear in `texts`, and weren't as they were typed. That includes those
@@ -251,8 +262,11 @@ fn Wording.unclear_pieces(self, texts: [Text], here: Number) -> Set<Int> {
   }
 
   var counts = Map<Int, Int>()
-  for start in phrase.find_unclear(shown, here) {
-    counts.increment(ends.partition_point(end => end <= start))
+  for (from, to) in phrase.find_unclear(shown, here) {
+    // Two references may have come to read as one range, which is mended after the second.
+    reached = @pieces[..ends.partition_point(end => end < to) + 1]
+    at = reached.find_last_where(piece => piece is :citation(_)) else continue
+    if ends[at] > from { counts.increment(at) }
   }
 
   Set.of(counts.filter_map((at, count) => {

@@ -176,7 +176,8 @@ fn offered_after_join(first: Str, second: Str) -> ignorable Text {
   // A reference may only come to say more if the editor's own rewriting would now be unclear.
   joined = halves.map(line => line.segments.map(segment => segment.text).join("")).join(" ")
   is_rewritten = joined.replace("\\", "") != tidied("{first} {second}").replace("\\", "")
-  if is_rewritten and phrase.find_unclear(joined, halves[0].number).any(at => joined[at] != '[') {
+  if is_rewritten
+      and phrase.find_unclear(joined, halves[0].number).any(((at, _)) => joined[at] != '[') {
     expect plain_words(fair_copy.lines_of(text)[5]).replace(" of these bylaws", "")
       == halves.map(plain_words).join(" ").replace(" of these bylaws", "")
   } else {
@@ -446,6 +447,21 @@ test "a reference says more only where it has to" {
       "clause (1) of section 2 or section 4 or clause (9) of this section of Bylaw 9",
       Change.insert(1, :subsection),
       "clause (1) of section 2 or section 4 of these bylaws or clause [1(9) not found] of Bylaw 9",
+    ),
+    (
+      "clause 1 to clause (1) or clause (9) of this section of Bylaw 9",
+      Change.insert(1, :subsection),
+      "clause 1 to clause 1(2) of these bylaws or clause [1(9) not found] of Bylaw 9",
+    ),
+    (
+      "section 9 and (1), clause (a), (1), clause (a)",
+      Change.insert(0, :section),
+      "section [9 not found] and (1), clause 2(2)(a), (1), clause 2(2)(a)",
+    ),
+    (
+      "section 9, (1) to section 2(1), (1) of the next section",
+      Change.insert(1, :subsection),
+      "section [9 not found], (1) to section 2(1), (1) of the next section",
     ),
     (
       "section 4, subsection 1, (1) of the Act",
