@@ -133,8 +133,6 @@ fn citing_repealed(words: Str) -> Document {
   adopted("1. {words}\n(1) A\n2. B\n3. [Repealed]\n(1) [Repealed]\n4. C\n5. D")
 }
 
-fn Line.words(self) -> Text { @segments.map(segment => segment.text).join("") }
-
 test "a note after a reference to a repealed clause is worked out afresh, and never doubled" {
   (words, shown, offered) = each(
     ("section 3 [repealed].", "section 3 [repealed].", "section 3."),

@@ -3,14 +3,9 @@ import file_details
 import io
 import system { FakeDisk }
 import ./clerk { Clerk, clerk_in }
+import ./key_codes { clear_line, down, end, escape, up }
 
 with Fs, Disk, FileInfo, FileControl = FakeDisk.new()
-
-const up = "\x1b[A"
-const down = "\x1b[B"
-const end = "\x1b[F"
-const clear_line = "\x15"
-const escape = "\x1b"
 
 fn Clerk.has_taken_nothing(self) -> Bool {
   @app.lines.is_empty() and not @app.can_undo() and io.list_names(@folder).is_empty()

@@ -18,6 +18,8 @@ pub data Line {
   cited_by: List<Number> = [],
 }
 
+pub fn Line.words(self) -> Text { @segments.map(segment => segment.text).join("") }
+
 pub fn Line.is_flagged(self) -> Bool { @cites.any(label => label.kind == :flagged) }
 
 pub fn Line.is_unclear(self) -> Bool {
@@ -130,7 +132,7 @@ pub fn numbered_text(lines: [Line]) -> Text {
   var text = ""
   for at, line in lines {
     if at > 0 and line.depth() == 0 { text.add("\n") }
-    words = line.segments.map(segment => segment.text).join("")
+    words = line.words()
     text.add("{"    ".repeat(line.depth())}{line.number.label()}")
     text.add(if words.is_empty() { "\n" } else { " {words}\n" })
   }

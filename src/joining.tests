@@ -2,11 +2,9 @@
 import io
 import system { FakeDisk }
 import ./clerk { Clerk, clerk_in }
+import ./key_codes { down, home }
 
 with Fs, Disk, FileInfo, FileControl = FakeDisk.new()
-
-const down = "\x1b[B"
-const home = "\x1b[H"
 
 // Brings in a text that has " / " for each line break, with the key A or D.
 fn clerk_with(text: Str, key: Str = "D") -> Clerk {

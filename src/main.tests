@@ -4,6 +4,7 @@ import system { FakeDisk, FakeEnv, FakeLog, FakeStdin, FakeStdout }
 import unix { FakeTerminal }
 import ./fair_copy
 import ./helpers { bylaws }
+import ./key_codes { ctrl_c }
 
 with Env = FakeEnv { vars: Map(), arguments: ["town"] },
   Fs, Disk, FileInfo, FileControl = FakeDisk.new(),
@@ -34,7 +35,7 @@ test "q quits, and the terminal is put back" {
 
 test "Ctrl-C isn't a success" {
   run_as_written()
-  Stdin.after(1s, "\x03")
+  Stdin.after(1s, ctrl_c)
   expect main() == 130
 }
 
@@ -60,7 +61,7 @@ test "references and adoption carry over to the next session" {
 
 test "Ctrl-C keeps what was finished, and nothing that's half done" {
   run_as_written()
-  expect session("sOne\riHalf\x03") == 130 and saved_text() == "1. One"
+  expect session("sOne\riHalf{ctrl_c}") == 130 and saved_text() == "1. One"
 }
 
 test "bylaws that can't be saved are printed at the end" {

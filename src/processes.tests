@@ -6,6 +6,7 @@ import server/scenarios {
   wait, write_file,
 }
 import ./helpers { bylaws }
+import ./key_codes { ctrl_c }
 import ./main
 import ./outline { Place }
 import ./storage
@@ -70,7 +71,7 @@ test "a change that's still unsaved is saved on the way out" with scenarios {
     set_disk_fault(:ok)
     match each(0..4) {
       0 => editor.type_text("q")
-      1 => editor.type_text("\x03")
+      1 => editor.type_text(ctrl_c)
       2 => editor.signal(:term)
       else => editor.signal(:hup)
     }

@@ -25,7 +25,7 @@ fn ending_with(words: Str) -> Document {
 
 fn Document.last_words(self) -> Text {
   lines = fair_copy.lines_of(self)
-  lines[lines.size - 1].segments.map(segment => segment.text).join("")
+  lines[lines.size - 1].words()
 }
 
 // The words after a new first section. They also have to stay so when they're entered again.
@@ -259,7 +259,7 @@ fn expect_only_own_numbers_to_follow(words: Str) {
   expected = with_marks_followed(words.replace("^(1)", "(2)").replace("^(a)", "(b)"))
   for _ in 0..2 {
     line = fair_copy.lines_of(text)[at + 1]
-    expect line.segments.map(segment => segment.text).join("") == expected
+    expect line.words() == expected
     expect line.cites.any(label => label.text.starts_with("9")) == words.has('^')
     text.reword(at + 1, text.editable(at + 1))
   }

@@ -8,19 +8,13 @@ import ./app { App }
 import ./document { Document, Status }
 import ./fair_copy
 import ./helpers { bylaws }
+import ./key_codes { clear_line, ctrl_x, escape, line_start, pasted }
 import ./reader { Printed, are_siblings, is_lettered }
 import ./storage
 import ./text_file
 import ./view
 
 with Fs, Disk, FileInfo, FileControl = FakeDisk.new()
-
-const escape = "\x1b"
-const clear_line = "\x15"
-const line_start = "\x01"
-const ctrl_x = "\x18"
-
-fn pasted(text: Str) -> Text { "\x1b[200~{text}\x1b[201~" }
 
 // One clause of a reference, or the members of a range.
 data Item { tags: List<Text>, is_range: Bool }

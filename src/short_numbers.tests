@@ -1,14 +1,9 @@
 // Whose a short number such as (1) is, at the keys. The words stand in 3(2) of one small draft.
 import system { FakeDisk }
 import ./clerk { Clerk, clerk_in }
-import ./fair_copy { Line }
+import ./key_codes { clear_line, down, end, home }
 
 with Fs, Disk, FileInfo, FileControl = FakeDisk.new()
-
-const home = "\x1b[H"
-const end = "\x1b[F"
-const down = "\x1b[B"
-const clear_line = "\x15"
 
 const draft = """
   1. Name
@@ -37,10 +32,8 @@ fn clerk_with(words: Str) -> Clerk {
   clerk
 }
 
-fn words_of(line: Line) -> Text { line.segments.map(segment => segment.text).join("") }
-
 fn Clerk.position_of(self, words: Str) -> Size {
-  @app.lines.find_where(line => words_of(line) == words) else panic("no clause says {words}")
+  @app.lines.find_where(line => line.words() == words) else panic("no clause says {words}")
 }
 
 fn Clerk.citing_at(self) -> Size { @position_of("in May") - 1 }
@@ -48,7 +41,7 @@ fn Clerk.citing_at(self) -> Size { @position_of("in May") - 1 }
 // The citing clause's words, and what it refers to.
 fn Clerk.seen(self) -> (Text, Text) {
   line = @app.lines[@citing_at()]
-  (words_of(line), line.cites_text())
+  (line.words(), line.cites_text())
 }
 
 fn Clerk.press_on(edit self, at: Size, keys: Str) { @press("{home}{down.repeat(at)}{keys}") }

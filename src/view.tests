@@ -1,6 +1,7 @@
 import json
 import ./document { Document }
 import ./helpers { bylaws }
+import ./key_codes { clear_line, ctrl_s, ctrl_x, down, escape, left, page_down, page_up, up }
 import ./wording
 
 type Clerk { app: App, session: ui.Session = ui.Session.new((80, 24)) }
@@ -17,15 +18,6 @@ fn Clerk.press(edit self, keys: Str) -> ignorable Text {
 fn Clerk.text(self) -> Text {
   fair_copy.numbered_text(fair_copy.lines_of(@app.document.value)).words().list().join(" ")
 }
-
-const up = "\x1b[A"
-const down = "\x1b[B"
-const page_up = "\x1b[5~"
-const page_down = "\x1b[6~"
-const left = "\x1b[D"
-const clear_line = "\x15"
-const ctrl_x = "\x18"
-const escape = "\x1b"
 
 test "clauses are typed at each level" {
   var clerk = clerk_with([])
@@ -54,7 +46,7 @@ test "Esc drops what was typed, and a blank clause is refused" {
 
 test "pressing Ctrl-S out of habit loses no words" {
   var clerk = clerk_with([])
-  clerk.press("sFirst\x13 and second\r")
+  clerk.press("sFirst{ctrl_s} and second\r")
   expect clerk.text() == "1. First and second"
 }
 
@@ -202,9 +194,7 @@ fn clerk_after_renumbering(words: Str) -> Clerk {
   clerk
 }
 
-fn Clerk.last_words(self) -> Text {
-  @app.lines[@app.lines.size - 1].segments.map(segment => segment.text).join("")
-}
+fn Clerk.last_words(self) -> Text { @app.lines[@app.lines.size - 1].words() }
 
 test "words that read two ways are flagged" {
   (typed, exported, cites) = each(

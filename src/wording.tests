@@ -31,7 +31,7 @@ fn Document.citing_at(self) -> Size { @outline.position(3) else panic("it was de
 // What the reader sees of the citing clause.
 fn Document.seen(self) -> (Text, Set<Text>) {
   line = fair_copy.lines_of(self)[@citing_at()]
-  (line.segments.map(segment => segment.text).join(""), Set.of(line.cites.map(label => label.text)))
+  (line.words(), Set.of(line.cites.map(label => label.text)))
 }
 
 // Adds a word to the citing clause, and returns what the editor offered. Nothing else may change.
@@ -174,7 +174,7 @@ fn offered_after_join(first: Str, second: Str) -> ignorable Text {
   expect text.seen().1 == Set.of(halves.flat_map(line => line.cites).map(label => label.text))
 
   // A reference may only come to say more if the editor's own rewriting would now be unclear.
-  joined = halves.map(line => line.segments.map(segment => segment.text).join("")).join(" ")
+  joined = halves.map(line => line.words()).join(" ")
   is_rewritten = joined.replace("\\", "") != tidied("{first} {second}").replace("\\", "")
   if is_rewritten
       and phrase.find_unclear(joined, halves[0].number).any(((at, _)) => joined[at] != '[') {
@@ -349,7 +349,7 @@ test "whatever words a file has, they come in with the references that typing th
 // their references may get an unclear flag that it doesn't have already.
 fn Document.expect_to_be_clear(self) {
   line = fair_copy.lines_of(self)[@citing_at()]
-  shown = line.segments.map(segment => segment.text).join("")
+  shown = line.words()
   kinds = line.segments.flat_map(segment => List.filled(segment.text.size, segment.kind))
   for found in phrase.find_all(shown, line.number) {
     for item in found.items {
