@@ -2,7 +2,7 @@
 import sockets { FakeSignals }
 import system { FakeDisk, FakeEnv, FakeLog, FakeStdin, FakeStdout }
 import unix { FakeTerminal }
-import ./fair_copy
+import ./clerk { clerk_in }
 import ./helpers { bylaws }
 import ./key_codes { ctrl_c }
 
@@ -13,11 +13,6 @@ with Env = FakeEnv { vars: Map(), arguments: ["town"] },
   Stdin = FakeStdin { input: [], stays_open: true },
   Stdout, Console = FakeStdout.new(),
   Terminal = FakeTerminal.new()
-
-// The text that the folder holds, on one line.
-fn saved_text() -> Text {
-  fair_copy.numbered_text(fair_copy.lines_of(storage.load("town").0)).words().list().join(" ")
-}
 
 fn session(keys: Str) -> u8 {
   Stdin.after(1s, keys)
@@ -56,12 +51,12 @@ test "references and adoption carry over to the next session" {
   expect session("sOne\rsSee section 1.\rq") == 0
   expect session("iZero\rAyq") == 0
   expect session("sNew\rq") == 0
-  expect saved_text() == "1. Zero 1A. New 2. One 3. See section 2."
+  expect clerk_in("town").text() == "1. Zero 1A. New 2. One 3. See section 2."
 }
 
 test "Ctrl-C keeps what was finished, and nothing that's half done" {
   run_as_written()
-  expect session("sOne\riHalf{ctrl_c}") == 130 and saved_text() == "1. One"
+  expect session("sOne\riHalf{ctrl_c}") == 130 and clerk_in("town").text() == "1. One"
 }
 
 test "bylaws that can't be saved are printed at the end" {
@@ -113,7 +108,7 @@ test "whichever lines a file loses, no clause goes missing or blank unnoticed" {
         continue
       }
 
-      expect saved_text() == "1. One (1) Two 2. Three" or damaged == "\{\n}"
+      expect clerk_in("town").text() == "1. One (1) Two 2. Three" or damaged == "\{\n}"
     }
   }
 }

@@ -3,16 +3,11 @@
 // reference is meant to cite. A clause's words are its tag and then references, parted by "; ".
 // A join leaves the other clause's tag among them.
 import system { FakeDisk }
-import extra/term_ui as ui
-import ./app { App }
-import ./document { Document, Status }
+import ./clerk { Clerk, clerk_bringing_in, clerk_in, clerk_with }
+import ./document { Status }
 import ./fair_copy
-import ./helpers { bylaws }
 import ./key_codes { clear_line, ctrl_x, escape, line_start, pasted }
 import ./reader { Printed, are_siblings, is_lettered }
-import ./storage
-import ./text_file
-import ./view
 
 with Fs, Disk, FileInfo, FileControl = FakeDisk.new()
 
@@ -23,10 +18,9 @@ type Reference = List<Item>
 // A text that undo or redo can go back to, and the references of each clause in it.
 data Version { exported: Text, is_adopted: Bool = false, cites: Map<Text, List<Reference>> = Map() }
 
-type Clerk {
-  app: App,
-  known: storage.Known,
-  session: ui.Session = ui.Session.new((80, 24)),
+// The clerk, and the model of what the text has to be.
+type Session {
+  clerk: Clerk,
   now: Version,
   past: List<Version> = [],
   future: List<Version> = [],
@@ -35,30 +29,14 @@ type Clerk {
   tag_count: Int = 0,
 }
 
-// Types the keys, and returns the text on the screen.
-fn Clerk.press(edit self, keys: Str) -> ignorable Text {
-  @session.send_keys(keys, uses_alt: false)
-  frame = @session.render((edit provider) => with ui.View = edit provider {
-    view.show(edit @app)
-    storage.keep_up(".", edit @known, edit @app)
-  })
+fn Session.was_refused(self) -> Bool { @clerk.app.notice is some(notice) and notice.is_warning }
 
-  frame.text()
-}
+fn Session.on_screen(self) -> Text { fair_copy.numbered_text(@clerk.app.lines.value) }
 
-fn Clerk.press_on(edit self, at: Size, keys: Str) {
-  @app.select(at)
-  @press(keys)
-}
-
-fn Clerk.was_refused(self) -> Bool { @app.notice is some(notice) and notice.is_warning }
-
-fn Clerk.on_screen(self) -> Text { fair_copy.numbered_text(@app.lines.value) }
-
-fn Clerk.clauses(self) -> List<Printed> { reader.clauses_in(@on_screen()) }
+fn Session.clauses(self) -> List<Printed> { reader.clauses_in(@on_screen()) }
 
 // A repealed clause shows no tag, so it's known by its number.
-fn Clerk.tag_of(self, clause: Printed) -> Text {
+fn Session.tag_of(self, clause: Printed) -> Text {
   if is_repealed(clause) { @owners[clause.number()] } else { clause.tag }
 }
 
@@ -74,13 +52,13 @@ fn is_tag(word: Str) -> Bool {
   word[0] is 'A'..='Z' and (word.trim_suffix(";").size == 1 or word[0] == 'T')
 }
 
-fn Clerk.new_tag(edit self) -> Text {
+fn Session.new_tag(edit self) -> Text {
   @tag_count += 1
   "T{@tag_count}"
 }
 
-fn Clerk.check(edit self) {
-  expect @app.mode is :browsing and @on_screen() == @now.exported
+fn Session.check(edit self) {
+  expect @clerk.app.mode is :browsing and @on_screen() == @now.exported
   clauses = @clauses()
   tags = clauses.map(clause => @tag_of(clause))
   numbers = clauses.map(clause => clause.number())
@@ -105,23 +83,27 @@ fn Clerk.check(edit self) {
 }
 
 // Records a finished change.
-fn Clerk.finish(edit self, cites: Map<Text, List<Reference>>) {
+fn Session.finish(edit self, cites: Map<Text, List<Reference>>) {
   @past.push(@now)
   @future.clear()
   @now = Version { ..@now, exported: @on_screen(), cites }
 }
 
 // Starts again from the file, as after a kill.
-fn Clerk.reopen(edit self) {
-  (opened, known) = storage.load(".")
-  self = Clerk { app: App.new(opened), known, now: @now, owners: @owners, tag_count: @tag_count }
+fn Session.reopen(edit self) {
+  self = Session {
+    clerk: clerk_in(@clerk.folder),
+    now: @now,
+    owners: @owners,
+    tag_count: @tag_count,
+  }
 }
 
 // Brings the export into empty bylaws, where every reference has to cite the same tags.
-fn Clerk.check_bringing_in(self, status: Status) {
-  var text = Document.new()
-  text.bring_in(text_file.read(@now.exported), status)
-  var other = Clerk { app: App.new(text), known: @known, now: @now, owners: @owners }
+fn Session.check_bringing_in(self, status: Status) {
+  clerk =
+    clerk_bringing_in(@now.exported, if status == :adopted { "A" } else { "D" }, "./{status.name}")
+  var other = Session { clerk, now: @now, owners: @owners }
   other.now.is_adopted = status == :adopted
   if status == :draft {
     in_force = @clauses().map(clause => clause.tag)
@@ -133,7 +115,7 @@ fn Clerk.check_bringing_in(self, status: Status) {
 }
 
 // What a reference in the clause at `at` cites when it's typed by the numbers in `clauses`.
-fn Clerk.meaning(self, reference: Str, at: Size, clauses: [Printed]) -> Reference {
+fn Session.meaning(self, reference: Str, at: Size, clauses: [Printed]) -> Reference {
   reader.reading(reference, clauses[at], clauses).map(item => Item {
     tags: item.map(member => @tag_of(clauses[member])),
     is_range: item.size > 1,
@@ -141,7 +123,7 @@ fn Clerk.meaning(self, reference: Str, at: Size, clauses: [Printed]) -> Referenc
 }
 
 // Rewording attaches a clause's references as they read, and leaves their flags as they are.
-fn Clerk.reread(self, at: Size) -> List<Reference> {
+fn Session.reread(self, at: Size) -> List<Reference> {
   clauses = @clauses()
   List.filled_by(references_in(clauses[at].words).size, index => {
     deleted = @now.cites[clauses[at].tag][index]
@@ -208,16 +190,16 @@ type Reply = yes | no | go_back | kill
 
 // Presses `key` to end a change that has placed the selected clause, and answers its questions. The
 // model says just which have to be asked: one for each range that has the clause's neighbors.
-fn Clerk.conclude(edit self, key: Str, cites: Map<Text, List<Reference>>, replies: [Reply]) {
-  var screen = @press(key)
+fn Session.conclude(edit self, key: Str, cites: Map<Text, List<Reference>>, replies: [Reply]) {
+  var screen = @clerk.press(key)
   if @was_refused() {
-    expect @app.mode is :moving(_) or (key == ctrl_x and @now.is_adopted)
-    @press(escape)
+    expect @clerk.app.mode is :moving(_) or (key == ctrl_x and @now.is_adopted)
+    @clerk.press(escape)
     return
   }
 
   clauses = @clauses()
-  newcomer = clauses[@app.selected].tag
+  newcomer = clauses[@clerk.app.selected].tag
   neighbors = @neighbors(clauses, is_split: key == ctrl_x)
   var answered = copy cites, asked = 0
   for clause in clauses.filter(clause => not is_repealed(clause)) {
@@ -232,11 +214,11 @@ fn Clerk.conclude(edit self, key: Str, cites: Map<Text, List<Reference>>, replie
         reply = replies.get(asked) else :yes
         asked += 1
         match reply {
-          :yes | :no => screen = @press(if reply == :yes { "y" } else { "n" })
+          :yes | :no => screen = @clerk.press(if reply == :yes { "y" } else { "n" })
           :go_back => {
             // A move is called off, but typed words are still there to be entered again.
-            @press(escape)
-            if @app.mode is :typing(_) { @conclude(key, cites, replies[asked..]) }
+            @clerk.press(escape)
+            if @clerk.app.mode is :typing(_) { @conclude(key, cites, replies[asked..]) }
             return
           }
           :kill => return @reopen()
@@ -251,61 +233,61 @@ fn Clerk.conclude(edit self, key: Str, cites: Map<Text, List<Reference>>, replie
 }
 
 // The tags that a range has to have, for the selected clause to have landed inside it.
-fn Clerk.neighbors(self, clauses: [Printed], is_split: Bool) -> List<Text>? {
-  at = @app.selected
+fn Session.neighbors(self, clauses: [Printed], is_split: Bool) -> List<Text>? {
+  at = @clerk.app.selected
   previous = try clauses[..at].last_where(clause => are_siblings(clause, clauses[at]))
   if is_split { return [@tag_of(previous)] }
   next = try clauses[at + 1..].first_where(clause => are_siblings(clause, clauses[at]))
   [@tag_of(previous), @tag_of(next)]
 }
 
-fn Clerk.add(edit self, at: Size, key: Str, citings: [Citing], replies: [Reply]) {
-  @press_on(at, key)
+fn Session.add(edit self, at: Size, key: Str, citings: [Citing], replies: [Reply]) {
+  @clerk.press_on(at, key)
   expect @now.is_adopted or not @was_refused()
   if @was_refused() { return }
 
   var clauses = @clauses(), cites = copy @now.cites
-  (new_at, tag) = (@app.selected, @new_tag())
+  (new_at, tag) = (@clerk.app.selected, @new_tag())
   clauses[new_at].tag = tag
   references = citings.first_items(3).map(citing => citing.text(clauses[new_at], clauses))
   cites[tag] = references.map(reference => @meaning(reference, new_at, clauses))
-  @press(pasted("{tag} {references.join("; ")}"))
+  @clerk.press(pasted("{tag} {references.join("; ")}"))
   @conclude("\r", cites, replies)
 }
 
 // Adds a reference to the words that the editor offers.
-fn Clerk.cite(edit self, at: Size, citing: Citing, is_kept: Bool) {
+fn Session.cite(edit self, at: Size, citing: Citing, is_kept: Bool) {
   clauses = @clauses()
-  @press_on(at, "\r")
+  @clerk.press_on(at, "\r")
   expect @was_refused() == is_repealed(clauses[at])
   if @was_refused() { return }
 
   reference = citing.text(clauses[at], clauses)
   var cites = copy @now.cites
   cites[clauses[at].tag] = @reread(at) + [@meaning(reference, at, clauses)]
-  @press(pasted("{if clauses[at].words.is_empty() { "" } else { ";" }} {reference}"))
-  @press(if is_kept { "\r" } else { escape })
+  @clerk.press(pasted("{if clauses[at].words.is_empty() { "" } else { ";" }} {reference}"))
+  @clerk.press(if is_kept { "\r" } else { escape })
   if is_kept { @finish(cites) }
 }
 
 // Splits a clause between two of its references, and gives the second half a tag.
-fn Clerk.split(edit self, at: Size, choice: u8, replies: [Reply]) {
+fn Session.split(edit self, at: Size, choice: u8, replies: [Reply]) {
   clause = copy @clauses()[at]
   if is_repealed(clause) { return }
 
-  offered = references_in(@app.shown.editable(at).trim_prefix(clause.tag))
+  offered = references_in(@clerk.app.shown.editable(at).trim_prefix(clause.tag))
   (kept, tag, meant) = (choice % (offered.size + 1), @new_tag(), @reread(at))
   var cites = copy @now.cites
   cites[clause.tag] = copy meant[..kept]
   cites[tag] = copy meant[kept..]
-  @press_on(at, "\r{clear_line}{pasted(" {tag} {offered[kept..].join("; ")}")}")
-  @press("{line_start}{pasted("{clause.tag} {offered[..kept].join("; ")}")}")
+  @clerk.press_on(at, "\r{clear_line}{pasted(" {tag} {offered[kept..].join("; ")}")}")
+  @clerk.press("{line_start}{pasted("{clause.tag} {offered[..kept].join("; ")}")}")
   @conclude(ctrl_x, cites, replies)
 }
 
-fn Clerk.join(edit self, at: Size) {
+fn Session.join(edit self, at: Size) {
   before = @clauses()
-  @press_on(at, "j")
+  @clerk.press_on(at, "j")
   has_clauses_under = before.get(at + 1) is some(next) and next.parts.size > before[at].parts.size
   expect @was_refused()
     == (at == 0
@@ -318,7 +300,7 @@ fn Clerk.join(edit self, at: Size) {
   var others = copy before, after = @clauses()
   others.remove(at)
   if @now.is_adopted { expect is_repealed(after.remove(at)) }
-  expect after.map(shape_of) == others.map(shape_of) and @app.selected == at - 1
+  expect after.map(shape_of) == others.map(shape_of) and @clerk.app.selected == at - 1
   expect tags_in(after) == tags_in(before)
 
   var cites = copy @now.cites
@@ -334,21 +316,21 @@ fn tags_in(clauses: [Printed]) -> List<Text> {
   words.words().map(word => "{word}").filter(word => is_tag(word))
 }
 
-fn Clerk.move(edit self, at: Size, to: Size, key: Str, replies: [Reply]) {
-  @press_on(at, "m")
+fn Session.move(edit self, at: Size, to: Size, key: Str, replies: [Reply]) {
+  @clerk.press_on(at, "m")
   expect @was_refused() == @now.is_adopted
   if @was_refused() { return }
-  @app.select(to)
+  @clerk.app.select(to)
   @conclude(key, copy @now.cites, replies)
 }
 
-fn Clerk.remove(edit self, at: Size) {
+fn Session.remove(edit self, at: Size) {
   before = @clauses()
-  @press_on(at, "d")
+  @clerk.press_on(at, "d")
   expect @was_refused() == is_repealed(before[at])
   if @was_refused() { return }
 
-  @press("y")
+  @clerk.press("y")
   gone = before.filter(
     clause => is_repealed(clause)
       or clause.parts.first_items(before[at].parts.size) == before[at].parts
@@ -364,16 +346,16 @@ fn Clerk.remove(edit self, at: Size) {
   @finish(cites)
 }
 
-fn Clerk.adopt(edit self) {
-  @press("Ay")
+fn Session.adopt(edit self) {
+  @clerk.press("Ay")
   expect @on_screen() == @now.exported
   @finish(copy @now.cites)
   @now.is_adopted = true
 }
 
 // Undo can't take back adoption, or a clause that was added since.
-fn Clerk.undo(edit self) {
-  @press("z")
+fn Session.undo(edit self) {
+  @clerk.press("z")
   version = copy (@past.last() else return)
   if @now.is_adopted and not (version.is_adopted and version.cites.size == @now.cites.size) {
     return
@@ -383,8 +365,8 @@ fn Clerk.undo(edit self) {
   @future.push(replace(edit @now, version))
 }
 
-fn Clerk.redo(edit self) {
-  @press("Z")
+fn Session.redo(edit self) {
+  @clerk.press("Z")
   version = @future.pop() else return
   @past.push(replace(edit @now, version))
 }
@@ -407,7 +389,7 @@ type Step =
   | redo
   | reopen
 
-fn Clerk.take_step(edit self, step: Step) {
+fn Session.take_step(edit self, step: Step) {
   count = @clauses().size
   if count == 0 and step is not :undo | :reopen { return @add(0, "s", [], []) }
   match step {
@@ -423,8 +405,8 @@ fn Clerk.take_step(edit self, step: Step) {
   }
 }
 
-fn clerk_at_work() -> Clerk {
-  app = App.new(bylaws([
+fn new_session() -> Session {
+  clerk = clerk_with([
     "s A sections 2 to 4; paragraph (a) of subsection (2)",
     "u B subsections 2(1), (2) or (3); subsections 2(1) to (3)",
     "u C paragraphs (a) to (c); clauses 1 to 3 and 2(2)",
@@ -438,22 +420,20 @@ fn clerk_at_work() -> Clerk {
     "s K",
     "p L",
     "s M",
-  ]))
+  ])
 
-  var clerk = Clerk {
-    now: Version { exported: fair_copy.numbered_text(app.lines.value) },
-    app,
-    known: storage.load(".").1,
+  var session = Session {
+    now: Version { exported: fair_copy.numbered_text(clerk.app.lines.value) },
+    clerk,
   }
 
-  clauses = clerk.clauses()
+  clauses = session.clauses()
   for at, clause in clauses {
-    clerk.now.cites[clause.tag] =
-      references_in(clause.words).map(reference => clerk.meaning(reference, at, clauses))
+    session.now.cites[clause.tag] =
+      references_in(clause.words).map(reference => session.meaning(reference, at, clauses))
   }
 
-  storage.save(".", edit clerk.known, edit clerk.app)
-  clerk
+  session
 }
 
 test "through any session, a reference keeps its clauses, and a range grows only by a yes" (
@@ -461,19 +441,19 @@ test "through any session, a reference keeps its clauses, and a range grows only
   amending: List<Step>,
 ) {
   set_time_limit(120s)
-  var clerk = clerk_at_work()
+  var session = new_session()
   for step in drafting.first_items(20) {
-    clerk.take_step(step)
-    clerk.check()
+    session.take_step(step)
+    session.check()
   }
 
-  if clerk.clauses().is_empty() { return }
-  clerk.adopt()
-  clerk.check()
+  if session.clauses().is_empty() { return }
+  session.adopt()
+  session.check()
   for step in amending.first_items(20).list() + [Step.reopen] {
-    clerk.take_step(step)
-    clerk.check()
+    session.take_step(step)
+    session.check()
   }
 
-  for status in Status.all { clerk.check_bringing_in(status) }
+  for status in Status.all { session.check_bringing_in(status) }
 }

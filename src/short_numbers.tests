@@ -1,7 +1,7 @@
 // Whose a short number such as (1) is, at the keys. The words stand in 3(2) of one small draft.
 import system { FakeDisk }
-import ./clerk { Clerk, clerk_in }
-import ./key_codes { clear_line, down, end, home }
+import ./clerk { Clerk, clerk_bringing_in, clerk_in }
+import ./key_codes { clear_line, end }
 
 with Fs, Disk, FileInfo, FileControl = FakeDisk.new()
 
@@ -23,11 +23,9 @@ const draft = """
   """
 
 // Tries the words both typed and brought in.
-fn clerk_with(words: Str) -> Clerk {
-  var clerk = clerk_in("town")
+fn clerk_citing(words: Str) -> Clerk {
   is_typed = each(true, false)
-  clerk.open(draft.replace("WORDS", if is_typed { "Words" } else { words }))
-  clerk.press("D")
+  var clerk = clerk_bringing_in(draft.replace("WORDS", if is_typed { "Words" } else { words }))
   if is_typed { clerk.retype(words) }
   clerk
 }
@@ -43,8 +41,6 @@ fn Clerk.seen(self) -> (Text, Text) {
   line = @app.lines[@citing_at()]
   (line.words(), line.cites_text())
 }
-
-fn Clerk.press_on(edit self, at: Size, keys: Str) { @press("{home}{down.repeat(at)}{keys}") }
 
 fn Clerk.retype(edit self, words: Str) { @press_on(@citing_at(), "\r{clear_line}{words}\r") }
 
@@ -72,7 +68,7 @@ test "a short number that may be another section's is flagged, and stays so" {
     ("Subsection [(1) unclear] of each of sections 2 and 4 applies.", "[(1) unclear], 2, 4"),
     ("Subsection [(1) unclear] of the immediately preceding section applies.", "[(1) unclear]"),
   )
-  var clerk = clerk_with(shown.replace("[(1) unclear]", "(1)"))
+  var clerk = clerk_citing(shown.replace("[(1) unclear]", "(1)"))
   expect clerk.seen() == (shown, cites)
   clerk.add_subsection()
   clerk.expect_to_keep(shown, cites)
@@ -106,7 +102,7 @@ test "a short number that's clear, or has been settled, follows its clause" {
       "3(2), 2",
     ),
   )
-  var clerk = clerk_with(typed)
+  var clerk = clerk_citing(typed)
   clerk.add_subsection()
   clerk.expect_to_keep(shown, cites)
 }
@@ -116,19 +112,17 @@ test "subsection 2 isn't taken for section 2 when it owns a short number" {
   words = "Paragraph {letter} of subsection 2 applies."
   shown = "Paragraph [{letter} unclear] of subsection [2 unclear] applies."
   cites = "[{letter} unclear], [2 unclear]"
-  var clerk = clerk_with(words)
+  var clerk = clerk_citing(words)
   expect clerk.seen() == (shown, cites)
   clerk.add_section()
   clerk.expect_to_keep(shown, cites)
 
-  var adopted = clerk_in("adopted")
-  adopted.open(draft.replace("WORDS", words))
-  adopted.press("A")
+  var adopted = clerk_bringing_in(draft.replace("WORDS", words), "A", "adopted")
   adopted.expect_to_keep(shown, cites)
 }
 
 test "nor is it when its own section is named" {
-  var clerk = clerk_with("Paragraph (a) of subsection 2 of section 3 applies.")
+  var clerk = clerk_citing("Paragraph (a) of subsection 2 of section 3 applies.")
   clerk.add_section()
   clerk.expect_to_keep(
     "Paragraph [(a) unclear] of subsection [2 unclear] of section 4 applies.",
@@ -137,20 +131,18 @@ test "nor is it when its own section is named" {
 }
 
 test "a renumbering still says whose subsection it is" {
-  var clerk = clerk_with("Despite section 2, subsection (1) of section 3 applies.")
+  var clerk = clerk_citing("Despite section 2, subsection (1) of section 3 applies.")
   clerk.add_section()
   shown = "Despite section 3, subsection 4(1) applies."
   expect clerk.seen() == (shown, "3, 4(1)")
 
-  var other = clerk_in("other")
-  other.open(clerk.exported())
-  other.press("D")
+  other = clerk_bringing_in(clerk.exported(), folder: "other")
   expect other.seen() == clerk.seen() and other.app.flagged_count() == 0
   clerk.expect_to_keep(shown, "3, 4(1)")
 }
 
 test "the number in of this section 3 follows the citing section" {
-  var clerk = clerk_with("Subsection (1) of this section 3 applies.")
+  var clerk = clerk_citing("Subsection (1) of this section 3 applies.")
   expect clerk.seen() == ("Subsection (1) of this section 3 applies.", "3(1)")
   if each(true, false) {
     clerk.add_section()
@@ -162,13 +154,13 @@ test "the number in of this section 3 follows the citing section" {
 }
 
 test "so does the one in of this subsection (2)" {
-  var clerk = clerk_with("Paragraph (a) of this subsection (2) applies.")
+  var clerk = clerk_citing("Paragraph (a) of this subsection (2) applies.")
   clerk.add_subsection()
   clerk.expect_to_keep("Paragraph (a) of this subsection (3) applies.", "3(3)(a)")
 }
 
 test "of this section with another section's number is flagged, and stays so" {
-  var clerk = clerk_with("Subsection (1) of this section 4 applies.")
+  var clerk = clerk_citing("Subsection (1) of this section 4 applies.")
   shown = "Subsection [(1) unclear] of this section [4 unclear] applies."
   expect clerk.seen() == (shown, "[(1) unclear], [4 unclear]")
   clerk.add_section()

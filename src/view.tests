@@ -1,23 +1,10 @@
-import json
-import ./document { Document }
+import system { FakeDisk }
+import ./clerk { Clerk, clerk_in, clerk_with }
 import ./helpers { bylaws }
 import ./key_codes { clear_line, ctrl_s, ctrl_x, down, escape, left, page_down, page_up, up }
 import ./wording
 
-type Clerk { app: App, session: ui.Session = ui.Session.new((80, 24)) }
-
-fn clerk_with(lines: [Str]) -> Clerk { Clerk { app: App.new(bylaws(lines)) } }
-
-// Types the keys, and returns the text on the screen.
-fn Clerk.press(edit self, keys: Str) -> ignorable Text {
-  @session.send_keys(keys, uses_alt: false)
-  @session.render((edit provider) => with ui.View = edit provider { show(edit @app) }).text()
-}
-
-// The text with every finished change, on one line.
-fn Clerk.text(self) -> Text {
-  fair_copy.numbered_text(fair_copy.lines_of(@app.document.value)).words().list().join(" ")
-}
+with Fs, Disk, FileInfo, FileControl = FakeDisk.new()
 
 test "clauses are typed at each level" {
   var clerk = clerk_with([])
@@ -258,8 +245,7 @@ test "words that read one way aren't flagged, and keep their reading when they'r
       "3",
     ),
   )
-  saved = json.encode(clerk_after_renumbering(typed).app.document.value)
-  var clerk = Clerk { app: App.new(json.decode_saved<Document>(saved)) }
+  var clerk = clerk_in(clerk_after_renumbering(typed).folder)
   expect clerk.last_words() == exported
 
   clerk.press("{down.repeat(7)}\r More.\r")
@@ -338,12 +324,13 @@ fn clerk_with_ranges() -> Clerk {
 
 test "each range is asked about, and the insertion waits for the answers" {
   var clerk = clerk_with_ranges()
+  before = clerk.text()
   screen = clerk.press("sNew\r")
   expect screen.contains("Include section 2 in this range?")
     and screen.contains("cited in section 4")
   expect screen.contains("if yes  sections 1 to 3") and screen.contains("if no   sections 1 and 3")
   expect clerk.press("\ry").contains("cited in section 5")
-  expect clerk.text() == clerk_with_ranges().text()
+  expect clerk.text() == before
   clerk.press("n")
   expect clerk.text() == "1. One 2. New 3. Two 4. See sections 1 to 3. 5. And clauses 1 and 3 to 4."
 }
@@ -357,12 +344,13 @@ test "Esc at a question goes back to the words, and forgets the answers" {
 
 test "a split and a move ask too" {
   var clerk = clerk_with_ranges()
+  before = clerk.text()
   expect clerk.press("\r{left}{ctrl_x}").contains("Include section 2 in this range?")
   clerk.press(escape.repeat(2))
   expect clerk.press("{down.repeat(3)}m{up.repeat(3)}\r")
     .contains("Include section 2 in this range?")
   clerk.press(escape)
-  expect clerk.text() == clerk_with_ranges().text() and clerk.app.mode is :browsing
+  expect clerk.text() == before and clerk.app.mode is :browsing
 }
 
 test "adoption asks first, and warns of flags" {
