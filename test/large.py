@@ -1,16 +1,11 @@
 #!/usr/bin/env python3
 """Edits, joins and brings in bylaws of 5,000 clauses, which all cite something, in the built program."""
-import fcntl
 import json
 import os
-import pty
-import select
-import struct
-import subprocess
-import termios
 import time
-from contextlib import contextmanager
 from pathlib import Path
+
+from editor import editing
 
 SECTIONS = 1000
 FAMILY = ["", "(1)", "(1)(a)", "(1)(b)", "(2)"]
@@ -37,43 +32,17 @@ def write_bylaws(folder):
         json.dump({"outline": {"clauses": clauses, "next_id": COUNT}, "wordings": wordings}, file)
 
 
-def press(terminal, keys, expected):
-    start, output = time.monotonic(), b""
-    os.write(terminal, keys.encode())
-    while expected.encode() not in output:
-        assert select.select([terminal], [], [], 30)[0], f"{expected!r} wasn't shown: {output!r}"
-        output += os.read(terminal, 65536)
-    print(f"{keys!r}: {time.monotonic() - start:.2f} s")
-
-
-@contextmanager
-def editing(folder):
-    terminal, its_end = pty.openpty()
-    fcntl.ioctl(terminal, termios.TIOCSWINSZ, struct.pack("HHHH", 24, 80, 0, 0))
-    editor = subprocess.Popen([os.environ["PROGRAM"], folder], stdin=its_end, stdout=its_end)
-    try:
-        press(terminal, "", "Draft")
-        yield terminal
-        press(terminal, "e", "Exported")
-        os.write(terminal, b"q")
-        while editor.poll() is None:
-            if select.select([terminal], [], [], 0.1)[0]:
-                os.read(terminal, 65536)
-        assert editor.returncode == 0
-    finally:
-        editor.kill()
-
-
 def edit():
     write_bylaws("town")
-    with editing("town") as terminal:
-        press(terminal, "sNew\r", "Include section 2 in this range?")
-        press(terminal, "y", "Refers to")
-        press(terminal, "Ay", "frozen from now on")
-        press(terminal, "sNewer\r", "Include section 2A in this range?")
-        press(terminal, "n", "Refers to")
-        press(terminal, "\x1b[F\r", "Editing")
-        press(terminal, "Reworded\r", "Refers to")
+    with editing("town") as press:
+        press("sNew\r", "Include section 2 in this range?")
+        press("y", "Refers to")
+        press("Ay", "frozen from now on")
+        press("sNewer\r", "Include section 2A in this range?")
+        press("n", "Refers to")
+        press("\x1b[F\r", "Editing")
+        press("Reworded\r", "Refers to")
+        press("e", "Exported")
 
     with open("town/bylaws.txt") as file:
         lines = [line for line in file if line.strip()]
@@ -87,12 +56,13 @@ def edit():
 def join():
     write_bylaws("joined")
     down = "\x1b[B"
-    with editing("joined") as terminal:
-        press(terminal, down * 3 + "j", "1(1)(b)")
-        press(terminal, "Ay", "frozen from now on")
-        press(terminal, down * 5 + "j", "2(1)(b)")
+    with editing("joined") as press:
+        press(down * 3 + "j", "1(1)(b)")
+        press("Ay", "frozen from now on")
+        press(down * 5 + "j", "2(1)(b)")
         # Only changed cells are redrawn, so the notice has to go before the export's can be read.
-        press(terminal, "\x1b[F", "›")
+        press("\x1b[F", "›")
+        press("e", "Exported")
 
     lines = [line.strip() for line in Path("joined/bylaws.txt").read_text().splitlines() if line]
     assert len(lines) == COUNT - 1
@@ -122,12 +92,13 @@ def bring_in():
     Path("old.txt").write_text(as_written)
     os.mkfifo("pipe")
     for folder, key, expected in [("adopted", "A", as_written), ("draft", "D", renumbered)]:
-        with editing(folder) as terminal:
-            press(terminal, "opipe\r", "can't be read")
+        with editing(folder) as press:
+            press("opipe\r", "can't be read")
             start = time.monotonic()
-            press(terminal, f"\x15{os.path.abspath('old.txt')}\r", f"{COUNT:,} clauses, 0 flagged")
-            press(terminal, key, "Brought in")
+            press(f"\x15{os.path.abspath('old.txt')}\r", f"{COUNT:,} clauses, 0 flagged")
+            press(key, "Brought in")
             assert time.monotonic() - start < 5
+            press("e", "Exported")
         assert Path(folder, "bylaws.txt").read_text() == expected
     assert Path("old.txt").read_text() == as_written
 
@@ -144,10 +115,11 @@ def write_in_full():
         )
 
     Path("clear.txt").write_text(draft(1, lambda section: f"(1) of section {section}"))
-    with editing("clear") as terminal:
-        press(terminal, "oclear.txt\r", f"{COUNT:,} clauses, 0 flagged")
-        press(terminal, "D", "Brought in")
-        press(terminal, "iNew\r", "New")
+    with editing("clear") as press:
+        press("oclear.txt\r", f"{COUNT:,} clauses, 0 flagged")
+        press("D", "Brought in")
+        press("iNew\r", "New")
+        press("e", "Exported")
     assert Path("clear/bylaws.txt").read_text() == "1. New\n\n" + draft(2, lambda section: f"{section}(1)")
 
 
