@@ -1,7 +1,7 @@
 import system { FakeDisk }
-import ./clerk { Clerk, clerk_in, clerk_with }
+import ./clerk { Clerk, clerk_with }
 import ./helpers { bylaws }
-import ./key_codes { clear_line, ctrl_s, ctrl_x, down, escape, left, page_down, page_up, up }
+import ./key_codes { ctrl_s, ctrl_x, down, escape, left, page_down, page_up, up }
 import ./wording
 
 with Fs, Disk, FileInfo, FileControl = FakeDisk.new()
@@ -172,118 +172,6 @@ test "a reference to nothing is flagged" {
   screen = clerk_with([]).press("sSee section 9.\r")
   expect screen.contains("See section [9 not found].") and screen.contains("1 clause flagged")
   expect screen.contains("To mend a flag")
-}
-
-// Types the words as a new 3(2), and inserts a section above 1, so that they stand in 4(2).
-fn clerk_after_renumbering(words: Str) -> Clerk {
-  var clerk = clerk_with(["s A", "s B", "u C", "u D", "s E", "u F"])
-  clerk.press("{down.repeat(5)}u{words}\r{up.repeat(6)}iNew\r")
-  clerk
-}
-
-fn Clerk.last_words(self) -> Text { @app.lines[@app.lines.size - 1].words() }
-
-test "words that read two ways are flagged" {
-  (typed, exported, cites) = each(
-    (
-      "See section 2 and section 3 of the Fire Act.",
-      "See section [2 unclear] and section 3 of the Fire Act.",
-      "[2 unclear]",
-    ),
-    (
-      "See section 1, section 2 or section 3 of the Fire Act.",
-      "See section [1 unclear], section [2 unclear] or section 3 of the Fire Act.",
-      "[1 unclear], [2 unclear]",
-    ),
-    (
-      "See section 2, subsection (1).",
-      "See section 3, subsection [(1) unclear].",
-      "3, [(1) unclear]",
-    ),
-    (
-      "Section 2 applies, except subsection (1) of that section.",
-      "Section 3 applies, except subsection [(1) unclear] of that section.",
-      "3, [(1) unclear]",
-    ),
-  )
-  var clerk = clerk_after_renumbering(typed)
-  expect clerk.last_words() == exported and clerk.app.lines[6].cited_by.is_empty()
-
-  screen = clerk.press("n")
-  expect screen.contains("1 clause flagged") and clerk.app.selected == 7
-  expect screen.contains("To settle an unclear flag") and screen.contains("backslash")
-  expect clerk.press("r").contains("4(2) refers to {cites}\n")
-}
-
-test "words that read one way aren't flagged, and keep their reading when they're added to" {
-  (typed, exported, cites) = each(
-    (
-      `See \section 2 and section 7 of the Fire Act.`,
-      "See section 2 and section 7 of the Fire Act.",
-      "",
-    ),
-    (
-      `See section 2\ and section 7 of the Fire Act.`,
-      "See section 3 and section 7 of the Fire Act.",
-      "3",
-    ),
-    (
-      "See section 2 of these bylaws and section 7 of the Fire Act.",
-      "See section 3 of these bylaws and section 7 of the Fire Act.",
-      "3",
-    ),
-    (
-      `Despite section 2\, subsection (1) applies.`,
-      "Despite section 3, subsection (1) applies.",
-      "3, 4(1)",
-    ),
-    ("See section 2 of that Act.", "See section 2 of that Act.", ""),
-    ("See section 2(1), 2(2).", "See section 3(1), (2).", "3(1), 3(2)"),
-    (
-      "Under section 2, 3 members may call a meeting.",
-      "Under section 3, 3 members may call a meeting.",
-      "3",
-    ),
-  )
-  var clerk = clerk_in(clerk_after_renumbering(typed).folder)
-  expect clerk.last_words() == exported
-
-  clerk.press("{down.repeat(7)}\r More.\r")
-  expect clerk.last_words() == "{exported} More." and clerk.app.flagged_count() == 0
-  expect clerk.app.lines[7].cites_text() == cites
-}
-
-test "an unclear number is settled as the hint says" {
-  (typed, shown, cites) = each(
-    (`section \2`, "section 2", ""),
-    (`\section [2 unclear]`, "section 2", ""),
-    (`section \[2 unclear]`, "section 2", ""),
-    (`section [\2 unclear]`, "section 2", ""),
-    ("section [2 unclear] of the Act", "section 2 of the Act", ""),
-    (`section 3\`, "section 3", "3"),
-    ("section 3 of these bylaws", "section 3 of these bylaws", "3"),
-    ("section 3", "section [3 unclear]", "[3 unclear]"),
-    // What was section 2 is now section 3, so the flag's own number mustn't be attached.
-    (`section [2 unclear]\`, "section [2 unclear]", "[2 unclear]"),
-  )
-  rest = " and section 3 of the Fire Act [1987 unclear]."
-  var clerk = clerk_after_renumbering("See section 2{rest}")
-  clerk.press("n\r{clear_line}See {typed}{rest}\r")
-  expect clerk.last_words() == "See {shown}{rest}" and clerk.app.lines[7].cites_text() == cites
-  clerk.press("\r More.\r")
-  expect clerk.last_words() == "See {shown}{rest} More."
-  expect clerk.app.lines[7].cites_text() == cites
-}
-
-test "the words that settled a short number stay when it's renumbered" {
-  words = "Despite section 2, subsection (1) of this section applies."
-  var clerk = clerk_with(["s A", "s B", "s C", "u D", "u {words}"])
-  clerk.press("{down.repeat(3)}iNew\r")
-  expect clerk.last_words() == "Despite section 2, subsection (2) of this section applies."
-
-  clerk.press("{down.repeat(2)}\r More.\r")
-  expect clerk.last_words() == "Despite section 2, subsection (2) of this section applies. More."
-  expect clerk.app.lines[5].cites_text() == "2, 3(2)"
 }
 
 test "a clause is picked up and put down elsewhere" {

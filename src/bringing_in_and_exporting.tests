@@ -1,4 +1,4 @@
-// Brings text files in at the keys, with the real view and storage on a fake disk.
+// Brings text files in and exports at the keys, with the real view and storage on a fake disk.
 import file_details
 import io
 import system { FakeDisk }
