@@ -163,7 +163,7 @@ test "a note after a reference to a repealed clause is worked out afresh, and ne
   expect text.lines()[0].words() == "See {shown}" and text.editable(0) == "See {offered}"
 }
 
-test "any other bracket is part of the words" {
+test "a bracket that isn't a note on a repealed clause is part of the words" {
   words = each(
     "section 2 [repealed]",
     "section 3 of the Fire Act [repealed]",

@@ -104,7 +104,7 @@ test "a bad file is refused with its reason and its line, and nothing comes in" 
   expect screen.contains(reason) and screen.contains("old.txt") and clerk.has_taken_nothing()
 }
 
-test "so is a file that can't be read, or isn't UTF-8" {
+test "a file that can't be read, or isn't UTF-8, is refused" {
   io.save("latin.txt", concat(["1. Caf", [u8(0xe9)]]))
   (path, reason) = each(
     ("latin.txt", "isn't UTF-8"),

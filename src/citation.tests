@@ -57,7 +57,7 @@ test "of this section stays after a new number, while it's true" {
   expect moved("ssuuu", two, 3, 1, :subsection) == "subsections 1(1) and 2(1)"
 }
 
-test "so does of this subsection" {
+test "of this subsection stays after a new number, while it's true" {
   typed = "paragraph (a) of this subsection"
   expect moved("suppp", typed, 2, 4, :paragraph) == "paragraph (b) of this subsection"
   expect moved("suupp", typed, 3, 2, :paragraph) == "paragraph (1)(a)"

@@ -14,7 +14,7 @@ fn sample() -> Document {
   ])
 }
 
-test "the numbered text" {
+test "the numbered text has each clause on a line, indented by its depth" {
   expect numbered_text(lines_of(sample())) == """
     1. Meetings
         (1) Subject to section 3, meet monthly.
@@ -30,7 +30,7 @@ test "the numbered text" {
     """
 }
 
-test "the list of references" {
+test "the list of references has those made, those received and the flagged clauses" {
   expect reference_list(lines_of(sample())) == """
     References made
       1(1) refers to 3

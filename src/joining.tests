@@ -31,7 +31,7 @@ test "a join is saved, one undo takes it back, and redo restores it" {
   expect clerk_in("town").exported() == two
 }
 
-test "what stood under the clause stands under the one above" {
+test "what stood under a joined clause stands under the one above" {
   var clerk = clerk_bringing_in(
     "1. Notice / (1) The clerk gives notice / (2) of each meeting / (a) at the hall, and / (b) by post. / (3) Notice may be waived."
   )
@@ -61,14 +61,14 @@ test "references follow the clauses that a join renumbers" {
     """
 }
 
-test "no space is added if either clause has no words" {
+test "a join adds no space if either clause has no words" {
   var clerk = clerk_bringing_in("1. / 2. Meetings / 3. (1) Council meets.")
   clerk.join(1)
   clerk.join(1)
   expect clerk_in("town").exported() == "1. Meetings\n    (1) Council meets.\n"
 }
 
-test "two clauses with no words make one, which reopens" {
+test "two clauses with no words join into one, which reopens" {
   var clerk = clerk_bringing_in("1. / 2. (1) Council meets.")
   clerk.join(1)
   expect clerk_in("town").exported() == "1.\n    (1) Council meets.\n"

@@ -15,7 +15,7 @@ fn found(text: Str) -> Text {
     .join("; ")
 }
 
-test "a full number" {
+test "a full number is read in any case, and with spaces before its brackets" {
   expect found("subject to section 4(2), a") == "<section 4(2)> 4(2)"
   expect found("Clause 4A(2B)(aa).") == "<Clause 4A(2B)(aa)> 4A(2B)(aa)"
   expect found("“SECTION 4a” or (section A1)") == "<SECTION 4a> 4A; <section A1> A1"
@@ -51,7 +51,7 @@ test "only the whole words name this section or subsection" {
   expect found("subsection (1) of this sectional plan") == "<subsection (1)> 7(1)"
 }
 
-test "lists and ranges" {
+test "each number and range in a list is read" {
   expect found("sections 1, 3 to 5, and 9") == "<sections 1, 3 to 5, and 9> 1 3..5 9"
   expect found("sections 2–4, 6 apply") == "<sections 2–4, 6> 2..4 6"
   expect found("section 4(1) to (3) or 5(1)(a) or (b)")
@@ -107,7 +107,7 @@ test "another text is known by its name, whatever stands before that" {
   ) == ""
 }
 
-test "other words are left alone" {
+test "a noun with no number, or inside a longer word, isn't a reference" {
   expect found(
     each(
       "intersection 4",

@@ -342,7 +342,7 @@ test "a short number is flagged if the words after it may give it to another cla
   expect_only_own_numbers_to_follow("See {reference}{each("", " (Fees)")} {after}.")
 }
 
-test "other words after a short number leave it the citing clause's own" {
+test "a short number is the citing clause's own if the words after it point nowhere else" {
   after = each(
     " of any change",
     " of any change{each(",", ";", ".")} See section 2",

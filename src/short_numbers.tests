@@ -62,7 +62,7 @@ test "the number in of this section 3 follows the citing section" {
   }
 }
 
-test "so does the one in of this subsection (2)" {
+test "the number in of this subsection (2) follows the citing subsection" {
   var sample = draft_citing("Paragraph (a) of this subsection (2) applies.")
   sample.add_subsection()
   sample.expect_to_keep("Paragraph (a) of this subsection (3) applies.", "3(3)(a)")

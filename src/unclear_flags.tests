@@ -137,7 +137,7 @@ test "subsection 2 isn't taken for section 2 when it owns a short number" {
   adopted.expect_to_keep(shown, cites)
 }
 
-test "nor is it when its own section is named" {
+test "subsection 2 of section 3 is flagged when it owns a short number" {
   var sample = draft_citing("Paragraph (a) of subsection 2 of section 3 applies.")
   sample.add_section()
   sample.expect_to_keep(

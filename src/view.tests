@@ -230,7 +230,7 @@ test "Esc at a question goes back to the words, and forgets the answers" {
     == "1. One 2. Newer 3. Two 4. See sections 1 and 3. 5. And clauses 1 and 3 to 4."
 }
 
-test "a split and a move ask too" {
+test "a split or a move inside a cited range asks whether the range includes the clause" {
   var clerk = clerk_with_ranges()
   before = clerk.text()
   expect clerk.press("\r{left}{ctrl_x}").contains("Include section 2 in this range?")

@@ -517,7 +517,7 @@ test "no number after of this section is left behind, however the clauses are re
   }
 }
 
-test "any other number there attaches nothing to the citing section" {
+test "a wrong number after of this section attaches nothing to the citing section" {
   owner = each(
     "section {each("2", "1A", "9", "1(2)", "(2)", "1.2", "1 or 2", "[1 deleted]")}",
     "subsection {each("(1)", "(9)", "2", "1", "2(2)", "(2)(a)")}",
