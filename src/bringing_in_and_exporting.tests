@@ -2,7 +2,7 @@
 import file_details
 import io
 import system { FakeDisk }
-import ./clerk { Clerk, clerk_in }
+import ./clerk { Clerk, clerk_bringing_in, clerk_in }
 import ./key_codes { clear_line, down, end, escape, up }
 
 with Fs, Disk, FileInfo, FileControl = FakeDisk.new()
@@ -171,6 +171,14 @@ test "with no clauses, nothing is exported" {
   if each(false, true) { clerk.press("sOne\rdy") }
   expect clerk.press("e").contains("Not exported, since there are no clauses")
   expect io.read_text("town/bylaws.txt") == original and not io.exists("town/references.txt")
+}
+
+test "once undo has taken a file back, an export leaves the last one's files alone" {
+  var clerk = clerk_bringing_in("1. See section 8. / 2. B / 3. See section 9. / 4. D")
+  (text, references) = (clerk.exported(), io.read_text("town/references.txt"))
+  expect clerk.press("ze").contains("Not exported, since there are no clauses")
+  expect io.read_text("town/bylaws.txt") == text
+  expect io.read_text("town/references.txt") == references
 }
 
 test "the folder's own bylaws.txt can't come in, but a copy of it can" {

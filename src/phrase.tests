@@ -51,6 +51,11 @@ test "only the whole words name this section or subsection" {
   expect found("subsection (1) of this sectional plan") == "<subsection (1)> 7(1)"
 }
 
+test "a short number of a clause that's only described is given no section" {
+  expect found("clause (1) of the preceding {each("section", "Subsections")}") == "<clause (1)> (1)"
+  expect found("clause (1) of the preceding sub-section") == "<clause (1)> [(1) unclear]"
+}
+
 test "each number and range in a list is read" {
   expect found("sections 1, 3 to 5, and 9") == "<sections 1, 3 to 5, and 9> 1 3..5 9"
   expect found("sections 2–4, 6 apply") == "<sections 2–4, 6> 2..4 6"

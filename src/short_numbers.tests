@@ -79,3 +79,35 @@ test "the words that settled a short number stay when it's renumbered" {
     == "Despite section 2, subsection (2) of this section applies. More."
   expect clerk.app.lines[5].cites_text() == "2, 3(2)"
 }
+
+test "of these bylaws is added while a move would run a reference into another text's" {
+  typed = "Subsection (1) of this section and section 3 of the Fire Act apply."
+  var sample = draft_citing(typed)
+  sample.move_it()
+  expect sample.seen().0 == "Subsection 3(1) of these bylaws and section 3 of the Fire Act apply."
+  if each(true, false) {
+    sample.press_on_citing("m")
+    sample.press_on("Monthly.", "\r")
+    expect sample.seen().0 == typed
+  } else {
+    sample.press_on_citing("\r More.\r")
+    sample.add_section()
+    expect sample.seen().0
+      == "Subsection 4(1) of these bylaws and section 3 of the Fire Act apply. More."
+  }
+}
+
+test "a short number that's clear only by a join isn't written in full" {
+  var sample = draft_citing("Despite section 2")
+  for words in ["in May", "in June"] { sample.press_on(words, "dy") }
+  sample.press_on("Despite section 2", "usubsection (1) applies.\rj")
+  sample.add_subsection()
+  expect sample.clerk.text().contains("(3) Despite section 2 subsection (2) applies. 4. Fees")
+  expect sample.clerk.app.flagged_count() == 0
+}
+
+test "a short number that's typed a space after a higher reference is written in full" {
+  var sample = draft_citing("Despite section 2 subsection (1) of section 3 applies.")
+  sample.add_section()
+  expect sample.seen().0 == "Despite section 3 subsection 4(1) applies."
+}

@@ -1,4 +1,5 @@
 // Words that read two ways, at the keys: which are flagged, and how the clerk settles them.
+import io
 import system { FakeDisk }
 import ./clerk { Clerk, clerk_in, clerk_with }
 import ./key_codes { clear_line, down, up }
@@ -157,4 +158,17 @@ test "of this section with another section's number is flagged, and stays so" {
   expect sample.seen().0 == shown
   sample.retype("Subsection (1) of this section 4 applies.")
   expect sample.seen().1 == "4(1)"
+}
+
+test "a clause with every kind of flag counts once, and gets the hint for an unclear one" {
+  var sample = draft_citing("See section 1, section 9 and subsection (1) of that section.")
+  sample.press_on("Name", "dy")
+  expect sample.seen().0
+    == "See section [1 deleted], section [9 not found] and subsection [(1) unclear] of that section."
+
+  screen = sample.press_on_citing("")
+  expect screen.contains("1 clause flagged") and screen.contains("To settle an unclear flag")
+  sample.clerk.press("e")
+  expect io.read_text("town/references.txt")
+    .contains("2(2) refers to [1 deleted], [9 not found], [(1) unclear]\n")
 }

@@ -1,7 +1,8 @@
 import system { FakeDisk }
-import ./clerk { Clerk, clerk_with }
+import ./clerk { Clerk, clerk_bringing_in, clerk_with }
 import ./helpers { bylaws }
 import ./key_codes { ctrl_s, ctrl_x, down, escape, left, page_down, page_up, up }
+import ./sample { draft_citing }
 import ./wording
 
 with Fs, Disk, FileInfo, FileControl = FakeDisk.new()
@@ -206,6 +207,36 @@ test "a deletion asks first, and n goes to what it has flagged" {
   expect clerk.press("dydy").contains("write the first section")
 }
 
+test "a deletion says how many clauses go with it, and where references will be flagged" {
+  var sample = draft_citing("See sections 1 to 2 and subsection 2(1).")
+  notice = sample.press_on("Notice", "d")
+  expect notice.contains("This includes the 4 clauses under it.")
+  expect notice.contains("References will be flagged in 3(2).")
+
+  sample.clerk.press("n")
+  cats = sample.press_on("Cats.", "d")
+  expect cats.contains("No other clause refers to it.") and not cats.contains("under it")
+}
+
+test "n goes round the flagged clauses" {
+  var clerk = clerk_bringing_in("1. See section 8. / 2. B / 3. See section 9. / 4. D")
+  for section in [3, 1, 3] { expect clerk.press("n").contains("› {section}.") }
+}
+
+test "a move or a split that's refused says why, and leaves the clerk where they were" {
+  var sample = draft_citing("See section 2.")
+  before = sample.clerk.text()
+  sample.press_on("Meetings", "m")
+  moving = sample.press_on("Name", "u")
+  expect moving.contains("The clauses under it would have to go below a paragraph.")
+  expect moving.contains("Moving section 3")
+
+  sample.clerk.press(escape)
+  editing = sample.press_on_citing("\r{left.repeat(" 2.".size)}{ctrl_x}")
+  expect editing.contains("The cursor is inside a reference.")
+  expect editing.contains("Editing subsection 3(2)") and sample.clerk.text() == before
+}
+
 fn clerk_with_ranges() -> Clerk {
   clerk_with(["s One", "s Two", "s See sections 1 to 2.", "s And clauses 1 to 3."])
 }
@@ -221,6 +252,15 @@ test "each range is asked about, and the insertion waits for the answers" {
   expect clerk.text() == before
   clerk.press("n")
   expect clerk.text() == "1. One 2. New 3. Two 4. See sections 1 to 3. 5. And clauses 1 and 3 to 4."
+}
+
+test "a question says how many more ranges follow it" {
+  var sample = draft_citing("See sections 1 to 2 and clauses 1 to 4.")
+  expect sample.press_on("Name", "sNew\r").contains("1 more range after this.")
+  last = sample.clerk.press("n")
+  expect last.contains("in this range?") and not last.contains("after this")
+  sample.clerk.press("y")
+  expect sample.seen().0 == "See sections 1 and 3 and clauses 1 to 5."
 }
 
 test "Esc at a question goes back to the words, and forgets the answers" {
