@@ -3,6 +3,7 @@
 import ./number { Level, Number }
 import ./outline { Id, Outline, Standing, all_numbers_rise }
 import ./phrase { Item, Manner, Mention, Phrase }
+import ./reading/label { is_label }
 
 // A range is the set of clauses that it was attached to, and not whatever comes to lie between its
 // ends. `members` is sorted, and `through` is a word such as " to ".
@@ -227,7 +228,7 @@ fn this_clause_at_end(typed: Str) -> ThisClause? {
   for level in Level.all {
     owner = " of this {level.noun}"
     number = typed.last_bytes((try lower.split_text(owner).last()).size)
-    if number.size < typed.size and (number.is_empty() or phrase.is_label(number.trim_start())) {
+    if number.size < typed.size and (number.is_empty() or is_label(number.trim_start())) {
       return ThisClause { words: typed.trim_suffix(number).last_bytes(owner.size), level, number }
     }
   }

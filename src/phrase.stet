@@ -2,14 +2,12 @@
 // they mean. It doesn't know which clauses exist.
 import unicode
 import ./number { Level, Number }
-
-// `level` is what the word says of the clause, and `:section` fits any.
-pub table Noun          | word: Str     | level: Level {
-  section               | "section"     | :section
-  clause                | "clause"      | :section
-  subsection            | "subsection"  | :subsection
-  hyphenated_subsection | "sub-section" | :subsection
-  paragraph             | "paragraph"   | :paragraph
+import ./reading/label { Label, read_label }
+import ./reading/noun { Noun, after_noun, read_noun }
+import ./reading/quantity { is_quantity }
+import ./reading/scan {
+  after, after_any, after_of, after_word, can_start_phrase, capitals, digits, next_word, one_of,
+  skip_aside, word_at,
 }
 
 // How a phrase was worded, so that it can be written the same way with other numbers.
@@ -111,135 +109,9 @@ pub fn find_loose_noun(text: Str, end: Size) -> Size? {
   none
 }
 
-const digits = ascii_set("0123456789")
-const capitals = ascii_set_where(c => c is 'A'..='Z')
-const alphanumeric = ascii_set_where(c => c is 'a'..='z' | 'A'..='Z' | '0'..='9')
 const joiners = [", and ", ", or ", " and/or ", " and ", " or ", " nor ", " & ", ", ", ","]
-const quotes = ["\"", "'", "“", "‘"]
 const range_words = [" to ", " through to ", " through ", " thru ", " up to and including "]
-const abbreviations = ["s.", "ss."]
 const dashes = ["-", "‐", "‑", "‒", "–", "—", "−"]
-
-// A number before one of these is a quantity, as in "section 4 and 30 days' notice".
-const units = [
-  "hour", "day", "week", "month", "year", "clear", "business", "working", "calendar", "member",
-  "councillor", "councilor", "director", "person", "vote", "dollar", "percent", "per", "other",
-  "more", "copy", "copies",
-]
-
-const months = [
-  "January", "February", "March", "April", "May", "June", "July", "August", "September", "October",
-  "November", "December",
-]
-
-fn can_start_phrase(text: Str, at: Size) -> Bool {
-  text[at].is_letter() and (at == 0 or not alphanumeric.has(text[at - 1]))
-}
-
-// Returns the position after `word`, if that's what stands at `at`, in any case.
-fn after(text: Str, at: Size, word: Str) -> Size? {
-  found = try text.bytes.slice(at, at + word.size)
-  if found.equals_no_case_ascii(word) { at + word.size } else { none }
-}
-
-// The same, unless `word` is only the start of a longer one.
-fn after_word(text: Str, at: Size, word: Str) -> Size? {
-  end = try after(text, at, word)
-  if word_at(text, end).is_empty() { end } else { none }
-}
-
-// Returns the first of `words` that stands at `at`.
-fn one_of(text: Str, at: Size, words: [Str]) -> Text? {
-  "{try words.first_where(word => after(text, at, word) is not none)}"
-}
-
-// Returns the position after the first of `words` that stands at `at`.
-fn after_any(text: Str, at: Size, words: [Str]) -> Size? { at + (try one_of(text, at, words)).size }
-
-fn word_at(text: Str, at: Size) -> Str { text[at..text.skip(at, alphanumeric)] }
-
-// Reads a noun and the space after it. Returns whether it's plural too.
-fn read_noun(text: Str, at: Size) -> (Noun, Bool, Size)? {
-  for noun in Noun.all {
-    stem_end = after(text, at, noun.word) else continue
-    if after(text, stem_end, " ") is some(end) { return (noun, false, end) }
-    if after(text, stem_end, "s ") is some(end) { return (noun, true, end) }
-  }
-
-  none
-}
-
-// Returns the position after a noun that's a whole word, whether it's singular or plural.
-fn after_noun(text: Str, at: Size) -> Size? {
-  noun = try Noun.all.first_where(each => after(text, at, each.word) is not none)
-  after_word(text, at, noun.word) else after_word(text, at, "{noun.word}s")
-}
-
-// A number as it was typed. `parts` is none if it can't be read.
-data Label { text: Text, parts: Number?, end: Size }
-
-fn Label.is_relative(self) -> Bool { @text.starts_with("(") }
-
-fn read_label(text: Str, start: Size) -> Label? {
-  word = word_at(text, start)
-  is_number = word.skip(0, digits) > 0 or (word.size > 1 and word[word.skip(0, capitals)..] == "1")
-  if not (is_number or word.is_empty()) { return none }
-
-  var end = start + word.size
-  loop {
-    end = bracket_end(text, end)
-      else (if end > start {
-        spaced_bracket_end(text, end) else run_on_end(text, end)
-      } else {
-        none
-      })
-      else break
-  }
-
-  if end == start { return none }
-  typed = text[start..end].replace(" ", "")
-  parts = number.read_parts(typed) else number.read_parts(typed.upper_ascii())
-  Label { text: typed, parts, end }
-}
-
-// Whether the text is just one number, such as 4 or (2).
-pub fn is_label(text: Str) -> Bool { read_label(text, 0)?.end == text.size }
-
-fn bracket_end(text: Str, at: Size) -> Size? {
-  inside = try after(text, at, "(")
-  word = word_at(text, inside)
-  if word.is_empty() { none } else { after(text, inside + word.size, ")") }
-}
-
-// The bracket in "section 4 (2)" is part of the number, but not that in "section 4 (quorum)".
-fn spaced_bracket_end(text: Str, at: Size) -> Size? {
-  word = word_at(text, try after(text, at, " ("))
-  if word.size == 1 or (word.size == 2 and word[0].is_digit()) {
-    bracket_end(text, at + 1)
-  } else {
-    none
-  }
-}
-
-// What runs on from a number is part of it, as in 4.2 or 4(2)a. Left as words, the "a" would make
-// another number when 4(2) became 5.
-fn run_on_end(text: Str, at: Size) -> Size? {
-  is_dotted = text.get(at) == '.' and text.skip(at + 1, digits) > at + 1
-  end = text.skip(if is_dotted { at + 1 } else { at }, alphanumeric)
-  if end > at { end } else { none }
-}
-
-const aside_stops = ascii_set("()[\\0123456789")
-
-// Returns the position after a heading in brackets or an "inclusive", or `at` if there's neither.
-// A heading has no number in it, so it can't hide a reference.
-pub fn skip_aside(text: Str, at: Size) -> Size {
-  if after_any(text, at, [" inclusive", ", inclusive"]) is some(end) { return end }
-
-  inside = after(text, at, " (") else return at
-  stop = inside + (text[inside..].find_in(aside_stops) else return at)
-  after(text, stop, ")") else at
-}
 
 // One item of a list, as it was typed.
 type Typed = one(Label) | range(Label, Text, Label) | flag(Text)
@@ -405,34 +277,6 @@ fn first_level(parts: Number) -> Level {
   if parts.subsection == number.absent { :paragraph } else { :subsection }
 }
 
-// A unit after the number doesn't decide it where the grammar awaits a clause.
-fn is_quantity(text: Str, label: Label, is_awaited: Bool) -> Bool {
-  if label.text.skip(0, digits) < label.text.size { return false }
-  if continues_as_figure(text, label) { return true }
-  not is_awaited and is_unit(word_at(text, after(text, label.end, " ") else return false))
-}
-
-// Whether the label's digits are part of 5%, 2/3, 7:30, 1,000, 7-day or 1 June.
-fn continues_as_figure(text: Str, label: Label) -> Bool {
-  at = label.end
-  mark = text.get(at) else return false
-  digit_count = text.skip(at + 1, digits) - (at + 1)
-  match mark {
-    '%' => true
-    '/' | ':' => digit_count > 0
-    // The 99 in "sections 98,99,100" is in a list that has no spaces.
-    ',' => digit_count == 3 and text.get(at - label.text.size - 1) != ','
-    '-' => is_unit(word_at(text, at + 1))
-    ' ' => text.get(at + 1) == '%' or months.has(word_at(text, at + 1))
-    else => false
-  }
-}
-
-fn is_unit(word: Str) -> Bool {
-  lower = word.lower_ascii()
-  units.has(lower) or units.has(lower.trim_suffix("s"))
-}
-
 // Whose clauses a list is said to name, by the last "of" that follows it.
 type Whose =
   | unstated
@@ -535,17 +379,6 @@ fn describes_a_clause(text: Str, start: Size) -> Bool {
   Noun.all.any(noun => noun.word == word.trim_suffix("s"))
 }
 
-// Returns where the word that follows a list starts. An aside may stand before it.
-fn next_word(text: Str, list_end: Size) -> Size? {
-  at = skip_aside(text, list_end)
-  after(text, at, " ") else (if at > list_end { after(text, at, ", ") } else { none })
-}
-
-// Returns the position after the "of" that follows a list.
-fn after_of(text: Str, list_end: Size) -> Size? {
-  after(text, try next_word(text, list_end), "of ")
-}
-
 // Whether the words after "of" are like "the Fire Act", "Schedule 1" or "that Act".
 fn names_another_text(text: Str, at: Size) -> Bool {
   if one_of(text, at, ["that ", "those "]) is not none { return true }
@@ -564,6 +397,8 @@ fn names_another_text(text: Str, at: Size) -> Bool {
 
   starts_name(text, after_any(text, at, ["the said ", "said ", "the "]) else at)
 }
+
+const quotes = ["\"", "'", "“", "‘"]
 
 fn starts_name(text: Str, at: Size) -> Bool {
   (first, _) = text.bytes.decode_char(after_any(text, at, quotes) else at) else return false
@@ -715,6 +550,7 @@ fn points_elsewhere(text: Str, list_end: Size) -> Bool {
   after_word(text, at, "thereof") is not none
 }
 
+const abbreviations = ["s.", "ss."]
 const spacing = ascii_set(" \\")
 
 // Whether words like "section 2" or "s. 2" stand here, even with a backslash that keeps them plain.

@@ -7,7 +7,7 @@ import ./fair_copy
 import ./helpers { bylaws }
 import ./number { Level }
 import ./outline { Place }
-import ./phrase
+import ./reading/noun { Noun }
 
 // Nine sections, of which 2, 3 and 9 have two subsections. The last of those has the words.
 fn ending_with(words: Str) -> Document {
@@ -113,7 +113,7 @@ test "our own numbers follow, whatever they're said to be of" {
 }
 
 test "a backslash before any noun keeps its number, and isn't shown" {
-  words = "{each(phrase.Noun.all).word}{each("", "s")} 2(1)"
+  words = "{each(Noun.all).word}{each("", "s")} 2(1)"
   expect renumbered("Fire Act, \\{words}") == "Fire Act, {words}"
 }
 
@@ -239,7 +239,7 @@ test "a comma leaves in doubt just the short numbers that could belong before it
 
 test "a short number of that clause is flagged, but not one of that Act" {
   reference = each(unclear_short_references)
-  noun = each(phrase.Noun.all).word
+  noun = each(Noun.all).word
   owner = each("that {noun}", "those {noun}s", "That {noun.upper_ascii()}")
   aside = each("", " (Fees)")
   expect_only_marks_to_follow("Section #2 applies, but not {reference}{aside} of {owner}.")
@@ -323,7 +323,7 @@ test "a space leaves in doubt just the short numbers that could belong before it
 }
 
 test "a short number is flagged if the words after it may give it to another clause" {
-  noun = each(phrase.Noun.all).word
+  noun = each(Noun.all).word
   after = each(
     "thereof",
     "in {noun} 2(1)",
@@ -361,7 +361,7 @@ test "a short number is the citing clause's own if the words after it point nowh
 }
 
 test "a number that's flagged by itself attaches nothing as an owner, and its chain keeps its words" {
-  owner = "{each(phrase.Noun.all).word}{each("", "s")} {each("2", "2A", "12", "2(1)", "2.1")}"
+  owner = "{each(Noun.all).word}{each("", "s")} {each("2", "2A", "12", "2(1)", "2.1")}"
   chain = each("clause (1)", "Paragraph (a)", "clauses (1) and (2)", "clause (a) of clause (1)")
   alone = fair_copy.lines_of(ending_with(owner))
   if not alone[alone.size - 1].is_flagged() { return }

@@ -4,6 +4,7 @@ import ./citation { Citation }
 import ./number { Number }
 import ./outline { Clause, Id, Outline }
 import ./phrase
+import ./reading/scan { skip_aside }
 import ./refusal { Refusal }
 
 pub type Piece =
@@ -85,7 +86,7 @@ fn find_repeal_note(text: Str, from: Size) -> (Size, Size)? {
 // perhaps with a heading or a backslash between.
 fn repealed_reference_end(text: Str, at: Size, here: Number, outline: Outline) -> Size? {
   found = try phrase.find_all(text, here).last_where(each => each.start < at)
-  if at > phrase.skip_aside(text, found.end) and text[found.end..at] != "\\" { return none }
+  if at > skip_aside(text, found.end) and text[found.end..at] != "\\" { return none }
   ids = citation.attach(text, found, outline).parts.flat_map(part => part.target.ids())
   if ids.any(id => outline.standing(id) is :repealed(_)) { found.end } else { none }
 }
