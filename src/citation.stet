@@ -1,5 +1,6 @@
 // A reference that's attached to its clauses. It holds their ids, so no renumbering can change what
 // it names, and its text is worked out from the numbers that they have now.
+import ./flag { Flag }
 import ./number { Level, Number }
 import ./outline { Id, Outline, Standing, all_numbers_rise }
 import ./phrase { Item, Manner, Mention, Phrase }
@@ -26,7 +27,7 @@ pub data Citation {
 pub fn Citation.is_attached(self) -> Bool { @parts.all(part => part.target is not :unattached(_)) }
 
 pub fn Citation.unclear_count(self) -> Size {
-  @parts.count(part => part.target is :unattached(flag) and phrase.unclear_number(flag) is not none)
+  @parts.count(part => part.target is :unattached(flag) and Flag.of(flag) == :unclear)
 }
 
 // Attaches a phrase in `text` to the clauses that have its numbers now. One that gets a flag is
@@ -109,7 +110,7 @@ fn target_of(mention: Mention, outline: Outline) -> Target {
   }
 }
 
-fn not_found(label: Str) -> Target { :unattached("[{label} not found]") }
+fn not_found(label: Str) -> Target { :unattached(Flag.not_found.around(label)) }
 
 // Returns the clauses from `first` to `last`, if that's a later sibling.
 fn siblings(first: Number, last: Number, outline: Outline) -> List<Id>? {
@@ -291,11 +292,9 @@ fn spans_of(target: Target, outline: Outline) -> List<Span> {
 fn span_of(standing: Standing) -> Span {
   match standing {
     :in_force(now) | :repealed(now) => :one(now)
-    :deleted(last) => :flag(deleted_flag(last))
+    :deleted(last) => :flag(Flag.deleted.around("{last}"))
   }
 }
-
-pub fn deleted_flag(last: Number) -> Text { "[{last} deleted]" }
 
 // Groups a range's members into unbroken runs of siblings, followed by a flag for each deleted one.
 fn range_spans(range: Range, outline: Outline) -> List<Span> {

@@ -2,9 +2,9 @@
 // which clauses refer to which. The screen and the exports are both made from this.
 import ./citation { Citation, Target }
 import ./document { Document }
+import ./flag { Flag }
 import ./number { Number }
 import ./outline { Id, Outline, Standing }
-import ./phrase
 
 pub type Kind = words | reference | flagged | repeal_marker
 
@@ -22,9 +22,7 @@ pub fn Line.words(self) -> Text { @segments.map(segment => segment.text).join(""
 
 pub fn Line.is_flagged(self) -> Bool { @cites.any(label => label.kind == :flagged) }
 
-pub fn Line.is_unclear(self) -> Bool {
-  @cites.any(label => phrase.unclear_number(label.text) is not none)
-}
+pub fn Line.is_unclear(self) -> Bool { @cites.any(label => Flag.of(label.text) == :unclear) }
 
 // A paragraph that's directly under a section is indented as a subsection would be.
 pub fn Line.depth(self) -> Size {
@@ -95,7 +93,7 @@ fn target_labels(target: Target, outline: Outline) -> List<Segment> {
   in_reading_order(target.ids(), outline).map(standing => match standing {
     :in_force(now) => Segment { text: "{now}", kind: :reference }
     :repealed(now) => Segment { text: "{now} [repealed]", kind: :flagged }
-    :deleted(last) => Segment { text: citation.deleted_flag(last), kind: :flagged }
+    :deleted(last) => Segment { text: Flag.deleted.around("{last}"), kind: :flagged }
   })
 }
 

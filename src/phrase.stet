@@ -1,6 +1,7 @@
 // Finds phrases such as "subsections 4(1) to (3)" in a clause's words, and works out which numbers
 // they mean. It doesn't know which clauses exist.
 import unicode
+import ./flag { Flag, label_in_flag, read_flag }
 import ./number { Level, Number }
 import ./reading/label { Label, read_label }
 import ./reading/noun { Noun, after_noun, read_noun }
@@ -72,7 +73,7 @@ pub fn find_next(text: Str, from: Size, here: Number) -> List<Phrase> {
 // Finds where each number or range starts and ends that has an unclear flag, or would get one.
 pub fn find_unclear(text: Str, here: Number) -> List<(Size, Size)> {
   find_all(text, here).flat_map(found => found.items.filter_map(item => {
-    is_unclear = item.mention is :flag(flag) and unclear_number(flag) is not none
+    is_unclear = item.mention is :flag(flag) and Flag.of(flag) == :unclear
     if is_unclear { (found.start + item.start, found.start + item.end) } else { none }
   }))
 }
@@ -125,7 +126,7 @@ fn Entry.first_label(self) -> Label? {
   match @typed {
     :one(Label { text, parts: none, .. }) => read_label(text, 0)
     :one(label) | :range(label, _, _) => label
-    :flag(flag) => read_label(flag, 1)
+    :flag(flag) => label_in_flag(flag)
   }
 }
 
@@ -235,24 +236,10 @@ fn after_range_link(text: Str, at: Size) -> Size? {
   after(text, dash_end, " ") else dash_end
 }
 
-fn read_flag(text: Str, at: Size) -> Str? {
-  _ = try after(text, at, "[")
-  flag = text[at..at + (try text[at..].find(']')) + 1]
-  is_ours =
-    flag.ends_with(" deleted]") or flag.ends_with(" not found]") or unclear_number(flag) is not none
-  if is_ours { flag } else { none }
-}
-
-// Returns the 2 of [2 unclear], or none for any other flag.
-pub fn unclear_number(flag: Str) -> Str? {
-  inside = try (try flag.strip_prefix("[")).strip_suffix(" unclear]")
-  if read_label(inside, 0) is none { none } else { inside }
-}
-
 fn Typed.as_unclear(self) -> Mention {
   :flag(match self {
-    :one(label) => "[{label.text} unclear]"
-    :range(from, word, to) => "[{from.text}{word}{to.text} unclear]"
+    :one(label) => Flag.unclear.around(label.text)
+    :range(from, word, to) => Flag.unclear.around(from.text + word + to.text)
     :flag(flag) => flag
   })
 }
@@ -616,7 +603,7 @@ fn items_of(list: TypedList, owner: Number, is_owner_unclear: Bool) -> List<Item
     }
 
     is_base_unclear = match mention {
-      :flag(flag) => is_base_unclear or unclear_number(flag) is not none
+      :flag(flag) => is_base_unclear or Flag.of(flag) == :unclear
       :unreadable(_) => is_base_unclear
       :one(_) | :range(..) => false
     }

@@ -1,6 +1,7 @@
 // A clause's words, with the references in them attached.
 import unicode
 import ./citation { Citation }
+import ./flag { Flag, without_unclear_flag }
 import ./number { Number }
 import ./outline { Clause, Id, Outline }
 import ./phrase
@@ -102,10 +103,10 @@ pub fn Wording.reworded(self, typed: Str, here: Number, outline: Outline) -> Wor
   var next = read(typed, here, outline)
   for part in @citations().flat_map(cited => cited.parts) {
     :unattached(flag) = part.target else continue
-    plain = phrase.unclear_number(flag) else continue
+    if Flag.of(flag) != :unclear { continue }
     for edit piece in next.pieces {
       :words(words) = edit piece else continue
-      words = words.replace(flag, plain).replace(flag.replace("[", "[\\"), "\\{plain}")
+      words = without_unclear_flag(words, flag)
     }
   }
 
