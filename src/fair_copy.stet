@@ -5,6 +5,7 @@ import ./document { Document }
 import ./flag { Flag }
 import ./number { Number }
 import ./outline { Id, Outline, Standing }
+import ./repeal_note
 
 pub type Kind = words | reference | flagged | repeal_marker
 
@@ -63,7 +64,7 @@ fn line_of(document: Document, at: Size) -> Line {
       :citation(cited) => {
         labels = labels_of(cited, outline)
         kind: Kind = if labels.any(label => label.kind == :flagged) { :flagged } else { :reference }
-        segments.push(Segment { text: text + repeal_note(cited, outline), kind })
+        segments.push(Segment { text: text + note_after(cited, outline), kind })
         cites.extend(labels)
       }
     }
@@ -92,13 +93,13 @@ fn target_labels(target: Target, outline: Outline) -> List<Segment> {
   if target is :unattached(flag) { return [Segment { text: flag, kind: :flagged }] }
   in_reading_order(target.ids(), outline).map(standing => match standing {
     :in_force(now) => Segment { text: "{now}", kind: :reference }
-    :repealed(now) => Segment { text: "{now} [repealed]", kind: :flagged }
+    :repealed(now) => Segment { text: "{now}{repeal_note.plain()}", kind: :flagged }
     :deleted(last) => Segment { text: Flag.deleted.around("{last}"), kind: :flagged }
   })
 }
 
 // A repealed clause still has its number, so the flag goes after the reference.
-fn repeal_note(cited: Citation, outline: Outline) -> Text {
+fn note_after(cited: Citation, outline: Outline) -> Text {
   claim result.ends_with("repealed]") == names_a_repealed_clause(cited, outline)
 
   standings = cited.parts.flat_map(part => in_reading_order(part.target.ids(), outline))
@@ -108,9 +109,9 @@ fn repeal_note(cited: Citation, outline: Outline) -> Text {
     == names_a_repealed_clause(cited, outline)
   if repealed.is_empty() { return "" }
   if standings.size == 1 and cited.parts.size == 1 {
-    " [repealed]"
+    repeal_note.plain()
   } else {
-    " [{repealed.join(", ")} repealed]"
+    repeal_note.listing(repealed)
   }
 }
 

@@ -5,8 +5,8 @@ import ./flag { Flag, without_unclear_flag }
 import ./number { Number }
 import ./outline { Clause, Id, Outline }
 import ./phrase
-import ./reading/scan { skip_aside }
 import ./refusal { Refusal }
+import ./repeal_note
 
 pub type Piece =
   | words(Text)
@@ -36,60 +36,8 @@ pub fn brought_in(words: Str, clause: Clause, outline: Outline) -> Wording {
 
   // A saved clause that has no pieces is taken for damage.
   if words.is_empty() { return Wording { pieces: [:words("")] } }
-  read(
-    without_repeal_notes(words, clause.number, outline),
-    clause.number,
-    outline,
-    is_verbatim: true,
-  )
-}
-
-// Drops each note such as [3 repealed] that belongs to a reference to a repealed clause, since
-// that's worked out whenever the reference is shown.
-fn without_repeal_notes(words: Str, here: Number, outline: Outline) -> Text {
-  var text = "{words}", from = 0
-  while find_repeal_note(text, from) is some((start, end)) {
-    var plain = "{text[..start]}{text[end..]}"
-    if repealed_reference_end(plain, start, here, outline) is none {
-      reference_end = repealed_reference_end(text, start, here, outline) else {
-        from = end
-        continue
-      }
-
-      // The words would read another way without the note, so a backslash has to do its job.
-      plain.insert(reference_end, "\\")
-    }
-
-    text = plain
-  }
-
-  text
-}
-
-// Returns where the next " [repealed]" or " [3, 4(1) repealed]" starts and ends.
-fn find_repeal_note(text: Str, from: Size) -> (Size, Size)? {
-  var open = from
-  loop {
-    open += try text[open..].find('[')
-    end = open + (try text[open..].find(']')) + 1
-    inside = text[open + 1..end - 1]
-    if inside == "repealed"
-        or (inside.strip_suffix(" repealed") is some(numbers)
-          and numbers.split(',').all(each => Number.read(each.trim()) is not none)) {
-      return (text[..open].trim_end().size, end)
-    }
-
-    open += 1
-  }
-}
-
-// Finds a reference to a repealed clause that `at` is inside, or that comes straight before it,
-// perhaps with a heading or a backslash between.
-fn repealed_reference_end(text: Str, at: Size, here: Number, outline: Outline) -> Size? {
-  found = try phrase.find_all(text, here).last_where(each => each.start < at)
-  if at > skip_aside(text, found.end) and text[found.end..at] != "\\" { return none }
-  ids = citation.attach(text, found, outline).parts.flat_map(part => part.target.ids())
-  if ids.any(id => outline.standing(id) is :repealed(_)) { found.end } else { none }
+  plain = repeal_note.strip_all(words, clause.number, outline)
+  read(plain, clause.number, outline, is_verbatim: true)
 }
 
 // What's shown in place of these words once their clause is repealed.
