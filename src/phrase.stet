@@ -4,7 +4,7 @@ import unicode
 import ./flag { Flag, label_in_flag, read_flag }
 import ./number { Level, Number }
 import ./reading/label { Label, read_label }
-import ./reading/noun { Noun, after_noun, read_noun }
+import ./reading/noun { Noun, TypedNoun, read_noun, read_opening_noun }
 import ./reading/quantity { is_quantity }
 import ./reading/scan {
   after, after_any, after_of, after_word, can_start_phrase, capitals, digits, next_word, one_of,
@@ -51,8 +51,8 @@ pub fn find_next(text: Str, from: Size, here: Number) -> List<Phrase> {
   var at = from
   while at < text.size {
     // The whole of an escaped noun is passed over, or "sub-section" would be read from its hyphen.
-    if text[at] == '\\' and read_noun(text, at + 1) is some((_, _, noun_end)) {
-      at = noun_end
+    if text[at] == '\\' and read_opening_noun(text, at + 1) is some(escaped) {
+      at = escaped.end
       continue
     }
 
@@ -90,7 +90,7 @@ pub fn read_saved(typed: Str, here: Number) -> Phrase? {
 pub fn without_escapes(text: Str) -> Text {
   var shown = ""
   for at, piece in text.split('\\').list() {
-    is_escape = read_noun(piece, 0) is not none or read_label(piece, 0) is not none
+    is_escape = read_opening_noun(piece, 0) is not none or read_label(piece, 0) is not none
     if at > 0 and not is_escape { shown.add("\\") }
     shown.add(piece)
   }
@@ -102,7 +102,7 @@ pub fn without_escapes(text: Str) -> Text {
 // backslash that shows before it, as in `C:\clause`.
 pub fn find_loose_noun(text: Str, end: Size) -> Size? {
   for at in 0..end {
-    if can_start_phrase(text, at) and read_noun(text, at)?.2 == end + 1 {
+    if can_start_phrase(text, at) and read_opening_noun(text, at)?.end == end {
       return if text[..at].ends_with("\\") or read_list(text, at) is not none { at } else { none }
     }
   }
@@ -162,8 +162,8 @@ fn TypedList.begins_with_subsection(self) -> Bool {
 }
 
 fn read_list(text: Str, start: Size) -> TypedList? {
-  (noun, is_plural, first_at) = try read_noun(text, start)
-  var entries = [try read_entry(text, first_at, "", noun, is_plural)].list()
+  TypedNoun { noun, is_plural, end: noun_end } = try read_opening_noun(text, start)
+  var entries = [try read_entry(text, noun_end + 1, "", noun, is_plural)].list()
   loop {
     previous = entries[entries.size - 1]
     (joiner, next_at) = read_joiner(text, previous.end) else break
@@ -354,22 +354,22 @@ fn TypedList.is_just(self, here: Number, level: Level) -> Bool {
 
 // Returns the position after words like "that section" or "those paragraphs".
 fn after_that_clause(text: Str, start: Size) -> Size? {
-  after_noun(text, try after_any(text, start, ["that ", "those "]))
+  read_noun(text, try after_any(text, start, ["that ", "those "]))?.end
 }
 
-// Whether the words after "of" are like "the preceding section" or "such subsection".
+// Whether the words after "of" are like "the preceding section" or "such subsection". With
+// "sub-section" they don't count, so the number is flagged as unclear, and not as not found.
 fn describes_a_clause(text: Str, start: Size) -> Bool {
   at = after(text, start, "the ") else start
   if after(text, at, "this ") is not none { return false }
   noun_at = after(text, at + word_at(text, at).size, " ") else return false
-  word = word_at(text, noun_at).lower_ascii()
-  Noun.all.any(noun => noun.word == word.trim_suffix("s"))
+  read_noun(text, noun_at) is some(typed) and typed.noun != :hyphenated_subsection
 }
 
 // Whether the words after "of" are like "the Fire Act", "Schedule 1" or "that Act".
 fn names_another_text(text: Str, at: Size) -> Bool {
   if one_of(text, at, ["that ", "those "]) is not none { return true }
-  if read_noun(text, at) is not none { return false }
+  if read_opening_noun(text, at) is not none { return false }
   if one_of(text, at, ["this ", "these "]) is not none { return false }
   if after_any(text, at, ["the bylaws", "the by-laws"]) is some(end) {
     return after_word(text, end, " Act") is not none and starts_name(text, end + 1)
@@ -544,7 +544,7 @@ const spacing = ascii_set(" \\")
 fn is_numbered_clause(text: Str, start: Size) -> Bool {
   noun_at = text.skip(start, spacing)
   noun_end =
-    after_noun(text, noun_at) else after_any(text, noun_at, abbreviations) else return false
+    read_noun(text, noun_at)?.end else after_any(text, noun_at, abbreviations) else return false
   at = text.skip(noun_end, spacing)
   read_label(text, at) is not none or read_flag(text, at) is not none
 }
@@ -556,7 +556,7 @@ fn has_noun_before_stop(text: Str, start: Size) -> Bool {
   while text.get(at) is some(byte) {
     is_full_stop = byte == '.' and text.skip(at + 1, digits) == at + 1
     if is_full_stop or byte is ',' | ';' { return false }
-    if can_start_phrase(text, at) and after_noun(text, at) is not none { return true }
+    if can_start_phrase(text, at) and read_noun(text, at) is not none { return true }
     if text[at - 1] is ' ' | '(' and after_any(text, at, abbreviations) is not none { return true }
     at = if after(text, at, " of ") is some(owner_at)
         and after_this_clause(text, owner_at) is some((_, end)) {

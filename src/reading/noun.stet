@@ -1,6 +1,6 @@
 // The words that a reference begins with, such as "section" and "paragraphs".
 import ../number { Level }
-import ./scan { after, after_word }
+import ./scan { after, word_at }
 
 // `level` is what the word says of the clause, and `:section` fits any.
 pub table Noun          | word: Str     | level: Level {
@@ -11,19 +11,21 @@ pub table Noun          | word: Str     | level: Level {
   paragraph             | "paragraph"   | :paragraph
 }
 
-// Reads a noun and the space after it. Returns whether it's plural too.
-pub fn read_noun(text: Str, at: Size) -> (Noun, Bool, Size)? {
+pub data TypedNoun { noun: Noun, is_plural: Bool, end: Size }
+
+// Reads a noun that's a whole word, in any case.
+pub fn read_noun(text: Str, at: Size) -> TypedNoun? {
   for noun in Noun.all {
     stem_end = after(text, at, noun.word) else continue
-    if after(text, stem_end, " ") is some(end) { return (noun, false, end) }
-    if after(text, stem_end, "s ") is some(end) { return (noun, true, end) }
+    end = after(text, stem_end, "s") else stem_end
+    if word_at(text, end).is_empty() { return TypedNoun { noun, is_plural: end > stem_end, end } }
   }
 
   none
 }
 
-// Returns the position after a noun that's a whole word, whether it's singular or plural.
-pub fn after_noun(text: Str, at: Size) -> Size? {
-  noun = try Noun.all.first_where(each => after(text, at, each.word) is not none)
-  after_word(text, at, noun.word) else after_word(text, at, "{noun.word}s")
+// Reads a noun that could open a reference, since it has a space after it.
+pub fn read_opening_noun(text: Str, at: Size) -> TypedNoun? {
+  typed = try read_noun(text, at)
+  if text.get(typed.end) == ' ' { typed } else { none }
 }
