@@ -3,8 +3,9 @@
 import ./flag { Flag }
 import ./number { Level, Number }
 import ./outline { Id, Outline, Standing, all_numbers_rise }
-import ./phrase { Item, Manner, Mention, Phrase }
+import ./phrase { Item, Mention, Phrase }
 import ./reading/label { is_label }
+import ./reading/typed_list { Manner }
 
 // A range is the set of clauses that it was attached to, and not whatever comes to lie between its
 // ends. `members` is sorted, and `through` is a word such as " to ".
