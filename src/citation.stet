@@ -1,10 +1,10 @@
 // A reference that's attached to its clauses. It holds their ids, so no renumbering can change what
 // it names, and its text is worked out from the numbers that they have now.
 import ./flag { Flag }
-import ./number { Level, Number }
+import ./number { Number }
 import ./outline { Id, Outline, Standing, all_numbers_rise }
 import ./phrase { Item, Mention, Phrase }
-import ./reading/label { is_label }
+import ./reading/this_clause { this_clause_ending }
 import ./reading/typed_list { Manner }
 
 // A range is the set of clauses that it was attached to, and not whatever comes to lie between its
@@ -44,7 +44,7 @@ pub fn attach(text: Str, found: Phrase, outline: Outline, is_verbatim: Bool = fa
   typed = text[found.start..found.end]
   if is_verbatim
       or cited.is_attached()
-      or (cited.parts[0].target is not :unattached(_) and this_clause_at_end(typed) is not none) {
+      or (cited.parts[0].target is not :unattached(_) and this_clause_ending(typed) is not none) {
     cited.typed = with_flags(typed, found.items, cited.parts)
   }
 
@@ -204,38 +204,23 @@ pub fn Citation.text_in_full(self, here: Number, outline: Outline) -> Text {
 // out the number of "this section 3", which was only right where it was typed.
 pub fn Citation.as_typed(self) -> Text? {
   typed = try (@unresolved else @typed)
-  "{typed.trim_suffix(this_clause_at_end(typed)?.number else "")}"
+  "{typed[..this_clause_ending(typed)?.noun_end else typed.size]}"
 }
 
 // The clerk's " of this section" or " of this subsection" may be what settled the reading, so it
 // stays while it's true. This also returns the clause that it stands for.
 fn Citation.owner_to_keep(self, listed: [(Text, Span)], here: Number) -> (Text, Number)? {
-  ThisClause { words, level, number } = try this_clause_at_end(try @typed)
-  owner = if number.is_empty() { words } else { "{words} {here.part_text(level)}" }
-  base = here.with_part(level, here.part(level))
-  is_true = base.level() == level and listed.all(((_, span)) => match span {
+  typed = try @typed
+  this = try this_clause_ending(typed)
+  own_number = if this.numbered is none { "" } else { " {here.part_text(this.level)}" }
+  (owner, base) = ("{this.words_in(typed)}{own_number}", this.meaning(here))
+  is_true = base.level() == this.level and listed.all(((_, span)) => match span {
     :one(cited) | :range(cited, _, _) => cited.is_under(base)
     :flag(_) => true
   })
 
   // A list that begins with a flag has no short number to settle.
   if is_true and (try listed.first()).1 is not :flag(_) { (owner, base) } else { none }
-}
-
-// The end of a wording such as "subsection (1) of this section 3". `number` is the " 3", if any.
-data ThisClause { words: Text, level: Level, number: Text }
-
-fn this_clause_at_end(typed: Str) -> ThisClause? {
-  lower = typed.lower_ascii()
-  for level in Level.all {
-    owner = " of this {level.noun}"
-    number = typed.last_bytes((try lower.split_text(owner).last()).size)
-    if number.size < typed.size and (number.is_empty() or is_label(number.trim_start())) {
-      return ThisClause { words: typed.trim_suffix(number).last_bytes(owner.size), level, number }
-    }
-  }
-
-  none
 }
 
 // When the 2(2) of "section 2(1), 2(2)" becomes a section, a comma would no longer keep it in the
@@ -386,7 +371,7 @@ fn written(listed: [(Text, Span)], manner: Manner, here: Number) -> Text {
 // A label that's read near the number `base` means `cited`, though it may leave out some parts.
 spec fn reads_as(parts: Number?, base: Number, cited: Number) -> Bool {
   if cited.section != number.absent {
-    parts is some(given) and phrase.completed(given, base) == cited
+    parts is some(given) and number.completed(given, base) == cited
   }
 }
 

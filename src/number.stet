@@ -82,6 +82,13 @@ pub fn Number.with_part(self, level: Level, part: Ordinal) -> Number {
   }
 }
 
+// Fills in the parts that a short number leaves out.
+pub fn completed(parts: Number, base: Number) -> Number {
+  if parts.section != absent { return parts }
+  if parts.subsection != absent { return Number { ..parts, section: base.section } }
+  base.with_part(:paragraph, parts.paragraph)
+}
+
 // A section's parent is `Number {}`, which has no parts.
 pub fn Number.parent(self) -> Number { @with_part(@level(), absent) }
 

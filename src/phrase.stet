@@ -5,11 +5,11 @@ import ./flag { Flag, read_flag }
 import ./number { Level, Number }
 import ./reading/label { Label, read_label }
 import ./reading/noun { Noun, read_noun, read_opening_noun }
-import ./reading/quantity { is_quantity }
 import ./reading/scan {
   after, after_any, after_of, after_word, can_start_phrase, digits, next_word, one_of, skip_aside,
   word_at,
 }
+import ./reading/this_clause { read_this_clause }
 import ./reading/typed_list { Entry, Manner, Typed, TypedList, read_joiner, read_list }
 
 pub type Mention =
@@ -130,15 +130,17 @@ fn read_owner(text: Str, list: TypedList, here: Number) -> Owner {
 
   // An aside can't be taken into the phrase, since rewriting that would drop it.
   has_aside = skip_aside(text, list.end) > list.end
-  if after_this_clause(text, at) is some((level, noun_end)) {
-    numbered = read_own_number(text, at + "this ".size)
-    end = numbered?.end else noun_end
-    if numbered is some(own) and not is_just(own, here, level) {
-      return if has_aside { Owner { end: list.end } } else { Owner { whose: :misnumbered, end } }
+  if read_this_clause(text, at) is some(this) {
+    if this.is_misnumbered(here) {
+      return if has_aside {
+        Owner { end: list.end }
+      } else {
+        Owner { whose: :misnumbered, end: this.end() }
+      }
     }
 
-    base = if level == :section { Number { section: copy here.section } } else { copy here }
-    return Owner { whose: :this_clause, base, end: if has_aside { list.end } else { end } }
+    end = if has_aside { list.end } else { this.end() }
+    return Owner { whose: :this_clause, base: this.meaning(here), end }
   }
 
   outer = read_list(text, at) else {
@@ -159,35 +161,13 @@ fn read_owner(text: Str, list: TypedList, here: Number) -> Owner {
   match outer.entries {
     [Entry { typed: :one(Label { parts: some(parts), .. }), .. }] => Owner {
       ..owner,
-      base: completed(parts, owner.base),
+      base: number.completed(parts, owner.base),
     }
     // The owner is flagged itself, and mending that will attach the whole chain.
     [Entry { typed: :one(_) | :flag(_), .. }] => Owner { whose: :unreadable, end: list.end }
     // "Subsection (1) of sections 4 and 5" has no one owner.
     else => Owner { end: list.end }
   }
-}
-
-// Reads "this section" or "this subsection".
-fn after_this_clause(text: Str, at: Size) -> (Level, Size)? {
-  if after_word(text, at, "this section") is some(end) { return (:section, end) }
-  (:subsection, try after_word(text, at, "this subsection"))
-}
-
-// Reads the "section 3" of "this section 3", unless that's a quantity, a heading or a lettered
-// item.
-fn read_own_number(text: Str, noun_at: Size) -> TypedList? {
-  list = try read_list(text, noun_at)
-  first = list.entries[0]
-  if first.typed is :one(label) and is_quantity(text, label, is_awaited: false) { return none }
-  if text[first.start..first.end].find_in(digits) is none { none } else { list }
-}
-
-// Whether the list names just the section or the subsection that the clause `here` is in.
-fn is_just(list: TypedList, here: Number, level: Level) -> Bool {
-  list.entries is [Entry { typed: :one(Label { parts: some(parts), .. }), .. }]
-    and parts.level() == level
-    and completed(parts, here) == here.with_part(level, here.part(level))
 }
 
 // Returns the position after words like "that section" or "those paragraphs".
@@ -228,13 +208,6 @@ const quotes = ["\"", "'", "“", "‘"]
 fn starts_name(text: Str, at: Size) -> Bool {
   (first, _) = text.bytes.decode_char(after_any(text, at, quotes) else at) else return false
   unicode.is_upper(first) or first.is_digit()
-}
-
-// Fills in the parts that a short number leaves out.
-pub fn completed(parts: Number, base: Number) -> Number {
-  if parts.section != number.absent { return parts }
-  if parts.subsection != number.absent { return Number { ..parts, section: base.section } }
-  base.with_part(:paragraph, parts.paragraph)
 }
 
 // A list and its owners. "Subsection (1) of section 2" has two links.
@@ -369,7 +342,7 @@ fn points_elsewhere(text: Str, list_end: Size) -> Bool {
   at = next_word(text, list_end) else return false
   if after(text, at, "in ") is some(owner_at) { return is_numbered_clause(text, owner_at) }
   if after(text, at, "of ") is some(owner_at) {
-    return after_this_clause(text, owner_at) is none and has_noun_before_stop(text, owner_at)
+    return read_this_clause(text, owner_at) is none and has_noun_before_stop(text, owner_at)
   }
 
   after_word(text, at, "thereof") is not none
@@ -397,8 +370,8 @@ fn has_noun_before_stop(text: Str, start: Size) -> Bool {
     if can_start_phrase(text, at) and read_noun(text, at) is not none { return true }
     if text[at - 1] is ' ' | '(' and after_any(text, at, abbreviations) is not none { return true }
     at = if after(text, at, " of ") is some(owner_at)
-        and after_this_clause(text, owner_at) is some((_, end)) {
-      end
+        and read_this_clause(text, owner_at) is some(this) {
+      this.noun_end
     } else {
       at + 1
     }
@@ -469,7 +442,7 @@ fn items_of(list: TypedList, owner: Number, is_owner_unclear: Bool) -> List<Item
 fn meaning(label: Label, noun: Noun, edit base: Number) -> Number? {
   parts = try label.parts
   if is_ambiguous(noun, parts) { return none }
-  meant = completed(parts, base)
+  meant = number.completed(parts, base)
   base = copy meant
   meant
 }

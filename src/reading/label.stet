@@ -29,9 +29,6 @@ pub fn read_label(text: Str, start: Size) -> Label? {
   Label { text: typed, parts, end }
 }
 
-// Whether the text is just one number, such as 4 or (2).
-pub fn is_label(text: Str) -> Bool { read_label(text, 0)?.end == text.size }
-
 fn bracket_end(text: Str, at: Size) -> Size? {
   inside = try after(text, at, "(")
   word = word_at(text, inside)

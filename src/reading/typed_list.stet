@@ -52,6 +52,11 @@ pub fn TypedList.short_levels(self) -> List<Level> {
 
 pub fn TypedList.last_entry(self) -> read Entry { @entries[@entries.size - 1] }
 
+// Returns its number, if it has just one and that can be read.
+pub fn TypedList.only_number(self) -> Number? {
+  if @entries is [Entry { typed: :one(label), .. }] { label.parts } else { none }
+}
+
 // Whether it ends with a short number, and has no full one to give that a section.
 pub fn TypedList.is_short_to_the_end(self) -> Bool {
   @last_entry().is_short() and @entries.all(entry => match entry.typed {
