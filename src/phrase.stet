@@ -1,13 +1,12 @@
 // Finds phrases such as "subsections 4(1) to (3)" in a clause's words, and works out which numbers
 // they mean. It doesn't know which clauses exist.
-import unicode
 import ./flag { Flag, read_flag }
 import ./number { Level, Number }
 import ./reading/label { Label, read_label }
 import ./reading/noun { Noun, read_noun, read_opening_noun }
+import ./reading/owner { Owner, read_owner }
 import ./reading/scan {
-  after, after_any, after_of, after_word, can_start_phrase, digits, next_word, one_of, skip_aside,
-  word_at,
+  after, after_any, after_of, after_word, can_start_phrase, digits, next_word, skip_aside,
 }
 import ./reading/this_clause { read_this_clause }
 import ./reading/typed_list { Entry, Manner, Typed, TypedList, read_joiner, read_list }
@@ -102,114 +101,6 @@ pub fn find_loose_noun(text: Str, end: Size) -> Size? {
   none
 }
 
-// Whose clauses a list is said to name, by the last "of" that follows it.
-type Whose =
-  | unstated
-  | this_clause
-  // "Of this section 4", in another section.
-  | misnumbered
-  | that_clause
-  | another_text
-  | unreadable
-
-// A short number on this base has no section, so it names no clause and is flagged.
-const no_base = Number {}
-
-// `base` is what the list's short numbers are relative to, and `end` is the end of what was read.
-data Owner { whose: Whose = :unstated, base: Number = no_base, end: Size }
-
-// Reads what follows a list, such as "of section 4" or "of the Fire Act".
-fn read_owner(text: Str, list: TypedList, here: Number) -> Owner {
-  at = after_of(text, list.end) else return Owner { base: copy here, end: list.end }
-  if list.entries[0].is_short() and after_that_clause(text, at) is some(end) {
-    return Owner { whose: :that_clause, end }
-  }
-
-  if names_another_text(text, at) { return Owner { whose: :another_text, end: list.end } }
-  if not list.manner.is_relative { return Owner { base: copy here, end: list.end } }
-
-  // An aside can't be taken into the phrase, since rewriting that would drop it.
-  has_aside = skip_aside(text, list.end) > list.end
-  if read_this_clause(text, at) is some(this) {
-    if this.is_misnumbered(here) {
-      return if has_aside {
-        Owner { end: list.end }
-      } else {
-        Owner { whose: :misnumbered, end: this.end() }
-      }
-    }
-
-    end = if has_aside { list.end } else { this.end() }
-    return Owner { whose: :this_clause, base: this.meaning(here), end }
-  }
-
-  outer = read_list(text, at) else {
-    if describes_a_clause(text, at) { return Owner { end: list.end } }
-    return Owner { base: copy here, end: list.end }
-  }
-
-  // Each owner has to be above the last, which also keeps the recursion short. The numbers decide
-  // that, and not the nouns, since "clause" fits any level.
-  if outer.manner.is_relative
-      and (list.begins_with_subsection() or not outer.begins_with_subsection()) {
-    return Owner { whose: :unreadable, end: list.end }
-  }
-
-  owner = read_owner(text, outer, here)
-  if owner.whose is not :unstated | :this_clause { return owner }
-  if has_aside or owner.base == no_base { return Owner { end: list.end } }
-  match outer.entries {
-    [Entry { typed: :one(Label { parts: some(parts), .. }), .. }] => Owner {
-      ..owner,
-      base: number.completed(parts, owner.base),
-    }
-    // The owner is flagged itself, and mending that will attach the whole chain.
-    [Entry { typed: :one(_) | :flag(_), .. }] => Owner { whose: :unreadable, end: list.end }
-    // "Subsection (1) of sections 4 and 5" has no one owner.
-    else => Owner { end: list.end }
-  }
-}
-
-// Returns the position after words like "that section" or "those paragraphs".
-fn after_that_clause(text: Str, start: Size) -> Size? {
-  read_noun(text, try after_any(text, start, ["that ", "those "]))?.end
-}
-
-// Whether the words after "of" are like "the preceding section" or "such subsection". With
-// "sub-section" they don't count, so the number is flagged as unclear, and not as not found.
-fn describes_a_clause(text: Str, start: Size) -> Bool {
-  at = after(text, start, "the ") else start
-  if after(text, at, "this ") is not none { return false }
-  noun_at = after(text, at + word_at(text, at).size, " ") else return false
-  read_noun(text, noun_at) is some(typed) and typed.noun != :hyphenated_subsection
-}
-
-// Whether the words after "of" are like "the Fire Act", "Schedule 1" or "that Act".
-fn names_another_text(text: Str, at: Size) -> Bool {
-  if one_of(text, at, ["that ", "those "]) is not none { return true }
-  if read_opening_noun(text, at) is not none { return false }
-  if one_of(text, at, ["this ", "these "]) is not none { return false }
-  if after_any(text, at, ["the bylaws", "the by-laws"]) is some(end) {
-    return after_word(text, end, " Act") is not none and starts_name(text, end + 1)
-  }
-
-  // "The Bylaw" is ours, unless it's only the start of a name such as "the Bylaw Enforcement Act".
-  if after_any(text, at, ["the bylaw", "the by-law"]) is some(end) {
-    return starts_name(text, at + "the ".size)
-      and text.get(end) == ' '
-      and starts_name(text, end + 1)
-  }
-
-  starts_name(text, after_any(text, at, ["the said ", "said ", "the "]) else at)
-}
-
-const quotes = ["\"", "'", "“", "‘"]
-
-fn starts_name(text: Str, at: Size) -> Bool {
-  (first, _) = text.bytes.decode_char(after_any(text, at, quotes) else at) else return false
-  unicode.is_upper(first) or first.is_digit()
-}
-
 // A list and its owners. "Subsection (1) of section 2" has two links.
 data Reference { links: List<TypedList>, owner: Owner }
 
@@ -227,7 +118,7 @@ fn read_reference(text: Str, start: Size, here: Number) -> Reference? {
 }
 
 // Whether its short numbers are taken for the citing clause's own only because no owner is stated.
-fn Reference.is_presumed_own(self) -> Bool { @owner.whose is :unstated and @owner.base != no_base }
+fn Reference.is_presumed_own(self) -> Bool { @owner.whose is :unstated(_) }
 
 fn Reference.has_ambiguous_owner(self) -> Bool {
   @links.size > 1
@@ -237,7 +128,7 @@ fn Reference.has_ambiguous_owner(self) -> Bool {
 
 fn Reference.phrase(self, is_base_unclear: Bool) -> Phrase {
   list = @links[0]
-  items = items_of(list, @owner.base, is_base_unclear)
+  items = items_of(list, @owner.base(), is_base_unclear)
   Phrase { start: list.start, end: @owner.end, manner: list.manner, items }
 }
 
@@ -293,7 +184,7 @@ fn phrases_of(text: Str, run: [Reference]) -> List<Phrase> {
 fn first_in_reach_of_another_text(text: Str, run: [Reference]) -> Size {
   if run[run.size - 1].owner.whose is not :another_text { return run.size }
   for at in reverse 1..run.size {
-    if run[at - 1].owner.whose is :this_clause or run[at].gap_after(run[at - 1], text) == " " {
+    if run[at - 1].owner.whose is :this_clause(_) or run[at].gap_after(run[at - 1], text) == " " {
       return at
     }
   }
@@ -322,7 +213,7 @@ fn could_share_a_later_owner(text: Str, run: [Reference]) -> List<Bool> {
   var answers = List.filled(run.size, false), owned_levels = Set<Level>()
   for at, reference in reverse run {
     answers[at] = reference.outermost().short_levels().any(level => owned_levels.has(level))
-    if reference.owner.whose is not :unstated { owned_levels = Set() }
+    if reference.owner.whose is not :unstated(_) | :unknown { owned_levels = Set() }
     for link in reverse reference.links {
       if not link.entries.all(entry => entry.is_short()) {
         owned_levels = Set()
