@@ -1,5 +1,5 @@
 // The words that a reference begins with, such as "section" and "paragraphs".
-import ../number { Level }
+import ../number { Level, Number }
 import ./scan { after, word_at }
 
 // `level` is what the word says of the clause, and `:section` fits any.
@@ -9,6 +9,11 @@ pub table Noun          | word: Str     | level: Level {
   subsection            | "subsection"  | :subsection
   hyphenated_subsection | "sub-section" | :subsection
   paragraph             | "paragraph"   | :paragraph
+}
+
+// "Subsection 2" could be section 2 or this section's (2), and a guess could be wrong.
+pub fn Noun.is_ambiguous_with(self, parts: Number) -> Bool {
+  @level != :section and parts.level() == :section
 }
 
 pub data TypedNoun { noun: Noun, is_plural: Bool, end: Size }
