@@ -3,12 +3,12 @@
 import ./flag { Flag }
 import ./number { Number }
 import ./reading/doubt { unclear_numbers }
-import ./reading/label { Label, read_label }
+import ./reading/label { Label }
 import ./reading/noun { Noun, read_opening_noun }
 import ./reading/owner
 import ./reading/reference { Reference, read_reference, read_run }
 import ./reading/scan { can_start_phrase }
-import ./reading/typed_list { Entry, Manner, Typed, TypedList, read_list }
+import ./reading/typed_list { Entry, Manner, Typed, TypedList }
 
 pub type Mention =
   | one(Number)
@@ -74,30 +74,6 @@ pub fn read_saved(typed: Str, here: Number) -> Phrase? {
   if find_all(typed, here) is [found] { return found }
   reference = try read_reference(typed, 0, here)
   if reference.has_ambiguous_owner() { phrase_of(reference, is_base_unclear: false) } else { none }
-}
-
-// Drops each backslash that keeps a noun or a number from being read as a reference.
-pub fn without_escapes(text: Str) -> Text {
-  var shown = ""
-  for at, piece in text.split('\\').list() {
-    is_escape = read_opening_noun(piece, 0) is not none or read_label(piece, 0) is not none
-    if at > 0 and not is_escape { shown.add("\\") }
-    shown.add(piece)
-  }
-
-  shown
-}
-
-// Finds a noun that stops at `end`, if what follows would give it a number, or would hide a
-// backslash that shows before it, as in `C:\clause`.
-pub fn find_loose_noun(text: Str, end: Size) -> Size? {
-  for at in 0..end {
-    if can_start_phrase(text, at) and read_opening_noun(text, at)?.end == end {
-      return if text[..at].ends_with("\\") or read_list(text, at) is not none { at } else { none }
-    }
-  }
-
-  none
 }
 
 // The phrases of a run, with a flag for each number that the words leave in doubt.

@@ -1,3 +1,5 @@
+import ./backslash
+
 // Lists what each phrase covers and means, when it stands in paragraph 7(3)(c).
 fn found(text: Str) -> Text {
   here = Number.read("7(3)(c)") else panic("that's a number")
@@ -143,7 +145,7 @@ test "a flag stays a flag" {
 
 test "a backslash keeps words as they are" {
   expect found(`Fire Act, \section 12; section 4 or \3 cats`) == "<section 4> 4"
-  expect without_escapes(`\section 12 or \3 in C:\files\`) == `section 12 or 3 in C:\files\`
+  expect backslash.hidden(`\section 12 or \3 in C:\files\`) == `section 12 or 3 in C:\files\`
 }
 
 const scraps = [
@@ -159,5 +161,5 @@ test "phrases never overlap, whatever is typed" (choices: List<u8>) {
     end = phrase.end
   }
 
-  expect without_escapes(text).replace("\\", "") == text.replace("\\", "")
+  expect backslash.hidden(text).replace("\\", "") == text.replace("\\", "")
 }

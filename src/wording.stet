@@ -1,5 +1,6 @@
 // A clause's words, with the references in them attached.
 import unicode
+import ./backslash
 import ./citation { Citation }
 import ./flag { Flag, without_unclear_flag }
 import ./number { Number }
@@ -42,7 +43,7 @@ pub fn brought_in(words: Str, clause: Clause, outline: Outline) -> Wording {
 
 // What's shown in place of these words once their clause is repealed.
 pub fn Wording.repeal_marker(self) -> Text {
-  if @pieces is [:repeal_marker(marker)] { phrase.without_escapes(marker) } else { "[Repealed]" }
+  if @pieces is [:repeal_marker(marker)] { backslash.hidden(marker) } else { "[Repealed]" }
 }
 
 // Reads what the clerk typed in place of these words. An unclear flag that has been made plain, as
@@ -123,17 +124,7 @@ fn phrases_in(typed: Str, here: Number) -> List<Text> {
 
 // The text of each piece, as a reader sees it in the clause that's numbered `here`.
 pub fn Wording.shown(self, here: Number, outline: Outline) -> List<Text> {
-  @without_escapes(@texts(here, outline))
-}
-
-fn Wording.without_escapes(self, texts: [Text]) -> List<Text> {
-  List.filled_by(texts.size, at => {
-    if @pieces[at] is :citation(_) { return copy texts[at] }
-
-    // A backslash may have ended the reference that these words follow.
-    follows_reference = @pieces.get(at - 1) is some(:citation(_))
-    phrase.without_escapes(if follows_reference { texts[at].trim_prefix("\\") } else { texts[at] })
-  })
+  backslash.hidden_in_pieces(@pieces, @texts(here, outline))
 }
 
 // Writes each piece, with its backslashes. A reference says more where the rewriting would leave it
@@ -206,7 +197,7 @@ fn Wording.parted_at_joins(self, texts: [Text]) -> List<Text> {
 // The references that would gain an unclear flag if these texts were exported and brought in again.
 fn Wording.unclear_pieces(self, texts: [Text], here: Number) -> Set<Int> {
   var shown = "", ends = List<Size>()
-  for text in @without_escapes(texts) {
+  for text in backslash.hidden_in_pieces(@pieces, texts) {
     shown.add(text)
     ends.push(shown.size)
   }
@@ -234,58 +225,16 @@ pub fn Wording.editable(self, here: Number, outline: Outline) -> Text {
   text
 }
 
-// A new number can change how the words around it read. When 4(2) becomes 5, "section 3 and 4(2)
-// members" would lose its second reference, so it's written as "section 3 and 5\ members". This
-// works back from the end, since a phrase is decided by what follows it.
 fn Wording.written(self, here: Number, outline: Outline) -> Text {
-  var rest = ""
-  for at, text in reverse @texts(here, outline) {
-    rest = match @pieces[at] {
-      :words(_) | :repeal_marker(_) => joined_as_words(text, rest, here)
-      :citation(cited) => {
-        // No backslash gives "paragraph (a) of subsection 2" the reading that it was saved with.
-        is_whole = phrase.find_all(text, here).size == 1
-        joined_as_reference(
-          if is_whole { text } else { cited.text_in_full(here, outline) },
-          rest,
-          here,
-        )
-      }
+  var texts = @texts(here, outline)
+  for at, piece in @pieces {
+    // No backslash gives "paragraph (a) of subsection 2" the reading that it was saved with.
+    if piece is :citation(cited) and phrase.find_all(texts[at], here).size != 1 {
+      texts[at] = cited.text_in_full(here, outline)
     }
   }
 
-  rest
-}
-
-fn joined_as_words(words: Str, rest: Str, here: Number) -> Text {
-  var text = "{words}{rest}"
-
-  // When "sub-paragraph (a)" becomes "sub-section 3", a backslash before it would hide the 3.
-  if words.lower_ascii().ends_with("sub-") and rest.first_bytes(7).lower_ascii() == "section" {
-    text.insert(words.size - 1, "\\")
-  }
-
-  // Only a join puts a space at the start of what follows some words.
-  if rest.starts_with(" ") and phrase.find_loose_noun(text, words.size) is some(at) {
-    text.insert(at, "\\")
-  }
-
-  while phrase.find_next(text, 0, here) is [found, ..] and found.start < text.size - rest.size {
-    text.insert(found.start, "\\")
-  }
-
-  text
-}
-
-// A backslash goes between the two if either would change how the other reads.
-fn joined_as_reference(reference: Str, rest: Str, here: Number) -> Text {
-  text = "{reference}{rest}"
-  together = phrase.find_next(text, 0, here)
-  reads_as_apart = together.first_items(1) == phrase.find_next(reference, 0, here)
-    and (together.size <= 1
-      or together[1..].map(found => found.items)
-        == phrase.find_next(rest, 0, here).map(found => found.items))
-  if reads_as_apart { text } else { "{reference}\\{rest}" }
+  backslash.placed_between(@pieces, texts, here)
 }
 
 // Whether the two have the same references, in the same order.
