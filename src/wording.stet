@@ -2,6 +2,7 @@
 import unicode
 import ./backslash
 import ./citation { Citation }
+import ./clarity
 import ./flag { Flag, without_unclear_flag }
 import ./number { Number }
 import ./outline { Clause, Id, Outline }
@@ -72,6 +73,10 @@ pub fn Wording.followed_by(self, next: Wording) -> Wording {
   Wording { pieces: @pieces + [:words(" ")] + next.pieces }
 }
 
+// A join leaves no mark but the space that it adds, which is a piece by itself. Two references that
+// were typed with just a space between them have the same piece, and can't be told from a join.
+pub fn Piece.could_be_join(self) -> Bool { self is :words(" ") }
+
 fn Wording.is_blank(self) -> Bool { @pieces.all(piece => piece is :words("")) }
 
 // These are all the words and references of `first` and then of `second`, with one space between
@@ -124,95 +129,20 @@ fn phrases_in(typed: Str, here: Number) -> List<Text> {
 
 // The text of each piece, as a reader sees it in the clause that's numbered `here`.
 pub fn Wording.shown(self, here: Number, outline: Outline) -> List<Text> {
-  backslash.hidden_in_pieces(@pieces, @texts(here, outline))
+  backslash.hidden_in_pieces(@pieces, @clear_texts(here, outline))
 }
 
-// Writes each piece, with its backslashes. A reference says more where the rewriting would leave it
-// unclear. One that would be unclear as it was typed is left alone, since it has its reading from a
-// backslash, a join or an earlier version.
+// The text of each piece by today's numbers, with the clerk's backslashes.
 fn Wording.texts(self, here: Number, outline: Outline) -> List<Text> {
-  var texts = @pieces.map(piece => match piece {
+  @pieces.map(piece => match piece {
     :words(words) | :repeal_marker(words) => copy words
     :citation(cited) => cited.text(here, outline)
   })
-
-  as_typed = List.filled_by(texts.size, at => {
-    if @pieces[at] is :citation(cited) { cited.as_typed() else texts[at] } else { texts[at] }
-  })
-
-  if texts == as_typed { return texts }
-
-  // Even a full number is unclear if it runs into another text's. Mending the last one of a list
-  // mends those before it.
-  var end = texts.size - 1
-  loop {
-    (in_full, still_spoiled) = @with_spoiled_in_full(texts, as_typed, here, outline)
-    end = still_spoiled.filter(at => at < end).max() else return in_full
-    texts[end] = in_full[end]
-    texts[end + 1] = " of these bylaws{texts[end + 1].trim_prefix("\\")}"
-  }
 }
 
-// Also returns the references that this doesn't mend. A full number may take the words after it
-// into its list, and so spoil another.
-fn Wording.with_spoiled_in_full(
-  self,
-  texts: [Text],
-  as_typed: [Text],
-  here: Number,
-  outline: Outline,
-) -> (List<Text>, List<Int>) {
-  var in_full = texts.list(), done = Set<Int>()
-  loop {
-    spoiled = @spoiled_pieces(in_full, as_typed, here)
-    if spoiled.all(at => done.has(at)) { return (in_full, spoiled) }
-    done.extend(spoiled)
-    for at in spoiled {
-      if @pieces[at] is :citation(cited) { in_full[at] = cited.text_in_full(here, outline) }
-    }
-  }
-}
-
-// The references that are unclear in `texts`, and weren't as they were typed. That includes those
-// that were so before a join.
-fn Wording.spoiled_pieces(self, texts: [Text], as_typed: [Text], here: Number) -> List<Int> {
-  var spoiled = @unclear_pieces(texts, here)
-  if not spoiled.is_empty() {
-    spoiled = spoiled.difference(@unclear_pieces(as_typed, here))
-  }
-
-  if @pieces.has(:words(" ")) {
-    apart = @unclear_pieces(@parted_at_joins(texts), here)
-    spoiled.add_all(apart.difference(@unclear_pieces(@parted_at_joins(as_typed), here)))
-  }
-
-  spoiled.keys()
-}
-
-// No words change the reading of those beyond a semicolon.
-fn Wording.parted_at_joins(self, texts: [Text]) -> List<Text> {
-  List.filled_by(texts.size, at => if @pieces[at] is :words(" ") { "; " } else { texts[at] })
-}
-
-// The references that would gain an unclear flag if these texts were exported and brought in again.
-fn Wording.unclear_pieces(self, texts: [Text], here: Number) -> Set<Int> {
-  var shown = "", ends = List<Size>()
-  for text in backslash.hidden_in_pieces(@pieces, texts) {
-    shown.add(text)
-    ends.push(shown.size)
-  }
-
-  var counts = Map<Int, Int>()
-  for (from, to) in phrase.find_unclear(shown, here) {
-    // Two references may have come to read as one range, which is mended after the second.
-    reached = @pieces[..ends.partition_point(end => end < to) + 1]
-    at = reached.find_last_where(piece => piece is :citation(_)) else continue
-    if ends[at] > from { counts.increment(at) }
-  }
-
-  Set.of(counts.filter_map((at, count) => {
-    if @pieces[at] is :citation(cited) and count > cited.unclear_count() { at } else { none }
-  }))
+// The same, except that a reference says more where its rewriting would be unclear.
+fn Wording.clear_texts(self, here: Number, outline: Outline) -> List<Text> {
+  clarity.kept_clear(@pieces, @texts(here, outline), here, outline)
 }
 
 // The words as the clerk edits them. Rewording attaches their references afresh, so they're only
@@ -226,7 +156,7 @@ pub fn Wording.editable(self, here: Number, outline: Outline) -> Text {
 }
 
 fn Wording.written(self, here: Number, outline: Outline) -> Text {
-  var texts = @texts(here, outline)
+  var texts = @clear_texts(here, outline)
   for at, piece in @pieces {
     // No backslash gives "paragraph (a) of subsection 2" the reading that it was saved with.
     if piece is :citation(cited) and phrase.find_all(texts[at], here).size != 1 {
