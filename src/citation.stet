@@ -1,5 +1,6 @@
 // A reference that's attached to its clauses. It holds their ids, so no renumbering can change what
 // it names, and its text is worked out from the numbers that they have now.
+import json { Json }
 import ./flag { Flag }
 import ./number { Number }
 import ./outline { Id, Outline, Standing, all_numbers_rise }
@@ -19,10 +20,18 @@ pub data Part { joiner: Text, target: Target }
 pub data Citation {
   manner: Manner,
   parts: List<Part>,
-  // The clerk's own wording, which is shown for as long as it means the same clauses.
-  typed: Text? = none,
-  // If it got a flag, this is the wording without it, which is never shown.
-  unresolved: Text? = none,
+  // The clerk's wording with any flags put in, which is shown for as long as it means the same
+  // clauses. It's none for a reference that's always written plainly.
+  kept_wording: Text? = none,
+  // Just what the clerk typed, if the reference got a flag. This is never shown.
+  typed_if_flagged: Text? = none,
+}
+
+pub Citation is Json { kept_wording as "typed", typed_if_flagged as "unresolved" }
+
+// Just what the clerk typed. It's none only if an earlier version didn't save that.
+pub fn Citation.typed(self) -> Text? {
+  if @is_attached() { @kept_wording } else { @typed_if_flagged }
 }
 
 pub fn Citation.is_attached(self) -> Bool { @parts.all(part => part.target is not :unattached(_)) }
@@ -45,10 +54,10 @@ pub fn attach(text: Str, found: Phrase, outline: Outline, is_verbatim: Bool = fa
   if is_verbatim
       or cited.is_attached()
       or (cited.parts[0].target is not :unattached(_) and this_clause_ending(typed) is not none) {
-    cited.typed = with_flags(typed, found.items, cited.parts)
+    cited.kept_wording = with_flags(typed, found.items, cited.parts)
   }
 
-  if not cited.is_attached() { cited.unresolved = typed }
+  if not cited.is_attached() { cited.typed_if_flagged = typed }
   cited
 }
 
@@ -165,7 +174,8 @@ pub spec fn Citation.takes_in(self, before: Citation, part: Size, newcomer: Id) 
   before.parts.get(part) is some(Part { joiner, target: :range(was) })
     and @parts.get(part) is some(Part { target: :range(now), .. })
     and @parts == before.parts.with_item_at(part, Part { joiner, target: :range(now) })
-    and (@manner, @typed, @unresolved) == (before.manner, before.typed, before.unresolved)
+    and (@manner, @kept_wording, @typed_if_flagged)
+      == (before.manner, before.kept_wording, before.typed_if_flagged)
     and now.through == was.through
     and every id: Id {
       now.members.has(id) == (was.members.has(id) or id == newcomer)
@@ -174,10 +184,10 @@ pub spec fn Citation.takes_in(self, before: Citation, part: Size, newcomer: Id) 
 
 // Writes the reference as it has to read in the clause that's numbered `here`.
 pub fn Citation.text(self, here: Number, outline: Outline) -> Text {
-  if @typed is some(typed)
-      and phrase.read_saved(typed, here) is some(found)
-      and attach(typed, found, outline).parts == @parts {
-    return typed
+  if @kept_wording is some(kept)
+      and phrase.read_saved(kept, here) is some(found)
+      and attach(kept, found, outline).parts == @parts {
+    return kept
   }
 
   var listed = List<(Text, Span)>()
@@ -197,23 +207,16 @@ pub fn Citation.text(self, here: Number, outline: Outline) -> Text {
 // Writes it plainly, with nothing left out of its first number.
 pub fn Citation.text_in_full(self, here: Number, outline: Outline) -> Text {
   manner = Manner { ..@manner, is_relative: false }
-  Citation { ..self, manner, typed: none }.text(here, outline)
-}
-
-// How it read before any rewriting, though an early version may not have saved that. This leaves
-// out the number of "this section 3", which was only right where it was typed.
-pub fn Citation.as_typed(self) -> Text? {
-  typed = try (@unresolved else @typed)
-  "{typed[..this_clause_ending(typed)?.noun_end else typed.size]}"
+  Citation { ..self, manner, kept_wording: none }.text(here, outline)
 }
 
 // The clerk's " of this section" or " of this subsection" may be what settled the reading, so it
 // stays while it's true. This also returns the clause that it stands for.
 fn Citation.owner_to_keep(self, listed: [(Text, Span)], here: Number) -> (Text, Number)? {
-  typed = try @typed
-  this = try this_clause_ending(typed)
+  kept = try @kept_wording
+  this = try this_clause_ending(kept)
   own_number = if this.numbered is none { "" } else { " {here.part_text(this.level)}" }
-  (owner, base) = ("{this.words_in(typed)}{own_number}", this.meaning(here))
+  (owner, base) = ("{this.words_in(kept)}{own_number}", this.meaning(here))
   is_true = base.level() == this.level and listed.all(((_, span)) => match span {
     :one(cited) | :range(cited, _, _) => cited.is_under(base)
     :flag(_) => true

@@ -1,3 +1,4 @@
+import json
 import ./helpers { draft }
 import ./outline { Place }
 
@@ -25,6 +26,13 @@ test "a reference follows its clause, in the manner that it was written" {
   expect with_new_first_section("ssss", "sections 1–3") == "sections 2–4"
   expect with_new_first_section("suuus", "section 1(1) to (3)") == "section 2(1) to (3)"
   expect with_new_first_section("suus", "subsection (2) of section 1") == "subsection 2(2)"
+}
+
+test "what was typed is known apart from its flags, and is saved under the old names" {
+  (typed, text) = ("SECTION 9", draft("s"))
+  cited = attach(typed, phrase.find_all(typed, text.clauses[0].number)[0], text, is_verbatim: true)
+  expect cited.typed() == typed and cited.kept_wording == "SECTION [9 not found]"
+  expect json.encode(cited).ends_with(`"typed":"SECTION [9 not found]","unresolved":"SECTION 9"}`)
 }
 
 test "the clerk's wording stays while it's right" {

@@ -7,6 +7,7 @@ import ./backslash
 import ./number { Number }
 import ./outline { Outline }
 import ./phrase
+import ./reading/this_clause { this_clause_ending }
 import ./wording { Piece }
 
 // The pieces of the clause that's numbered `here`, and the text of each before any rewriting.
@@ -21,7 +22,8 @@ pub fn kept_clear(
   outline: Outline,
 ) -> List<Text> {
   as_typed = List.filled_by(texts.size, at => {
-    if pieces[at] is :citation(cited) { cited.as_typed() else texts[at] } else { texts[at] }
+    :citation(cited) = pieces[at] else return copy texts[at]
+    without_own_number(cited.typed() else cited.kept_wording else texts[at])
   })
 
   if texts == as_typed { return texts }
@@ -36,6 +38,12 @@ pub fn kept_clear(
     texts[end] = in_full[end]
     texts[end + 1] = " of these bylaws{texts[end + 1].trim_prefix("\\")}"
   }
+}
+
+// The number in "of this section 3" was only right where it was typed, and would be unclear here.
+fn without_own_number(take typed: Text) -> Text {
+  if this_clause_ending(typed) is some(this) { typed.truncate(this.noun_end) }
+  typed
 }
 
 // Also returns the references that this doesn't mend. A full number may take the words after it

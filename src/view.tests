@@ -165,7 +165,7 @@ test "whatever the spacing, the highlights are just the references that will be 
   expect highlighted(typed).size == stored.size
   for at, words in highlighted(typed) {
     expect words == words.trim()
-    if stored[at].typed is some(kept) { expect wording.tidied(words) == kept }
+    if stored[at].kept_wording is some(kept) { expect wording.tidied(words) == kept }
   }
 }
 

@@ -126,7 +126,7 @@ test "a chain that was saved with subsection 2 taken for section 2 keeps its wor
   outline = citing("Words").outline
   here = outline.clauses[3].number
   var saved = read("Clause (3) of section 2", here, outline).citations()[0]
-  saved.typed = "Clause (3) of subsection 2"
+  saved.kept_wording = "Clause (3) of subsection 2"
   expect saved.text(here, outline) == "Clause (3) of subsection 2"
   expect Wording { pieces: [:citation(saved)] }.editable(here, outline) == "Clause 2(3)"
 }
