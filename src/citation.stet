@@ -3,6 +3,7 @@
 import json { Json }
 import ./flag { Flag }
 import ./number { Number }
+import ./old_saves
 import ./outline { Id, Outline, Standing, all_numbers_rise }
 import ./phrase { Item, Mention, Phrase }
 import ./reading/this_clause { this_clause_ending }
@@ -185,7 +186,8 @@ pub spec fn Citation.takes_in(self, before: Citation, part: Size, newcomer: Id) 
 // Writes the reference as it has to read in the clause that's numbered `here`.
 pub fn Citation.text(self, here: Number, outline: Outline) -> Text {
   if @kept_wording is some(kept)
-      and phrase.read_saved(kept, here) is some(found)
+      and (phrase.find_only(kept, here) else old_saves.read_ambiguous_chain(kept, here))
+        is some(found)
       and attach(kept, found, outline).parts == @parts {
     return kept
   }

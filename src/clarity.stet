@@ -5,6 +5,7 @@
 // or an earlier version.
 import ./backslash
 import ./number { Number }
+import ./old_saves
 import ./outline { Outline }
 import ./phrase
 import ./reading/this_clause { this_clause_ending }
@@ -23,7 +24,7 @@ pub fn kept_clear(
 ) -> List<Text> {
   as_typed = List.filled_by(texts.size, at => {
     :citation(cited) = pieces[at] else return copy texts[at]
-    without_own_number(cited.typed() else cited.kept_wording else texts[at])
+    without_own_number(cited.typed() else old_saves.nearest_to_typed(cited, texts[at]))
   })
 
   if texts == as_typed { return texts }

@@ -5,8 +5,7 @@ import ./number { Number }
 import ./reading/doubt { unclear_numbers }
 import ./reading/label { Label }
 import ./reading/noun { Noun, read_opening_noun }
-import ./reading/owner
-import ./reading/reference { Reference, read_reference, read_run }
+import ./reading/reference { Reference, read_run }
 import ./reading/scan { can_start_phrase }
 import ./reading/typed_list { Entry, Manner, Typed, TypedList }
 
@@ -60,20 +59,17 @@ pub fn find_next(text: Str, from: Size, here: Number) -> List<Phrase> {
   []
 }
 
+// Reads a wording that's just one reference.
+pub fn find_only(wording: Str, here: Number) -> Phrase? {
+  if find_all(wording, here) is [found] { found } else { none }
+}
+
 // Finds where each number or range starts and ends that has an unclear flag, or would get one.
 pub fn find_unclear(text: Str, here: Number) -> List<(Size, Size)> {
   find_all(text, here).flat_map(found => found.items.filter_map(item => {
     is_unclear = item.mention is :flag(flag) and Flag.of(flag) == :unclear
     if is_unclear { (found.start + item.start, found.start + item.end) } else { none }
   }))
-}
-
-// Reads the wording that was saved with one reference. If it's like "paragraph (a) of subsection
-// 2", it was saved before that was flagged, and keeps the reading that it had.
-pub fn read_saved(typed: Str, here: Number) -> Phrase? {
-  if find_all(typed, here) is [found] { return found }
-  reference = try read_reference(typed, 0, here)
-  if reference.has_ambiguous_owner() { phrase_of(reference, is_base_unclear: false) } else { none }
 }
 
 // The phrases of a run, with a flag for each number that the words leave in doubt.
@@ -91,7 +87,7 @@ fn phrases_of(text: Str, run: [Reference]) -> List<Phrase> {
   phrases
 }
 
-fn phrase_of(reference: Reference, is_base_unclear: Bool) -> Phrase {
+pub fn phrase_of(reference: Reference, is_base_unclear: Bool) -> Phrase {
   list = reference.links[0]
   items = items_of(list, reference.owner.base(), is_base_unclear)
   Phrase { start: list.start, end: reference.owner.end, manner: list.manner, items }

@@ -5,6 +5,7 @@ import ./citation { Citation }
 import ./clarity
 import ./flag { Flag, without_unclear_flag }
 import ./number { Number }
+import ./old_saves
 import ./outline { Clause, Id, Outline }
 import ./phrase
 import ./refusal { Refusal }
@@ -158,10 +159,8 @@ pub fn Wording.editable(self, here: Number, outline: Outline) -> Text {
 fn Wording.written(self, here: Number, outline: Outline) -> Text {
   var texts = @clear_texts(here, outline)
   for at, piece in @pieces {
-    // No backslash gives "paragraph (a) of subsection 2" the reading that it was saved with.
-    if piece is :citation(cited) and phrase.find_all(texts[at], here).size != 1 {
-      texts[at] = cited.text_in_full(here, outline)
-    }
+    :citation(cited) = piece else continue
+    texts[at] = old_saves.text_to_offer(cited, texts[at], here, outline)
   }
 
   backslash.placed_between(@pieces, texts, here)
