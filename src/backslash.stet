@@ -12,8 +12,10 @@ import ./wording { Piece }
 pub fn hidden(text: Str) -> Text {
   var shown = ""
   for at, piece in text.split('\\').list() {
-    is_escape = read_opening_noun(piece, 0) is not none or read_label(piece, 0) is not none
-    if at > 0 and not is_escape { shown.add("\\") }
+    if at > 0 and read_opening_noun(piece, 0) is none and read_label(piece, 0) is none {
+      shown.add("\\")
+    }
+
     shown.add(piece)
   }
 

@@ -84,7 +84,7 @@ fn Run.has(self, doubt: Doubt, at: Size) -> Bool {
     :runs_into_another_text => at >= @first_in_reach
     :follows_a_higher_level =>
       at > 0 and could_be_under(@text, reference, @references[at - 1], @is_last_parted)
-    :shares_a_later_owner => last.is_short_to_the_end() and @could_share[at]
+    :shares_a_later_owner => @could_share[at] and last.is_short_to_the_end()
     :thereof_or_in_a_clause =>
       last.is_short_to_the_end() and is_thereof_or_in_a_clause(@text, last.end)
     :of_a_later_noun => last.is_short_to_the_end() and is_of_a_later_noun(@text, last.end)
@@ -126,7 +126,8 @@ fn could_be_under(text: Str, reference: Reference, earlier: Reference, is_parted
 fn could_share_a_later_owner(text: Str, run: [Reference]) -> List<Bool> {
   var answers = List.filled(run.size, false), owned_levels = Set<Level>()
   for at, reference in reverse run {
-    answers[at] = reference.outermost().short_levels().any(level => owned_levels.has(level))
+    answers[at] = not owned_levels.is_empty()
+      and reference.outermost().short_levels().any(level => owned_levels.has(level))
     if reference.owner.whose is not :unstated(_) | :unknown { owned_levels = Set() }
     for link in reverse reference.links {
       if not link.entries.all(entry => entry.is_short()) {

@@ -10,7 +10,12 @@ pub fn can_start_phrase(text: Str, at: Size) -> Bool {
 
 // Returns the position after `word`, if that's what stands at `at`, in any case.
 pub fn after(text: Str, at: Size, word: Str) -> Size? {
+  require not word.is_empty()
+
   found = try text.bytes.slice(at, at + word.size)
+
+  // Nearly every call fails at the first byte, and testing that alone is much quicker.
+  if found[0].lower_ascii() != word[0].lower_ascii() { return none }
   if found.equals_no_case_ascii(word) { at + word.size } else { none }
 }
 

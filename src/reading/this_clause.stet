@@ -36,7 +36,9 @@ pub fn read_this_clause(text: Str, start: Size) -> ThisClause? {
 
 // Finds the one that ends the wording of a single reference.
 pub fn this_clause_ending(wording: Str) -> ThisClause? {
-  for at in reverse 0..wording.size {
+  var before = wording.size
+  while wording.bytes[..before].find_last(' ') is some(at) {
+    before = at
     if after(wording, at, " of ") is some(start)
         and read_this_clause(wording, start) is some(found)
         and found.end() == wording.size {

@@ -39,7 +39,12 @@ fn Entry.is_bare_after_comma(self) -> Bool {
   @follows_comma() and @typed is :one(label) | :range(label, _, _) and not label.text.has('(')
 }
 
-pub fn Entry.is_short(self) -> Bool { @first_label() is some(label) and label.is_relative() }
+pub fn Entry.is_short(self) -> Bool {
+  match @typed {
+    :one(label) | :range(label, _, _) => label.is_relative()
+    :flag(flag) => label_in_flag(flag) is some(label) and label.is_relative()
+  }
+}
 
 pub fn Entry.level(self) -> Level? { (try (try @first_label()).parts).level() }
 
